@@ -1,0 +1,99 @@
+// The race to the target, which decides which of a game's points count.
+import ./game { Count, Side, Target }
+
+pub data Score { home: Int = 0, away: Int = 0 }
+
+pub fn Score.of(self, side: Side) -> Int {
+  match side {
+    :home => @home
+    :away => @away
+  }
+}
+
+// Everything that was written down for a side, whether or not there was room for it on the board.
+spec fn written(counts: [Count], side: Side) -> Int {
+  counts.sum(count => if count.side == side { count.points } else { 0 })
+}
+
+// `counts` has just the counts that were taken, and `scores[n]` is the score after n of them.
+pub type Race {
+  pub readonly target: Target,
+  pub readonly counts: List<Count>,
+  pub readonly scores: List<Score>,
+}
+  claim @scores.size == @counts.size + 1
+  // A score is the points so far, stopping at the target.
+  claim every n, score in @scores {
+    score.home == min(written(@counts[..n], :home), @target)
+      and score.away == min(written(@counts[..n], :away), @target)
+  }
+  // No count is taken once someone has reached the target.
+  claim every n in 0..@counts.size { @scores[n].home < @target and @scores[n].away < @target }
+  // Nobody goes past the target, and there are never two winners.
+  claim every score in @scores {
+    0 <= score.home <= @target
+      and 0 <= score.away <= @target
+      and score.home + score.away < 2 * @target
+  }
+
+pub fn Race.new(counts: [Count], target: Target) -> Race {
+  claim result.target == target
+  claim result.counts.size <= counts.size and result.counts == counts[..result.counts.size]
+  claim result.counts.size == counts.size or result.winner() is not none
+
+  var scores: List<Score> = [Score {}], score = Score {}
+  for place, count in counts {
+    invariant scores.size == place + 1 and score == scores[place]
+    invariant every n, earlier in scores {
+      earlier.home == written(counts[..n], :home)
+        and earlier.away == written(counts[..n], :away)
+        and 0 <= earlier.home < target
+        and 0 <= earlier.away < target
+    }
+
+    match count.side {
+      :home => score.home = min(score.home + count.points, target)
+      :away => score.away = min(score.away + count.points, target)
+    }
+
+    scores.push(score)
+    if score.of(count.side) == target { break }
+  }
+
+  Race { target, counts: counts[..scores.size - 1], scores }
+}
+
+pub fn Race.final_score(self) -> Score { @scores[@counts.size] }
+
+pub fn Race.winner(self) -> Side? {
+  claim every side: Side {
+    (result == some(side)) == (written(@counts, side) >= @target)
+  }
+
+  score = @final_score()
+  if score.home == @target { :home } else if score.away == @target { :away } else { none }
+}
+
+// How far a count moved its player's peg. For the winning count, that may be less than its points.
+pub fn Race.pegged(self, place: Size) -> Int {
+  require place < @counts.size
+
+  side = @counts[place].side
+  @scores[place + 1].of(side) - @scores[place].of(side)
+}
+
+// Once a game has been won, nothing that's written after the winning count changes anything.
+pub proof fn later_points_change_nothing(counts: [Count], other: [Count], target: Target) {
+  spec race = Race(counts, target)
+
+  require race.winner() is not none
+  require race.counts.size <= other.size and other[..race.counts.size] == race.counts
+
+  claim Race(other, target) == race
+
+  spec rerun = Race(other, target)
+  spec shared = min(race.counts.size, rerun.counts.size)
+  prove every n in 0..=shared { rerun.counts[..n] == race.counts[..n] }
+  prove every n in 0..=shared { rerun.scores[n] == race.scores[n] }
+  prove rerun.counts.size == race.counts.size
+}
