@@ -17,7 +17,6 @@ pub fn day(text: Str) -> time.Date { time.Date.parse(text) else panic("that isn'
 
 pub fn game_of(take deals: List<Deal>, target: Target = 31, first_dealer: Side = :home) -> Game {
   Game {
-    id: 1,
     season: "Winter",
     date: day("2026-11-03"),
     home: "Fleece",
@@ -27,3 +26,6 @@ pub fn game_of(take deals: List<Deal>, target: Target = 31, first_dealer: Side =
     deals,
   }
 }
+
+// Fleece deal first, and count out in the second deal before Crown can take two big hands.
+pub fn close_game() -> Game { game_of([deal([2, 3, 12, 8, 4]), deal([4, 5, 16, 24, 20])]) }

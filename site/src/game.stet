@@ -60,7 +60,6 @@ pub table part_at(turn: Int, dealer_pegged_first: Bool) -> Part {
 }
 
 pub data Game is Json {
-  key id: Int,
   season: Text,
   date: time.Date,
   home: Text,
