@@ -1,0 +1,53 @@
+// A league's games, as they're saved.
+import json { Json }
+import ./game { Game }
+
+pub data League is Json { name: Text, games: List<Game> = [] }
+
+// Puts a game in the place of `original`, and returns whether that was there. If it's a new game,
+// or another tab has since changed the original, it's added and nothing is overwritten.
+pub fn League.put(edit self, take game: Game, original: Game?) -> Bool {
+  claim @games.has(old game) and @name == old @name
+  claim @games.size == old @games.size + (if result { 0 } else { 1 })
+  claim every place, other in old @games { @games[place] == other or original == some(other) }
+
+  if original is some(wanted) and @games.find(wanted) is some(place) {
+    @games[place] = game
+    return true
+  }
+
+  @games.push(game)
+  false
+}
+
+pub fn League.remove(edit self, game: Game) {
+  claim every other in old @games { other == game or @games.has(other) }
+  claim @games.size == old @games.size - (if (old @games).has(game) { 1 } else { 0 })
+
+  if @games.find(game) is some(place) { _ = @games.remove(place) }
+}
+
+// Returns the games by date, but with each season's together, even if two seasons overlap.
+pub fn League.in_order(self) -> List<Game> {
+  claim is_permutation(result, @games)
+
+  var games = @games.sorted_by(game => game.date)
+  seasons = distinct(games.map(game => game.season))
+  games.sort_by(game => seasons.find(game.season) else 0)
+  games
+}
+
+pub fn League.seasons(self) -> List<Text> { distinct(@in_order().map(game => game.season)) }
+
+pub fn League.teams(self) -> List<Text> {
+  distinct(@games.map(game => game.home) + @games.map(game => game.away)).sorted()
+}
+
+fn distinct(names: [Text]) -> List<Text> {
+  var seen = List<Text>()
+  for name in names {
+    if not seen.has(name) { seen.push(name) }
+  }
+
+  seen
+}
