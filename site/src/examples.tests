@@ -1,6 +1,7 @@
 // Small games for the other tests to share.
 import time
 import ./game { Deal, Game, Points, Side, Target }
+import ./league { League }
 
 // The points are in counting order: the pone's play, the dealer's, their two hands and the crib.
 pub fn deal(points: [Points]) -> Deal {
@@ -29,3 +30,27 @@ pub fn game_of(take deals: List<Deal>, target: Target = 31, first_dealer: Side =
 
 // Fleece deal first, and count out in the second deal before Crown can take two big hands.
 pub fn close_game() -> Game { game_of([deal([2, 3, 12, 8, 4]), deal([4, 5, 16, 24, 20])]) }
+
+// Crown deal first and run away with it, until a poor second deal leaves the game unfinished.
+pub fn unfinished_game() -> Game {
+  Game {
+    ..game_of([deal([1, 2, 2, 16, 4]), deal([0, 1, 2, 12, 8])], first_dealer: :away),
+    date: day("2026-11-10"),
+    home: "Woolpack",
+  }
+}
+
+// In a new season Crown deal first at home, and Fleece win from well behind.
+pub fn comeback_game() -> Game {
+  Game {
+    ..game_of([deal([0, 4, 2, 12, 8]), deal([0, 5, 2, 16, 12])]),
+    season: "Spring",
+    date: day("2027-01-05"),
+    home: "Crown",
+    away: "Fleece",
+  }
+}
+
+pub fn small_league() -> League {
+  League { name: "Test League", games: [close_game(), unfinished_game(), comeback_game()] }
+}

@@ -1,0 +1,109 @@
+// The league's games laid end to end along one axis, on which each count is one step long.
+import ./account { Account, account_of }
+import ./game { Game, Side }
+import ./league { League }
+import ./odds { Odds }
+import ./records { Records }
+import ./story { Story }
+
+// The steps between one game and the next. The chance starts afresh there, which isn't a swing.
+pub const gap = 5
+
+pub fn stories_of(league: League, records: Records) -> List<Story> {
+  odds = Odds(records, league.games.map(game => game.target).max() else 1)
+  league.in_order().map(game => Story(game, odds))
+}
+
+// Whose chance is wanted: a team's in the games that it played, or every home side's.
+pub type Viewpoint = home_sides | team(Text)
+
+pub fn Viewpoint.side_in(self, game: Game) -> Side? {
+  match self {
+    :home_sides => :home
+    :team(name) => if game.home == name { :home } else if game.away == name { :away } else { none }
+  }
+}
+
+// A game's place on the axis. `top` is the side whose wins are drawn at the top.
+pub data Span { story: Story, start: Int, top: Side }
+
+pub fn Span.end(self) -> Int { @start + @story.size() }
+
+// How many of this game's counts come before a position.
+pub fn Span.counted_at(self, position: Int) -> Size {
+  claim result == max(0, min(position, @end()) - @start)
+
+  if position <= @start { 0 } else { min(position - @start, @story.size()) }
+}
+
+pub type Trace { pub readonly spans: List<Span> }
+
+pub fn Trace.new(stories: [Story], viewpoint: Viewpoint) -> Trace {
+  var spans = List<Span>(), start = 0
+  for story in stories {
+    top = viewpoint.side_in(story.game) else continue
+    spans.push(Span { story, start, top })
+    start += story.size() + gap
+  }
+
+  Trace { spans }
+}
+
+pub fn Trace.length(self) -> Int { (@spans.last()?.end() else 0) + gap }
+
+// Returns the index of the game that's nearest to a position. The trace mustn't be empty.
+pub fn Trace.index_at(self, position: F64) -> Size {
+  max(@spans.partition_point(span => F64(span.start) - F64(gap) / 2.0 <= position) - 1, 0)
+}
+
+// The indexes of the games that have a count between two positions.
+pub fn Trace.indexes_between(self, from: Int, to: Int) -> List<Size> {
+  var indexes = List<Size>()
+  for index, span in @spans {
+    if span.counted_at(from) < span.counted_at(to) { indexes.push(index) }
+  }
+
+  indexes
+}
+
+// How much the chance changed between two positions, within one game.
+spec fn change(span: Span, viewpoint: Viewpoint, from: Int, to: Int) -> Int {
+  side = viewpoint.side_in(span.story.game) else return 0
+  span.story.chance(side, span.counted_at(to)) - span.story.chance(side, span.counted_at(from))
+}
+
+// How far the side's peg moved between two positions, within one game.
+spec fn progress(span: Span, viewpoint: Viewpoint, from: Int, to: Int) -> Int {
+  side = viewpoint.side_in(span.story.game) else return 0
+  scores = span.story.race.scores
+  scores[span.counted_at(to)].of(side) - scores[span.counted_at(from)].of(side)
+}
+
+// Totals the counts between two cursors, which may be in different games and in either order.
+pub fn Trace.account(self, viewpoint: Viewpoint, one: Int, other: Int) -> Account {
+  claim result.net()
+    == @spans.sum(span => change(span, viewpoint, min(one, other), max(one, other)))
+  claim result.points.total()
+    == @spans.sum(span => progress(span, viewpoint, min(one, other), max(one, other)))
+
+  var total = Account {}
+  for span in @spans {
+    side = viewpoint.side_in(span.story.game) else continue
+    (from, to) = (span.counted_at(min(one, other)), span.counted_at(max(one, other)))
+    total = total.plus(account_of(span.story, side, from, to))
+  }
+
+  total
+}
+
+// Returns the finished games among these, beginning with the win from the least chance.
+pub fn Trace.comebacks(self, indexes: [Size]) -> List<Comeback> {
+  claim every later in 1..result.size { result[later - 1].lowest <= result[later].lowest }
+
+  indexes
+    .filter_map(index => @spans[index].story.verdict()
+      .map(it => Comeback { index, lowest: it.lowest }))
+    .sorted_by(comeback => comeback.lowest)
+}
+
+pub data Comeback { key index: Size, lowest: Int }

@@ -1,0 +1,45 @@
+import ./account { Tally }
+import ./examples { small_league }
+
+fn small_trace(viewpoint: Viewpoint) -> Trace {
+  Trace(stories_of(small_league(), Records(small_league().games)), viewpoint)
+}
+
+test "games are laid end to end, with a gap after each" {
+  trace = small_trace(:home_sides)
+  expect trace.spans.map(span => (span.start, span.end())) == [(0, 8), (13, 23), (28, 38)]
+  expect trace.length() == 43
+  expect [-9.0, 10.4, 10.6, 25.0, 99.0].map(position => trace.index_at(position)) == [0, 0, 1, 1, 2]
+  expect trace.indexes_between(8, 28) == [1]
+  expect trace.indexes_between(7, 29) == [0, 1, 2]
+}
+
+test "following a team keeps its games, with its wins at the top" {
+  trace = small_trace(:team("Fleece"))
+  expect trace.spans.map(span => (span.start, span.top)) == [(0, :home), (13, :away)]
+}
+
+// The chances are 567 … 270, 1000 in the first game, and 433, 409, 456 … in the second.
+test "the fresh start of a game isn't a swing" {
+  trace = small_trace(:home_sides)
+  expect trace.account(:home_sides, 8, 13) == Account {}
+  expect trace.account(:home_sides, 7, 15).net() == (1000 - 270) + (456 - 433)
+  expect trace.account(:home_sides, 15, 7) == trace.account(:home_sides, 7, 15)
+}
+
+test "a team's account leaves out other games, and points past the target" {
+  account = small_trace(:home_sides).account(:team("Fleece"), 0, 43)
+  expect account.points == Tally { play: 7 + 5, hand: 20 + 18, crib: 4 + 8 }
+  expect account.own == Tally { play: 97 - 23, hand: 633 + 218, crib: -64 + 292 }
+  expect account.theirs == Tally { play: -52 + 25, hand: -181 + 134, crib: -79 }
+}
+
+test "what one team gains between two cursors, the others lose" (one: i8, other: i8) {
+  trace = small_trace(:home_sides)
+  expect small_league().teams().sum(team => trace.account(:team(team), one, other).net()) == 0
+}
+
+test "comebacks are finished games, from the least chance up" {
+  expect small_trace(:home_sides).comebacks([0, 1, 2])
+    == [Comeback { index: 2, lowest: 75 }, Comeback { index: 0, lowest: 202 }]
+}
