@@ -1,0 +1,35 @@
+// The part of the trace that's in view, and where that puts things in the picture.
+import ./story { certain }
+
+pub data Frame { from: F64, to: F64 }
+
+pub fn Frame.between(from: Int, to: Int) -> Frame { Frame { from: F64(from), to: F64(to) } }
+
+pub fn Frame.width(self) -> F64 { @to - @from }
+
+pub fn Frame.middle(self) -> F64 { (@from + @to) / 2.0 }
+
+pub fn nearest_step(position: F64) -> Int { position.round().to_int_clamped(-1 << 40, 1 << 40) }
+
+// The picture's rows, in pixels from its top.
+pub const trace_top = 78.0
+pub const trace_bottom = 288.0
+pub const swings_middle = 362.0
+pub const swings_reach = 40.0
+pub const picture_height = 432.0
+
+// The frame's edges are drawn this far inside the picture's, to leave room for the axis's labels.
+pub const margin = 44.0
+
+pub data Scale { frame: Frame, pixels: F64 }
+
+// How many pixels wide one count is.
+pub fn Scale.step(self) -> F64 { (@pixels - 2.0 * margin) / @frame.width() }
+
+pub fn Scale.x(self, position: Int) -> F64 { margin + (F64(position) - @frame.from) * @step() }
+
+pub fn Scale.position_at(self, x: F64) -> F64 { @frame.from + (x - margin) / @step() }
+
+pub fn y_of(chance: Int) -> F64 {
+  trace_bottom - (trace_bottom - trace_top) * F64(chance) / F64(certain)
+}
