@@ -2,6 +2,8 @@
 import time
 import ./game { Deal, Game, Points, Side, Target }
 import ./league { League }
+import ./records { Records }
+import ./trace { Trace, Viewpoint, stories_of }
 
 // The points are in counting order: the pone's play, the dealer's, their two hands and the crib.
 pub fn deal(points: [Points]) -> Deal {
@@ -53,4 +55,9 @@ pub fn comeback_game() -> Game {
 
 pub fn small_league() -> League {
   League { name: "Test League", games: [close_game(), unfinished_game(), comeback_game()] }
+}
+
+// With every game in it, they run from 0 to 8, from 13 to 23 and from 28 to 38.
+pub fn small_trace(viewpoint: Viewpoint) -> Trace {
+  Trace(stories_of(small_league(), Records(small_league().games)), viewpoint)
 }

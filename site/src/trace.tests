@@ -1,9 +1,5 @@
 import ./account { Tally }
-import ./examples { small_league }
-
-fn small_trace(viewpoint: Viewpoint) -> Trace {
-  Trace(stories_of(small_league(), Records(small_league().games)), viewpoint)
-}
+import ./examples { small_league, small_trace }
 
 test "games are laid end to end, with a gap after each" {
   trace = small_trace(:home_sides)
