@@ -13,7 +13,7 @@
   --crib: light-dark(#c23b34, #ff8577);
 }
 
-body { background: var(--paper) }
+html { background: var(--paper) }
 
 .kind-play { --kind: var(--play) }
 .kind-hand { --kind: var(--hand) }

@@ -1,5 +1,7 @@
+import widgets/tooltips
 import ./books
 import ./chart { Chart }
+import ./toolbar { Toolbar }
 
 view Page() {
   <main class="page">
@@ -10,7 +12,9 @@ view Page() {
       </hgroup>
     </header>
     <section class="table-top dark" aria-label="The trace">
+      <Toolbar/>
       <Chart/>
     </section>
+    <tooltips.Tooltips/>
   </main>
 }

@@ -1,14 +1,53 @@
-// The picture of the trace.
+// The picture of the trace, and the gestures that move it.
 import page
+import extra/gestures { Motion }
+import extra/zoomable/buttons
 import ./frame { Scale, picture_height }
 import ./layers { Axis, Shapes }
 import ./reading
+import ./toolbar
 
 const narrowest = 200.0
 
 var pixels = 1000.0
+var pointers = gestures.Pointers.new()
 
-live scale = Scale { frame: reading.frame, pixels: @pixels }
+live scale = Scale { frame: reading.drawn_frame, pixels: @pixels }
+
+fn move(motion: Motion) {
+  if motion.scale <= 0.0 { return toolbar.show_level(:league) }
+
+  // A gesture that interrupts a glide takes over from what's drawn.
+  start = reading.sight.reframed(reading.trace, reading.drawn_frame)
+  zoomed = start.zoomed(reading.trace, motion.scale, @scale.position_at(motion.x - motion.dx))
+  step = Scale { ..@scale, frame: zoomed.frame }.step()
+  reading.jump_to(zoomed.panned(reading.trace, -motion.dx / step))
+}
+
+fn turn_wheel(event: PointerEvent) {
+  motion = gestures.wheel(event)
+
+  // A plain turn of the wheel is left to scroll the page.
+  if motion.scale == 1.0 and motion.dx.abs() <= motion.dy.abs() { return }
+  event.prevent_default()
+  move(motion)
+}
+
+fn press_key(event: KeyEvent) {
+  motion = gestures.key(event, @pixels, picture_height) else return
+  if motion.dy != 0.0 { return }
+  event.prevent_default()
+  move(motion)
+}
+
+fn tap(x: F64) {
+  reading.go_to(reading.sight.tapped(reading.trace, @scale.position_at(x)))
+}
+
+fn zoom_by(factor: F64) {
+  if factor <= 0.0 { return toolbar.show_level(:league) }
+  reading.go_to(reading.sight.zoomed(reading.trace, factor, reading.sight.frame.middle()))
+}
 
 pub view Chart() {
   task measure {
@@ -16,9 +55,28 @@ pub view Chart() {
   }
 
   <div id="chart" class="chart">
-    <svg viewBox="0 0 {@pixels} {picture_height}" role="img" aria-label="Winning chances">
+    <svg
+      viewBox="0 0 {@pixels} {picture_height}"
+      role="img"
+      aria-label="Winning chances. The arrow keys move along them, and plus and minus zoom."
+      tabindex="0"
+      class.held={@pointers.count() > 0}
+      on.pointerdown={@pointers.press(event)}
+      on.pointermove={if @pointers.move(event) is some(motion) { move(motion) }}
+      on.pointerup={if @pointers.lift(event) { tap(event.x) }}
+      on.pointercancel={@pointers.cancel(event)}
+      on.wheel={turn_wheel(event)}
+      on.keydown={press_key(event)}
+    >
       <Shapes scale={@scale}/>
       <Axis/>
     </svg>
+  </div>
+  <div class="zoom">
+    <buttons.Buttons
+      can_zoom_in={reading.sight.can_zoom_in()}
+      can_zoom_out={reading.sight.frame.width() < F64(reading.trace.length())}
+      on.zoom={zoom_by(value)}
+    />
   </div>
 }

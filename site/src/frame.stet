@@ -33,3 +33,13 @@ pub fn Scale.position_at(self, x: F64) -> F64 { @frame.from + (x - margin) / @st
 pub fn y_of(chance: Int) -> F64 {
   trace_bottom - (trace_bottom - trace_top) * F64(chance) / F64(certain)
 }
+
+// A frame that's part of the way to another. It zooms at a steady rate, about the one position
+// that's drawn in the same place in both.
+pub fn Frame.toward(self, goal: Frame, share: F64) -> Frame {
+  width = @width() * (goal.width() / @width()).pow(share)
+  growth = goal.width() - @width()
+  moved = if growth.abs() < 1.0 { share } else { (width - @width()) / growth }
+  from = @from + (goal.from - @from) * moved
+  Frame { from, to: from + width }
+}

@@ -1,7 +1,67 @@
 // Where the reader is in the trace.
 import ./books
 import ./frame { Frame }
-import ./trace { Trace }
+import ./game { Game }
+import ./sight { Level, Sight, heart_of }
+import ./trace { Trace, Viewpoint }
 
-pub live trace = Trace(books.stories, :home_sides)
-pub live frame = Frame.between(0, @trace.length())
+const glide_ms = 450.0
+
+var followed_team = ""
+var chosen_sight: Sight? = none
+var gliding_frame: Frame? = none
+
+pub live team = if books.teams.has(@followed_team) { @followed_team } else { "" }
+pub live viewpoint: Viewpoint = if @team.is_empty() { :home_sides } else { :team(@team) }
+pub live trace = Trace(books.stories, @viewpoint)
+pub live sight = @chosen_sight else Sight.whole(@trace)
+
+// The picture glides to a new sight, while all the figures change at once.
+pub live drawn_frame = @gliding_frame else @sight.frame
+
+pub fn jump_to(next: Sight) {
+  glide.stop()
+  @gliding_frame = none
+  @chosen_sight = next
+}
+
+pub fn go_to(next: Sight) {
+  start = copy @drawn_frame
+  jump_to(next)
+  if not Window.matches_media("(prefers-reduced-motion: reduce)") { glide(start) }
+}
+
+action glide(start: Frame) {
+  restart if running
+
+  @gliding_frame = start
+  began = await Window.next_frame()
+  loop {
+    share = (await Window.next_frame() - began) / glide_ms
+    if share >= 1.0 { break }
+    @gliding_frame = start.toward(@sight.frame, share * share * (3.0 - 2.0 * share))
+  }
+
+  @gliding_frame = none
+}
+
+// Positions mean nothing once the games on the trace have changed.
+pub fn start_over() {
+  glide.stop()
+  @gliding_frame = none
+  @chosen_sight = none
+}
+
+fn sight_of(game: Game, level: Level) -> Sight? {
+  span = try @trace.spans.first_where(span => span.story.game == game)
+  Sight.at(@trace, level, heart_of(span))
+}
+
+// An empty name follows the whole league. A game that's open stays open, if the team played in it.
+pub fn follow(name: Str) {
+  level = @sight.level
+  game = copy @trace.spans[@sight.featured(@trace)].story.game
+  @followed_team = name
+  start_over()
+  if level != :league and sight_of(game, level) is some(same) { jump_to(same) }
+}

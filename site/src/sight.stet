@@ -73,6 +73,8 @@ pub fn Sight.zoomed(self, trace: Trace, factor: F64, pivot: F64) -> Sight {
   @reframed(trace, Frame { from, to: from + width })
 }
 
+pub fn Sight.can_zoom_in(self) -> Bool { @frame.width() > F64(counts_in_a_deal) + 0.01 }
+
 pub fn Sight.panned(self, trace: Trace, steps: F64) -> Sight {
   @reframed(trace, Frame { from: @frame.from + steps, to: @frame.to + steps })
 }

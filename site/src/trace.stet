@@ -53,7 +53,7 @@ pub fn Trace.length(self) -> Int { (@spans.last()?.end() else 0) + gap }
 
 // Returns the index of the game that's nearest to a position. The trace mustn't be empty.
 pub fn Trace.index_at(self, position: F64) -> Size {
-  max(@spans.partition_point(span => F64(span.start) - F64(gap) / 2.0 <= position) - 1, 0)
+  max(@spans.partition_point(span => F64(span.start) - F64(gap) / 2.0 < position) - 1, 0)
 }
 
 // The indexes of the games that have a count between two positions.

@@ -1,0 +1,92 @@
+import test_tabs { BrowserTab, css, wait }
+import ./pages { caption, go, open_small_league, x_of }
+
+with test_tabs
+
+const picture = css("#chart > svg")
+
+fn click_at(tab: BrowserTab, x: F64) {
+  tab.point_at(picture, x, 200.0)
+  tab.pointer_down()
+  tab.pointer_up()
+  wait(600ms)
+}
+
+// Reads a path back as positions on the axis and chances, for the corners that are in the frame.
+fn corners(tab: BrowserTab, selector: Str, from: F64, to: F64) -> List<(Int, Int)> {
+  (left, right) = (x_of(tab, from, from, to), x_of(tab, to, from, to))
+  path = tab.attribute(css(selector), "d") else ""
+  path.replace("M", "L").split('L').list().filter_map(corner => {
+    (across, down) = corner.cut(' ')
+    (x, y) = (try across.to_float(), try (try down).to_float())
+    if x < left - 1.0 or x > right + 1.0 { return none }
+    position = from + (x - left) / (right - left) * (to - from)
+    some((try position.round().to_int(), try ((288.0 - y) / 0.21).round().to_int()))
+  })
+}
+
+test "the line is drawn through each chance, in the colour of its points" {
+  tab = open_small_league()
+  go(tab, "Season")
+  go(tab, "Earlier")
+  click_at(tab, x_of(tab, 3.0, 0.0, 23.0))
+  expect corners(tab, "#chart .line", 0.0, 8.0)
+    == [(0, 567), (1, 559), (2, 544), (3, 363), (4, 266), (5, 202), (6, 314), (7, 270), (8, 1000)]
+  expect corners(tab, ".stroke.kind-crib", 0.0, 8.0) == [(4, 266), (5, 202)]
+  expect corners(tab, ".stroke.kind-hand", 0.0, 8.0).map(it => it.0) == [2, 3, 3, 4, 7, 8]
+}
+
+test "the buttons zoom from the league to the deal where its best comeback turned" {
+  tab = open_small_league()
+  expect caption(tab) == ["Winter to Spring", "3 games · 3 Nov 2026 to 5 Jan 2027"]
+  expect tab.is_disabled("Earlier") and tab.is_disabled("Later")
+  go(tab, "Season")
+  expect caption(tab) == ["Spring", "1 game · 5 Jan 2027"]
+  go(tab, "Game")
+  expect caption(tab) == ["Crown v Fleece", "5 Jan 2027 · Spring · first to 31"]
+  go(tab, "Deal")
+  expect caption(tab) == ["Crown v Fleece, deal 2", "5 Jan 2027 · Fleece’s deal and crib"]
+  expect tab.is_disabled("Later")
+  tab.click("Earlier")
+  tab.click("Earlier")
+  expect caption(tab)[0] == "Woolpack v Crown, deal 2"
+}
+
+test "a click opens a game, and another opens a deal" {
+  tab = open_small_league()
+  click_at(tab, x_of(tab, 20.0, 0.0, 43.0))
+  expect caption(tab)[0] == "Woolpack v Crown"
+  click_at(tab, x_of(tab, 14.0, 13.0, 23.0))
+  expect caption(tab)[0] == "Woolpack v Crown, deal 1"
+}
+
+test "a drag moves along the trace, and isn't taken for a click" {
+  tab = open_small_league()
+  go(tab, "Game")
+  tab.point_at(picture, x_of(tab, 29.0, 28.0, 38.0), 200.0)
+  tab.pointer_down()
+  tab.point_at(picture, x_of(tab, 32.0, 28.0, 38.0), 200.0)
+  tab.pointer_up()
+  wait(600ms)
+  expect corners(tab, "#chart .line", 25.0, 35.0)[..2] == [(28, 567), (29, 621)]
+  expect corners(tab, "#chart .line", 25.0, 35.0).last() == (35, 851)
+}
+
+test "the keys zoom in and out" {
+  tab = open_small_league()
+  for _ in 0..8 { tab.press_in(picture, "+") }
+  expect caption(tab)[0] == "Woolpack v Crown, deal 2"
+  tab.press_in(picture, "0")
+  expect caption(tab)[0] == "Winter to Spring"
+}
+
+test "following a team turns its away games over, and keeps the open game" {
+  tab = open_small_league()
+  go(tab, "Game")
+  tab.type("Follow", "Fleece")
+  expect caption(tab)[0] == "Crown v Fleece"
+  expect corners(tab, "#chart .line", 13.0, 23.0).map(it => it.1)
+    == [433, 379, 361, 216, 154, 75, 118, 149, 345, 708, 1000]
+  tab.type("Follow", "Woolpack")
+  expect caption(tab) == ["Winter", "1 game · 10 Nov 2026"]
+}
