@@ -22,6 +22,8 @@ html { background: var(--paper) }
 .page { max-width: 84rem; margin-inline: auto; padding: 1.25rem clamp(.75rem, 3vw, 2rem) 3rem; display: grid; gap: 1.25rem }
 .page > * { min-width: 0 }
 
+h2, h3 { font-family: var(--font-heading) }
+
 .masthead { display: flex; flex-wrap: wrap; gap: .75rem 1.5rem; align-items: center; justify-content: space-between }
 .masthead h1 { font-size: clamp(1.75rem, 4vw, 2.5rem); line-height: 1.1; letter-spacing: -.01em }
 .masthead h1 em { color: var(--primary-text) }
@@ -32,6 +34,13 @@ html { background: var(--paper) }
   --play: #72c7f2;
   --hand: #f6c453;
   --crib: #ff8577;
+  --background: #0c271d;
+  --card: #0c271d;
+  --popover: #0c271d;
+  --muted: #0c271d;
+  --secondary: #24503e;
+  --accent: #2f614c;
+  --muted-foreground: var(--faint-chalk);
   background: var(--baize);
   color: var(--chalk);
   border-radius: 14px;

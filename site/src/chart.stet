@@ -3,16 +3,28 @@ import page
 import extra/gestures { Motion }
 import extra/zoomable/buttons
 import ./frame { Scale, picture_height }
+import ./chart_key { Key }
+import ./labels { Labels }
 import ./layers { Axis, Shapes }
 import ./reading
+import ./readout { Highlight, Readout }
 import ./toolbar
 
 const narrowest = 200.0
 
 var pixels = 1000.0
+var pointer_x: F64? = none
 var pointers = gestures.Pointers.new()
 
 live scale = Scale { frame: reading.drawn_frame, pixels: @pixels }
+
+// The position that a mouse is resting on.
+pub live pointed = @pointer_x.map(x => @scale.position_at(x))
+
+fn follow_pointer(event: PointerEvent) {
+  @pointer_x = if event.touch or @pointers.count() > 0 { none } else { event.x }
+  if @pointers.move(event) is some(motion) { move(motion) }
+}
 
 fn move(motion: Motion) {
   if motion.scale <= 0.0 { return toolbar.show_level(:league) }
@@ -62,17 +74,22 @@ pub view Chart() {
       tabindex="0"
       class.held={@pointers.count() > 0}
       on.pointerdown={@pointers.press(event)}
-      on.pointermove={if @pointers.move(event) is some(motion) { move(motion) }}
+      on.pointermove={follow_pointer(event)}
+      on.pointerleave={@pointer_x = none}
       on.pointerup={if @pointers.lift(event) { tap(event.x) }}
       on.pointercancel={@pointers.cancel(event)}
       on.wheel={turn_wheel(event)}
       on.keydown={press_key(event)}
     >
       <Shapes scale={@scale}/>
+      if @pointed is some(position) { <Highlight position={position} scale={@scale}/> }
+      <Labels scale={@scale}/>
       <Axis/>
     </svg>
+    if @pointed is some(position) { <Readout position={position} scale={@scale}/> }
   </div>
   <div class="zoom">
+    <Key/>
     <buttons.Buttons
       can_zoom_in={reading.sight.can_zoom_in()}
       can_zoom_out={reading.sight.frame.width() < F64(reading.trace.length())}

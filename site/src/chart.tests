@@ -90,3 +90,47 @@ test "following a team turns its away games over, and keeps the open game" {
   tab.type("Follow", "Woolpack")
   expect caption(tab) == ["Winter", "1 game · 10 Nov 2026"]
 }
+
+test "from afar, each finished game has a dot in the colour of the count that turned it" {
+  tab = open_small_league()
+  expect tab.count(css(".turn")) == 2 and tab.count(css(".turn.kind-hand")) == 2
+  dot = tab.bounding_boxes(css(".turn"))[1]
+  left = tab.bounding_box(picture).x
+  expect (dot.x + dot.width / 2.0 - left - x_of(tab, 36.5, 0.0, 43.0)).abs() < 1.0
+}
+
+test "close up, each count is named, with its swing and the points that it pegged" {
+  tab = open_small_league()
+  go(tab, "Deal")
+  expect tab.texts(css("text.name")) == ["Crown", "Fleece"]
+  expect tab.texts(css("text.winner")) == ["Fleece"]
+  expect tab.texts(css(".whose"))
+    == ["Crown’s play", "Fleece’s play", "Crown’s hand", "Fleece’s hand", "Fleece’s crib"]
+  expect tab.texts(css("text.swing")) == ["−4.3", "−3.1", "−19.6", "−36.3", "−29.2"]
+  expect tab.texts(css(".pegged")) == ["0", "5", "2", "16", "8"]
+}
+
+test "a bar's length is its swing" {
+  tab = open_small_league()
+  go(tab, "Game")
+  expect tab.texts(css(".swing-axis text")) == ["+40", "swing", "−40"]
+
+  // This game's cribs swung it by +7.9 and −29.2, and a bar has a pixel for each point.
+  bars = (tab.attribute(css(".bars.kind-crib"), "d") else "").split('M').list()
+  expect bars[bars.size - 2..].map(bar => "{bar.cut('V').1 else ""}") == ["364.1", "401.2"]
+}
+
+test "the pointer reads out the count that it's on, or the game between counts" {
+  tab = open_small_league()
+  tab.point_at(picture, x_of(tab, 7.5, 0.0, 43.0), 200.0)
+  expect tab.texts(css(".readout > *")) == [
+    "Fleece’s hand of 16 (12 needed)",
+    "Deal 2 · Fleece 31–19 Crown",
+    "Fleece 27.0% → 100.0% (+73.0)",
+  ]
+  tab.point_at(picture, x_of(tab, 27.0, 0.0, 43.0), 200.0)
+  expect tab.texts(css(".readout > *"))
+    == ["Crown 26–31 Fleece", "5 Jan 2027", "Fleece won from 7.5%"]
+  tab.hover(css("h1"))
+  expect tab.count(css(".readout")) == 0
+}

@@ -14,9 +14,9 @@ pub fn nearest_step(position: F64) -> Int { position.round().to_int_clamped(-1 <
 // The picture's rows, in pixels from its top.
 pub const trace_top = 78.0
 pub const trace_bottom = 288.0
-pub const swings_middle = 362.0
+pub const swings_middle = 372.0
 pub const swings_reach = 40.0
-pub const picture_height = 432.0
+pub const picture_height = 436.0
 
 // The frame's edges are drawn this far inside the picture's, to leave room for the axis's labels.
 pub const margin = 44.0

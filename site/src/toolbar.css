@@ -1,10 +1,11 @@
-header { display: flex; flex-wrap: wrap; align-items: center; gap: .75rem 1.25rem; padding: 1rem 1.25rem .5rem }
+header { display: flex; flex-wrap: wrap; align-items: center; gap: .75rem 1.25rem; padding: 1rem 1.25rem .6rem }
 hgroup { flex: 1 1 18rem; min-width: 0 }
-h2 { font-size: 1.4rem; line-height: 1.2; overflow-wrap: anywhere }
+h2 { font-size: 1.55rem; line-height: 1.2; overflow-wrap: anywhere }
 hgroup p { color: var(--faint-chalk); margin-top: .15rem }
 
 .follow { display: flex; align-items: center; gap: .5rem; color: var(--faint-chalk); min-width: 0 }
 .follow select { width: 12rem; color: var(--chalk) }
+.segmented [aria-pressed="true"] { background: var(--chalk); color: var(--baize) }
 nav { display: flex; align-items: center; gap: .4rem }
 
 @media (max-width: 40rem) {

@@ -36,6 +36,12 @@ pub fn Span.counted_at(self, position: Int) -> Size {
   if position <= @start { 0 } else { min(position - @start, @story.size()) }
 }
 
+// The place of the count that's drawn across a position, if any is.
+pub fn Span.place_at(self, position: F64) -> Size? {
+  place = try (position - F64(@start)).floor().to_int()
+  if 0 <= place < @story.size() { place } else { none }
+}
+
 pub type Trace { pub readonly spans: List<Span> }
 
 pub fn Trace.new(stories: [Story], viewpoint: Viewpoint) -> Trace {

@@ -1,9 +1,11 @@
 // How the page words its figures.
 import time
-import ./game { Game, Kind, Part, dealer_of }
+import ./game { Game, Kind, Part, Side, dealer_of }
 import ./frame { nearest_step }
 import ./sight { Sight, deal_at }
-import ./trace { Trace }
+import ./race { Score }
+import ./story { Story }
+import ./trace { Trace, Viewpoint }
 
 const months: List<Text> = [
   "Jan", "Feb", "Mar", "Apr", "May", "Jun", "Jul", "Aug", "Sep", "Oct", "Nov", "Dec",
@@ -40,6 +42,39 @@ pub fn owned_by(name: Str) -> Text {
 }
 
 pub fn fixture(game: Game) -> Text { "{game.home} v {game.away}" }
+
+pub fn score(game: Game, pegs: Score) -> Text { "{game.home} {pegs.home}–{pegs.away} {game.away}" }
+
+pub fn outcome(story: Story) -> Text {
+  verdict = story.verdict() else return "Not finished"
+  "{story.game.name(verdict.winner)} won from {percent(verdict.lowest)}"
+}
+
+// Such as "Fleece’s crib".
+pub fn count_name(story: Story, place: Size) -> Text {
+  count = story.race.counts[place]
+  "{owned_by(story.game.name(count.side))} {count.part.kind.name}"
+}
+
+// Such as "Fleece’s crib of 12", which also says so if the game ended partway through it.
+pub fn count_title(story: Story, place: Size) -> Text {
+  (points, pegged) = (story.race.counts[place].points, story.race.pegged(place))
+  needed = if pegged < points { " ({pegged} needed)" } else { "" }
+  "{count_name(story, place)} of {points}{needed}"
+}
+
+pub fn shift(story: Story, side: Side, place: Size) -> Text {
+  (before, after) = (story.chance(side, place), story.chance(side, place + 1))
+  "{story.game.name(side)} {percent(before)} → {percent(after)} ({signed(after - before)})"
+}
+
+// What the top and the bottom of the trace stand for.
+pub fn ends(viewpoint: Viewpoint) -> (Text, Text) {
+  match viewpoint {
+    :home_sides => ("Home win", "Away win")
+    :team(name) => ("{name} win", "{name} lose")
+  }
+}
 
 // A title for what's in view, and a line to go under it.
 pub fn caption(trace: Trace, sight: Sight) -> (Text, Text) {

@@ -1,0 +1,142 @@
+// The words and marks on the trace. Each appears once there's room for it.
+import ./frame { Scale, margin, picture_height, trace_bottom, trace_top, y_of }
+import ./game { Side, counts_in_a_deal }
+import ./plot { in_picture }
+import ./reading
+import ./sight { season_bounds }
+import ./trace { Span }
+import ./words
+
+// A generous guess at a letter's width, since nothing is measured.
+const letter_pixels = 7.5
+
+// With this many pixels for a count, there's room for its points.
+const step_for_points = 16.0
+
+// A stretch of the axis, cut down to the part that's inside the picture's margins.
+data Room { left: F64, right: F64 }
+
+fn Room.new(scale: Scale, from: Int, to: Int) -> Room {
+  Room { left: max(scale.x(from), margin), right: min(scale.x(to), scale.pixels - margin) }
+}
+
+fn Room.middle(self) -> F64 { (@left + @right) / 2.0 }
+
+fn Room.fits(self, text: Str) -> Bool { F64(text.char_count()) * letter_pixels <= @right - @left }
+
+pub view Labels(scale: Scale) {
+  live shown = in_picture(reading.trace, scale)
+  live has_names = scale.step() >= 4.0
+
+  for index in @shown {
+    span = reading.trace.spans[index]
+    season = span.story.game.season
+    if @has_names {
+      <Names span={span} scale={scale}/>
+      <Deals span={span} scale={scale}/>
+    } else if @shown[0] == index or reading.trace.spans[index - 1].story.game.season != season {
+      <Season index={index} scale={scale}/>
+    }
+
+    if scale.step() >= step_for_points { <Counts span={span} scale={scale}/> }
+    if @shown.size <= 400 { <TurningPoint span={span} scale={scale}/> }
+  }
+
+  if scale.step() >= step_for_points {
+    <text class="end" x="6" y={trace_top - 12.0}>"pts"</text>
+    <text class="end" x="6" y={trace_bottom + 20.0}>"pts"</text>
+  } else if not @has_names {
+    (top, bottom) = words.ends(reading.viewpoint)
+    <text class="end" x={margin + 8.0} y={trace_top - 10.0}>"▲ {top}"</text>
+    <text class="end" x={margin + 8.0} y={trace_bottom + 20.0}>"▼ {bottom}"</text>
+  }
+}
+
+view Season(index: Size, scale: Scale) {
+  (from, to) = season_bounds(reading.trace, index)
+  room = Room(scale, from, to)
+  name = reading.trace.spans[index].story.game.season
+
+  <path
+    class="season-rule"
+    d="M{max(scale.x(from), -9.0)} 52v-6H{min(scale.x(to), scale.pixels + 9.0)}v6"
+  />
+  if room.fits(name) {
+    <text class="season" x={room.middle()} y="39">{name}</text>
+  }
+}
+
+// Each side's words go at the end of the axis where it wins.
+fn row_of(side: Side, span: Span, beyond: F64 = 0.0) -> F64 {
+  if side == span.top { trace_top - 12.0 - beyond } else { trace_bottom + 20.0 + beyond }
+}
+
+view Names(span: Span, scale: Scale) {
+  room = Room(scale, span.start, span.end())
+
+  for side in Side.all {
+    y = row_of(side, span, beyond: if scale.step() >= step_for_points { 18.0 } else { 0.0 })
+    name = span.story.game.name(side)
+    if room.fits(name) {
+      <text class="name" class.winner={span.story.race.winner() == side} x={room.middle()} y={y}>
+        {name}
+      </text>
+    }
+  }
+}
+
+view Deals(span: Span, scale: Scale) {
+  for deal in 0..span.story.size().ceil_div(counts_in_a_deal) {
+    start = span.start + deal * counts_in_a_deal
+    room = Room(scale, start, min(start + counts_in_a_deal, span.end()))
+    x = scale.x(start)
+    <line class="deal-rule" x1={x} x2={x} y1={trace_top} y2={picture_height - 8.0}/>
+    label = if room.fits("Deal {deal + 1}") { "Deal {deal + 1}" } else { "{deal + 1}" }
+    if room.fits(label) {
+      <text class="deal" x={room.middle()} y={picture_height - 8.0}>{label}</text>
+    }
+  }
+}
+
+// Each count shows the points that it pegged, and close up it's described beside the line.
+view Counts(span: Span, scale: Scale) {
+  for place, count in span.story.race.counts key place {
+    x = scale.x(span.start + place) + scale.step() / 2.0
+    if x < margin or x > scale.pixels - margin { continue }
+    <g class="count kind-{count.part.kind.name}">
+      <text class="pegged" x={x} y={row_of(count.side, span)}>
+        "{span.story.race.pegged(place)}"
+      </text>
+      if scale.step() >= 46.0 {
+        <Description span={span} place={place} x={x} room={scale.step()}/>
+      }
+    </g>
+  }
+}
+
+view Description(span: Span, place: Size, x: F64, room: F64) {
+  (before, after) = (span.story.chance(span.top, place), span.story.chance(span.top, place + 1))
+  middle = y_of((before + after) / 2)
+  y = if before + after > 1100 { middle + 34.0 } else { middle - 38.0 }
+  whose = words.count_name(span.story, place)
+  fits = Room { left: 0.0, right: room }.fits(whose)
+
+  <text class="swing" x={x} y={y}>{words.signed(after - before)}</text>
+  <text class="whose" x={x} y={y + 16.0}>
+    if fits { {whose} } else { {span.story.race.counts[place].part.kind.name} }
+  </text>
+}
+
+view TurningPoint(span: Span, scale: Scale) {
+  place = span.story.verdict()?.turning_point else return
+  kind = span.story.race.counts[place].part.kind
+  x = scale.x(span.start + place) + scale.step() / 2.0
+  y = y_of((span.story.chance(span.top, place) + span.story.chance(span.top, place + 1)) / 2)
+
+  <circle
+    class="turn kind-{kind.name}"
+    cx={x}
+    cy={y}
+    r={(2.0 + 3.0 * scale.step().sqrt()).clamp(2.0, 8.0)}
+  />
+}

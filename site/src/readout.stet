@@ -1,0 +1,48 @@
+// What's under the pointer.
+import ./frame { Scale, trace_bottom, trace_top }
+import ./reading
+import ./trace { Span }
+import ./words
+
+// Closer than this many pixels to a count, the pointer picks out counts and not games.
+const step_for_counts = 8.0
+
+pub view Highlight(position: F64, scale: Scale) {
+  span = reading.trace.spans[reading.trace.index_at(position)]
+  (from, to) = if pointed_count(span, position, scale) is some(place) {
+    (span.start + place, span.start + place + 1)
+  } else {
+    (span.start, span.end())
+  }
+
+  <rect
+    x={scale.x(from)}
+    y={trace_top}
+    width={scale.x(to) - scale.x(from)}
+    height={trace_bottom - trace_top}
+  />
+}
+
+fn pointed_count(span: Span, position: F64, scale: Scale) -> Size? {
+  if scale.step() < step_for_counts { return none }
+  span.place_at(position)
+}
+
+pub view Readout(position: F64, scale: Scale) {
+  span = reading.trace.spans[reading.trace.index_at(position)]
+  story = span.story
+  x = scale.x(0) + position * scale.step()
+
+  <div class="readout" class.flipped={x > scale.pixels / 2.0} style.left="{x}px">
+    if pointed_count(span, position, scale) is some(place) {
+      count = story.race.counts[place]
+      <strong class="kind-{count.part.kind.name}">{words.count_title(story, place)}</strong>
+      <span>"Deal {count.deal + 1} · {words.score(story.game, story.race.scores[place + 1])}"</span>
+      <span>{words.shift(story, span.top, place)}</span>
+    } else {
+      <strong>{words.score(story.game, story.race.final_score())}</strong>
+      <span>{words.day(story.game.date)}</span>
+      <span>{words.outcome(story)}</span>
+    }
+  </div>
+}
