@@ -46,3 +46,19 @@ h2, h3 { font-family: var(--font-heading) }
   border-radius: 14px;
   box-shadow: 0 0 0 1px #0003, 0 10px 30px -12px #0b2018aa;
 }
+
+.panels { display: grid; grid-template-columns: repeat(auto-fit, minmax(min(100%, 30rem), 1fr)); gap: 1.25rem }
+
+.panel {
+  display: grid;
+  grid-template-columns: minmax(0, 1fr);
+  align-content: start;
+  gap: 1rem;
+  padding: clamp(.85rem, 2vw, 1.35rem);
+  border: 1px solid var(--border);
+  border-radius: 14px;
+  background: var(--card);
+}
+
+.panel > header { display: flex; flex-wrap: wrap; align-items: center; justify-content: space-between; gap: .25rem 1rem; min-height: 2rem }
+.panel h2 { font-size: 1.35rem }

@@ -2,6 +2,7 @@ import widgets/tooltips
 import ./books
 import ./chart { Chart }
 import ./toolbar { Toolbar }
+import ./totals { Totals }
 
 view Page() {
   <main class="page">
@@ -15,6 +16,9 @@ view Page() {
       <Toolbar/>
       <Chart/>
     </section>
+    <div class="panels">
+      <Totals/>
+    </div>
     <tooltips.Tooltips/>
   </main>
 }

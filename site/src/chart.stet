@@ -2,6 +2,7 @@
 import page
 import extra/gestures { Motion }
 import extra/zoomable/buttons
+import ./cursors { Cursors }
 import ./frame { Scale, picture_height }
 import ./chart_key { Key }
 import ./labels { Labels }
@@ -86,6 +87,7 @@ pub view Chart() {
       <Labels scale={@scale}/>
       <Axis/>
     </svg>
+    <Cursors scale={@scale}/>
     if @pointed is some(position) { <Readout position={position} scale={@scale}/> }
   </div>
   <div class="zoom">

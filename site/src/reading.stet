@@ -1,5 +1,6 @@
 // Where the reader is in the trace.
 import ./books
+import ./cursors
 import ./frame { Frame }
 import ./game { Game }
 import ./sight { Level, Sight, heart_of }
@@ -50,6 +51,7 @@ pub fn start_over() {
   glide.stop()
   @gliding_frame = none
   @chosen_sight = none
+  cursors.release()
 }
 
 fn sight_of(game: Game, level: Level) -> Sight? {

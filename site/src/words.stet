@@ -68,6 +68,17 @@ pub fn shift(story: Story, side: Side, place: Size) -> Text {
   "{story.game.name(side)} {percent(before)} → {percent(after)} ({signed(after - before)})"
 }
 
+// Says where a cursor is.
+pub fn moment(trace: Trace, position: Int) -> Text {
+  span = trace.spans[trace.index_at(F64(position))]
+  (story, counted) = (span.story, span.counted_at(position))
+  game = "{fixture(story.game)}, {day(story.game.date)}"
+  if counted == 0 { return "The start of {game}" }
+  if counted == story.size() and story.verdict() is not none { return "The end of {game}" }
+  deal = story.race.counts[counted - 1].deal + 1
+  "After {count_name(story, counted - 1)} in deal {deal} of {game}"
+}
+
 // What the top and the bottom of the trace stand for.
 pub fn ends(viewpoint: Viewpoint) -> (Text, Text) {
   match viewpoint {

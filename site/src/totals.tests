@@ -1,0 +1,86 @@
+import test_tabs { BrowserTab, css }
+import ./pages { go, open_small_league, x_of }
+
+with test_tabs
+
+const picture = css("#chart > svg")
+
+fn net(tab: BrowserTab) -> List<Text> { tab.texts(css(".net > *")) }
+
+fn press(tab: BrowserTab, cursor: Str, key: Str, times: Int = 1) {
+  for _ in 0..times { tab.press_in("Cursor {cursor}", key) }
+}
+
+test "at first the cursors take in the whole league" {
+  tab = open_small_league()
+  expect tab.texts(css(".ends dd"))
+    == ["The start of Fleece v Crown, 3 Nov 2026", "The end of Crown v Fleece, 5 Jan 2027"]
+
+  // The three games moved the home sides by +43.3, +11.4 and −56.7.
+  expect net(tab)
+    == ["−2.0", "for the home sides over 3 games. A swing of 100 is worth one whole game."]
+  expect tab.texts(css(".totals .bars b")) == ["+5.4", "+0.2", "−7.6"]
+  expect tab.texts(css(".teams tbody tr")).size == 3
+  expect tab.texts(css(".teams tbody td")).chunks(6).map(row => row.join(" ")) == [
+    "Fleece 62 +4.7 +80.4 +14.9 +100.0",
+    "Woolpack 24 +1.1 −9.8 +20.1 +11.4",
+    "Crown 69 −5.8 −70.6 −35.0 −111.4",
+  ]
+}
+
+test "a followed team's swings are split into its own and its opponents'" {
+  tab = open_small_league()
+  tab.type("Follow", "Fleece")
+  expect net(tab)[0] == "+100.0"
+  expect tab.texts(css(".totals .bars small"))
+    == ["own +7.4 · opponents’ −2.7", "own +85.1 · opponents’ −4.7", "own +22.8 · opponents’ −7.9"]
+}
+
+test "the cursors follow the zoom, and a whole game's swings end in certainty" {
+  tab = open_small_league()
+  go(tab, "Game")
+  expect net(tab) == ["−56.7", "for Crown, whose chance went from 56.7% to 0.0%"]
+  expect tab.count(css(".track .loss")) == 3
+  go(tab, "Deal")
+  expect net(tab) == ["−92.5", "for Crown, whose chance went from 92.5% to 0.0%"]
+}
+
+test "a dragged cursor stays put through a zoom, until it's reset" {
+  tab = open_small_league()
+  tab.point_at("Cursor A", 29.0, 12.0)
+  tab.pointer_down()
+  tab.point_at(picture, x_of(tab, 33.0, 0.0, 43.0), 12.0)
+  tab.pointer_up()
+  tab.point_at("Cursor A", 5.0, 12.0)
+  expect tab.texts(css(".ends dd"))[0]
+    == "After Crown’s crib in deal 1 of Crown v Fleece, 5 Jan 2027"
+  go(tab, "Season")
+  go(tab, "Earlier")
+  expect net(tab)[0] == "−92.5" and tab.count(css(".parked")) == 2
+  tab.click("Reset cursors")
+  expect net(tab)[0] == "+54.7" and tab.count(css(".parked")) == 0
+}
+
+test "the keys put the cursors in different games, in either order" {
+  tab = open_small_league()
+  press(tab, "A", "right", times: 15)
+  press(tab, "B", "home")
+  press(tab, "B", "pageup")
+  press(tab, "B", "left")
+  expect net(tab)[0] == "+75.3"
+  expect tab.texts(css(".teams tbody td:nth-child(2)")) == ["12", "1", "2"]
+}
+
+test "cursors with nothing between them say so" {
+  tab = open_small_league()
+  press(tab, "B", "home")
+  press(tab, "B", "left")
+  expect tab.has_text(css(".totals"), "Nothing was counted")
+}
+
+test "following another team lets the cursors go" {
+  tab = open_small_league()
+  press(tab, "A", "end")
+  tab.type("Follow", "Woolpack")
+  expect net(tab) == ["+11.4", "for Woolpack, whose chance went from 43.3% to 54.7%"]
+}
