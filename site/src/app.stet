@@ -1,6 +1,7 @@
 import widgets/tooltips
 import ./books
 import ./chart { Chart }
+import ./feature { Feature }
 import ./toolbar { Toolbar }
 import ./totals { Totals }
 
@@ -12,11 +13,12 @@ view Page() {
         <p>{books.league.name}</p>
       </hgroup>
     </header>
-    <section class="table-top dark" aria-label="The trace">
+    <section id="trace" class="table-top dark" aria-label="The trace">
       <Toolbar/>
       <Chart/>
     </section>
     <div class="panels">
+      <Feature/>
       <Totals/>
     </div>
     <tooltips.Tooltips/>

@@ -1,5 +1,5 @@
 .ends { display: grid; grid-template-columns: auto 1fr; gap: .15rem .75rem; margin: 0 }
-.ends dt { color: var(--muted-foreground); font-weight: 400 }
+.ends dt { color: var(--muted-foreground); font-weight: 400; font-size: inherit }
 .ends dd { margin: 0 }
 
 .net { display: flex; align-items: center; gap: .9rem }
@@ -15,5 +15,3 @@
 .track::after { content: ""; position: absolute; inset: -2px auto -2px 50%; border-left: 1px solid var(--muted-foreground) }
 .track i { position: absolute; inset: 0 auto 0 50%; border-radius: 0 3px 3px 0; background: var(--kind); transition: width .2s }
 .track i.loss { inset: 0 50% 0 auto; border-radius: 3px 0 0 3px }
-
-.teams { max-height: 22rem }

@@ -103,8 +103,7 @@ view Teams() {
     data_table.column("net", "Swing"),
   ]
   live rows = books.teams.filter(team => has_played(team)).map(team => row_of(team))
-  live table =
-    data_table.table(@rows, row => row.team, @columns, default_sort: "-net", is_paged: false)
+  live table = data_table.table(@rows, row => row.team, @columns, default_sort: "-net")
 
   <data_table.Table table={@table} label="Swings by team" cards={false} class="teams">
     view cell(row, field) {
@@ -118,4 +117,5 @@ view Teams() {
       }
     }
   </data_table.Table>
+  if @table.page_count > 1 { <data_table.Footer table={@table}/> }
 }

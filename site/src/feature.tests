@@ -1,0 +1,56 @@
+import test_tabs { BrowserTab, css }
+import ./pages { caption, go, open_small_league, x_of }
+
+with test_tabs
+
+fn players(tab: BrowserTab) -> Text { tab.texts(css(".player > :not(i)")).join(" ") }
+
+fn holes(tab: BrowserTab, side: Str) -> List<Int> {
+  ["play", "hand", "crib"].map(kind => {
+    (tab.attribute(css(".passed.{side}.kind-{kind}"), "d") else "").bytes.count(c => c == 'M')
+  })
+}
+
+test "the league's greatest comeback is told first" {
+  tab = open_small_league()
+  expect tab.is_visible("The greatest comeback in view")
+  expect tab.texts(css(".report")) == [
+    "Fleece were down to 7.5%, at 2–24 in deal 1. It turned on Fleece’s hand of 16 in deal 2, "
+      + "a swing of 36.3 to Fleece. The losers’ costliest count was Crown’s hand of 2 in deal 2, "
+      + "which lost them 19.6.",
+  ]
+  expect players(tab) == "Crown 26 0.0% Fleece 31 100.0%"
+  expect holes(tab, "home") == [4, 14, 8] and holes(tab, "away") == [5, 18, 8]
+  go(tab, "Zoom to this game")
+  expect caption(tab)[0] == "Crown v Fleece" and tab.is_visible("How it went")
+}
+
+test "points after the finish are struck out, and stay out of the score" {
+  tab = open_small_league()
+  go(tab, "Game")
+  go(tab, "Earlier")
+  go(tab, "Earlier")
+  expect players(tab) == "Fleece 31 100.0% Crown 19 0.0%"
+  expect tab.texts(css(".deals del")) == ["16", "24", "20"]
+  expect tab.texts(css(".deals tbody tr:has(del) .points > span")) == ["4", "1216", "5", "24", "20"]
+  expect tab.texts(css(".deals td:nth-child(n+4)")) == ["15–14", "−36.5", "31–19", "+79.8"]
+}
+
+test "an unfinished game has no certain winner" {
+  tab = open_small_league()
+  tab.type("Follow", "Woolpack")
+  expect players(tab) == "Woolpack 24 54.7% Crown 24 45.3%"
+  expect tab.has_text(css(".report"), "isn’t finished")
+}
+
+test "the pegs follow the pointer, and the deal that's open" {
+  tab = open_small_league()
+  tab.point_at(css("#chart > svg"), x_of(tab, 31.5, 0.0, 43.0), 200.0)
+  expect players(tab) == "Crown 16 84.6% Fleece 2 15.4%"
+  expect holes(tab, "home") == [4, 12, 0]
+  expect tab.attribute(css(".peg.home"), "cx") == "165"
+  go(tab, "Zoom to deal 1")
+  tab.hover(css("h1"))
+  expect caption(tab)[0] == "Crown v Fleece, deal 1"
+  expect players(tab) == "Crown 24 92.5% Fleece 2 7.5%"
+}
