@@ -44,13 +44,13 @@ h2, h3 { font-family: var(--font-heading) }
   background: var(--baize);
   color: var(--chalk);
   border-radius: 14px;
+  scroll-margin: .75rem;
   box-shadow: 0 0 0 1px #0003, 0 10px 30px -12px #0b2018aa;
 }
 
 .panels { display: grid; grid-template-columns: repeat(auto-fit, minmax(min(100%, 30rem), 1fr)); gap: 1.25rem }
 
 .panel {
-  --background: var(--card);
   display: grid;
   grid-template-columns: minmax(0, 1fr);
   align-content: start;
@@ -63,3 +63,4 @@ h2, h3 { font-family: var(--font-heading) }
 
 .panel > header { display: flex; flex-wrap: wrap; align-items: center; justify-content: space-between; gap: .25rem 1rem; min-height: 2rem }
 .panel h2 { font-size: 1.35rem }
+.panel tr { --row-background: var(--card) }

@@ -2,6 +2,7 @@ import widgets/tooltips
 import ./books
 import ./chart { Chart }
 import ./feature { Feature }
+import ./shelf { Shelf }
 import ./toolbar { Toolbar }
 import ./totals { Totals }
 
@@ -21,6 +22,7 @@ view Page() {
       <Feature/>
       <Totals/>
     </div>
+    <Shelf/>
     <tooltips.Tooltips/>
   </main>
 }

@@ -7,6 +7,7 @@ import ./frame { Scale, picture_height }
 import ./chart_key { Key }
 import ./labels { Labels }
 import ./layers { Axis, Shapes }
+import ./overview { Overview }
 import ./reading
 import ./readout { Highlight, Readout }
 import ./toolbar
@@ -90,6 +91,7 @@ pub view Chart() {
     <Cursors scale={@scale}/>
     if @pointed is some(position) { <Readout position={position} scale={@scale}/> }
   </div>
+  <Overview/>
   <div class="zoom">
     <Key/>
     <buttons.Buttons

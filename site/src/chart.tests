@@ -93,8 +93,8 @@ test "following a team turns its away games over, and keeps the open game" {
 
 test "from afar, each finished game has a dot in the colour of the count that turned it" {
   tab = open_small_league()
-  expect tab.count(css(".turn")) == 2 and tab.count(css(".turn.kind-hand")) == 2
-  dot = tab.bounding_boxes(css(".turn"))[1]
+  expect tab.count(css("circle.turn")) == 2 and tab.count(css("circle.turn.kind-hand")) == 2
+  dot = tab.bounding_boxes(css("circle.turn"))[1]
   left = tab.bounding_box(picture).x
   expect (dot.x + dot.width / 2.0 - left - x_of(tab, 36.5, 0.0, 43.0)).abs() < 1.0
 }
@@ -133,4 +133,15 @@ test "the pointer reads out the count that it's on, or the game between counts" 
     == ["Crown 26–31 Fleece", "5 Jan 2027", "Fleece won from 7.5%"]
   tab.hover(css("h1"))
   expect tab.count(css(".readout")) == 0
+}
+
+test "a press on the overview moves the view there, and letting go stops it following" {
+  tab = open_small_league()
+  go(tab, "Game")
+  width = tab.bounding_box(css(".overview")).width
+  tab.point_at(css(".overview"), width * 18.0 / 43.0, 10.0)
+  tab.pointer_down()
+  tab.pointer_up()
+  tab.point_at(css(".overview"), 5.0, 10.0)
+  expect caption(tab)[0] == "Woolpack v Crown"
 }

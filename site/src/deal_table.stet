@@ -4,7 +4,6 @@ import extra/data_table
 import ./account { account_of }
 import ./game { Side, counts_in_a_deal }
 import ./reading
-import ./sight { Sight }
 import ./story { Story }
 import ./trace { Span }
 import ./words
@@ -23,8 +22,7 @@ fn rows_of(span: Span) -> List<DealRow> {
 }
 
 fn open_deal(span: Span, number: Int) {
-  reading.go_to(Sight.at(reading.trace, :deal, span.start + (number - 1) * counts_in_a_deal))
-  Window.scroll_into_view("trace")
+  reading.open(:deal, span.start + (number - 1) * counts_in_a_deal)
 }
 
 pub view DealTable(span: Span) {

@@ -6,10 +6,10 @@ import ./deal_table { DealTable }
 import ./game { Side }
 import ./reading
 import ./report
-import ./sight { Sight, heart_of }
 import ./words
 
-live span = reading.trace.spans[reading.sight.featured(reading.trace)]
+live index = reading.sight.featured(reading.trace)
+live span = reading.trace.spans[@index]
 
 // The board follows the pointer, or else the later cursor, while that's within the game.
 live counted: Size = if chart.pointed is some(position)
@@ -27,11 +27,6 @@ live heading = if reading.sight.chosen() is none and @span.story.verdict() is no
   "How it went"
 }
 
-fn open_game() {
-  reading.go_to(Sight.at(reading.trace, :game, heart_of(@span)))
-  Window.scroll_into_view("trace")
-}
-
 pub view Feature() {
   story = @span.story
 
@@ -40,7 +35,7 @@ pub view Feature() {
       <h2 id="feature">{@heading}</h2>
       <div class="row">
         if reading.sight.level != :game {
-          <button class="small" on.click={open_game()}>"Zoom to this game"</button>
+          <button class="small" on.click={reading.open_game(@index)}>"Zoom to this game"</button>
         }
       </div>
     </header>

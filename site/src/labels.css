@@ -12,3 +12,6 @@ text.season { font-family: var(--font-heading); font-size: 15px; fill: var(--cha
 .swing { font-size: 15px; font-weight: 700 }
 
 .turn { fill: var(--kind); stroke: var(--baize); stroke-width: 2 }
+
+.flag circle { fill: none; stroke: #fff; stroke-width: 2 }
+.flag text { font-size: 13px; font-weight: 700; fill: var(--chalk) }

@@ -10,6 +10,9 @@ import ./words
 // A generous guess at a letter's width, since nothing is measured.
 const letter_pixels = 7.5
 
+// The room that's kept for the words at each end of the axis.
+const end_label_pixels = 200.0
+
 // With this many pixels for a count, there's room for its points.
 const step_for_points = 16.0
 
@@ -49,7 +52,32 @@ pub view Labels(scale: Scale) {
     (top, bottom) = words.ends(reading.viewpoint)
     <text class="end" x={margin + 8.0} y={trace_top - 10.0}>"▲ {top}"</text>
     <text class="end" x={margin + 8.0} y={trace_bottom + 20.0}>"▼ {bottom}"</text>
+    <Flag scale={scale}/>
   }
+}
+
+// From afar, the greatest comeback in view is flagged at its lowest ebb.
+view Flag(scale: Scale) {
+  (from, to) = reading.sight.edges()
+  best = reading.trace.comebacks(reading.trace.indexes_between(from, to)).first() else return
+  span = reading.trace.spans[best.index]
+  verdict = span.story.verdict() else return
+  x = scale.x(span.start + verdict.low_point)
+
+  if x < margin or x > scale.pixels - margin { return }
+
+  y = y_of(span.story.chance(span.top, verdict.low_point))
+  row = row_of(verdict.winner.other(), span)
+  label = words.outcome(span.story)
+  half = F64(label.char_count()) * letter_pixels / 2.0
+  (leftmost, rightmost) = (end_label_pixels + half, scale.pixels - margin - half)
+
+  <g class="flag">
+    <circle cx={x} cy={y} r="7"/>
+    if leftmost <= rightmost {
+      <text x={x.clamp(leftmost, rightmost)} y={row}>{label}</text>
+    }
+  </g>
 }
 
 view Season(index: Size, scale: Scale) {

@@ -32,6 +32,14 @@ pub fn go_to(next: Sight) {
   if not Window.matches_media("(prefers-reduced-motion: reduce)") { glide(start) }
 }
 
+// This is for the lists below the trace, so it also scrolls up to it.
+pub fn open(level: Level, position: Int) {
+  go_to(Sight.at(@trace, level, position))
+  Window.scroll_to("trace")
+}
+
+pub fn open_game(index: Size) { open(:game, heart_of(@trace.spans[index])) }
+
 action glide(start: Frame) {
   restart if running
 

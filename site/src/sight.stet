@@ -46,13 +46,14 @@ pub fn season_bounds(trace: Trace, index: Size) -> (Int, Int) {
   (trace.spans[first].start, trace.spans[last].end())
 }
 
-// Shows as much of a frame as is on the trace, and names the level that it's most like.
+// Shows as much of a frame as is on the trace. A change of width takes the level that it's most
+// like.
 pub fn Sight.reframed(self, trace: Trace, wanted: Frame) -> Sight {
   length = F64(trace.length())
   width = wanted.width().clamp(F64(counts_in_a_deal), length)
   from = (wanted.middle() - width / 2.0).clamp(0.0, length - width)
   frame = Frame { from, to: from + width }
-  level = level_like(trace, frame)
+  level = if (width - @frame.width()).abs() < 1e-6 { @level } else { level_like(trace, frame) }
   anchor = if level is :game | :deal { some(nearest_step(frame.middle() - 0.5)) } else { @anchor }
   Sight { frame, level, anchor }
 }

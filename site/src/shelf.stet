@@ -1,0 +1,31 @@
+// The lists under the trace.
+import widgets/tabs
+import ./comebacks { Comebacks }
+import ./results { Results }
+
+table Topic | title: Str {
+  comebacks | "Great comebacks"
+  results   | "Every game"
+}
+
+pub view Shelf() {
+  var topic = Topic.comebacks
+
+  <section class="panel">
+    <tabs.Tabs
+      id="shelf"
+      aria-label="Lists"
+      items={Topic.all}
+      selected={@topic}
+      on.select={@topic = value}
+    >
+      view label(tab) { "{tab.title}" }
+    </tabs.Tabs>
+    <tabs.Panel id="shelf">
+      match @topic {
+        :comebacks => <Comebacks/>
+        :results => <Results/>
+      }
+    </tabs.Panel>
+  </section>
+}

@@ -1,0 +1,40 @@
+import test_tabs { BrowserTab, css }
+import ./pages { caption, go, open_small_league }
+
+with test_tabs
+
+fn results(tab: BrowserTab) -> List<Text> {
+  tab.texts(css(".results tbody td")).chunks(7).map(row => row.join(" | "))
+}
+
+test "the comebacks are ranked, and each opens its game" {
+  tab = open_small_league()
+  expect tab.texts(css(".comebacks .odds b")) == ["7.5%", "20.2%"]
+  expect tab.texts(css(".comebacks .how")) == [
+    "5 Jan 2027 · turned on Fleece’s hand of 16",
+    "3 Nov 2026 · turned on Fleece’s hand of 16 (12 needed)",
+  ]
+
+  // The away side won the first, so its line climbs from 34.5% to 70.8% where it turned.
+  expect tab.attribute(css(".comebacks li:first-child .turn"), "d") == "M189.6 43.3L212.8 21.5"
+  tab.click(css(".comebacks li:last-child button"))
+  expect caption(tab)[0] == "Fleece v Crown"
+}
+
+test "a team with no finished game has no comebacks" {
+  tab = open_small_league()
+  tab.type("Follow", "Woolpack")
+  expect tab.is_visible("No game has been finished yet.")
+}
+
+test "every game is listed, latest first, and opens from its date" {
+  tab = open_small_league()
+  tab.click("Every game")
+  expect results(tab) == [
+    "5 Jan 2027 | Spring | Crown | Fleece | 26–31 | 7.5% | Fleece’s hand of 16",
+    "10 Nov 2026 | Winter | Woolpack | Crown | 24–24 |  | Not finished",
+    "3 Nov 2026 | Winter | Fleece | Crown | 31–19 | 20.2% | Fleece’s hand of 16 (12 needed)",
+  ]
+  go(tab, "Zoom to Woolpack v Crown, 10 Nov 2026")
+  expect caption(tab)[0] == "Woolpack v Crown"
+}
