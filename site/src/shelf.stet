@@ -1,11 +1,13 @@
 // The lists under the trace.
 import widgets/tabs
 import ./comebacks { Comebacks }
+import ./method { Method }
 import ./results { Results }
 
 table Topic | title: Str {
   comebacks | "Great comebacks"
   results   | "Every game"
+  method    | "How it’s worked out"
 }
 
 pub view Shelf() {
@@ -25,6 +27,7 @@ pub view Shelf() {
       match @topic {
         :comebacks => <Comebacks/>
         :results => <Results/>
+        :method => <Method/>
       }
     </tabs.Panel>
   </section>

@@ -38,3 +38,20 @@ test "every game is listed, latest first, and opens from its date" {
   go(tab, "Zoom to Woolpack v Crown, 10 Nov 2026")
   expect caption(tab)[0] == "Woolpack v Crown"
 }
+
+test "the records that the chances come from leave out each winning count and all after it" {
+  tab = open_small_league()
+  tab.click("How it’s worked out")
+  expect tab.texts(css(".records figcaption small")) == [
+    "1.2 on average, from 6 counts",
+    "3.3 on average, from 6 counts",
+    "4.0 on average, from 5 counts",
+    "12.8 on average, from 5 counts",
+    "6.0 on average, from 4 counts",
+  ]
+
+  // There were two cribs of 4 and two of 8, and no others.
+  heights =
+    tab.bounding_boxes(css(".records .kind-crib i")).map(bar => bar.height).filter(it => it > 0.0)
+  expect heights.size == 2 and heights[0] == heights[1]
+}
