@@ -1,0 +1,173 @@
+// A game's scoresheet as it's being typed, and the checks that make it a game.
+import time
+import unicode
+import ./game { Deal, Game, Part, Points, Side, Target, counts_in_a_deal, part_at }
+import ./league { League }
+import ./race { Race }
+import ./words
+
+const usual_target = 121
+
+// `cells` has a text for each Part.
+pub data Row {
+  cells: List<Text> = List.filled(counts_in_a_deal, ""),
+  dealer_pegged_first: Bool = false,
+}
+
+pub data Sheet {
+  season: Text,
+  date: time.Date?,
+  home: Text = "",
+  away: Text = "",
+  target: Text,
+  first_dealer: Side = :home,
+  rows: List<Row> = [],
+}
+
+pub type Field = season | date | home | away | target | cell(deal: Int, part: Part)
+pub data Problem { field: Field, message: Text }
+
+// A new sheet carries on with the season and the target of the game that was last added.
+pub fn Sheet.blank(league: League, today: time.Date?) -> Sheet {
+  last = league.games.last()
+  season = last.map(game => copy game.season) else today.map(date => "{date.year}") else ""
+  Sheet { season, date: today, target: "{last?.target else usual_target}" }
+}
+
+pub fn Sheet.of(game: Game) -> Sheet {
+  Sheet {
+    season: game.season,
+    date: game.date,
+    home: game.home,
+    away: game.away,
+    target: "{game.target}",
+    first_dealer: game.first_dealer,
+    rows: game.deals.map(deal => Row {
+      cells: Part.all.map(part => deal.points(part).map(points => "{points}") else ""),
+      dealer_pegged_first: deal.dealer_pegged_first,
+    }),
+  }
+}
+
+pub fn Row.is_blank(self) -> Bool { @cells.all(cell => cell.is_blank()) }
+
+// Returns none for a cell that's blank or wrong.
+pub fn Row.points(self, part: Part) -> Points? {
+  points = try Points.of(try @cells[Int(part)].trim().parse_digits(10))
+  if part.kind != :play and points is 19 | 25..=27 | 30..=60 { none } else { points }
+}
+
+pub fn Row.mistake(self, part: Part) -> Str? {
+  cell = @cells[Int(part)].trim()
+  if cell.is_empty() or @points(part) is not none { return none }
+  if cell.parse_digits(10) is none { return "Write the points as a whole number." }
+  if part.kind == :play { return "Nobody pegs more than 60 in one play." }
+  if cell == "19" {
+    return "No five cards score 19. For a hand with nothing in it, write 0."
+  }
+
+  "A hand or a crib can score up to 24, or else 28 or 29."
+}
+
+fn Row.deal(self) -> Deal {
+  Deal {
+    pone_play: @points(:pone_play),
+    dealer_play: @points(:dealer_play),
+    pone_hand: @points(:pone_hand),
+    dealer_hand: @points(:dealer_hand),
+    crib: @points(:crib),
+    dealer_pegged_first: @dealer_pegged_first,
+  }
+}
+
+fn Sheet.goal(self) -> Target? { Target.of(try @target.trim().parse_digits(10)) }
+
+// The game so far, with stand-ins for whatever is still missing from the top of the sheet.
+pub fn Sheet.so_far(self) -> Game {
+  written = @rows.find_last_where(row => not row.is_blank()).map(last => last + 1) else 0
+  Game {
+    season: @season,
+    date: @date else time.date(Moment.checked_from_ms(0) else panic("that's in range")),
+    home: if @home.is_blank() { "Home" } else { tidy(@home) },
+    away: if @away.is_blank() { "Away" } else { tidy(@away) },
+    target: @goal() else usual_target,
+    first_dealer: @first_dealer,
+    deals: @rows[..written].map(row => row.deal()),
+  }
+}
+
+// Checks the sheet. A team or a season is spelled as it is in `others`, if it's there.
+pub fn Sheet.finish(self, others: [Game]) -> Game {
+  teams = others.flat_map(game => [game.home, game.away])
+  (home, away) = (spelled(@home, teams), spelled(@away, teams))
+  season = spelled(@season, others.map(game => game.season))
+  if home.is_empty() {
+    fail Problem { field: :home, message: "Name the home side." }
+  }
+
+  if away.is_empty() {
+    fail Problem { field: :away, message: "Name the away side." }
+  }
+
+  if unicode.name_key(home) == unicode.name_key(away) {
+    fail Problem { field: :away, message: "A side can’t play itself." }
+  }
+
+  if @date is none {
+    fail Problem { field: :date, message: "Give the date of the game." }
+  }
+
+  if season.is_empty() { fail Problem { field: :season, message: "Name the season." } }
+  if @goal() is none {
+    fail Problem {
+      field: :target,
+      message: "The target has to be from 1 to 361. It’s usually 121.",
+    }
+  }
+
+  @check_cells()
+  Game { ..@so_far(), season, home, away }
+}
+
+fn Sheet.check_cells(self) {
+  for deal, row in @rows {
+    for part in Part.all {
+      if row.mistake(part) is some(mistake) { fail cell_problem(deal, part, mistake) }
+    }
+  }
+
+  // Counting stops at a blank, so in an unfinished game one would hide all the points after it.
+  game = @so_far()
+  race = Race(game.counts(), game.target)
+  written = @rows.sum(row => row.cells.count(cell => not cell.is_blank()))
+  counted = race.counts.size
+  if race.winner() is none and (counted < written or written == 0) {
+    deal = counted / counts_in_a_deal
+    part = part_at(counted % counts_in_a_deal, @rows.get(deal)?.dealer_pegged_first else false)
+    fail cell_problem(deal, part, "This is blank. If nothing was scored, write 0.")
+  }
+}
+
+fn cell_problem(deal: Int, part: Part, advice: Str) -> Problem {
+  Problem {
+    field: :cell(deal, part),
+    message: "Deal {deal + 1}, {words.part_title(part).lower_ascii()}: {advice}",
+  }
+}
+
+fn tidy(name: Str) -> Text {
+  unicode.trim(name).split(' ').list().filter(word => word != "").join(" ")
+}
+
+fn spelled(typed: Str, known: [Text]) -> Text {
+  key = unicode.name_key(tidy(typed))
+  Set.of(known).keys().first_where(name => unicode.name_key(name) == key) else tidy(typed)
+}
+
+// Whether the game ends in this deal's play with both sides pegging, so that the order matters.
+pub fn order_matters(race: Race, game: Game, deal: Size) -> Bool {
+  first = deal * counts_in_a_deal
+  plays = [game.count_at(first), game.count_at(first + 1)].filter_map(count => count)
+  ends_in_play = race.winner() is not none and first < race.counts.size <= first + 2
+  ends_in_play and plays.count(play => play.points > 0) == 2
+}

@@ -1,0 +1,80 @@
+import ./examples { close_game, day, deal, game_of }
+import ./sample { sample_league }
+
+fn sheet_with(rows: [Str]) -> Sheet {
+  Sheet {
+    ..Sheet.of(close_game()),
+    rows: rows.map(row => Row { cells: row.split(',').list().map(cell => "{cell}") }),
+  }
+}
+
+fn complaint(sheet: Sheet) -> Text {
+  _ = sheet.finish([]) catch problem { return problem.message }
+  ""
+}
+
+test "every sample game comes back from its sheet unchanged" {
+  for game in sample_league.games { expect Sheet.of(game).finish([]) == game }
+}
+
+test "scores that can't be made are refused" {
+  for bad in ["19", "25", "26", "27", "30", "-1", "2.5", "ten", "99999999999999999999"] {
+    expect sheet_with(["1,2,{bad},4,5"]).finish([]) fails Problem {
+      field: :cell(0, :pone_hand),
+      ..,
+    }
+  }
+
+  expect complaint(sheet_with(["19,25,28, 29 ,0"])) == ""
+  expect complaint(sheet_with(["61,2,3,4,5"]))
+    == "Deal 1, non-dealer’s play: Nobody pegs more than 60 in one play."
+}
+
+test "a blank is fine at the end or after the finish, but not in the middle" {
+  expect complaint(sheet_with(["1,2,3,,", ",,,,"])) == ""
+  expect complaint(sheet_with(["1,2,3,29,", ",,,,", ",,8,,"])) == ""
+  expect sheet_with(["1,2,3,,5"]).finish([]) fails Problem { field: :cell(0, :dealer_hand), .. }
+  expect sheet_with(["1,2,3,4,5", ",,,,", "1,,,,"]).finish([]) fails Problem {
+    field: :cell(1, :pone_play),
+    ..,
+  }
+
+  expect sheet_with([]).finish([]) fails Problem { field: :cell(0, :pone_play), .. }
+}
+
+test "the top of the sheet has to be filled in" {
+  sheet = Sheet.of(close_game())
+  expect complaint(Sheet { ..sheet, home: " " }) == "Name the home side."
+  expect complaint(Sheet { ..sheet, away: "" }) == "Name the away side."
+  expect complaint(Sheet { ..sheet, away: "FLEECE " }) == "A side can’t play itself."
+  expect complaint(Sheet { ..sheet, date: none }) == "Give the date of the game."
+  expect complaint(Sheet { ..sheet, season: "" }) == "Name the season."
+  expect Sheet { ..sheet, target: each("0", "362", "") }.finish([]) fails Problem {
+    field: :target,
+    ..,
+  }
+}
+
+test "names take the spelling that the league already has" {
+  sheet = Sheet { ..Sheet.of(close_game()), home: " crown", away: " Red  Lion ", season: "WINTER" }
+  game = sheet.finish([close_game()])
+  expect [game.home, game.away, game.season] == ["Crown", "Red Lion", "Winter"]
+}
+
+test "a new sheet carries on from the last game" {
+  today = day("2027-01-09")
+  expect Sheet.blank(League { name: "", games: [close_game()] }, today)
+    == Sheet { season: "Winter", date: today, target: "31" }
+  expect Sheet.blank(League { name: "" }, today)
+    == Sheet { season: "2027", date: today, target: "121" }
+}
+
+fn asks(points: [Points]) -> Bool {
+  game = game_of([deal(points)], target: 5)
+  order_matters(Race(game.counts(), 5), game, 0)
+}
+
+test "the order of pegging is asked only when both peg and the play ends the game" {
+  expect asks([5, 6]) and asks([5, 1]) and asks([1, 5])
+  expect not (asks([5, 0]) or asks([0, 5]) or asks([5]) or asks([4, 4]) or asks([4, 4, 2]))
+}
