@@ -64,3 +64,6 @@ h2, h3 { font-family: var(--font-heading) }
 .panel > header { display: flex; flex-wrap: wrap; align-items: center; justify-content: space-between; gap: .25rem 1rem; min-height: 2rem }
 .panel h2 { font-size: 1.35rem }
 .panel tr { --row-background: var(--card) }
+
+.no-games { display: grid; justify-items: center; gap: .75rem; padding: 5rem 1.5rem; text-align: center }
+.no-games h2 { font-size: 1.75rem }

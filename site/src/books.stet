@@ -1,18 +1,75 @@
-// The league that the page is showing, and all that's worked out from it.
+// The league that's saved in this browser, and all that's worked out from it.
 import json { Json }
 import storage
+import extra/undo
+import ./game { Game }
 import ./league { League }
 import ./reading
 import ./records { Records }
 import ./sample { sample_league }
 import ./trace { stories_of }
 
-// The sample stands in until a league has been saved.
-data Saved is Json { league: League? = none }
+const undo_steps = 30
 
-live saved = storage.slot("league", Saved {}, on.outside_change: reading.start_over())
+// The sample stands in until a league has been saved. It's still the sample after it's been edited.
+data Saved is Json { league: League? = none, is_sample: Bool = false }
+
+fn Saved.opened(self) -> Saved {
+  if @league is none { Saved { league: sample_league, is_sample: true } } else { self }
+}
+
+live saved = storage.slot("league", Saved {}, on.outside_change: forget_history())
+var history = undo.History<Saved>.new(undo_steps)
 
 pub live league = @saved.value.league else sample_league
+pub live is_sample = @saved.value.league is none or @saved.value.is_sample
+pub live has_failed = @saved.has_failed
+pub live can_undo = @history.can_undo()
+pub live can_redo = @history.can_redo()
+
 pub live teams = @league.teams()
 pub live records = Records(@league.games)
 pub live stories = stories_of(@league, @records)
+
+// After another tab's change, an undo would erase its work.
+fn forget_history() {
+  @history.clear()
+  reading.start_over()
+}
+
+// Returns whether the game took the place of `original`.
+pub fn put(game: Game, original: Game?) -> Bool {
+  remember()
+  @saved.change(it => {
+    it = it.opened()
+    if edit it.league is some(league) { league.put(game, original) } else { false }
+  })
+}
+
+pub fn remove(game: Game) {
+  remember()
+  @saved.change(it => {
+    it = it.opened()
+    if edit it.league is some(league) { league.remove(game) }
+  })
+}
+
+fn remember() {
+  @saved.read_again()
+  @history.record(copy @saved.value)
+  reading.start_over()
+}
+
+pub fn undo_change() {
+  @saved.read_again()
+  var value = copy @saved.value
+  if @history.undo(edit value) { @saved.set(value) }
+  reading.start_over()
+}
+
+pub fn redo_change() {
+  @saved.read_again()
+  var value = copy @saved.value
+  if @history.redo(edit value) { @saved.set(value) }
+  reading.start_over()
+}

@@ -3,6 +3,7 @@ import ./board { Board }
 import ./chart
 import ./cursors
 import ./deal_table { DealTable }
+import ./editor
 import ./game { Side }
 import ./reading
 import ./report
@@ -37,6 +38,7 @@ pub view Feature() {
         if reading.sight.level != :game {
           <button class="small" on.click={reading.open_game(@index)}>"Zoom to this game"</button>
         }
+        <button class="small" on.click={editor.correct(story.game)}>"Edit scores"</button>
       </div>
     </header>
     <p class="report">{report.sentences(story).join(" ")}</p>

@@ -67,6 +67,12 @@ fn sight_of(game: Game, level: Level) -> Sight? {
   Sight.at(@trace, level, heart_of(span))
 }
 
+// Goes straight to a game, leaving the team that's followed if it didn't play.
+pub fn show(game: Game) {
+  if @viewpoint.side_in(game) is none { @followed_team = "" }
+  if sight_of(game, :game) is some(found) { jump_to(found) }
+}
+
 // An empty name follows the whole league. A game that's open stays open, if the team played in it.
 pub fn follow(name: Str) {
   level = @sight.level

@@ -49,6 +49,19 @@ pub fn Sheet.of(game: Game) -> Sheet {
   }
 }
 
+pub fn Sheet.without_room(self) -> Sheet {
+  written = @rows.find_last_where(row => not row.is_blank()).map(last => last + 1) else 0
+  Sheet { ..self, rows: @rows[..written] }
+}
+
+// Adds a blank row to type in, if the last one has been begun and the game isn't over.
+pub fn Sheet.with_room(self) -> Sheet {
+  game = @so_far()
+  is_over = Race(game.counts(), game.target).winner() is not none
+  has_room = @rows.last()?.is_blank() else false
+  if is_over or has_room { self } else { Sheet { ..self, rows: @rows + [Row {}] } }
+}
+
 pub fn Row.is_blank(self) -> Bool { @cells.all(cell => cell.is_blank()) }
 
 // Returns none for a cell that's blank or wrong.
@@ -84,7 +97,6 @@ fn Sheet.goal(self) -> Target? { Target.of(try @target.trim().parse_digits(10)) 
 
 // The game so far, with stand-ins for whatever is still missing from the top of the sheet.
 pub fn Sheet.so_far(self) -> Game {
-  written = @rows.find_last_where(row => not row.is_blank()).map(last => last + 1) else 0
   Game {
     season: @season,
     date: @date else time.date(Moment.checked_from_ms(0) else panic("that's in range")),
@@ -92,7 +104,7 @@ pub fn Sheet.so_far(self) -> Game {
     away: if @away.is_blank() { "Away" } else { tidy(@away) },
     target: @goal() else usual_target,
     first_dealer: @first_dealer,
-    deals: @rows[..written].map(row => row.deal()),
+    deals: @without_room().rows.map(row => row.deal()),
   }
 }
 
@@ -127,6 +139,11 @@ pub fn Sheet.finish(self, others: [Game]) -> Game {
 
   @check_cells()
   Game { ..@so_far(), season, home, away }
+}
+
+pub fn Sheet.problem(self) -> Problem? {
+  _ = @finish([]) catch found { return found }
+  none
 }
 
 fn Sheet.check_cells(self) {

@@ -8,10 +8,7 @@ fn sheet_with(rows: [Str]) -> Sheet {
   }
 }
 
-fn complaint(sheet: Sheet) -> Text {
-  _ = sheet.finish([]) catch problem { return problem.message }
-  ""
-}
+fn complaint(sheet: Sheet) -> Text { sheet.problem()?.message else "" }
 
 test "every sample game comes back from its sheet unchanged" {
   for game in sample_league.games { expect Sheet.of(game).finish([]) == game }

@@ -1,0 +1,157 @@
+// The dialog in which the secretary enters a game, or corrects one.
+import locale
+import router
+import text_search
+import widgets/combobox { Combobox }
+import widgets/dialog
+import widgets/toasts
+import ./books
+import ./game { Game, Side }
+import ./reading
+import ./scoresheet { Scoresheet, field_id }
+import ./sheet { Sheet }
+import ./words
+
+// `original` is none for a new game.
+data Job { original: Game?, sheet: Sheet }
+
+var job: Job? = none
+
+pub fn enter_game() {
+  today = locale.local_date(Clock.now())
+  @job = Job { original: none, sheet: Sheet.blank(books.league, today) }
+}
+
+pub fn correct(game: Game) { @job = Job { original: game, sheet: Sheet.of(game) } }
+
+pub view Editor() {
+  if @job is some(open) { <Form original={open.original} start={open.sheet}/> }
+}
+
+view Form(original: Game?, start: Sheet) {
+  var sheet = start.with_room()
+  var was_refused = false
+
+  live title = if original is none { "Enter a game" } else { "Correct a game" }
+  live is_changed = @sheet.without_room() != start.without_room()
+  live others = books.league.games.filter(game => original != game)
+  live problem = if @was_refused { @sheet.problem() } else { none }
+
+  task guard_unsaved_work {
+    run while @is_changed
+
+    await router.ask_before_leaving("Leave without saving this game?")
+  }
+
+  fn save() {
+    game = @sheet.finish(@others) catch refusal {
+      @was_refused = true
+      return Window.focus(field_id(refusal.field))
+    }
+
+    @job = none
+    was_replaced = books.put(game, original)
+    reading.show(game)
+    if original is not none and not was_replaced {
+      toasts.show(
+        "Another tab had changed that game, so this was added beside it.",
+        kind: :warning,
+        duration: 0s,
+      )
+    } else if not books.has_failed {
+      toasts.show("Saved {words.fixture(game)}.", kind: :success)
+    }
+  }
+
+  fn delete(game: Game) {
+    @job = none
+    books.remove(game)
+    toasts.show("Deleted {words.fixture(game)}. Undo brings it back.")
+  }
+
+  action close() {
+    skip if running
+
+    if not @is_changed
+        or await dialog.confirm(
+          "Discard what you’ve typed?",
+          accept: "Discard",
+          decline: "Keep typing",
+          is_destructive: true,
+        ) {
+      @job = none
+    }
+  }
+
+  <dialog.AlertDialog class="editor" aria-label={@title} on.close={close()}>
+    <form novalidate on.submit={save()}>
+      <h2>{@title}</h2>
+      if books.is_sample and original is none {
+        <p class="muted">
+          "This will go into the made-up sample. For real games, start your own league first."
+        </p>
+      }
+      <Heading sheet={edit @sheet}/>
+      <Scoresheet sheet={edit @sheet}/>
+      <footer>
+        if @problem is some(found) { <p class="problem danger" role="alert">{found.message}</p> }
+        if original is some(game) {
+          <button type="button" class="ghost danger delete" on.click={delete(game)}>
+            "Delete game"
+          </button>
+        }
+        <button type="button" on.click={close()}>"Cancel"</button>
+        <button class="primary">"Save game"</button>
+      </footer>
+    </form>
+  </dialog.AlertDialog>
+}
+
+view Heading(edit sheet: Sheet) {
+  live names = @sheet.so_far()
+
+  // Enter would send the form, long before the sheet is ready.
+  <div class="heading" on.keydown.enter.prevent={}>
+    <NameField id="sheet-home" label="Home side" text={edit @sheet.home} known={books.teams}/>
+    <NameField id="sheet-away" label="Away side" text={edit @sheet.away} known={books.teams}/>
+    <label>
+      "First dealer"
+      <select value={edit @sheet.first_dealer}>
+        for side in Side.all { <option value={side.name}>{@names.name(side)}</option> }
+      </select>
+    </label>
+    <label>"Date" <input id="sheet-date" type="date" value={edit @sheet.date}/></label>
+    <NameField
+      id="sheet-season"
+      label="Season"
+      text={edit @sheet.season}
+      known={books.league.seasons()}
+    />
+    <label>
+      "Target"
+      <input
+        id="sheet-target"
+        inputmode="numeric"
+        value={edit @sheet.target}
+        on.change={@sheet = @sheet.with_room()}
+      />
+    </label>
+  </div>
+}
+
+view NameField(id: HtmlName, label: Str, edit text: Text, known: [Text]) {
+  live matches = known.filter(name => name != @text and text_search.contains(name, @text))
+
+  <label>
+    {label}
+    <Combobox
+      id={id}
+      text={@text}
+      options={@matches}
+      on.input={@text = value}
+      on.pick={@text = value}
+    >
+      view row(name) { "{name}" }
+    </Combobox>
+  </label>
+}

@@ -1,0 +1,173 @@
+import test_tabs { BrowserTab, css, open_tab, role, wait }
+import ./league { League }
+import ./pages { caption, go, open_league, open_small_league }
+
+with test_tabs
+
+const parts: List<Text> = [
+  "non-dealer’s play", "dealer’s play", "non-dealer’s hand", "dealer’s hand", "crib",
+]
+
+fn begin_game(tab: BrowserTab, target: Str = "31") {
+  tab.click("Enter a game")
+  tab.type("Home side", "Swan")
+  tab.type("Away side", "crown")
+  tab.press("tab")
+  tab.type("Date", "2027-01-12")
+  tab.type("Target", target)
+}
+
+fn type_deal(tab: BrowserTab, number: Int, points: [Int]) {
+  for turn, worth in points { tab.type("Deal {number}, {parts[turn]}", "{worth}") }
+}
+
+fn standing(tab: BrowserTab) -> Text { tab.texts(css(".standing")).join("") }
+
+fn players(tab: BrowserTab) -> Text { tab.texts(css(".player > :not(i)")).join(" ") }
+
+fn game_count(tab: BrowserTab) -> Text {
+  go(tab, "League")
+  caption(tab)[1].cut(' ').0
+}
+
+test "a game is entered, ends at its target, and is there after a reload" {
+  tab = open_small_league()
+  tab.type("Follow", "Woolpack")
+  begin_game(tab)
+  type_deal(tab, 1, [2, 3, 12, 8, 4])
+  expect standing(tab).starts_with("Swan 15–14 crown. The game goes on")
+  type_deal(tab, 2, [4, 5, 16, 24, 20])
+  expect standing(tab).starts_with("Swan win. Swan 31–19 crown.")
+  expect tab.texts(css(".line:has([id^=cell-1]) label:not(.late) small"))
+    == ["Swan", "crown", "Swan"]
+  tab.click("Save game")
+  expect caption(tab) == ["Swan v Crown", "12 Jan 2027 · Spring · first to 31"]
+  expect players(tab) == "Swan 31 100.0% Crown 19 0.0%"
+  tab.reload()
+  expect game_count(tab) == "4"
+}
+
+test "Enter moves along the sheet and on to a new deal, and doesn't save" {
+  tab = open_small_league()
+  begin_game(tab)
+  tab.press("enter")
+  tab.focus("Deal 1, non-dealer’s play")
+  for key in ["1", "2", "4", "6", "8", "3"] {
+    tab.press(key)
+    tab.press("enter")
+  }
+
+  expect tab.is_focused("Deal 2, dealer’s play")
+  expect tab.texts(css(".line:not(.titles) .score")) == ["16–5", "19–5", ""]
+  expect tab.count(role(:alert)) == 0
+}
+
+test "a mistake is explained, and the game is saved once it's mended" {
+  tab = open_small_league()
+  begin_game(tab)
+  type_deal(tab, 1, [2, 3, 19, 8, 4])
+  tab.click("Save game")
+  expect tab.has_text(css(".problem"), "Deal 1, non-dealer’s hand: No five cards score 19.")
+  expect tab.is_focused("Deal 1, non-dealer’s hand")
+  tab.type("Deal 1, non-dealer’s hand", "")
+  expect tab.has_text(css(".problem"), "If nothing was scored, write 0.")
+  tab.type("Deal 1, non-dealer’s hand", "0")
+  expect tab.count(css(".problem")) == 0
+  tab.click("Save game")
+  expect tab.has_text(css(".report"), "isn’t finished")
+}
+
+test "when both could peg out, the secretary says who did" {
+  tab = open_small_league()
+  begin_game(tab, target: "5")
+  type_deal(tab, 1, [5])
+  expect tab.count(css(".order")) == 0
+  type_deal(tab, 1, [5, 6])
+  expect standing(tab).starts_with("crown win.")
+  tab.click(css(".order input"))
+  tab.click("Save game")
+  expect players(tab) == "Swan 5 100.0% Crown 0 0.0%"
+}
+
+test "a correction changes the winner, and can be undone and redone" {
+  tab = open_small_league()
+  tab.click("Edit scores")
+  tab.type("Deal 2, non-dealer’s hand", "8")
+  tab.click("Save game")
+  expect players(tab) == "Crown 31 100.0% Fleece 7 0.0%"
+  expect game_count(tab) == "3"
+  tab.click("Undo")
+  expect players(tab) == "Crown 26 0.0% Fleece 31 100.0%" and tab.is_disabled("Undo")
+  tab.click("Redo")
+  go(tab, "Game")
+  expect not players(tab).starts_with("Crown 26")
+}
+
+test "a deal that was entered twice can be removed" {
+  tab = open_small_league()
+  begin_game(tab, target: "121")
+  type_deal(tab, 1, [1, 1, 2, 2, 2])
+  type_deal(tab, 2, [2, 3, 12, 8, 4])
+  tab.click("Remove deal 1")
+  expect tab.value("Deal 1, non-dealer’s hand") == "12" and standing(tab).starts_with("Swan 15–14")
+}
+
+test "a half-filled sheet isn't lost to Escape" {
+  tab = open_small_league()
+  tab.click("Enter a game")
+  tab.click("Cancel")
+  expect tab.count(css("dialog")) == 0
+  begin_game(tab)
+  type_deal(tab, 1, [2])
+  tab.press("escape")
+  tab.click("Keep typing")
+  expect tab.value("Deal 1, non-dealer’s play") == "2"
+  tab.click("Cancel")
+  tab.click("Discard")
+  expect game_count(tab) == "3"
+  tab.click("Enter a game")
+  expect tab.value("Home side") == ""
+}
+
+test "deleting the last game leaves an empty league, and Undo brings it back" {
+  tab = open_league(League { name: "New" })
+  expect tab.is_visible("No games yet")
+  begin_game(tab)
+  tab.type("Season", "First")
+  tab.press("tab")
+  type_deal(tab, 1, [2])
+  tab.click("Save game")
+  tab.click("Edit scores")
+  tab.click("Delete game")
+  expect tab.is_visible("No games yet")
+  tab.click("Undo")
+  expect game_count(tab) == "1"
+}
+
+test "two tabs that correct one game at once lose neither's work" {
+  first = open_small_league()
+  second = open_tab("/")
+  first.click("Edit scores")
+  second.click("Edit scores")
+  first.type("Deal 1, crib", "2")
+  second.type("Deal 1, crib", "4")
+  first.click("Save game")
+  expect first.is_visible("Undo")
+  second.click("Save game")
+  wait(100ms)
+  expect second.has_text(css(".toasts"), "Another tab had changed that game")
+  expect game_count(first) == "4" and not first.is_visible("Undo")
+}
+
+test "a full store doesn't say that the game was saved" {
+  tab = open_small_league()
+  tab.set_storage_full(true)
+  tab.click("Edit scores")
+  tab.type("Deal 1, crib", "2")
+  tab.click("Save game")
+  expect not tab.screen().contains("Saved Crown v Fleece")
+  tab.set_storage_full(false)
+  tab.click("Edit scores")
+  tab.click("Save game")
+  expect tab.screen().contains("Saved Crown v Fleece")
+}

@@ -1,0 +1,24 @@
+.scoresheet { display: grid; gap: .35rem }
+
+.line { display: grid; grid-template-columns: 2rem repeat(5, minmax(0, 1fr)) 4.2rem 1.75rem; align-items: end; gap: .5rem }
+.line > b, .line > .score { padding-bottom: .4rem; font-variant-numeric: tabular-nums }
+.score { text-align: right; white-space: nowrap }
+
+.titles { font-size: 13px; font-weight: 600; border-bottom: 1px solid var(--border) }
+.titles > span { padding-bottom: .4rem; color: var(--kind, var(--muted-foreground)) }
+
+.line label { gap: 1px; grid-template-columns: minmax(0, 1fr) }
+.line small { overflow: hidden; text-overflow: ellipsis; white-space: nowrap; font-size: 11px }
+.line input { width: 100%; min-width: 0; padding-inline: .25rem; text-align: center; font-weight: 600; color: var(--kind) }
+.late input { text-decoration: line-through; color: var(--muted-foreground); background: var(--muted); border-style: dashed }
+
+.aside { margin-left: 2.5rem }
+.order { padding: .5rem .75rem; border-radius: 8px; background: var(--paper); font-weight: 400 }
+
+@media (max-width: 40rem) {
+  .line { grid-template-columns: 1rem repeat(5, minmax(0, 1fr)) 1.75rem; gap: .25rem }
+  .score, .titles > :first-child { display: none }
+  .titles { font-size: 11px }
+  .titles > :nth-child(2) { grid-column: 2 }
+  .aside { margin-left: 0 }
+}

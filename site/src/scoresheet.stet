@@ -1,0 +1,121 @@
+// The deals of the game that's being entered, with the score so far.
+import icons { Icon }
+import ./game { Game, Part, counts_in_a_deal, dealer_of }
+import ./race { Race }
+import ./sheet { Field, Row, Sheet, order_matters }
+import ./words
+
+pub fn field_id(field: Field) -> Text {
+  match field {
+    :season => "sheet-season"
+    :date => "sheet-date"
+    :home => "sheet-home"
+    :away => "sheet-away"
+    :target => "sheet-target"
+    :cell(deal, part) => "cell-{deal}-{Int(part)}"
+  }
+}
+
+pub view Scoresheet(edit sheet: Sheet) {
+  live game = @sheet.so_far()
+  live race = Race(@game.counts(), @game.target)
+
+  fn remove(deal: Size) {
+    _ = @sheet.rows.remove(deal)
+    @sheet = @sheet.with_room()
+  }
+
+  <div class="scoresheet" on.input={@sheet = @sheet.with_room()}>
+    <div class="line titles" aria-hidden="true">
+      <span>"Deal"</span>
+      for part in Part.all {
+        <span class="kind-{part.kind.name}">{words.part_title(part)}</span>
+      }
+      <span class="score">"Score"</span>
+    </div>
+    for deal, _ in @sheet.rows key deal {
+      <Line
+        row={edit @sheet.rows[deal]}
+        deal={deal}
+        game={@game}
+        race={@race}
+        on.remove={remove(deal)}
+      />
+    }
+  </div>
+  <p class="standing" role="status">
+    score = words.score(@game, @race.final_score())
+    if @race.winner() is some(winner) {
+      <b>"{@game.name(winner)} win. "</b>
+      "{score}. Any points after the winning count are struck out."
+    } else {
+      "{score}. The game goes on, and you can save it unfinished."
+    }
+  </p>
+}
+
+view Line(edit row: Row, deal: Size, game: Game, race: Race, on.remove) {
+  live first = deal * counts_in_a_deal
+  live dealer = dealer_of(deal, game.first_dealer)
+
+  fn is_too_late(part: Part) -> Bool {
+    taken = race.counts.any(count => count.deal == deal and count.part == part)
+    race.winner() is not none and not taken
+  }
+
+  // Enter moves on, as on a till. Beyond the last cell there's nothing to move to.
+  fn move_on(part: Part) {
+    next = @first + Int(part) + 1
+    Window.focus(field_id(:cell(next / counts_in_a_deal, Part.all[next % counts_in_a_deal])))
+  }
+
+  <div class="line" role="group" aria-label="Deal {deal + 1}">
+    <b>"{deal + 1}"</b>
+    for part in Part.all {
+      <label class="kind-{part.kind.name}" class.late={is_too_late(part)}>
+        <small>
+          {game.name(if part.is_dealers { @dealer } else { @dealer.other() })}
+        </small>
+        <input
+          id="cell-{deal}-{Int(part)}"
+          aria-label="Deal {deal + 1}, {words.part_title(part).lower_ascii()}"
+          aria-invalid={@row.mistake(part) is not none}
+          inputmode="numeric"
+          enterkeyhint="next"
+          autocomplete="off"
+          value={edit @row.cells[Int(part)]}
+          on.keydown.enter.prevent={move_on(part)}
+        />
+      </label>
+    }
+    <span class="score">
+      if @first < race.counts.size {
+        score = race.scores[min(@first + counts_in_a_deal, race.counts.size)]
+        "{score.home}–{score.away}"
+      }
+    </span>
+    if not @row.is_blank() {
+      <button
+        type="button"
+        class="ghost icon small"
+        tabindex="-1"
+        aria-label="Remove deal {deal + 1}"
+        on.click={on.remove()}
+      >
+        <Icon name={icons.x}/>
+      </button>
+    }
+  </div>
+  if Part.all.filter_map(part => @row.mistake(part)).first() is some(mistake) {
+    <p class="aside danger">{mistake}</p>
+  }
+  if @row.dealer_pegged_first or order_matters(race, game, deal) {
+    <label class="aside order">
+      <input type="checkbox" checked={edit @row.dealer_pegged_first}/>
+      <span>
+        "The order matters in this play. Tick if {game.name(@dealer)} pegged these points before "
+        "{game.name(@dealer.other())} pegged the last of theirs."
+      </span>
+    </label>
+  }
+}
