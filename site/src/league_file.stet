@@ -1,0 +1,130 @@
+// A league as a CSV file, with a row for each deal. The rows of a game begin again from deal 1.
+import csv
+import time
+import ./game { Game, Side }
+import ./league { League }
+import ./sheet { Row, Sheet }
+
+const columns: List<Text> = [
+  "league", "season", "date", "home", "away", "target", "first_dealer", "deal",
+  "non_dealer_play", "dealer_play", "non_dealer_hand", "dealer_hand", "crib", "pegged_first",
+]
+
+// The columns before `deal` describe the game, and the five after it have the points.
+const deal_column = 7
+
+pub data BadFile { message: Text }
+
+pub fn write(league: League) -> Text {
+  var writer = csv.Writer.for_people(',')
+  writer.write_row(columns)
+  for game in league.games {
+    heading: List<Text> = [
+      league.name,
+      game.season,
+      "{game.date}",
+      game.home,
+      game.away,
+      "{game.target}",
+      game.first_dealer.name,
+    ]
+
+    for deal, row in Sheet.of(game).rows {
+      pegged_first = if row.dealer_pegged_first { "dealer" } else { "" }
+      writer.write_row(heading + ["{deal + 1}"] + row.cells + [pegged_first])
+    }
+  }
+
+  // Excel needs this mark to read the file as UTF-8.
+  "\u{feff}{writer.take_text()}"
+}
+
+// A row's cells are in the order of `columns`, whatever their order in the file.
+data Line { number: Int, cells: List<Text> }
+
+fn Line.cell(self, column: Str) -> Str {
+  @cells[columns.find(column) else panic("there's no such column")]
+}
+
+fn Line.fault(self, message: Str) -> BadFile { BadFile { message: "Line {@number}: {message}" } }
+
+// The whole file is refused if any game in it couldn't have been entered on the page.
+pub fn read(text: Str) -> League {
+  lines = read_lines(text) catch csv.ParseError(error) {
+    fail BadFile { message: "Line {error.line} isn’t CSV: {error.kind.message()}." }
+  }
+
+  first = lines.first() else fail BadFile { message: "There are no deals in that file." }
+  var games = List<Game>(), start = 0
+  for end in 1..=lines.size {
+    if end < lines.size and lines[end].cell("deal") != "1" { continue }
+    games.push(read_game(lines[start..end], games))
+    start = end
+  }
+
+  League {
+    name: if first.cell("league").is_empty() { "Our league" } else { first.cell("league") },
+    games,
+  }
+}
+
+fn read_lines(text: Str) -> List<Line> {
+  var reader = csv.named_reader(text, ','), lines = List<Line>()
+  if columns.first_where(column => not reader.names.has(column)) is some(missing) {
+    fail BadFile {
+      message: "That file has no “{missing}” column. Download a league to see the layout.",
+    }
+  }
+
+  while reader.next() {
+    cells = columns.map(column => csv.unescape_formula((reader.get(column) else "").trim()))
+    if cells.any(cell => cell != "") { lines.push(Line { number: reader.line, cells }) }
+  }
+
+  lines
+}
+
+fn read_game(lines: [Line], earlier: [Game]) -> Game {
+  top = lines[0]
+  var sheet = Sheet {
+    season: top.cell("season"),
+    date: read_date(top.cell("date"))
+      else fail top.fault("Write the date as 2026-11-03 or 03/11/2026."),
+    home: top.cell("home"),
+    away: top.cell("away"),
+    target: top.cell("target"),
+    first_dealer: Side.from_name(top.cell("first_dealer"))
+      else fail top.fault("The first dealer has to be “home” or “away”."),
+  }
+
+  for deal, line in lines {
+    if line.cell("deal") != "{deal + 1}" or line.cells[..deal_column] != top.cells[..deal_column] {
+      fail line.fault(
+        "A game’s rows have to go deal 1, 2, 3 and so on, with the same details in each."
+      )
+    }
+
+    sheet.rows.push(read_row(line))
+  }
+
+  sheet.finish(earlier) catch problem {
+    line = if problem.field is :cell(deal, _) { lines.get(deal) else top } else { top }
+    fail line.fault(problem.message)
+  }
+}
+
+fn read_row(line: Line) -> Row {
+  dealer_pegged_first = match line.cell("pegged_first") {
+    "dealer" => true
+    "" | "non-dealer" => false
+    else => fail line.fault("“pegged_first” has to be “dealer”, “non-dealer” or blank.")
+  }
+
+  Row { cells: line.cells[deal_column + 1..columns.size - 1], dealer_pegged_first }
+}
+
+// A British spreadsheet rewrites dates with the day first.
+fn read_date(text: Str) -> time.Date? {
+  [day, month, year] = text.split('/').list() else return time.Date.parse(text)
+  time.Date.parse("{year}-{month.pad_start(2, fill: '0')}-{day.pad_start(2, fill: '0')}")
+}
