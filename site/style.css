@@ -67,3 +67,5 @@ h2, h3 { font-family: var(--font-heading) }
 
 .no-games { display: grid; justify-items: center; gap: .75rem; padding: 5rem 1.5rem; text-align: center }
 .no-games h2 { font-size: 1.75rem }
+
+.sample-note { margin-block: -1rem -.25rem; color: var(--muted-foreground) }

@@ -1,5 +1,4 @@
 // The league that's saved in this browser, and all that's worked out from it.
-import json { Json }
 import storage
 import extra/undo
 import ./game { Game }
@@ -7,22 +6,17 @@ import ./league { League }
 import ./reading
 import ./records { Records }
 import ./sample { sample_league }
+import ./saved { Saved }
 import ./trace { stories_of }
 
 const undo_steps = 30
-
-// The sample stands in until a league has been saved. It's still the sample after it's been edited.
-data Saved is Json { league: League? = none, is_sample: Bool = false }
-
-fn Saved.opened(self) -> Saved {
-  if @league is none { Saved { league: sample_league, is_sample: true } } else { self }
-}
 
 live saved = storage.slot("league", Saved {}, on.outside_change: forget_history())
 var history = undo.History<Saved>.new(undo_steps)
 
 pub live league = @saved.value.league else sample_league
 pub live is_sample = @saved.value.league is none or @saved.value.is_sample
+pub live is_unreadable = @saved.is_unreadable
 pub live has_failed = @saved.has_failed
 pub live can_undo = @history.can_undo()
 pub live can_redo = @history.can_redo()
@@ -40,18 +34,27 @@ fn forget_history() {
 // Returns whether the game took the place of `original`.
 pub fn put(game: Game, original: Game?) -> Bool {
   remember()
-  @saved.change(it => {
-    it = it.opened()
-    if edit it.league is some(league) { league.put(game, original) } else { false }
-  })
+  @saved.change(it => it.change(league => league.put(game, original)))
 }
 
 pub fn remove(game: Game) {
   remember()
-  @saved.change(it => {
-    it = it.opened()
-    if edit it.league is some(league) { league.remove(game) }
-  })
+  @saved.change(it => it.change(league => league.remove(game)))
+}
+
+pub fn rename(name: Str) {
+  remember()
+  @saved.change(it => it.change(league => league.name = name))
+}
+
+pub fn replace_league(league: League) {
+  remember()
+  @saved.set(Saved { league })
+}
+
+pub fn use_sample() {
+  remember()
+  @saved.set(Saved {})
 }
 
 fn remember() {

@@ -31,7 +31,7 @@ pub fn write(league: League) -> Text {
 
     for deal, row in Sheet.of(game).rows {
       pegged_first = if row.dealer_pegged_first { "dealer" } else { "" }
-      writer.write_row(heading + ["{deal + 1}"] + row.cells + [pegged_first])
+      writer.write_row(copy heading + ["{deal + 1}"] + row.cells + [pegged_first])
     }
   }
 

@@ -2,6 +2,7 @@
 import icons { Icon }
 import ./books
 import ./editor
+import ./league_menu { LeagueMenu }
 
 pub view Masthead() {
   <header class="masthead">
@@ -18,9 +19,21 @@ pub view Masthead() {
           <Icon name={icons.redo_2}/>"Redo"
         </button>
       }
+      <LeagueMenu/>
       <button class="primary" on.click={editor.enter_game()}>
         <Icon name={icons.plus}/>"Enter a game"
       </button>
     </div>
   </header>
+  if books.is_unreadable {
+    <p class="alert warning" role="alert">
+      "The league that’s saved in this browser can’t be read, so this is the sample. "
+      "If you have a CSV file of it, open that."
+    </p>
+  } else if books.is_sample {
+    <p class="sample-note">
+      "These games are made up, so try anything. "
+      <button class="link" on.click={league_menu.start_league()}>"Start your own league"</button>
+    </p>
+  }
 }

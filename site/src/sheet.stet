@@ -29,7 +29,7 @@ pub data Problem { field: Field, message: Text }
 
 // A new sheet carries on with the season and the target of the game that was last added.
 pub fn Sheet.blank(league: League, today: time.Date?) -> Sheet {
-  last = league.games.last()
+  last: read Game? = league.games.last()
   season = last.map(game => copy game.season) else today.map(date => "{date.year}") else ""
   Sheet { season, date: today, target: "{last?.target else usual_target}" }
 }

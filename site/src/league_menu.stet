@@ -1,0 +1,124 @@
+// What can be done with the league as a whole.
+import browser
+import icons { Icon }
+import uploads
+import widgets/dialog
+import widgets/menus { Menu, MenuItem }
+import widgets/toasts
+import ./books
+import ./league { League }
+import ./league_file
+
+type Task = start | rename | open
+
+var current: Task? = none
+
+pub fn start_league() { @current = :start }
+
+fn download() {
+  Files.download(
+    File([league_file.write(books.league)], "{books.league.name}.csv", type: "text/csv")
+  )
+}
+
+// Undo lasts only until the page is closed, so real games aren't replaced without asking.
+fn may_replace() -> Bool {
+  if books.is_sample or books.league.games.is_empty() { return true }
+  await dialog.confirm(
+    "Replace {books.league.name}?",
+    detail: "This browser keeps one league. To keep this one’s games, download them first.",
+    accept: "Replace it",
+    is_destructive: true,
+  )
+}
+
+action show_sample() {
+  skip if running
+
+  if await may_replace() { books.use_sample() }
+}
+
+pub view LeagueMenu() {
+  <Menu>
+    view label() { "League file" <Icon name={icons.chevron_down}/> }
+    <MenuItem disabled={books.league.games.is_empty()} on.click={download()}>
+      "Download as CSV"
+    </MenuItem>
+    <MenuItem on.click={@current = :open}>"Open a CSV file…"</MenuItem>
+    <MenuItem on.click={@current = :rename}>"Rename the league…"</MenuItem>
+    <MenuItem on.click={start_league()}>"Start a new league…"</MenuItem>
+    <MenuItem on.click={show_sample()}>"Show the sample league"</MenuItem>
+  </Menu>
+  match @current {
+    some(:start) => <Naming is_new/>
+    some(:rename) => <Naming is_new={false}/>
+    some(:open) => <Opening/>
+    none => {}
+  }
+}
+
+view Naming(is_new: Bool) {
+  var name = if is_new { "" } else { copy books.league.name }
+
+  live title = if is_new { "Start a new league" } else { "Rename the league" }
+
+  fn finish() {
+    if not is_new {
+      books.rename(@name.trim())
+    } else if await may_replace() {
+      books.replace_league(League { name: @name.trim() })
+    }
+
+    @current = none
+  }
+
+  <dialog.Dialog aria-label={@title} on.close={@current = none}>
+    <form on.submit={await finish()}>
+      <h2>{@title}</h2>
+      <label>"League’s name" <input value={edit @name}/></label>
+      <footer>
+        <button type="button" on.click={@current = none}>"Cancel"</button>
+        <button class="primary" disabled={@name.is_blank()}>
+          if is_new { "Start" } else { "Rename" }
+        </button>
+      </footer>
+    </form>
+  </dialog.Dialog>
+}
+
+view Opening() {
+  var complaint = ""
+
+  action open(files: List<File>) {
+    skip if running
+
+    text = await Files.read_text(files.first() else return) else {
+      @complaint = "That isn’t a text file. In a spreadsheet, save it as “CSV UTF-8”."
+      return
+    }
+
+    league = league_file.read(text) catch bad {
+      @complaint = bad.message
+      return
+    }
+
+    if await may_replace() {
+      books.replace_league(league)
+      toasts.show("Opened {league.games.size.with_noun("game", "games")}.")
+    }
+
+    @current = none
+  }
+
+  <dialog.Dialog aria-label="Open a CSV file" class="stack" on.close={@current = none}>
+    <h2>"Open a CSV file"</h2>
+    <uploads.DropZone class="empty" on.files={open(value)}>
+      <p>"Drop the secretary’s file here. It takes the place of the league that’s open."</p>
+      <uploads.FileButton accept=".csv,text/csv" multiple={false} on.files={open(value)}>
+        "Choose a file"
+      </uploads.FileButton>
+    </uploads.DropZone>
+    if @complaint != "" { <p class="alert danger" role="alert">{@complaint}</p> }
+    <button on.click={@current = none}>"Cancel"</button>
+  </dialog.Dialog>
+}
