@@ -69,3 +69,10 @@ h2, h3 { font-family: var(--font-heading) }
 .no-games h2 { font-size: 1.75rem }
 
 .sample-note { margin-block: -1rem -.25rem; color: var(--muted-foreground) }
+
+@media (max-width: 40rem) {
+  .sample-note { margin-top: -.5rem }
+  .panel :is(.teams, .deals) :is(th, td) { min-width: 0; padding-inline: .2rem; font-size: 13px; white-space: normal }
+  .panel :is(.teams, .deals) th button { padding-inline: 0; margin-inline: 0 }
+  .panel .teams tr > :nth-child(2) { display: none }
+}

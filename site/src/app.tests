@@ -1,9 +1,59 @@
-import test_tabs { css, open_tab }
+import test_tabs { css, open_blank_tab, open_tab, wait }
+import ./examples { close_game, game_of }
+import ./league { League }
+import ./pages { caption, go, open_league, open_small_league }
 
-test "the page opens on the sample league" with test_tabs {
+with test_tabs
+
+test "the page opens on the sample league" {
   tab = open_tab("/")
   expect tab.is_visible("Calder Valley Crib League")
   expect (tab.attribute(css("#chart .line"), "d") else "").bytes.count(c => c == 'M') == 90
   expect tab.texts(css("text.season")) == ["2024–25", "2025–26", "2026–27"]
   expect tab.texts(css(".flag text")) == ["Fleece won from {tab.texts(css(".odds b"))[0]}"]
+}
+
+test "nothing is cut off on a phone" {
+  tab = open_tab("/")
+  tab.resize(375, 800)
+  wait(100ms)
+  for selector in ["html", ".teams", ".deals", "[role=tablist]"] {
+    expect not tab.overflows_horizontally(css(selector))
+  }
+
+  tab.click("Edit scores")
+  expect not tab.overflows_horizontally(css("dialog"))
+}
+
+test "two fingers zoom, and a touch that's taken away does nothing more" {
+  tab = open_blank_tab()
+  tab.add_touch_screen()
+  tab.resize(400, 900)
+  tab.visit("/")
+  picture = css("#chart > svg")
+  tab.finger_down(picture, 180.0, 200.0)
+  tab.finger_down(picture, 200.0, 200.0, finger: 2)
+  tab.finger_move(picture, 150.0, 200.0)
+  tab.finger_move(picture, 240.0, 200.0, finger: 2)
+  tab.cancel_touch()
+  wait(600ms)
+  expect caption(tab)[0] == "2025–26"
+  tab.tap(picture)
+  expect caption(tab)[0].contains(" v ")
+}
+
+test "a saved game with no deals breaks nothing" {
+  tab = open_league(League { name: "By hand", games: [game_of([]), close_game(), game_of([])] })
+  go(tab, "Deal")
+  tab.click("Later")
+  expect tab.has_text(css(".report"), "isn’t finished") and tab.is_disabled("Later")
+  tab.click("Game")
+  tab.click("Earlier")
+  tab.click("Earlier")
+  expect tab.has_text(css(".totals"), "Nothing was counted") and tab.is_disabled("Earlier")
+}
+
+test "clicking and typing at random breaks nothing" {
+  set_time_limit(180s)
+  open_small_league().run_random_steps(120)
 }

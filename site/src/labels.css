@@ -11,7 +11,7 @@ text.season { font-family: var(--font-heading); font-size: 15px; fill: var(--cha
 .count text { fill: var(--kind) }
 .swing { font-size: 15px; font-weight: 700 }
 
-.turn { fill: var(--kind); stroke: var(--baize); stroke-width: 2 }
+.turn { fill: var(--kind); stroke: var(--baize); stroke-width: 1.2 }
 
 .flag circle { fill: none; stroke: #fff; stroke-width: 2 }
 .flag text { font-size: 13px; font-weight: 700; fill: var(--chalk) }

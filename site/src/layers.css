@@ -8,4 +8,6 @@ path { fill: none }
 .stroke { stroke: var(--kind); stroke-linecap: round }
 .bars { stroke: var(--kind) }
 
+/* This dims whatever runs behind the axis's labels. */
+.gutter { fill: var(--baize); fill-opacity: .8 }
 .axis text { font-size: 11px; fill: var(--faint-chalk) }

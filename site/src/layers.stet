@@ -1,5 +1,5 @@
 // The trace's line, its bars and its axis.
-import ./frame { Scale, swings_middle, swings_reach, y_of }
+import ./frame { Scale, margin, picture_height, swings_middle, swings_reach, y_of }
 import ./game { Kind }
 import ./plot { Plot }
 import ./reading
@@ -33,6 +33,7 @@ pub view Shapes(scale: Scale) {
       d={@plot.bars[Int(kind)]}
     />
   }
+  <rect class="gutter" width={margin} height={picture_height}/>
   <g class="axis swing-axis">
     <text x="6" y={swings_middle - swings_reach + 8.0}>"+{@plot.fullest_swing / 10}"</text>
     <text x="6" y={swings_middle - 4.0}>"swing"</text>

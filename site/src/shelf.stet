@@ -7,7 +7,7 @@ import ./results { Results }
 table Topic | title: Str {
   comebacks | "Great comebacks"
   results   | "Every game"
-  method    | "How it’s worked out"
+  method    | "The odds"
 }
 
 pub view Shelf() {

@@ -41,7 +41,7 @@ test "every game is listed, latest first, and opens from its date" {
 
 test "the records that the chances come from leave out each winning count and all after it" {
   tab = open_small_league()
-  tab.click("How it’s worked out")
+  tab.click("The odds")
   expect tab.texts(css(".records figcaption small")) == [
     "1.2 on average, from 6 counts",
     "3.3 on average, from 6 counts",

@@ -95,7 +95,7 @@ fn has_played(team: Str) -> Bool {
 
 view Teams() {
   live columns = [
-    data_table.column("team", "Team"),
+    data_table.column("team", "Team", cell_class: "wrap"),
     data_table.column("points", "Pegged"),
     data_table.column("play", "Play"),
     data_table.column("hand", "Hands"),
