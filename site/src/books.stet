@@ -15,7 +15,8 @@ live saved = storage.slot("league", Saved {}, on.outside_change: forget_history(
 var history = undo.History<Saved>.new(undo_steps)
 
 pub live league = @saved.value.league else sample_league
-pub live is_sample = @saved.value.league is none or @saved.value.is_sample
+pub live is_untouched = @saved.value.league is none
+pub live is_sample = @is_untouched or @saved.value.is_sample
 pub live is_unreadable = @saved.is_unreadable
 pub live has_failed = @saved.has_failed
 pub live can_undo = @history.can_undo()
@@ -37,7 +38,8 @@ pub fn put(game: Game, original: Game?) -> Bool {
   @saved.change(it => it.change(league => league.put(game, original)))
 }
 
-pub fn remove(game: Game) {
+// Returns whether the game was still there.
+pub fn remove(game: Game) -> Bool {
   remember()
   @saved.change(it => it.change(league => league.remove(game)))
 }

@@ -65,8 +65,11 @@ view Form(original: Game?, start: Sheet) {
 
   fn delete(game: Game) {
     @job = none
-    books.remove(game)
-    toasts.show("Deleted {words.fixture(game)}. Undo brings it back.")
+    if not books.remove(game) {
+      toasts.show("Another tab had changed that game, so it wasn’t deleted.", kind: :warning)
+    } else if not books.has_failed {
+      toasts.show("Deleted {words.fixture(game)}. Undo brings it back.")
+    }
   }
 
   action close() {

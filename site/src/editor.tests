@@ -171,3 +171,14 @@ test "a full store doesn't say that the game was saved" {
   tab.click("Save game")
   expect tab.screen().contains("Saved Crown v Fleece")
 }
+
+test "a game that another tab has just corrected isn't deleted" {
+  first = open_small_league()
+  second = open_tab("/")
+  second.click("Edit scores")
+  first.click("Edit scores")
+  first.type("Deal 1, crib", "2")
+  first.click("Save game")
+  second.click("Delete game")
+  expect second.has_text(css(".toasts"), "so it wasn’t deleted") and game_count(second) == "3"
+}

@@ -20,11 +20,14 @@ pub fn League.put(edit self, take game: Game, original: Game?) -> Bool {
   false
 }
 
-pub fn League.remove(edit self, game: Game) {
+// Returns whether the game was there.
+pub fn League.remove(edit self, game: Game) -> Bool {
+  claim result == (old @games).has(game)
   claim every other in old @games { other == game or @games.has(other) }
-  claim @games.size == old @games.size - (if (old @games).has(game) { 1 } else { 0 })
+  claim @games.size == old @games.size - (if result { 1 } else { 0 })
 
-  if @games.find(game) is some(place) { _ = @games.remove(place) }
+  _ = @games.remove(@games.find(game) else return false)
+  true
 }
 
 // Returns the games by date, but with each season's together, even if two seasons overlap.

@@ -18,8 +18,7 @@ test "a correction replaces its game, unless that has changed meanwhile" {
   var league = League { name: "Test", games: [first] }
   expect league.put(second, first) and league.games == [second]
   expect not league.put(third, first) and league.games == [second, third]
-  league.remove(first)
-  league.remove(second)
+  expect not league.remove(first) and league.remove(second)
   expect league.games == [third]
 }
 

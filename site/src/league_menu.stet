@@ -21,9 +21,10 @@ fn download() {
   )
 }
 
-// Undo lasts only until the page is closed, so real games aren't replaced without asking.
+// Undo lasts only until the page is closed, so games that someone entered aren't replaced without
+// asking.
 fn may_replace() -> Bool {
-  if books.is_sample or books.league.games.is_empty() { return true }
+  if books.is_untouched or books.league.games.is_empty() { return true }
   await dialog.confirm(
     "Replace {books.league.name}?",
     detail: "This browser keeps one league. To keep this one’s games, download them first.",

@@ -33,6 +33,8 @@ test "the sample is still called made up once it's been changed" {
   tab.click("Rename")
   expect tab.is_visible("Ours") and tab.is_visible("Start your own league")
   expect caption(tab)[1].starts_with("90 games")
+  choose(tab, "Show the sample league")
+  expect tab.is_visible("Replace Ours?")
 }
 
 test "real games aren't replaced without asking, and Undo brings them back" {
