@@ -1,6 +1,6 @@
 // The league's games laid end to end along one axis, on which each count is one step long.
-import ./account { Account, account_of }
-import ./game { Game, Side }
+import ./account { Account, account_of, swings }
+import ./game { Game, Kind, Side }
 import ./league { League }
 import ./odds { Odds }
 import ./records { Records }
@@ -31,7 +31,7 @@ pub fn Span.end(self) -> Int { @start + @story.size() }
 
 // How many of this game's counts come before a position.
 pub fn Span.counted_at(self, position: Int) -> Size {
-  claim result == max(0, min(position, @end()) - @start)
+  claim result == max(0, min(position, @start + @story.size()) - @start)
 
   if position <= @start { 0 } else { min(position - @start, @story.size()) }
 }
@@ -45,6 +45,12 @@ pub fn Span.place_at(self, position: F64) -> Size? {
 pub type Trace { pub readonly spans: List<Span> }
 
 pub fn Trace.new(stories: [Story], viewpoint: Viewpoint) -> Trace {
+  claim result.spans.map(span => span.story)
+    == stories.filter(story => viewpoint.side_in(story.game) is not none)
+  claim every later in 1..result.spans.size {
+    result.spans[later - 1].end() < result.spans[later].start
+  }
+
   var spans = List<Span>(), start = 0
   for story in stories {
     top = viewpoint.side_in(story.game) else continue
@@ -85,12 +91,24 @@ spec fn progress(span: Span, viewpoint: Viewpoint, from: Int, to: Int) -> Int {
   scores[span.counted_at(to)].of(side) - scores[span.counted_at(from)].of(side)
 }
 
+// What one kind of points did to the chance between two positions, within one game.
+spec fn change_by(kind: Kind, span: Span, viewpoint: Viewpoint, from: Int, to: Int) -> Int {
+  side = viewpoint.side_in(span.story.game) else return 0
+  (first, last) = (span.counted_at(from), span.counted_at(to))
+  swings(span.story, side, side, kind, first, last)
+    + swings(span.story, side, side.other(), kind, first, last)
+}
+
 // Totals the counts between two cursors, which may be in different games and in either order.
 pub fn Trace.account(self, viewpoint: Viewpoint, one: Int, other: Int) -> Account {
   claim result.net()
     == @spans.sum(span => change(span, viewpoint, min(one, other), max(one, other)))
   claim result.points.total()
     == @spans.sum(span => progress(span, viewpoint, min(one, other), max(one, other)))
+  claim every kind: Kind {
+    result.swing(kind)
+      == @spans.sum(span => change_by(kind, span, viewpoint, min(one, other), max(one, other)))
+  }
 
   var total = Account {}
   for span in @spans {
@@ -105,6 +123,7 @@ pub fn Trace.account(self, viewpoint: Viewpoint, one: Int, other: Int) -> Accoun
 // Returns the finished games among these, beginning with the win from the least chance.
 pub fn Trace.comebacks(self, indexes: [Size]) -> List<Comeback> {
   claim every later in 1..result.size { result[later - 1].lowest <= result[later].lowest }
+  claim result.size == indexes.count(index => @spans[index].story.race.winner() is not none)
 
   indexes
     .filter_map(index => @spans[index].story.verdict()

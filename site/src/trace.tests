@@ -1,5 +1,6 @@
 import ./account { Tally }
-import ./examples { small_league, small_trace }
+import ./examples { deal, small_league, small_trace }
+import ./game { Deal, Points }
 
 test "games are laid end to end, with a gap after each" {
   trace = small_trace(:home_sides)
@@ -38,4 +39,21 @@ test "what one team gains between two cursors, the others lose" (one: i8, other:
 test "comebacks are finished games, from the least chance up" {
   expect small_trace(:home_sides).comebacks([0, 1, 2])
     == [Comeback { index: 2, lowest: 75 }, Comeback { index: 0, lowest: 202 }]
+}
+
+test "whatever is written after the finish changes no chance and no total" (
+  surplus: Points,
+  extra: List<Deal>,
+) {
+  // The winning hand needed only 12 of its points.
+  last = deal([4, 5, max(surplus, 12), surplus, surplus])
+  var league = small_league()
+  league.games[0].deals = [league.games[0].deals[0], last] + extra
+  trace = Trace(stories_of(league, Records(league.games)), :home_sides)
+  usual = small_trace(:home_sides)
+  for team in league.teams() {
+    for position in [3, 8, 20, 35] {
+      expect trace.account(:team(team), 0, position) == usual.account(:team(team), 0, position)
+    }
+  }
 }
