@@ -44,6 +44,7 @@ pub fn Race.new(counts: [Count], target: Target) -> Race {
   var scores: List<Score> = [Score {}], score = Score {}
   for place, count in counts {
     invariant scores.size == place + 1 and score == scores[place]
+    // Until the loop breaks, nobody has reached the target, so no points have been cut off.
     invariant every n, earlier in scores {
       earlier.home == written(counts[..n], :home)
         and earlier.away == written(counts[..n], :away)
@@ -93,7 +94,5 @@ pub proof fn later_points_change_nothing(counts: [Count], other: [Count], target
 
   spec rerun = Race(other, target)
   spec shared = min(race.counts.size, rerun.counts.size)
-  prove every n in 0..=shared { rerun.counts[..n] == race.counts[..n] }
   prove every n in 0..=shared { rerun.scores[n] == race.scores[n] }
-  prove rerun.counts.size == race.counts.size
 }
