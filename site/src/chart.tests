@@ -1,4 +1,4 @@
-import test_tabs { BrowserTab, css, wait }
+import test_tabs { BrowserTab, css, open_tab, wait }
 import ./pages { caption, go, open_small_league, x_of }
 
 with test_tabs
@@ -144,4 +144,34 @@ test "a press on the overview moves the view there, and letting go stops it foll
   tab.pointer_up()
   tab.point_at(css(".overview"), 5.0, 10.0)
   expect caption(tab)[0] == "Woolpack v Crown"
+}
+
+test "when a team is followed away from home, all that's drawn is from its side" {
+  tab = open_small_league()
+  tab.type("Follow", "Fleece")
+  go(tab, "Game")
+  expect tab.texts(css("text.name[y='48']")) == ["Fleece"]
+  expect tab.texts(css(".pegged[y='66']")) == ["0", "2", "5", "16", "8"]
+  bars = (tab.attribute(css(".bars.kind-crib"), "d") else "").split('M').list()
+  expect bars[bars.size - 2..].map(bar => "{bar.cut('V').1 else ""}") == ["379.9", "342.8"]
+  expect tab.texts(css(".deals td:last-child")) == ["−35.8", "+92.5"]
+  tab.point_at(picture, x_of(tab, 21.5, 13.0, 23.0), 200.0)
+  expect tab.texts(css(".readout > *"))[2] == "Fleece 34.5% → 70.8% (+36.3)"
+}
+
+test "the overview's ticks point to the winners, and are longer for a greater comeback" {
+  // The home side won from 20.2% at position 4 of 43, and the away side from 7.5% at 33.
+  expect open_small_league().attribute(css(".overview path"), "d")
+    == "M93.0 14.0v-10.0M767.4 14.0v12.5"
+}
+
+test "the flag is on the line, where the greatest comeback's winner was lowest" {
+  tab = open_tab("/")
+  tab.click("Zoom to this game")
+  go(tab, "Season")
+
+  // The winners were the away side, so their 2.4% is that far below the top of the 210 pixels.
+  expect tab.texts(css(".flag text")) == ["Fleece won from 2.4%"]
+  height = try (try tab.attribute(css(".flag circle"), "cy")).to_float()
+  expect (height - (78.0 + 210.0 * 0.024)).abs() < 0.01
 }

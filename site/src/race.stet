@@ -44,6 +44,7 @@ pub fn Race.new(counts: [Count], target: Target) -> Race {
   var scores: List<Score> = [Score {}], score = Score {}
   for place, count in counts {
     invariant scores.size == place + 1 and score == scores[place]
+
     // Until the loop breaks, nobody has reached the target, so no points have been cut off.
     invariant every n, earlier in scores {
       earlier.home == written(counts[..n], :home)

@@ -20,6 +20,8 @@ test "at first the cursors take in the whole league" {
   expect net(tab)
     == ["−2.0", "for the home sides over 3 games. A swing of 100 is worth one whole game."]
   expect tab.texts(css(".totals .bars b")) == ["+5.4", "+0.2", "−7.6"]
+  expect tab.attribute(css(".kind-play .track i"), "style") == "width: 35%;"
+  expect tab.attribute(css(".kind-crib .track .loss"), "style") == "width: 50%;"
   expect tab.texts(css(".teams tbody tr")).size == 3
   expect tab.texts(css(".teams tbody td")).chunks(6).map(row => row.join(" ")) == [
     "Fleece 62 +4.7 +80.4 +14.9 +100.0",
