@@ -38,11 +38,14 @@ fn move(motion: Motion) {
   reading.jump_to(zoomed.panned(reading.trace, -motion.dx / step))
 }
 
-fn turn_wheel(event: PointerEvent) {
+// Returns none for a plain turn of the wheel, which is left to scroll the page.
+fn wheel_motion(event: PointerEvent) -> Motion? {
   motion = gestures.wheel(event)
+  if motion.scale == 1.0 and motion.dx.abs() <= motion.dy.abs() { none } else { motion }
+}
 
-  // A plain turn of the wheel is left to scroll the page.
-  if motion.scale == 1.0 and motion.dx.abs() <= motion.dy.abs() { return }
+fn turn_wheel(event: PointerEvent) {
+  motion = wheel_motion(event) else return
   event.prevent_default()
   move(motion)
 }

@@ -175,3 +175,18 @@ test "the flag is on the line, where the greatest comeback's winner was lowest" 
   height = try (try tab.attribute(css(".flag circle"), "cy")).to_float()
   expect (height - (78.0 + 210.0 * 0.024)).abs() < 0.01
 }
+
+// A test's tab sends no Ctrl with its wheel, even while the key is down, so this makes the event.
+test "the wheel zooms only while Ctrl is held" {
+  expect wheel_motion(PointerEvent { dy: -300.0 }) is none
+  expect (try wheel_motion(PointerEvent { dy: -300.0, ctrl: true })).scale > 1.0
+}
+
+test "a sideways wheel moves along the trace, and a plain one leaves it alone" {
+  tab = open_small_league()
+  go(tab, "Game")
+  tab.scroll_by(picture, 0.0, -300.0)
+  expect tab.attribute("Cursor A", "aria-valuenow") == "28"
+  tab.scroll_by(picture, x_of(tab, 28.0, 28.0, 38.0) - x_of(tab, 31.0, 28.0, 38.0), 0.0)
+  expect tab.attribute("Cursor A", "aria-valuenow") == "25"
+}

@@ -159,6 +159,9 @@ view TurningPoint(span: Span, scale: Scale) {
   place = span.story.verdict()?.turning_point else return
   kind = span.story.race.counts[place].part.kind
   x = scale.x(span.start + place) + scale.step() / 2.0
+
+  if x < margin { return }
+
   y = y_of((span.story.chance(span.top, place) + span.story.chance(span.top, place + 1)) / 2)
 
   <circle

@@ -66,3 +66,12 @@ test "games that are played out at random are won as often as the odds say" {
   chance = Odds(records, target).for_dealer(:new_deal, Needs { pone: target, dealer: target })
   expect is_near(F64(wins) / 10_000.0, chance, within: 0.015)
 }
+
+test "a dealer who is recorded as pegging nothing is taken to have pegged one" {
+  (blank, one) = (game_of([deal([0, 0, 0, 0, 0])]), game_of([deal([0, 1, 0, 0, 0])]))
+  needs = Needs { pone: 9, dealer: 12 }
+  expect is_near(
+    Odds(Records(List.filled(50, blank)), 12).for_dealer(:new_deal, needs),
+    Odds(Records(List.filled(50, one)), 12).for_dealer(:new_deal, needs),
+  )
+}
