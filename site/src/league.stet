@@ -10,6 +10,14 @@ pub fn League.put(edit self, take game: Game, original: Game?) -> Bool {
   claim @games.has(old game) and @name == old @name
   claim @games.size == old @games.size + (if result { 0 } else { 1 })
   claim every place, other in old @games { @games[place] == other or original == some(other) }
+  claim result == (original is some(wanted) and (old @games).has(wanted))
+  claim if not result { @games == old @games + [old game] }
+  claim if result {
+    any place, replaced in old @games {
+      original == some(replaced)
+        and @games == (old @games)[..place] + [old game] + (old @games)[place + 1..]
+    }
+  }
 
   if original is some(wanted) and @games.find(wanted) is some(place) {
     @games[place] = game
@@ -20,11 +28,18 @@ pub fn League.put(edit self, take game: Game, original: Game?) -> Bool {
   false
 }
 
-// Returns whether the game was there.
+// Returns whether the game was there. If it was entered twice, one of the two stays.
 pub fn League.remove(edit self, game: Game) -> Bool {
   claim result == (old @games).has(game)
   claim every other in old @games { other == game or @games.has(other) }
   claim @games.size == old @games.size - (if result { 1 } else { 0 })
+  claim @name == old @name
+  claim if not result { @games == old @games }
+  claim if result {
+    any place, removed in old @games {
+      removed == game and @games == (old @games)[..place] + (old @games)[place + 1..]
+    }
+  }
 
   _ = @games.remove(@games.find(game) else return false)
   true

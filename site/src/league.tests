@@ -22,6 +22,21 @@ test "a correction replaces its game, unless that has changed meanwhile" {
   expect league.games == [third]
 }
 
+test "of two games that are alike, just one is corrected or deleted" {
+  (twice, other) = (played("Winter", "2026-11-03"), played("Winter", "2026-11-10"))
+  mended = played("Winter", "2026-11-17")
+  entered = League { name: "Test", games: [other, twice, twice, other] }
+  var corrected = copy entered, thinned = copy entered
+  expect corrected.put(mended, twice) and corrected.games == [other, mended, twice, other]
+  expect thinned.remove(twice) and thinned.games == [other, twice, other]
+}
+
+test "a game that's saved unchanged isn't added again, unless it's entered as new" {
+  var league = League { name: "Test", games: [close_game()] }
+  expect league.put(close_game(), close_game()) and league.games.size == 1
+  expect not league.put(close_game(), none) and league.games.size == 2
+}
+
 test "in each sample season, every pub plays each other once at home" {
   expect sample_league.games.size == 90
   expect Set.of(sample_league.games.map(game => (game.season, game.home, game.away))).size == 90
