@@ -121,7 +121,7 @@ pub fn Sheet.finish(self, others: [Game]) -> Game {
     fail Problem { field: :away, message: "Name the away side." }
   }
 
-  if unicode.name_key(home) == unicode.name_key(away) {
+  if name_key(home) == name_key(away) {
     fail Problem { field: :away, message: "A side can’t play itself." }
   }
 
@@ -172,13 +172,22 @@ fn cell_problem(deal: Int, part: Part, advice: Str) -> Problem {
   }
 }
 
+// Any run of spaces becomes one plain space, since a pasted name may have tabs or no-break spaces.
 fn tidy(name: Str) -> Text {
-  unicode.trim(name).split(' ').list().filter(word => word != "").join(" ")
+  var spaced = ""
+  for letter in unicode.trim(name).chars {
+    spaced.push_char(if letter.is_space() { ' ' } else { letter })
+  }
+
+  spaced.split(' ').list().filter(word => word != "").join(" ")
 }
 
+// Two names are one team, or one season, if this is the same for both.
+fn name_key(name: Str) -> Text { unicode.name_key(tidy(name)) }
+
 fn spelled(typed: Str, known: [Text]) -> Text {
-  key = unicode.name_key(tidy(typed))
-  Set.of(known).keys().first_where(name => unicode.name_key(name) == key) else tidy(typed)
+  key = name_key(typed)
+  Set.of(known).keys().first_where(name => name_key(name) == key) else tidy(typed)
 }
 
 // Whether the game ends in this deal's play with both sides pegging, so that the order matters.

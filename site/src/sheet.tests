@@ -58,6 +58,23 @@ test "names take the spelling that the league already has" {
   expect [game.home, game.away, game.season] == ["Crown", "Red Lion", "Winter"]
 }
 
+test "a space that's pasted from a web page or a spreadsheet is a space" {
+  pasted = each("Red\u{a0}Lion", "Red\tLion", "red \u{202f}\nlion\u{a0}")
+  known = Game { ..close_game(), home: "Red Lion", season: "Red Lion" }
+  game = Sheet { ..Sheet.of(known), home: pasted, season: pasted }.finish([known])
+  expect game == known
+  expect complaint(Sheet { ..Sheet.of(known), away: pasted }) == "A side can’t play itself."
+}
+
+test "a name that was saved with such a space is still the same team" {
+  known = Game { ..close_game(), home: "Red\u{a0}Lion" }
+  expect Sheet { ..Sheet.of(known), home: "Red Lion" }.finish([known]) == known
+  expect Sheet { ..Sheet.of(known), away: "Red Lion" }.finish([known]) fails Problem {
+    field: :away,
+    ..,
+  }
+}
+
 test "a new sheet carries on from the last game" {
   today = day("2027-01-09")
   expect Sheet.blank(League { name: "", games: [close_game()] }, today)
