@@ -34,7 +34,7 @@ view Form(original: Game?, start: Sheet) {
 
   live title = if original is none { "Enter a game" } else { "Correct a game" }
   live is_changed = @sheet.without_room() != start.without_room()
-  live others = books.league.games.filter(game => original != game)
+  live others = books.league.others(original)
   live problem = if @was_refused { @sheet.problem() } else { none }
 
   task guard_unsaved_work {

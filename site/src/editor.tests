@@ -1,4 +1,5 @@
 import test_tabs { BrowserTab, css, open_tab, role, wait }
+import ./examples { close_game }
 import ./league { League }
 import ./pages { caption, go, open_league, open_small_league }
 
@@ -101,6 +102,25 @@ test "a correction changes the winner, and can be undone and redone" {
   tab.click("Redo")
   go(tab, "Game")
   expect not players(tab).starts_with("Crown 26")
+}
+
+fn teams(tab: BrowserTab) -> List<Text> { tab.texts(css(".follow option"))[1..] }
+
+fn respell_home_side(tab: BrowserTab, name: Str) {
+  tab.click("Edit scores")
+  tab.type("Home side", name)
+  tab.press("tab")
+  tab.click("Save game")
+}
+
+test "a team can be respelled in its only game, but not in one of two that are alike" {
+  tab = open_league(League { name: "Twice", games: [close_game(), close_game()] })
+  respell_home_side(tab, "FLEECE")
+  expect teams(tab) == ["Crown", "Fleece"] and game_count(tab) == "2"
+  tab.click("Edit scores")
+  tab.click("Delete game")
+  respell_home_side(tab, "FLEECE")
+  expect teams(tab) == ["Crown", "FLEECE"] and game_count(tab) == "1"
 }
 
 test "a deal that was entered twice can be removed" {

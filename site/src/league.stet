@@ -45,6 +45,13 @@ pub fn League.remove(edit self, game: Game) -> Bool {
   true
 }
 
+// The games that stay as they are while `original` is corrected. That includes a twin of it.
+pub fn League.others(self, original: Game?) -> List<Game> {
+  var rest = copy self
+  if original is some(game) { _ = rest.remove(game) }
+  rest.games
+}
+
 // Returns the games by date, but with each season's together, even if two seasons overlap.
 pub fn League.in_order(self) -> List<Game> {
   claim is_permutation(result, @games)
