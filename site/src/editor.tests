@@ -48,6 +48,23 @@ test "a game is entered, ends at its target, and is there after a reload" {
   expect game_count(tab) == "4"
 }
 
+test "a scorecard that's entered late is drawn at its date, in its own season" {
+  tab = open_small_league()
+  begin_game(tab)
+  tab.type("Date", "2026-11-05")
+  tab.type("Season", "winter")
+  tab.press("tab")
+  type_deal(tab, 1, [2, 3, 12, 8, 4])
+  tab.click("Save game")
+  expect caption(tab) == ["Swan v Crown", "5 Nov 2026 · Winter · first to 31"]
+  go(tab, "Earlier")
+  expect caption(tab)[0] == "Fleece v Crown" and tab.is_disabled("Earlier")
+  go(tab, "Season")
+  expect caption(tab) == ["Winter", "3 games · 3 Nov 2026 to 10 Nov 2026"]
+  go(tab, "Later")
+  expect caption(tab) == ["Spring", "1 game · 5 Jan 2027"] and tab.is_disabled("Later")
+}
+
 test "Enter moves along the sheet and on to a new deal, and doesn't save" {
   tab = open_small_league()
   begin_game(tab)

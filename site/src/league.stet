@@ -52,23 +52,118 @@ pub fn League.others(self, original: Game?) -> List<Game> {
   rest.games
 }
 
+// No other season's game comes between two games of a season.
+spec fn keeps_seasons_together(games: [Game]) -> Bool {
+  every later in 0..games.size {
+    every earlier in 0..later {
+      games[earlier].season != games[later].season
+        or every between in earlier..later { games[between].season == games[later].season }
+    }
+  }
+}
+
+spec fn is_by_date_within_seasons(games: [Game]) -> Bool {
+  every later in 0..games.size {
+    every earlier in 0..later {
+      games[earlier].season != games[later].season or games[earlier].date <= games[later].date
+    }
+  }
+}
+
+// No game is told after a season that hadn't begun when it was played.
+spec fn has_seasons_as_they_began(games: [Game]) -> Bool {
+  every later in 0..games.size {
+    every earlier in 0..later {
+      any opener in games {
+        opener.season == games[earlier].season and opener.date <= games[later].date
+      }
+    }
+  }
+}
+
+spec fn keeps_each_night_as_entered(games: [Game], entered: [Game]) -> Bool {
+  every later in 0..games.size {
+    every earlier in 0..later {
+      games[earlier].season != games[later].season
+        or games[earlier].date != games[later].date
+        or appears_before(entered, games[earlier], games[later])
+    }
+  }
+}
+
 // Returns the games by date, but with each season's together, even if two seasons overlap.
 pub fn League.in_order(self) -> List<Game> {
   claim is_permutation(result, @games)
+  claim keeps_seasons_together(result)
+  claim is_by_date_within_seasons(result)
+  claim has_seasons_as_they_began(result)
+  claim keeps_each_night_as_entered(result, @games)
 
   var games = @games.sorted_by(game => game.date)
+  spec by_date = games
+  spec names = games.map(game => game.season)
   seasons = distinct(games.map(game => game.season))
   games.sort_by(game => seasons.find(game.season) else 0)
+  prove every game in games { names.has(game.season) and by_date.has(game) }
+  prove every later in 0..games.size {
+    every earlier in 0..later {
+      (names.find(games[earlier].season) else 0) <= (names.find(games[later].season) else 0)
+    }
+  }
+
+  prove every game in games {
+    spec opener = by_date[names.find(game.season) else 0]
+    opener.season == game.season and opener.date <= game.date and games.has(opener)
+  }
+
+  prove every later in 0..games.size {
+    every earlier in 0..later {
+      by_date[names.find(games[earlier].season) else 0].date <= games[later].date
+    }
+  }
+
+  prove every later in 0..games.size {
+    every earlier in 0..later {
+      if games[earlier].season == games[later].season {
+        appears_before(by_date, games[earlier], games[later])
+      }
+    }
+  }
+
+  prove every later in 0..by_date.size {
+    every earlier in 0..later {
+      if by_date[earlier].date == by_date[later].date {
+        appears_before(@games, by_date[earlier], by_date[later])
+      }
+    }
+  }
+
   games
 }
 
 pub fn League.seasons(self) -> List<Text> { distinct(@in_order().map(game => game.season)) }
 
 pub fn League.teams(self) -> List<Text> {
+  claim every game in @games { result.has(game.home) and result.has(game.away) }
+  claim every team in result {
+    any game in @games { game.home == team or game.away == team }
+  }
+
+  claim result.all_distinct(team => team)
+
   distinct(@games.map(game => game.home) + @games.map(game => game.away)).sorted()
 }
 
+// Returns each name once, in the order in which they first come.
 fn distinct(names: [Text]) -> List<Text> {
+  claim every name in names { result.has(name) }
+  claim every name in result { names.has(name) }
+  claim every later in 0..result.size {
+    every earlier in 0..later {
+      (names.find(result[earlier]) else 0) < (names.find(result[later]) else 0)
+    }
+  }
+
   var seen = List<Text>()
   for name in names {
     if not seen.has(name) { seen.push(name) }

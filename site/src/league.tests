@@ -12,6 +12,35 @@ test "games are ordered by date within seasons that overlap" {
   expect league.teams() == ["Crown", "Fleece"]
 }
 
+type Season = winter | cup | summer
+type Night = Int where 1 <= it <= 4
+
+// A plain model: take the earliest game that's left, and then all of its season, night by night.
+fn by_hand(games: [Game]) -> List<Game> {
+  var told = List<Game>()
+  for opening_day in 1..=4 {
+    for opener in games {
+      if opener.date.day != opening_day or told.has(opener) { continue }
+      for date in 1..=4 {
+        told += games.filter(game => game.season == opener.season and game.date.day == date)
+      }
+    }
+  }
+
+  told
+}
+
+test "scorecards that come in any order are told as a plain model tells them" (
+  cards: List<(Season, Night)>,
+) {
+  games = List.filled_by(cards.size, number => Game {
+    ..played(cards[number].0.name, "2026-11-0{cards[number].1}"),
+    home: "Team {cards.size - number}",
+  })
+
+  expect League { name: "Test", games }.in_order() == by_hand(games)
+}
+
 test "a correction replaces its game, unless that has changed meanwhile" {
   (first, second) = (played("Winter", "2026-11-03"), played("Winter", "2026-11-10"))
   third = played("Winter", "2026-11-17")

@@ -3,13 +3,19 @@ import ./account { Account, account_of, swings }
 import ./game { Game, Kind, Side }
 import ./league { League }
 import ./odds { Odds }
+import ./race { Race }
 import ./records { Records }
 import ./story { Story }
 
 // The steps between one game and the next. The chance starts afresh there, which isn't a swing.
 pub const gap = 5
 
+// Tells each of the league's games once, in the league's order, and raced to its own target.
 pub fn stories_of(league: League, records: Records) -> List<Story> {
+  claim result.map(story => story.game) == league.in_order()
+  claim is_permutation(result.map(story => story.game), league.games)
+  claim every story in result { story.race == Race(story.game.counts(), story.game.target) }
+
   odds = Odds(records, league.games.map(game => game.target).max() else 1)
   league.in_order().map(game => Story(game, odds))
 }
