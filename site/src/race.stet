@@ -15,6 +15,11 @@ spec fn written(counts: [Count], side: Side) -> Int {
   counts.sum(count => if count.side == side { count.points } else { 0 })
 }
 
+// Whether both sides are still short of the target after these counts.
+pub spec fn is_open(counts: [Count], target: Target) -> Bool {
+  written(counts, :home) < target and written(counts, :away) < target
+}
+
 // `counts` has just the counts that were taken, and `scores[n]` is the score after n of them.
 pub type Race {
   pub readonly target: Target,
@@ -76,6 +81,14 @@ pub fn Race.winner(self) -> Side? {
   if score.home == @target { :home } else if score.away == @target { :away } else { none }
 }
 
+// The counts that left both sides short of the target. That's all but the winning count.
+pub fn Race.whole_counts(self) -> [Count] {
+  claim result.size <= @counts.size and result == @counts[..result.size]
+  claim every n in 0..@counts.size { (n < result.size) == is_open(@counts[..n + 1], @target) }
+
+  @counts[..@counts.size - (if @winner() is none { 0 } else { 1 })]
+}
+
 // How far a count moved its player's peg. For the winning count, that may be less than its points.
 pub fn Race.pegged(self, place: Size) -> Int {
   require place < @counts.size
@@ -96,4 +109,23 @@ pub proof fn later_points_change_nothing(counts: [Count], other: [Count], target
   spec rerun = Race(other, target)
   spec shared = min(race.counts.size, rerun.counts.size)
   prove every n in 0..=shared { rerun.scores[n] == race.scores[n] }
+}
+
+// Nor do the points of the winning count that there was no room for on the board.
+pub proof fn spare_points_change_nothing(counts: [Count], other: [Count], target: Target) {
+  spec race = Race(counts, target)
+  spec last = race.counts.size - 1
+
+  require race.winner() is not none
+  require 0 <= last < other.size and other[..last] == counts[..last]
+  require other[last].side == counts[last].side and other[last].points >= race.pegged(last)
+
+  claim Race(other, target).scores == race.scores
+  claim Race(other, target).whole_counts() == race.whole_counts()
+
+  spec rerun = Race(other, target)
+  prove every n in 0..=min(last, rerun.counts.size) { rerun.scores[n] == race.scores[n] }
+  prove rerun.counts.size > last
+  prove rerun.scores[last + 1] == race.scores[last + 1]
+  prove rerun.counts.size == race.counts.size
 }

@@ -1,5 +1,5 @@
 // The league's scoring records: how often each part of a deal has brought each number of points.
-import ./game { Game, Part, Points, most_points }
+import ./game { Count, Game, Part, Points, most_points }
 import ./race { Race }
 
 // A new league has no records, so each part starts with this many deals' worth of usual scoring.
@@ -33,13 +33,55 @@ pub data Outcome { points: Points, likelihood: F64 }
 
 pub type Records { by_part: List<Record> }
 
+spec fn times_in(counts: [Count], part: Part, points: Points) -> Int {
+  counts.count(count => count.part == part and count.points == points)
+}
+
+// How often a part of a deal brought these points in a game, and left it short of its own target.
+// Only claims use this. It isn't a spec function, since those can't call `Game.counts` in a sum.
+fn times_scored(game: Game, part: Part, points: Points) -> Int {
+  Race(game.counts(), game.target)
+    .whole_counts()
+    .count(count => count.part == part and count.points == points)
+}
+
 // The count that wins a game is cut short at the target, so it's left out, like all that follow it.
 pub fn Records.new(games: [Game]) -> Records {
+  claim every part: Part {
+    every points: Points {
+      result.of(part).times[points] == games.sum(game => times_scored(game, part, points))
+    }
+  }
+
   var by_part = List.filled(Part.all.size, Record {})
-  for game in games {
+  for done, game in games {
+    invariant by_part.size == 5 and every record in by_part { record.times.size == 61 }
+    invariant every part: Part {
+      every points: Points {
+        by_part[Int(part)].times[points] == games[..done].sum(it => times_scored(it, part, points))
+      }
+    }
+
     race = Race(game.counts(), game.target)
-    whole_counts = race.counts.size - (if race.winner() is none { 0 } else { 1 })
-    for count in race.counts[..whole_counts] { by_part[Int(count.part)].times[count.points] += 1 }
+    counts = race.whole_counts()
+    spec before = by_part
+    for place, count in counts {
+      invariant by_part.size == 5 and every record in by_part { record.times.size == 61 }
+      invariant every part: Part {
+        every points: Points {
+          by_part[Int(part)].times[points]
+            == before[Int(part)].times[points] + times_in(counts[..place], part, points)
+        }
+      }
+
+      by_part[Int(count.part)].times[count.points] += 1
+    }
+
+    prove every part: Part {
+      every points: Points {
+        times_scored(game, part, points) == times_in(counts, part, points)
+      }
+    }
   }
 
   Records { by_part }

@@ -70,6 +70,21 @@ pub proof fn a_finished_game_is_certain(story: Story, winner: Side) {
   claim story.chance(winner.other(), story.size()) == 0
 }
 
+// With the same odds, two games have the same chances if their pegs moved alike. So points that
+// change no score, as those after the finish don't, change no chance either.
+pub proof fn chances_follow_the_pegs(one: Game, other: Game, odds: Odds) {
+  require one.target == other.target and one.target <= odds.longest
+  require one.first_dealer == other.first_dealer
+
+  spec first = Story(one, odds)
+  spec second = Story(other, odds)
+
+  require first.race.scores == second.race.scores
+  require first.race.whole_counts() == second.race.whole_counts()
+
+  claim first.chances == second.chances
+}
+
 // Where a finished game turned, and how near its winner came to losing it.
 pub data Verdict {
   winner: Side,
