@@ -59,11 +59,20 @@ pub spec fn swings(
   })
 }
 
+// How far a side's peg was moved by one kind of points.
+pub spec fn holes(story: Story, side: Side, kind: Kind, from: Size, to: Size) -> Int {
+  range_list(from, to).sum(n => {
+    moved = story.race.scores[n + 1].of(side) - story.race.scores[n].of(side)
+    if story.race.counts[n].part.kind == kind { moved } else { 0 }
+  })
+}
+
 // Totals the counts from place `from`, up to but not including place `to`.
 pub fn account_of(story: Story, side: Side, from: Size, to: Size) -> Account {
   require from <= to <= story.size()
   claim result.net() == story.chance(side, to) - story.chance(side, from)
   claim result.points.total() == story.race.scores[to].of(side) - story.race.scores[from].of(side)
+  claim every kind: Kind { result.points.of(kind) == holes(story, side, kind, from, to) }
   claim every kind: Kind {
     result.own.of(kind) == swings(story, side, side, kind, from, to)
       and result.theirs.of(kind) == swings(story, side, side.other(), kind, from, to)
@@ -71,6 +80,21 @@ pub fn account_of(story: Story, side: Side, from: Size, to: Size) -> Account {
 
   var account = Account {}
   for place in from..to {
+    invariant account.net() == story.chance(side, place) - story.chance(side, from)
+    invariant account.points.total()
+      == story.race.scores[place].of(side) - story.race.scores[from].of(side)
+    invariant every kind: Kind {
+      account.points.of(kind) == holes(story, side, kind, from, place)
+    }
+
+    invariant every kind: Kind {
+      account.own.of(kind) == swings(story, side, side, kind, from, place)
+    }
+
+    invariant every kind: Kind {
+      account.theirs.of(kind) == swings(story, side, side.other(), kind, from, place)
+    }
+
     count = story.race.counts[place]
     if count.side == side {
       account.points.add(count.part.kind, story.race.pegged(place))

@@ -1,5 +1,5 @@
 // The league's games laid end to end along one axis, on which each count is one step long.
-import ./account { Account, account_of, swings }
+import ./account { Account, account_of, holes, swings }
 import ./game { Game, Kind, Side }
 import ./league { League }
 import ./odds { Odds }
@@ -24,6 +24,12 @@ pub fn stories_of(league: League, records: Records) -> List<Story> {
 pub type Viewpoint = home_sides | team(Text)
 
 pub fn Viewpoint.side_in(self, game: Game) -> Side? {
+  claim if self is :home_sides { result == some(:home) }
+  claim if self is :team(name) {
+    (result is none) == (game.home != name and game.away != name)
+      and if result is some(side) { game.name(side) == name }
+  }
+
   match self {
     :home_sides => :home
     :team(name) => if game.home == name { :home } else if game.away == name { :away } else { none }
@@ -53,6 +59,8 @@ pub type Trace { pub readonly spans: List<Span> }
 pub fn Trace.new(stories: [Story], viewpoint: Viewpoint) -> Trace {
   claim result.spans.map(span => span.story)
     == stories.filter(story => viewpoint.side_in(story.game) is not none)
+  claim every span in result.spans { viewpoint.side_in(span.story.game) == some(span.top) }
+  claim every span in result.spans { 0 <= span.start and span.end() < result.length() }
   claim every later in 1..result.spans.size {
     result.spans[later - 1].end() < result.spans[later].start
   }
@@ -76,6 +84,15 @@ pub fn Trace.index_at(self, position: F64) -> Size {
 
 // The indexes of the games that have a count between two positions.
 pub fn Trace.indexes_between(self, from: Int, to: Int) -> List<Size> {
+  claim every index in result { index < @spans.size }
+  claim every later in 0..result.size {
+    every earlier in 0..later { result[earlier] < result[later] }
+  }
+
+  claim every index, span in @spans {
+    result.has(index) == (max(from, span.start) < min(to, span.start + span.story.size()))
+  }
+
   var indexes = List<Size>()
   for index, span in @spans {
     if span.counted_at(from) < span.counted_at(to) { indexes.push(index) }
@@ -105,6 +122,18 @@ spec fn change_by(kind: Kind, span: Span, viewpoint: Viewpoint, from: Int, to: I
     + swings(span.story, side, side.other(), kind, first, last)
 }
 
+// What the side's own points of one kind did to its chance between two positions, within one game.
+spec fn own_change_by(kind: Kind, span: Span, viewpoint: Viewpoint, from: Int, to: Int) -> Int {
+  side = viewpoint.side_in(span.story.game) else return 0
+  swings(span.story, side, side, kind, span.counted_at(from), span.counted_at(to))
+}
+
+// How far one kind of points moved the side's peg between two positions, within one game.
+spec fn progress_by(kind: Kind, span: Span, viewpoint: Viewpoint, from: Int, to: Int) -> Int {
+  side = viewpoint.side_in(span.story.game) else return 0
+  holes(span.story, side, kind, span.counted_at(from), span.counted_at(to))
+}
+
 // Totals the counts between two cursors, which may be in different games and in either order.
 pub fn Trace.account(self, viewpoint: Viewpoint, one: Int, other: Int) -> Account {
   claim result.net()
@@ -114,6 +143,16 @@ pub fn Trace.account(self, viewpoint: Viewpoint, one: Int, other: Int) -> Accoun
   claim every kind: Kind {
     result.swing(kind)
       == @spans.sum(span => change_by(kind, span, viewpoint, min(one, other), max(one, other)))
+  }
+
+  claim every kind: Kind {
+    result.own.of(kind)
+      == @spans.sum(span => own_change_by(kind, span, viewpoint, min(one, other), max(one, other)))
+  }
+
+  claim every kind: Kind {
+    result.points.of(kind)
+      == @spans.sum(span => progress_by(kind, span, viewpoint, min(one, other), max(one, other)))
   }
 
   var total = Account {}

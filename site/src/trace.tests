@@ -31,6 +31,12 @@ test "a team's account leaves out other games, and points past the target" {
   expect account.theirs == Tally { play: -52 + 25, hand: -181 + 134, crib: -79 }
 }
 
+test "an account that begins partway through a game has each count under its own kind" {
+  trace = small_trace(:home_sides)
+  expect trace.account(:team("Fleece"), 3, 8).points == Tally { play: 4, hand: 20, crib: 4 }
+  expect trace.account(:team("Fleece"), 4, 6).points == Tally { play: 4, crib: 4 }
+}
+
 test "what one team gains between two cursors, the others lose" (one: i8, other: i8) {
   trace = small_trace(:home_sides)
   expect small_league().teams().sum(team => trace.account(:team(team), one, other).net()) == 0
