@@ -70,6 +70,15 @@ pub proof fn a_finished_game_is_certain(story: Story, winner: Side) {
   claim story.chance(winner.other(), story.size()) == 0
 }
 
+// One side's gain is the other's loss, and until the last count of a finished game, either can win.
+pub proof fn nothing_else_is_certain(story: Story, side: Side, counted: Size) {
+  require counted <= story.size()
+  claim story.chance(side, counted) + story.chance(side.other(), counted) == 1000
+  claim if counted < story.size() or story.race.winner() is none {
+    0 < story.chance(side, counted) < 1000
+  }
+}
+
 // With the same odds, two games have the same chances if their pegs moved alike. So points that
 // change no score, as those after the finish don't, change no chance either.
 pub proof fn chances_follow_the_pegs(one: Game, other: Game, odds: Odds) {
@@ -105,6 +114,12 @@ pub fn Story.verdict(self) -> Verdict? {
     verdict.low_point <= @size()
       and verdict.lowest == @chance(verdict.winner, verdict.low_point)
       and every n in 0..=@size() { verdict.lowest <= @chance(verdict.winner, n) }
+  }
+
+  claim if result is some(verdict) {
+    spec turn = @swing(verdict.winner, verdict.turning_point)
+    (every n in 0..verdict.turning_point { @swing(verdict.winner, n) < turn })
+      and every n in 0..verdict.low_point { verdict.lowest < @chance(verdict.winner, n) }
   }
 
   winner = try @race.winner()

@@ -169,11 +169,24 @@ pub fn Trace.account(self, viewpoint: Viewpoint, one: Int, other: Int) -> Accoun
 pub fn Trace.comebacks(self, indexes: [Size]) -> List<Comeback> {
   claim every later in 1..result.size { result[later - 1].lowest <= result[later].lowest }
   claim result.size == indexes.count(index => @spans[index].story.race.winner() is not none)
+  claim is_permutation(
+    result.map(comeback => comeback.index),
+    indexes.filter(index => @spans[index].story.race.winner() is not none),
+  )
+  claim every comeback in result {
+    @spans[comeback.index].story.verdict() is some(verdict) and comeback.lowest == verdict.lowest
+  }
 
-  indexes
-    .filter_map(index => @spans[index].story.verdict()
-      .map(it => Comeback { index, lowest: it.lowest }))
-    .sorted_by(comeback => comeback.lowest)
+  var found = List<Comeback>()
+  for place, index in indexes {
+    invariant found.map(comeback => comeback.index)
+      == indexes[..place].filter(it => @spans[it].story.race.winner() is not none)
+
+    verdict = @spans[index].story.verdict() else continue
+    found.push(Comeback { index, lowest: verdict.lowest })
+  }
+
+  found.sorted_by(comeback => comeback.lowest)
 }
 
 pub data Comeback { key index: Size, lowest: Int }

@@ -47,6 +47,12 @@ test "comebacks are finished games, from the least chance up" {
     == [Comeback { index: 2, lowest: 75 }, Comeback { index: 0, lowest: 202 }]
 }
 
+test "a comeback names its game's place on the trace, whichever games were asked about" {
+  expect small_trace(:home_sides).comebacks([1, 2]) == [Comeback { index: 2, lowest: 75 }]
+  expect small_trace(:team("Fleece")).comebacks([0, 1])
+    == [Comeback { index: 1, lowest: 75 }, Comeback { index: 0, lowest: 202 }]
+}
+
 test "whatever is written after the finish changes no chance and no total" (
   surplus: Points,
   extra: List<Deal>,
