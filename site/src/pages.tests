@@ -14,7 +14,8 @@ pub fn open_league(league: League) -> BrowserTab {
 }
 
 // Its games run from 0 to 8, from 13 to 23 and from 28 to 38, on an axis that's 43 long. Their
-// chances for the home side were worked out by a separate program, in tenths of a percent:
+// chances for the home side were worked out by a separate program, and model.tests agrees. In
+// tenths of a percent:
 //
 //     Fleece v Crown     567 559 544 363 266 202 314 270 1000
 //     Woolpack v Crown   433 409 456 294 123 150 206 138 282 373 547
