@@ -47,6 +47,29 @@ test "the cursors follow the zoom, and a whole game's swings end in certainty" {
   expect net(tab) == ["−92.5", "for Crown, whose chance went from 92.5% to 0.0%"]
 }
 
+test "a followed team's away game goes from its own chance, and not its opponents'" {
+  tab = open_small_league()
+  tab.type("Follow", "Fleece")
+  go(tab, "Game")
+  expect net(tab) == ["+56.7", "for Fleece, whose chance went from 43.3% to 100.0%"]
+
+  // From the end of the first deal's play, until just before the winning crib.
+  press(tab, "A", "right", times: 2)
+  press(tab, "B", "left")
+  expect net(tab) == ["+34.7", "for Fleece, whose chance went from 36.1% to 70.8%"]
+  expect tab.texts(css(".totals .bars b")) == ["+7.4", "+35.2", "−7.9"]
+  expect tab.texts(css(".teams tbody td")).chunks(6).map(row => row.join(" "))
+    == ["Fleece 23 +7.4 +35.2 −7.9 +34.7", "Crown 22 −7.4 −35.2 +7.9 −34.7"]
+}
+
+test "a followed team's totals name it, and leave out the games that it didn't play" {
+  tab = open_small_league()
+  tab.type("Follow", "Fleece")
+  expect net(tab) == ["+100.0", "for Fleece over 2 games. A swing of 100 is worth one whole game."]
+  expect tab.texts(css(".teams tbody td")).chunks(6).map(row => row.join(" "))
+    == ["Fleece 62 +4.7 +80.4 +14.9 +100.0", "Crown 45 −4.7 −80.4 −14.9 −100.0"]
+}
+
 test "a dragged cursor stays put through a zoom, until it's reset" {
   tab = open_small_league()
   tab.point_at("Cursor A", 29.0, 12.0)
