@@ -12,7 +12,7 @@ const usual_target = 121
 pub data Row {
   cells: List<Text> = List.filled(counts_in_a_deal, ""),
   dealer_pegged_first: Bool = false,
-}
+} where cells.size == counts_in_a_deal
 
 pub data Sheet {
   season: Text,
@@ -64,15 +64,31 @@ pub fn Sheet.with_room(self) -> Sheet {
 
 pub fn Row.is_blank(self) -> Bool { @cells.all(cell => cell.is_blank()) }
 
+// A play can bring up to 60, and five cards anything up to 24 but 19, or else 28 or 29.
+spec fn can_be_made(part: Part, points: Int) -> Bool {
+  if part is :pone_play | :dealer_play { return 0 <= points <= 60 }
+  (0 <= points <= 24 and points != 19) or points == 28 or points == 29
+}
+
 // Returns none for a cell that's blank or wrong.
 pub fn Row.points(self, part: Part) -> Points? {
+  claim if result is some(points) {
+    can_be_made(part, points) and @cells[Int(part)].trim().parse_digits(10) == some(Int(points))
+  }
+
+  claim if @cells[Int(part)].trim().parse_digits(10) is some(typed) and can_be_made(part, typed) {
+    result is not none
+  }
+
   points = try Points.of(try @cells[Int(part)].trim().parse_digits(10))
   if part.kind != :play and points is 19 | 25..=27 | 30..=60 { none } else { points }
 }
 
 pub fn Row.mistake(self, part: Part) -> Str? {
+  claim (result is none) == (@cells[Int(part)].is_blank() or @points(part) is not none)
+
+  if @cells[Int(part)].is_blank() or @points(part) is not none { return none }
   cell = @cells[Int(part)].trim()
-  if cell.is_empty() or @points(part) is not none { return none }
   if cell.parse_digits(10) is none { return "Write the points as a whole number." }
   if part.kind == :play { return "Nobody pegs more than 60 in one play." }
   if cell == "19" {
@@ -110,6 +126,35 @@ pub fn Sheet.so_far(self) -> Game {
 
 // Checks the sheet. A team or a season is spelled as it is in `others`, if it's there.
 pub fn Sheet.finish(self, others: [Game]) -> Game {
+  claim if succeeds {
+    result.home != result.away and result.home != "" and result.away != "" and result.season != ""
+  }
+
+  claim if succeeds {
+    @date == some(result.date)
+      and result.first_dealer == @first_dealer
+      and @target.trim().parse_digits(10) == some(Int(result.target))
+  }
+
+  // Each count is saved as it was typed, and none that was typed is dropped.
+  claim if succeeds {
+    every number, row in @rows {
+      every part: Part {
+        row.cells[Int(part)].is_blank()
+          or (number < result.deals.size
+            and row.points(part) is not none
+            and result.deals[number].points(part) == row.points(part))
+      }
+    }
+  }
+
+  claim if succeeds {
+    result.deals.size <= @rows.size and every number, deal in result.deals {
+      deal.dealer_pegged_first == @rows[number].dealer_pegged_first
+        and every part: Part { deal.points(part) == @rows[number].points(part) }
+    }
+  }
+
   teams = others.flat_map(game => [game.home, game.away])
   (home, away) = (spelled(@home, teams), spelled(@away, teams))
   season = spelled(@season, others.map(game => game.season))
@@ -147,6 +192,12 @@ pub fn Sheet.problem(self) -> Problem? {
 }
 
 fn Sheet.check_cells(self) {
+  claim if succeeds {
+    every row in @rows {
+      every part: Part { row.mistake(part) is none }
+    }
+  }
+
   for deal, row in @rows {
     for part in Part.all {
       if row.mistake(part) is some(mistake) { fail cell_problem(deal, part, mistake) }

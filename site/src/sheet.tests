@@ -39,6 +39,45 @@ test "a blank is fine at the end or after the finish, but not in the middle" {
   expect sheet_with([]).finish([]) fails Problem { field: :cell(0, :pone_play), .. }
 }
 
+test "a cell that only looks blank is blank" {
+  expect sheet_with(["1,2,3,\u{a0},", "\u{200b},,,,"]).finish([]) == game_of([deal([1, 2, 3])])
+  expect sheet_with(["1,2,\u{a0},4,"]).finish([]) fails Problem { field: :cell(0, :pone_hand), .. }
+}
+
+// What's typed in each of six cells: the first deal's, and one of the second's.
+table Typed | text: Str | worth: Int {
+  blank     | ""        | 0
+  nothing   | "0"       | 0
+  few       | "2"       | 2
+  plenty    | "29"      | 29
+}
+
+// A plain model, which reads the cells in counting order as far as the first blank.
+fn should_accept(cells: [Typed], dealer_pegged_first: Bool) -> Bool {
+  var order: List<Int> = [0, 1, 2, 3, 4, 5], home = 0, away = 0
+  if dealer_pegged_first { order.swap(0, 1) }
+  for turn, cell in order {
+    if cells[cell] == :blank {
+      return turn > 0 and order[turn..].all(it => cells[it] == :blank)
+    }
+
+    if cell is 0 | 2 { away += cells[cell].worth } else { home += cells[cell].worth }
+    if max(home, away) >= 31 { return true }
+  }
+
+  true
+}
+
+test "every small sheet is accepted, unless a blank would hide points that count" {
+  dealer_pegged_first = each(false, true)
+  for choice in 0..4096 {
+    cells = List.filled_by(6, cell => Typed.all[(choice >> (2 * cell)) % 4])
+    var sheet = sheet_with([cells[..5].map(cell => cell.text).join(","), "{cells[5].text},,,,"])
+    sheet.rows[0].dealer_pegged_first = dealer_pegged_first
+    expect (sheet.problem() is none) == should_accept(cells, dealer_pegged_first)
+  }
+}
+
 test "the top of the sheet has to be filled in" {
   sheet = Sheet.of(close_game())
   expect complaint(Sheet { ..sheet, home: " " }) == "Name the home side."
