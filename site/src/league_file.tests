@@ -1,5 +1,5 @@
 import ./examples { close_game, day, deal, game_of, small_league }
-import ./game { Deal }
+import ./game { Deal, Target }
 import ./sample { sample_league }
 
 fn file_with(rows: [Str]) -> Text { "{columns.join(",")}\n{rows.join("\n")}\n" }
@@ -26,6 +26,84 @@ test "what's written reads back" {
   for league in [sample_league, small_league(), League { name: "+1", games: [odd, odd] }] {
     expect read(write(league)) == league
   }
+}
+
+// Pieces of a name that mean something to CSV, or to a spreadsheet.
+table Piece  | text: Str {
+  word       | "Tup"
+  space      | " "
+  no_break   | "\u{a0}"
+  mark       | "\u{feff}"
+  tab        | "\t"
+  line       | "\n"
+  comma      | ","
+  semicolon  | ";"
+  quote      | "\""
+  apostrophe | "'"
+  equals     | "="
+  minus      | "-"
+  at         | "@"
+  digit      | "0"
+}
+
+type Name = List<Piece> where 1 <= it.size <= 4
+
+fn text_of(name: Name) -> Text { name.map(piece => piece.text).join("") }
+
+data Entry {
+  home: Name,
+  away: Name,
+  season: Name,
+  date: time.Date,
+  target: Target,
+  first_dealer: Side,
+  dealer_pegged_first: Bool,
+}
+
+test "any league that can be typed in reads back from its file" (
+  title: Name,
+  entries: List<Entry>,
+) {
+  var league = League { name: text_of(title).trim(), games: [close_game()] }
+  if league.name.is_blank() { return }
+  for entry in entries {
+    var sheet = Sheet {
+      season: text_of(entry.season),
+      date: entry.date,
+      home: text_of(entry.home),
+      away: text_of(entry.away),
+      target: "{entry.target}",
+      first_dealer: entry.first_dealer,
+      rows: Sheet.of(close_game()).rows,
+    }
+
+    sheet.rows[1].dealer_pegged_first = entry.dealer_pegged_first
+    if sheet.problem() is none { league.games.push(sheet.finish(league.games)) }
+  }
+
+  expect read(write(league)) == league
+}
+
+test "the columns may be in any order, and names take the file's first spelling" {
+  rows = [
+    columns.join(","),
+    "{heading},1,2,3,12,8,4,non-dealer",
+    "{heading.lower_ascii()},1,5,6,,,,dealer",
+  ]
+  reversed = rows.map(row => row.split(',').list().reversed().join(",")).join("\r\n")
+  expect read(reversed).games == [
+    game_of([deal([2, 3, 12, 8, 4])]),
+    game_of([Deal { ..deal([5, 6]), dealer_pegged_first: true }]),
+  ]
+}
+
+test "a bad score in any row refuses the whole file, and names that line" {
+  var lines = write(small_league()).lines().map(line => "{line}")
+  bad = each(1..=6)
+  var cells = lines[bad].split(',').list().map(cell => "{cell}")
+  cells[each(8..=12)] = "61"
+  lines[bad] = cells.join(",")
+  expect complaint(lines.join("\n")).starts_with("Line {bad + 1}: Deal {2 - bad % 2}, ")
 }
 
 test "a file that a spreadsheet has saved is read" {
