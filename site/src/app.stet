@@ -1,14 +1,33 @@
 import widgets/dialog
 import widgets/toasts
 import widgets/tooltips
+import ./books
 import ./chart { Chart }
 import ./editor { Editor }
 import ./feature { Feature }
+import ./league_menu
 import ./masthead { Masthead }
 import ./reading
+import ./sheet { Sheet }
 import ./shelf { Shelf }
 import ./toolbar { Toolbar }
 import ./totals { Totals }
+
+// Whichever handler does it, a league is replaced only with leave, and a game is saved only once
+// its sheet has been checked.
+claim before books.replace_league(_) { league_menu.may_replace() returned true }
+claim before books.use_sample() { league_menu.may_replace() returned true }
+claim before books.put(game, _) { Sheet.finish returned game }
+
+claim never uses Storage.set except [
+  books.put,
+  books.remove,
+  books.rename,
+  books.replace_league,
+  books.use_sample,
+  books.undo_change,
+  books.redo_change,
+]
 
 view Page() {
   <main class="page">

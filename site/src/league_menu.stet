@@ -23,7 +23,11 @@ fn download() {
 
 // Undo lasts only until the page is closed, so games that someone entered aren't replaced without
 // asking.
-fn may_replace() -> Bool {
+pub fn may_replace() -> Bool {
+  claim if result {
+    old (books.is_untouched or books.league.games.is_empty()) or dialog.confirm returned true
+  }
+
   if books.is_untouched or books.league.games.is_empty() { return true }
   await dialog.confirm(
     "Replace {books.league.name}?",
