@@ -15,7 +15,7 @@ live saved = storage.slot("league", Saved {}, on.outside_change: forget_history(
 var history = undo.History<Saved>.new(undo_steps)
 
 pub live league = @saved.value.league else sample_league
-pub live is_untouched = @saved.value.league is none
+live is_untouched = @saved.value.league is none
 pub live is_sample = @is_untouched or @saved.value.is_sample
 pub live is_unreadable = @saved.is_unreadable
 pub live has_failed = @saved.has_failed
@@ -25,6 +25,12 @@ pub live can_redo = @history.can_redo()
 pub live teams = @league.teams()
 pub live records = Records(@league.games)
 pub live stories = stories_of(@league, @records)
+
+// Looks at the store again, since a tab that was asleep may have missed another's save.
+pub fn has_games_to_lose() -> Bool {
+  @saved.read_again()
+  not (@is_untouched or @league.games.is_empty())
+}
 
 // After another tab's change, an undo would erase its work.
 fn forget_history() {

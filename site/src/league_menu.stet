@@ -25,10 +25,10 @@ fn download() {
 // asking.
 pub fn may_replace() -> Bool {
   claim if result {
-    old (books.is_untouched or books.league.games.is_empty()) or dialog.confirm returned true
+    books.has_games_to_lose() returned false or dialog.confirm returned true
   }
 
-  if books.is_untouched or books.league.games.is_empty() { return true }
+  if not books.has_games_to_lose() { return true }
   await dialog.confirm(
     "Replace {books.league.name}?",
     detail: "This browser keeps one league. To keep this one’s games, download them first.",

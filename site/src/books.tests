@@ -1,0 +1,106 @@
+import json
+import test_tabs { BrowserTab, open_tab, wait }
+import ./examples { close_game, comeback_game, small_league, unfinished_game }
+import ./pages { open_small_league }
+
+with test_tabs
+
+fn stored(tab: BrowserTab) -> League? {
+  (try json.try_decode<Saved>(try tab.stored(:local, "league"))).league
+}
+
+// Another tab saves while this one is asleep, so this one isn't told.
+fn save_unheard(tab: BrowserTab, league: League) {
+  tab.store(:local, "league", json.encode(Saved { league }), is_heard: false)
+}
+
+fn rename_to(tab: BrowserTab, name: Str) {
+  tab.click("League file")
+  tab.click("Rename the league…")
+  tab.type("League’s name", name)
+  tab.click("Rename")
+}
+
+// The game that the page opens on, with its first crib corrected.
+fn corrected() -> Game {
+  var game = comeback_game()
+  game.deals[0].crib = 2
+  game
+}
+
+fn correct_crib(tab: BrowserTab) {
+  tab.click("Edit scores")
+  tab.type("Deal 1, crib", "2")
+  tab.click("Save game")
+}
+
+test "a correction keeps a change that this tab hadn't heard of, and so does its Undo" {
+  tab = open_small_league()
+  theirs = League { name: "Theirs", games: [comeback_game(), close_game()] }
+  save_unheard(tab, theirs)
+  correct_crib(tab)
+  expect stored(tab) == League { name: "Theirs", games: [corrected(), close_game()] }
+  tab.click("Undo")
+  expect stored(tab) == theirs
+}
+
+test "Undo and Redo never erase a change that this tab hadn't heard of" {
+  button = each("Undo", "Redo")
+  tab = open_small_league()
+  correct_crib(tab)
+  if button == "Redo" { tab.click("Undo") }
+  theirs = League { name: "Theirs", games: [close_game()] }
+  save_unheard(tab, theirs)
+  tab.click(button)
+  wait(100ms)
+  expect stored(tab) == theirs and tab.is_visible("Theirs") and not tab.is_visible(button)
+}
+
+test "a tab that still shows the sample asks before it replaces a league that it hadn't heard of" {
+  tab = open_tab("/")
+  save_unheard(tab, small_league())
+  tab.click("Start your own league")
+  tab.type("League’s name", "Ours")
+  tab.click("Start")
+  expect tab.is_visible("Replace Test League?")
+  expect stored(tab) == small_league()
+}
+
+test "each change is undone and redone in turn" {
+  tab = open_small_league()
+  var versions: List<League> = [small_league()]
+  correct_crib(tab)
+  versions.push(League {
+    name: "Test League",
+    games: [close_game(), unfinished_game(), corrected()],
+  })
+
+  tab.click("Edit scores")
+  tab.click("Delete game")
+  versions.push(League { name: "Test League", games: [close_game(), unfinished_game()] })
+  rename_to(tab, "Ours")
+  versions.push(League { name: "Ours", games: [close_game(), unfinished_game()] })
+  for step in reverse 1..versions.size {
+    expect stored(tab) == versions[step]
+    tab.click("Undo")
+  }
+
+  expect tab.is_disabled("Undo")
+  for step in 0..versions.size - 1 {
+    expect stored(tab) == versions[step]
+    tab.click("Redo")
+  }
+
+  expect stored(tab) == versions.last() and tab.is_disabled("Redo")
+}
+
+test "a correction that the store had no room for is reported, and saved with the next change" {
+  tab = open_small_league()
+  tab.set_storage_full(true)
+  correct_crib(tab)
+  expect tab.screen().contains("couldn't be saved") and stored(tab) == small_league()
+  tab.set_storage_full(false)
+  rename_to(tab, "Ours")
+  expect stored(tab)
+    == League { name: "Ours", games: [close_game(), unfinished_game(), corrected()] }
+}
