@@ -26,9 +26,11 @@ pub live teams = @league.teams()
 pub live records = Records(@league.games)
 pub live stories = stories_of(@league, @records)
 
-// Looks at the store again, since a tab that was asleep may have missed another's save.
+// A tab that was asleep may have missed another's save, so this comes before any decision.
+pub fn catch_up() { @saved.read_again() }
+
 pub fn has_games_to_lose() -> Bool {
-  @saved.read_again()
+  catch_up()
   not (@is_untouched or @league.games.is_empty())
 }
 
@@ -66,20 +68,20 @@ pub fn use_sample() {
 }
 
 fn remember() {
-  @saved.read_again()
+  catch_up()
   @history.record(copy @saved.value)
   reading.start_over()
 }
 
 pub fn undo_change() {
-  @saved.read_again()
+  catch_up()
   var value = copy @saved.value
   if @history.undo(edit value) { @saved.set(value) }
   reading.start_over()
 }
 
 pub fn redo_change() {
-  @saved.read_again()
+  catch_up()
   var value = copy @saved.value
   if @history.redo(edit value) { @saved.set(value) }
   reading.start_over()

@@ -66,6 +66,17 @@ test "a tab that still shows the sample asks before it replaces a league that it
   expect stored(tab) == small_league()
 }
 
+test "a team takes its spelling from a game that this tab hadn't heard of" {
+  tab = open_small_league()
+  theirs = Game { ..close_game(), home: "Red Lion" }
+  save_unheard(tab, League { name: "Theirs", games: [theirs, comeback_game()] })
+  tab.click("Edit scores")
+  tab.type("Home side", "red lion")
+  tab.press("tab")
+  tab.click("Save game")
+  expect (try stored(tab)).games == [theirs, Game { ..comeback_game(), home: "Red Lion" }]
+}
+
 test "each change is undone and redone in turn" {
   tab = open_small_league()
   var versions: List<League> = [small_league()]

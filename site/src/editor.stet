@@ -44,6 +44,7 @@ view Form(original: Game?, start: Sheet) {
   }
 
   fn save() {
+    books.catch_up()
     game = @sheet.finish(@others) catch refusal {
       @was_refused = true
       return Window.focus(field_id(refusal.field))
