@@ -7,6 +7,9 @@ import ./sample { sample_league }
 pub data Saved is Json { league: League? = none, is_sample: Bool = false }
 
 pub fn Saved.change<R>(edit self, make_change: fn(edit League) -> R) -> R {
+  claim @league is not none
+  claim @is_sample == (old @is_sample or old @league is none)
+
   if @league is none { @is_sample = true }
   var league = @league.take() else sample_league
   answer = make_change(edit league)

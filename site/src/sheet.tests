@@ -127,6 +127,12 @@ fn asks(points: [Points]) -> Bool {
   order_matters(Race(game.counts(), 5), game, 0)
 }
 
+test "the order isn't asked of a deal before the last, or of one after the finish" {
+  game = game_of([deal([1, 1, 0, 0, 0]), deal([5, 6, 0, 0, 0]), deal([5, 6])], target: 5)
+  expect [0, 1, 2].map(number => order_matters(Race(game.counts(), 5), game, number))
+    == [false, true, false]
+}
+
 test "the order of pegging is asked only when both peg and the play ends the game" {
   expect asks([5, 6]) and asks([5, 1]) and asks([1, 5])
   expect not (asks([5, 0]) or asks([0, 5]) or asks([5]) or asks([4, 4]) or asks([4, 4, 2]))

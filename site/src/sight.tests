@@ -26,6 +26,14 @@ test "zooming in from the whole league finds where its best comeback turned" {
   expect Sight.whole(trace).at_level(trace, :deal).edges() == (33, 38)
 }
 
+test "the game that's told of is the greatest comeback in view, and not one outside it" {
+  trace = small_trace(:home_sides)
+  featured = [(0, 23), (8, 23), (8, 28), (8, 29)].map(
+    ((from, to)) => Sight { frame: Frame.between(from, to), level: :season }.featured(trace)
+  )
+  expect featured == [0, 1, 1, 2]
+}
+
 test "zooming out and in again returns to the same deal" {
   trace = small_trace(:home_sides)
   deal = Sight.at(trace, :deal, 14)
