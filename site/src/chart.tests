@@ -159,6 +159,30 @@ test "when a team is followed away from home, all that's drawn is from its side"
   expect tab.texts(css(".readout > *"))[2] == "Fleece 34.5% → 70.8% (+36.3)"
 }
 
+test "a followed team's wins are at the top of the labels, the dots and the overview" {
+  tab = open_small_league()
+  tab.type("Follow", "Fleece")
+  expect tab.attribute(css(".overview path"), "d") == "M142.9 14.0v-10.0M642.9 14.0v-12.5"
+
+  // The games turned from 27.0% to 100%, and from 34.5% to 70.8%.
+  top = tab.bounding_box(picture).y
+  chances = tab.bounding_boxes(css("circle.turn"))
+    .map(dot => (288.0 - (dot.y + dot.height / 2.0 - top)) / 0.21)
+  expect chances.map(chance => chance.round()) == [635.0, 526.0]
+  go(tab, "Deal")
+  expect tab.texts(css("text.swing")) == ["+4.3", "+3.1", "+19.6", "+36.3", "+29.2"]
+}
+
+test "from afar, a followed team's comeback is flagged near the end where it would have lost" {
+  tab = open_tab("/")
+  expect tab.texts(css("text.end")) == ["▲ Home win", "▼ Away win"]
+  tab.type("Follow", "Fleece")
+  expect tab.texts(css("text.end")) == ["▲ Fleece win", "▼ Fleece lose"]
+  expect tab.texts(css(".flag text")) == ["Fleece won from 2.4%"]
+  height = try (try tab.attribute(css(".flag circle"), "cy")).to_float()
+  expect (height - (288.0 - 210.0 * 0.024)).abs() < 0.01
+}
+
 test "the overview's ticks point to the winners, and are longer for a greater comeback" {
   // The home side won from 20.2% at position 4 of 43, and the away side from 7.5% at 33.
   expect open_small_league().attribute(css(".overview path"), "d")

@@ -37,6 +37,7 @@ test "a game is entered, ends at its target, and is there after a reload" {
   begin_game(tab)
   type_deal(tab, 1, [2, 3, 12, 8, 4])
   expect standing(tab).starts_with("Swan 15–14 crown. The game goes on")
+  expect tab.count(css(".late")) == 0
   type_deal(tab, 2, [4, 5, 16, 24, 20])
   expect standing(tab).starts_with("Swan win. Swan 31–19 crown.")
   expect tab.texts(css(".line:has([id^=cell-1]) label:not(.late) small"))
@@ -105,6 +106,17 @@ test "when both could peg out, the secretary says who did" {
   tab.click(css(".order input"))
   tab.click("Save game")
   expect players(tab) == "Swan 5 100.0% Crown 0 0.0%"
+}
+
+test "when the away side deals, the sheet names it as the one that may have pegged first" {
+  tab = open_small_league()
+  begin_game(tab, target: "5")
+  tab.type("First dealer", "crown")
+  type_deal(tab, 1, [5, 6])
+  expect tab.has_text(css(".order"), "Tick if crown pegged these points before Swan pegged")
+  tab.click(css(".order input"))
+  tab.click("Save game")
+  expect players(tab) == "Swan 0 0.0% Crown 5 100.0%"
 }
 
 test "a correction changes the winner, and can be undone and redone" {

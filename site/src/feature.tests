@@ -1,5 +1,7 @@
 import test_tabs { BrowserTab, css }
-import ./pages { caption, go, open_small_league, x_of }
+import ./examples { deal, game_of }
+import ./league { League }
+import ./pages { caption, go, open_league, open_small_league, x_of }
 
 with test_tabs
 
@@ -36,11 +38,27 @@ test "points after the finish are struck out, and stay out of the score" {
   expect tab.texts(css(".deals td:nth-child(n+4)")) == ["15–14", "−36.5", "31–19", "+79.8"]
 }
 
+test "a count that's just enough isn't struck out" {
+  tab = open_league(League { name: "Exact", games: [game_of([deal([0, 3, 2, 24, 4])])] })
+  expect tab.texts(css(".deals .points > span")) == ["3", "24", "4", "0", "2"]
+  expect players(tab) == "Fleece 31 100.0% Crown 2 0.0%" and tab.count(css(".deals del")) == 0
+}
+
+test "following the away side leaves each player its own chance, and says whose the swings are" {
+  tab = open_small_league()
+  expect tab.has_text(css(".feature"), "its swing for Crown.")
+  tab.type("Follow", "Fleece")
+  expect tab.has_text(css(".feature"), "its swing for Fleece.")
+  expect players(tab) == "Crown 26 0.0% Fleece 31 100.0%"
+}
+
 test "an unfinished game has no certain winner" {
   tab = open_small_league()
   tab.type("Follow", "Woolpack")
   expect players(tab) == "Woolpack 24 54.7% Crown 24 45.3%"
   expect tab.has_text(css(".report"), "isn’t finished")
+  expect tab.texts(css(".feature figcaption"))
+    == ["After Woolpack’s crib in deal 2 of Woolpack v Crown, 10 Nov 2026"]
 }
 
 test "the pegs follow the pointer, and the deal that's open" {

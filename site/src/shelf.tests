@@ -1,5 +1,8 @@
 import test_tabs { BrowserTab, css }
-import ./pages { caption, go, open_small_league }
+import ./examples { deal, game_of }
+import ./game { Deal }
+import ./league { League }
+import ./pages { caption, go, open_league, open_small_league }
 
 with test_tabs
 
@@ -10,6 +13,7 @@ fn results(tab: BrowserTab) -> List<Text> {
 test "the comebacks are ranked, and each opens its game" {
   tab = open_small_league()
   expect tab.texts(css(".comebacks .odds b")) == ["7.5%", "20.2%"]
+  expect tab.texts(css(".comebacks .who")) == ["Fleece beat Crown", "Fleece beat Crown"]
   expect tab.texts(css(".comebacks .how")) == [
     "5 Jan 2027 · turned on Fleece’s hand of 16",
     "3 Nov 2026 · turned on Fleece’s hand of 16 (12 needed)",
@@ -54,4 +58,20 @@ test "the records that the chances come from leave out each winning count and al
   heights =
     tab.bounding_boxes(css(".records .kind-crib i")).map(bar => bar.height).filter(it => it > 0.0)
   expect heights.size == 2 and heights[0] == heights[1]
+  expect tab.attribute(css(".records .kind-crib span:nth-child(5)"), "data-tip")
+    == "4 scored 2 times"
+}
+
+test "games to 121 and to 61 share the records, and each ends at its own target" {
+  deals: List<Deal> = [deal([2, 3, 12, 24, 24]), deal([4, 5, 14, 8, 20])]
+  games = [game_of(deals, target: 121), game_of(deals, target: 61)]
+  tab = open_league(League { name: "Mixed", games })
+  tab.click("Every game")
+  expect tab.texts(css(".results tbody td:nth-child(5)")).sorted() == ["61–19", "69–47"]
+  tab.click("The odds")
+  expect tab.texts(css(".records figcaption small"))[2..] == [
+    "12.7 on average, from 3 counts",
+    "18.7 on average, from 3 counts",
+    "22.7 on average, from 3 counts",
+  ]
 }

@@ -96,6 +96,14 @@ test "the keys put the cursors in different games, in either order" {
   expect tab.texts(css(".teams tbody td:nth-child(2)")) == ["12", "1", "2"]
 }
 
+test "Page Down goes back a game at a time" {
+  tab = open_small_league()
+  for start in ["28", "13", "0", "0"] {
+    press(tab, "B", "pagedown")
+    expect tab.attribute("Cursor B", "aria-valuenow") == start
+  }
+}
+
 test "cursors with nothing between them say so" {
   tab = open_small_league()
   press(tab, "B", "home")
