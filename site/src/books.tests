@@ -1,7 +1,7 @@
 import json
 import test_tabs { BrowserTab, open_tab, wait }
 import ./examples { close_game, comeback_game, small_league, unfinished_game }
-import ./pages { open_small_league }
+import ./pages { open_league, open_small_league }
 
 with test_tabs
 
@@ -114,4 +114,51 @@ test "a correction that the store had no room for is reported, and saved with th
   rename_to(tab, "Ours")
   expect stored(tab)
     == League { name: "Ours", games: [close_game(), unfinished_game(), corrected()] }
+}
+
+test "a full store doesn't say that the game was deleted" {
+  is_full = each(false, true)
+  tab = open_small_league()
+  tab.set_storage_full(is_full)
+  tab.click("Edit scores")
+  tab.click("Delete game")
+  expect tab.screen().contains("Deleted Crown v Fleece") == not is_full
+}
+
+test "even a league of one game isn't replaced without asking, and Undo brings it back" {
+  small = League { name: "Small", games: [close_game()] }
+  tab = open_league(small)
+  tab.click("League file")
+  tab.click("Start a new league…")
+  tab.type("League’s name", "Ours")
+  tab.click("Start")
+  expect stored(tab) == small
+  tab.click("Replace it")
+  expect stored(tab) == League { name: "Ours" }
+  tab.click("Undo")
+  expect stored(tab) == small
+}
+
+test "Undo goes back thirty changes" {
+  set_time_limit(120s)
+  tab = open_league(League { name: "0" })
+  for number in 1..=31 { rename_to(tab, "{number}") }
+  for _ in 0..30 { tab.click("Undo") }
+  expect stored(tab) == League { name: "1" } and tab.is_disabled("Undo")
+}
+
+test "the cursors are let go when Undo, Redo or another tab changes the games under them" {
+  tab = open_small_league()
+  correct_crib(tab)
+  for change in ["Undo", "Redo", "another tab"] {
+    tab.press_in("Cursor A", "right")
+    expect tab.is_visible("Reset cursors")
+    if change == "another tab" {
+      tab.store(:local, "league", json.encode(Saved { league: small_league() }))
+    } else {
+      tab.click(change)
+    }
+
+    expect not tab.is_visible("Reset cursors")
+  }
 }

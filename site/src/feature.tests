@@ -49,6 +49,7 @@ test "following the away side leaves each player its own chance, and says whose 
   expect tab.has_text(css(".feature"), "its swing for Crown.")
   tab.type("Follow", "Fleece")
   expect tab.has_text(css(".feature"), "its swing for Fleece.")
+  expect tab.texts(css(".deals td:nth-child(4)")) == ["24–2", "26–31"]
   expect players(tab) == "Crown 26 0.0% Fleece 31 100.0%"
 }
 

@@ -106,6 +106,14 @@ test "a bad score in any row refuses the whole file, and names that line" {
   expect complaint(lines.join("\n")).starts_with("Line {bad + 1}: Deal {2 - bad % 2}, ")
 }
 
+test "a game's rows have to agree in every detail" {
+  var details = heading.split(',').list().map(cell => "{cell}")
+  column = each(0..7)
+  details[column] = ["M", "Cup", "2026-11-04", "Swan", "Swan", "61", "away"][column]
+  expect complaint(file_with(["{heading},1,2,3,12,8,4,", "{details.join(",")},2,2,3,2,8,4,"]))
+    .starts_with("Line 3: A game’s rows")
+}
+
 test "a file that a spreadsheet has saved is read" {
   league = read(file_with([",Winter,3/11/2026,Fleece,Crown,31,home,1,2,3,,,,", ",,,,,,,,,,,,,"]))
   expect league == League { name: "Our league", games: [game_of([deal([2, 3])])] }

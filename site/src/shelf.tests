@@ -23,6 +23,7 @@ test "the comebacks are ranked, and each opens its game" {
   expect tab.attribute(css(".comebacks li:first-child .turn"), "d") == "M189.6 43.3L212.8 21.5"
   tab.click(css(".comebacks li:last-child button"))
   expect caption(tab)[0] == "Fleece v Crown"
+  expect tab.texts(css(".comebacks .odds b")) == ["7.5%", "20.2%"]
 }
 
 test "a team with no finished game has no comebacks" {
@@ -41,6 +42,13 @@ test "every game is listed, latest first, and opens from its date" {
   ]
   go(tab, "Zoom to Woolpack v Crown, 10 Nov 2026")
   expect caption(tab)[0] == "Woolpack v Crown"
+}
+
+test "a followed team's results still have the home side's score first" {
+  tab = open_small_league()
+  tab.type("Follow", "Fleece")
+  tab.click("Every game")
+  expect tab.texts(css(".results tbody td:nth-child(5)")) == ["26–31", "31–19"]
 }
 
 test "the records that the chances come from leave out each winning count and all after it" {
