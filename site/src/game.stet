@@ -86,7 +86,9 @@ pub data Count { deal: Size, part: Part, side: Side, points: Points }
 
 // Returns the count that has this place in the counting order, if it was written down.
 pub fn Game.count_at(self, place: Size) -> Count? {
-  claim if result is some(count) { count.deal < @deals.size and 5 * count.deal <= place < 5 * count.deal + 5 }
+  claim if result is some(count) {
+    count.deal < @deals.size and 5 * count.deal <= place < 5 * count.deal + 5
+  }
 
   number = place / counts_in_a_deal
   deal = try @deals.get(number)

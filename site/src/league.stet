@@ -104,6 +104,8 @@ pub fn League.in_order(self) -> List<Game> {
   spec names = games.map(game => game.season)
   seasons = distinct(games.map(game => game.season))
   games.sort_by(game => seasons.find(game.season) else 0)
+
+  // A season's first place in `by_date` is its opening game, and the seasons go by those places.
   prove every game in games { names.has(game.season) and by_date.has(game) }
   prove every later in 0..games.size {
     every earlier in 0..later {
@@ -122,6 +124,7 @@ pub fn League.in_order(self) -> List<Game> {
     }
   }
 
+  // Each sort leaves the games that it can't tell apart in the order that they had.
   prove every later in 0..games.size {
     every earlier in 0..later {
       if games[earlier].season == games[later].season {

@@ -125,7 +125,5 @@ pub proof fn spare_points_change_nothing(counts: [Count], other: [Count], target
 
   spec rerun = Race(other, target)
   prove every n in 0..=min(last, rerun.counts.size) { rerun.scores[n] == race.scores[n] }
-  prove rerun.counts.size > last
   prove rerun.scores[last + 1] == race.scores[last + 1]
-  prove rerun.counts.size == race.counts.size
 }

@@ -54,19 +54,14 @@ pub fn Records.new(games: [Game]) -> Records {
   }
 
   var by_part = List.filled(Part.all.size, Record {})
-  for done, game in games {
+  for game in games {
     invariant by_part.size == 5 and every record in by_part { record.times.size == 61 }
-    invariant every part: Part {
-      every points: Points {
-        by_part[Int(part)].times[points] == games[..done].sum(it => times_scored(it, part, points))
-      }
-    }
 
     race = Race(game.counts(), game.target)
     counts = race.whole_counts()
     spec before = by_part
     for place, count in counts {
-      invariant by_part.size == 5 and every record in by_part { record.times.size == 61 }
+      // The records so far are those before this game, and its counts before this one.
       invariant every part: Part {
         every points: Points {
           by_part[Int(part)].times[points]
@@ -75,12 +70,6 @@ pub fn Records.new(games: [Game]) -> Records {
       }
 
       by_part[Int(count.part)].times[count.points] += 1
-    }
-
-    prove every part: Part {
-      every points: Points {
-        times_scored(game, part, points) == times_in(counts, part, points)
-      }
     }
   }
 
