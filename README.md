@@ -22,36 +22,76 @@ They keep to the edges of the view until one is moved, and then stay put through
 move a cursor by a count, and Page Up and Page Down by a game.
 
 **The secretary** chooses *Start your own league*, and then *Enter a game*. Enter moves to the next
-box. *Edit scores* corrects or deletes a game, and *Undo* lasts until the page is closed or another
-tab changes the league. The league is kept only in that browser, so use *League file* to download it
-as CSV, both as a backup and for readers to open.
+box. *Edit scores* corrects or deletes a game, and *Undo* goes back up to 30 changes, until the page
+is closed or another tab changes the league. The league is kept only in that browser, so use *League
+file* to download it as CSV, both as a backup and for readers to open.
 
 ## The rules it keeps
 
-These are **proved** for every game, in the files named:
+These are **proved** for every game and league, in the files named.
+
+*Counting*
 
 - Each deal is counted as the play, the non-dealer's hand, the dealer's hand and then the dealer's
   crib, and the deal alternates (game.stet).
-- A game ends the instant someone reaches the target, and not before. Nobody's score passes it, there
-  are never two winners, and nothing written after the winning count changes a score (race.stet).
-- A finished game is 100% for its winner and 0% for its loser. No other position is (story.stet).
+- A game ends the instant someone reaches the target, and not before. Nobody's score passes it, and
+  there are never two winners. Nothing written after the winning count changes a score, and nor do
+  that count's spare points (race.stet).
+- The scoring records hold exactly the counts that left their game short of its own target. So the
+  winning count and all after it stay out, even in a league with several targets (records.stet).
+
+*Chances and swings*
+
+- A finished game is 100% for its winner and 0% for its loser. No other position is, and the two
+  sides' chances always add up to 100% (story.stet).
+- With the same odds, points after the finish change none of a game's chances (story.stet).
 - A finished game's swings add up exactly to the change from the opening chance to 100%, and the loser
   loses just as much. The winner's points total the target, and the loser's less (account.stet).
-- Between any two cursors, the total swing is the change of chance within each game, added up. Each
-  swing goes to its own kind of points, and the total of points is how far the pegs moved. The fresh
-  start of a game is never a swing (trace.stet).
-- A game's turning point is a count that did as much for its winner as any, and "won from" is the
-  winner's least chance (story.stet).
-- Saving or deleting a game loses no other game from the league (league.stet).
+- Between any two cursors, the total swing is the change of chance within each game, added up, and the
+  total of points is how far the pegs moved. Each swing and each point goes to its own kind, and each
+  swing to the player who made it. The fresh start of a game is never a swing (trace.stet).
+- A game's turning point is the count that did most for its winner, and "won from" is the winner's
+  least chance. A tie goes to the earliest (story.stet).
+- A ranking of comebacks has each finished game that it was asked about once, with that game's own
+  least chance, and the least first (trace.stet).
+
+*The league*
+
+- The trace tells each of the league's games once. Following a team keeps just that team's games, with
+  its side as the top (trace.stet).
+- Each season's games are together and by date, however late they were entered. Seasons come as they
+  began, and one night's games as they were entered (league.stet).
+- A correction takes the place of one copy of the original, and is added only if that's gone. A delete
+  takes out one copy of its game. Every other game stays, in its order (league.stet).
+- A sheet that's accepted becomes a game with just the scores, date, target and first dealer that were
+  typed. A cell's number is refused only if it can't be scored, and then always (sheet.stet).
+- Whichever button does it, a game is entered or corrected only from a sheet that was accepted. A
+  league is replaced only after a yes, or after a look at the store found no games to lose. That look
+  is only tested, and Undo and Redo don't ask (app.stet, league_menu.stet).
+
+**The proofs stop** at the values that the views are given, and at the estimate of a chance: they hold
+whatever that is. They say nothing of a call that panics, and those in app.stet rest on Stet's
+experimental model of a page.
+
+These are **checked as it runs**:
+
+- A saved league has real dates, counts from 0 to 60 and targets from 1 to 361, or it's reported as
+  unreadable. The sheet's other checks aren't run on it again.
+- The odds reach as far as a game's target, and a count that's asked for is within its game.
 
 These are **only tested**:
 
-- The chances themselves. They're compared with figures from a separate program, and with games that
-  are played out at random. They're estimates, and a proof above holds whatever they are.
-- That points after the finish stay out of the scoring records, and so out of the chances.
-- The ranking of comebacks, the checks on a scoresheet, CSV, saving in the browser, and Undo.
+- The chances themselves, from the records on. They're compared with a plain model (model.tests) on
+  generated leagues and on games to 121 and 61, with figures from a separate program, and with games
+  that are played out at random. They're estimates, and nothing checks them against real cribbage
+  beyond the first dealer's slight edge.
+- That the page hands the rules the right things: all the league's games for the records, the games in
+  view for a comeback, and the cursors' places.
+- Which blanks a sheet may have, that a good sheet is accepted, and which names are one team.
+- CSV. Generated leagues with awkward names read back from their files.
+- Saving in the browser and Undo, with two tabs, a tab that missed another's save, and a full store.
 - All that the page draws and says. The page tests read back the figures, lists and shapes of a small
-  league.
+  league, for the home sides and for a team that's followed away from home.
 
 ## What was decided
 
@@ -68,8 +108,10 @@ These are **only tested**:
 - **A side has one hand in a deal,** as in singles, so scores that five cards can't make are refused:
   19, 25 to 27, and over 29. A play is at most 60, and a target is from 1 to 361.
 - **A game may be saved unfinished,** but not with a blank before points that would count.
-- **Names that differ only in case or spacing** are one team, or one season.
-- **If two tabs correct the same game,** both versions are kept, and the second tab is told.
+- **Names that differ only in case or spacing** are one team, or one season. Any run of spaces, tabs
+  or no-break spaces counts as one space, but "RedLion" isn't "Red Lion".
+- **If two tabs correct the same game,** both versions are kept, and the second tab is told. The
+  browser has no lock on its storage, so of two saves within a few milliseconds, one may be lost.
 - **A CSV file** has a row for each deal. One bad row refuses the whole file, and says where it is.
 
 ## The code
