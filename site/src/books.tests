@@ -162,3 +162,11 @@ test "the cursors are let go when Undo, Redo or another tab changes the games un
     expect not tab.is_visible("Reset cursors")
   }
 }
+
+test "a saved league with a count, a target or a date that can't be isn't read" {
+  text = json.encode(Saved { league: small_league() })
+  (good, bad) =
+    each((`"crib":4`, `"crib":61`), (`"target":31`, `"target":0`), ("2026-11-03", "2026-02-30"))
+  expect json.try_decode<Saved>(text) is not none and text.contains(good)
+  expect json.try_decode<Saved>(text.replace(good, bad)) is none
+}
