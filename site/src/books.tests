@@ -170,3 +170,14 @@ test "a saved league with a count, a target or a date that can't be isn't read" 
   expect json.try_decode<Saved>(text) is not none and text.contains(good)
   expect json.try_decode<Saved>(text.replace(good, bad)) is none
 }
+
+test "undoing a save that failed doesn't erase what another tab has saved since" {
+  tab = open_small_league()
+  tab.set_storage_full(true)
+  correct_crib(tab)
+  tab.set_storage_full(false)
+  theirs = League { name: "Theirs", games: [close_game()] }
+  tab.store(:local, "league", json.encode(Saved { league: theirs }))
+  tab.click("Undo")
+  expect stored(tab) == theirs
+}
