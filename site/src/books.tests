@@ -1,6 +1,7 @@
 import json
-import test_tabs { BrowserTab, open_tab, wait }
+import test_tabs { BrowserTab, css, open_tab, wait }
 import ./examples { close_game, comeback_game, small_league, unfinished_game }
+import ./league_file
 import ./pages { open_league, open_small_league }
 
 with test_tabs
@@ -14,9 +15,13 @@ fn save_unheard(tab: BrowserTab, league: League) {
   tab.store(:local, "league", json.encode(Saved { league }), is_heard: false)
 }
 
-fn rename_to(tab: BrowserTab, name: Str) {
+fn choose(tab: BrowserTab, item: Str) {
   tab.click("League file")
-  tab.click("Rename the league…")
+  tab.click(item)
+}
+
+fn rename_to(tab: BrowserTab, name: Str) {
+  choose(tab, "Rename the league…")
   tab.type("League’s name", name)
   tab.click("Rename")
 }
@@ -32,6 +37,44 @@ fn correct_crib(tab: BrowserTab) {
   tab.click("Edit scores")
   tab.type("Deal 1, crib", "2")
   tab.click("Save game")
+}
+
+// Every way that the page has of writing to the store.
+type Change = correct | delete | rename | start | open | sample | undo | redo
+
+// Goes as far as any question, and leaves that unanswered.
+fn attempt(tab: BrowserTab, change: Change) {
+  match change {
+    :correct => correct_crib(tab)
+    :delete => {
+      tab.click("Edit scores")
+      tab.click("Delete game")
+    }
+    :rename => rename_to(tab, "Renamed")
+    :start => {
+      choose(tab, "Start a new league…")
+      tab.type("League’s name", "Started")
+      tab.click("Start")
+    }
+    :open => {
+      choose(tab, "Open a CSV file…")
+      text = league_file.write(League { name: "Opened", games: [close_game()] })
+      tab.add_file("opened.csv", "text/csv", text)
+      tab.drop_files(css(".drop-zone"), ["opened.csv"])
+    }
+    :sample => choose(tab, "Show the sample league")
+    :undo => tab.click("Undo")
+    :redo => tab.click("Redo")
+  }
+
+  wait(100ms)
+}
+
+// Leaves a step to undo and another to redo.
+fn make_history(tab: BrowserTab) {
+  rename_to(tab, "First")
+  rename_to(tab, "Second")
+  tab.click("Undo")
 }
 
 test "a correction keeps a change that this tab hadn't heard of, and so does its Undo" {
@@ -180,4 +223,18 @@ test "undoing a save that failed doesn't erase what another tab has saved since"
   tab.store(:local, "league", json.encode(Saved { league: theirs }))
   tab.click("Undo")
   expect stored(tab) == theirs
+}
+
+test "after a failed save, no change erases a game that this tab has never shown" {
+  set_time_limit(120s)
+  change = each(Change.all)
+  tab = open_small_league()
+  tab.set_storage_full(true)
+  make_history(tab)
+  tab.set_storage_full(false)
+  theirs = Game { ..close_game(), home: "Red Lion" }
+  save_unheard(tab, League { ..small_league(), games: small_league().games + [theirs] })
+  attempt(tab, change)
+  if change is :start | :open | :sample { tab.click("Replace it") }
+  expect (try stored(tab)).games.has(theirs)
 }
