@@ -59,13 +59,17 @@ pub fn rename(name: Str) {
 
 pub fn replace_league(league: League) {
   remember()
-  @saved.set(Saved { league })
+  overwrite(Saved { league })
 }
 
 pub fn use_sample() {
   remember()
-  @saved.set(Saved {})
+  overwrite(Saved {})
 }
+
+// Once a save has failed, the slot keeps this tab's copy and hears no other tab. Its `set` would
+// then write over whatever they had saved since, where `change` fails again.
+fn overwrite(value: Saved) { @saved.change(it => it = value) }
 
 fn remember() {
   catch_up()
@@ -76,13 +80,13 @@ fn remember() {
 pub fn undo_change() {
   catch_up()
   var value = copy @saved.value
-  if @history.undo(edit value) { @saved.set(value) }
+  if @history.undo(edit value) { overwrite(value) }
   reading.start_over()
 }
 
 pub fn redo_change() {
   catch_up()
   var value = copy @saved.value
-  if @history.redo(edit value) { @saved.set(value) }
+  if @history.redo(edit value) { overwrite(value) }
   reading.start_over()
 }
