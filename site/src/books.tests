@@ -238,3 +238,11 @@ test "after a failed save, no change erases a game that this tab has never shown
   if change is :start | :open | :sample { tab.click("Replace it") }
   expect (try stored(tab)).games.has(theirs)
 }
+
+test "the browser asks before a reload loses a correction that wasn't saved" {
+  tab = open_small_league()
+  tab.set_storage_full(true)
+  correct_crib(tab)
+  tab.reload()
+  expect tab.browser_messages() == ["Leave site?"]
+}
