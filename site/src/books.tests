@@ -246,3 +246,17 @@ test "the browser asks before a reload loses a correction that wasn't saved" {
   tab.reload()
   expect tab.browser_messages() == ["Leave site?"]
 }
+
+test "the page warns, and asks before it's left, just when a change isn't in the store" {
+  set_time_limit(120s)
+  (change, is_full) = (each(Change.all), each(false, true))
+  tab = open_small_league()
+  tab.set_storage_full(not is_full)
+  make_history(tab)
+  tab.set_storage_full(is_full)
+  attempt(tab, change)
+  if change is :start | :open | :sample { tab.click("Replace it") }
+  expect tab.screen().contains("will be lost when this page is closed") == is_full
+  tab.reload()
+  expect tab.browser_messages().has("Leave site?") == is_full
+}
