@@ -1,4 +1,5 @@
 // The league that's saved in this browser, and all that's worked out from it.
+import router
 import storage
 import extra/undo
 import ./game { Game }
@@ -25,6 +26,12 @@ pub live can_redo = @history.can_redo()
 pub live teams = @league.teams()
 pub live records = Records(@league.games)
 pub live stories = stories_of(@league, @records)
+
+task guard_unsaved_changes {
+  run while @has_failed
+
+  await router.ask_before_leaving("Leave, and lose the changes that couldn’t be saved?")
+}
 
 // A tab that was asleep may have missed another's save, so this comes before any decision.
 pub fn catch_up() { @saved.read_again() }

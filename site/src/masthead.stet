@@ -25,6 +25,12 @@ pub view Masthead() {
       </button>
     </div>
   </header>
+  if books.has_failed {
+    <p class="alert warning">
+      "Your latest changes will be lost when this page is closed. "
+      "To keep them, download the league from “League file”."
+    </p>
+  }
   if books.is_unreadable {
     <p class="alert warning" role="alert">
       "The league that’s saved in this browser can’t be read, so this is the sample. "
