@@ -260,3 +260,10 @@ test "the page warns, and asks before it's left, just when a change isn't in the
   tab.reload()
   expect tab.browser_messages().has("Leave site?") == is_full
 }
+
+test "a download has the games that this tab hadn't heard of" {
+  tab = open_league(League { name: "Test League", games: [close_game()] })
+  save_unheard(tab, small_league())
+  choose(tab, "Download as CSV")
+  expect league_file.read(tab.downloads()[0].text()) == small_league()
+}
