@@ -5,6 +5,7 @@ import ./books
 import ./chart { Chart }
 import ./editor { Editor }
 import ./feature { Feature }
+import ./league_file
 import ./league_menu
 import ./masthead { Masthead }
 import ./reading
@@ -18,6 +19,9 @@ import ./totals { Totals }
 claim before books.replace_league(_) { league_menu.may_replace() returned true }
 claim before books.use_sample() { league_menu.may_replace() returned true }
 claim before books.put(game, _) { Sheet.finish returned game }
+
+// A file is the league's only backup, so it's never made from a copy that may be out of date.
+claim before league_file.write(league) { books.newest_league() returned league }
 
 claim never uses Storage.set except [
   books.put,

@@ -36,6 +36,11 @@ task guard_unsaved_changes {
 // A tab that was asleep may have missed another's save, so this comes before any decision.
 pub fn catch_up() { @saved.read_again() }
 
+pub fn newest_league() -> League {
+  catch_up()
+  @league
+}
+
 pub fn has_games_to_lose() -> Bool {
   catch_up()
   not (@is_untouched or @league.games.is_empty())
