@@ -16,9 +16,8 @@ var current: Task? = none
 pub fn start_league() { @current = :start }
 
 fn download() {
-  Files.download(
-    File([league_file.write(books.league)], "{books.league.name}.csv", type: "text/csv")
-  )
+  league = books.newest_league()
+  Files.download(File([league_file.write(league)], "{league.name}.csv", type: "text/csv"))
 }
 
 // Undo lasts only until the page is closed, so games that someone entered aren't replaced without
