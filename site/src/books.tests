@@ -267,3 +267,12 @@ test "a download has the games that this tab hadn't heard of" {
   choose(tab, "Download as CSV")
   expect league_file.read(tab.downloads()[0].text()) == small_league()
 }
+
+test "a yes to replacing one league doesn't replace another" {
+  tab = open_league(League { name: "Scratch", games: [close_game()] })
+  attempt(tab, :sample)
+  tab.store(:local, "league", json.encode(Saved { league: small_league() }))
+  expect tab.is_visible("Replace Scratch?")
+  tab.click("Replace it")
+  expect stored(tab) == small_league()
+}
