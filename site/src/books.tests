@@ -276,3 +276,25 @@ test "a yes to replacing one league doesn't replace another" {
   tab.click("Replace it")
   expect stored(tab) == small_league()
 }
+
+test "the question is asked again if the league has changed in any way while it was open" {
+  set_time_limit(120s)
+  tab = open_small_league()
+  attempt(tab, each(Change.start, Change.open, Change.sample))
+  var theirs = small_league()
+  for their_change in [Change.correct, Change.delete, Change.rename] {
+    match their_change {
+      :correct => theirs.games[2] = corrected()
+      :delete => theirs.games.truncate(2)
+      else => theirs.name = "Theirs"
+    }
+
+    save_unheard(tab, theirs)
+    tab.click("Replace it")
+    wait(1s)
+    expect stored(tab) == theirs and tab.is_visible("Replace {theirs.name}?")
+  }
+
+  tab.click("Replace it")
+  expect stored(tab) != theirs and tab.count(css("dialog")) == 0
+}
