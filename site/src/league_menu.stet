@@ -21,13 +21,22 @@ fn download() {
 }
 
 // Undo lasts only until the page is closed, so games that someone entered aren't replaced without
-// asking.
+// asking. Another tab may change the league while the question is open, and it's then asked again.
 pub fn may_replace() -> Bool {
   claim if result {
     books.has_games_to_lose() returned false or dialog.confirm returned true
   }
 
-  if not books.has_games_to_lose() { return true }
+  while books.has_games_to_lose() {
+    asked_about = copy books.league
+    if not await confirm_replacing() { return false }
+    if books.newest_league() == asked_about { return true }
+  }
+
+  true
+}
+
+fn confirm_replacing() -> Bool {
   await dialog.confirm(
     "Replace {books.league.name}?",
     detail: "This browser keeps one league. To keep this one’s games, download them first.",
