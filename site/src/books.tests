@@ -298,3 +298,15 @@ test "the question is asked again if the league has changed in any way while it 
   tab.click("Replace it")
   expect stored(tab) != theirs and tab.count(css("dialog")) == 0
 }
+
+// One bad count makes the whole league unreadable, though all its games are still in the text.
+fn damaged_league() -> Text {
+  json.encode(Saved { league: small_league() }).replace(`"crib":20`, `"crib":61`)
+}
+
+test "a saved league that can't be read isn't replaced without asking" {
+  tab = open_tab("/")
+  tab.store(:local, "league", damaged_league())
+  attempt(tab, :start)
+  expect tab.stored(:local, "league") == damaged_league()
+}
