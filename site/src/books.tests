@@ -310,3 +310,16 @@ test "a saved league that can't be read isn't replaced without asking" {
   attempt(tab, :start)
   expect tab.stored(:local, "league") == damaged_league()
 }
+
+test "any change writes over a league that can't be read after a yes, and only then" {
+  set_time_limit(120s)
+  change = each(Change.all.filter(it => it is not :undo | :redo))
+  tab = open_tab("/")
+  tab.store(:local, "league", damaged_league(), is_heard: false)
+  attempt(tab, change)
+  expect tab.stored(:local, "league") == damaged_league()
+  expect tab.is_visible("Replace the league that can’t be read?")
+  is_agreed = each(false, true)
+  if is_agreed { tab.click("Replace it") } else { tab.press("escape") }
+  expect (tab.stored(:local, "league") != damaged_league()) == is_agreed
+}
