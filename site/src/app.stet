@@ -20,6 +20,11 @@ claim before books.replace_league(_) { league_menu.may_replace() returned true }
 claim before books.use_sample() { league_menu.may_replace() returned true }
 claim before books.put(game, _) { Sheet.finish returned game }
 
+// Any of these could write over a league that can't be read.
+claim before books.put(_, _) { league_menu.may_change() returned true }
+claim before books.remove(_) { league_menu.may_change() returned true }
+claim before books.rename(_) { league_menu.may_change() returned true }
+
 // A file is the league's only backup, so it's never made from a copy that may be out of date.
 claim before league_file.write(league) { books.newest_league() returned league }
 

@@ -43,7 +43,7 @@ pub fn newest_league() -> League {
 
 pub fn has_games_to_lose() -> Bool {
   catch_up()
-  not (@is_untouched or @league.games.is_empty())
+  @is_unreadable or not (@is_untouched or @league.games.is_empty())
 }
 
 // After another tab's change, an undo would erase its work.

@@ -313,7 +313,7 @@ test "a saved league that can't be read isn't replaced without asking" {
 
 test "any change writes over a league that can't be read after a yes, and only then" {
   set_time_limit(120s)
-  change = each(Change.all.filter(it => it is not :undo | :redo))
+  change = each(Change.all.filter(it => it is not :sample | :undo | :redo))
   tab = open_tab("/")
   tab.store(:local, "league", damaged_league(), is_heard: false)
   attempt(tab, change)
@@ -322,4 +322,12 @@ test "any change writes over a league that can't be read after a yes, and only t
   is_agreed = each(false, true)
   if is_agreed { tab.click("Replace it") } else { tab.press("escape") }
   expect (tab.stored(:local, "league") != damaged_league()) == is_agreed
+}
+
+test "showing the sample leaves a league that can't be read alone, with its warning" {
+  tab = open_tab("/")
+  tab.store(:local, "league", damaged_league(), is_heard: false)
+  attempt(tab, :sample)
+  expect tab.stored(:local, "league") == damaged_league() and tab.count(css("dialog")) == 0
+  expect tab.has_text(css(".alert"), "can’t be read")
 }

@@ -7,6 +7,7 @@ import widgets/dialog
 import widgets/toasts
 import ./books
 import ./game { Game, Side }
+import ./league_menu
 import ./reading
 import ./scoresheet { Scoresheet, field_id }
 import ./sheet { Sheet }
@@ -44,7 +45,7 @@ view Form(original: Game?, start: Sheet) {
   }
 
   fn save() {
-    books.catch_up()
+    if not await league_menu.may_change() { return }
     game = @sheet.finish(@others) catch refusal {
       @was_refused = true
       return Window.focus(field_id(refusal.field))
@@ -65,6 +66,7 @@ view Form(original: Game?, start: Sheet) {
   }
 
   fn delete(game: Game) {
+    if not await league_menu.may_change() { return }
     @job = none
     if not books.remove(game) {
       toasts.show("Another tab had changed that game, so it wasn’t deleted.", kind: :warning)
@@ -88,7 +90,7 @@ view Form(original: Game?, start: Sheet) {
   }
 
   <dialog.AlertDialog class="editor" aria-label={@title} on.close={close()}>
-    <form novalidate on.submit={save()}>
+    <form novalidate on.submit={await save()}>
       <h2>{@title}</h2>
       if books.is_sample and original is none {
         <p class="muted">
@@ -100,7 +102,7 @@ view Form(original: Game?, start: Sheet) {
       <footer>
         if @problem is some(found) { <p class="problem danger" role="alert">{found.message}</p> }
         if original is some(game) {
-          <button type="button" class="ghost danger delete" on.click={delete(game)}>
+          <button type="button" class="ghost danger delete" on.click={await delete(game)}>
             "Delete game"
           </button>
         }

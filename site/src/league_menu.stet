@@ -36,10 +36,22 @@ pub fn may_replace() -> Bool {
   true
 }
 
+// The sample stands in for a league that can't be read, so saving a change to it replaces that.
+pub fn may_change() -> Bool {
+  books.catch_up()
+  not books.is_unreadable or await may_replace()
+}
+
 fn confirm_replacing() -> Bool {
+  (name, advice) = if books.is_unreadable {
+    ("the league that can’t be read", "Undo won’t bring this one back.")
+  } else {
+    (copy books.league.name, "To keep this one’s games, download them first.")
+  }
+
   await dialog.confirm(
-    "Replace {books.league.name}?",
-    detail: "This browser keeps one league. To keep this one’s games, download them first.",
+    "Replace {name}?",
+    detail: "This browser keeps one league. {advice}",
     accept: "Replace it",
     is_destructive: true,
   )
@@ -48,6 +60,9 @@ fn confirm_replacing() -> Bool {
 action show_sample() {
   skip if running
 
+  // The sample already stands in for a league that can't be read, so there's nothing to do.
+  books.catch_up()
+  if books.is_unreadable { return }
   if await may_replace() { books.use_sample() }
 }
 
@@ -77,7 +92,7 @@ view Naming(is_new: Bool) {
 
   fn finish() {
     if not is_new {
-      books.rename(@name.trim())
+      if await may_change() { books.rename(@name.trim()) }
     } else if await may_replace() {
       books.replace_league(League { name: @name.trim() })
     }
