@@ -103,21 +103,17 @@ pub fn caption(trace: Trace, sight: Sight) -> (Text, Text) {
 
 fn wide_caption(trace: Trace, sight: Sight) -> (Text, Text) {
   (from, to) = sight.edges()
-  (first, last) = (trace.index_at(F64(from + 3)), trace.index_at(F64(to - 3)))
-  (opening, closing) = (trace.spans[first].story.game, trace.spans[last].story.game)
-  seasons = if opening.season == closing.season {
-    opening.season
-  } else {
-    "{opening.season} to {closing.season}"
-  }
+  in_view = trace.indexes_between(from, to)
+  if in_view.is_empty() { return ("Between games", "No games in view") }
+  seasons = in_view.map(index => trace.spans[index].story.game.season)
+  dates = in_view.map(index => trace.spans[index].story.game.date).sorted()
+  last = in_view.size - 1
+  period = stretch(day(dates[0]), day(dates[last]))
+  (stretch(seasons[0], seasons[last]), "{in_view.size.with_noun("game", "games")} · {period}")
+}
 
-  dates = if opening.date == closing.date {
-    day(opening.date)
-  } else {
-    "{day(opening.date)} to {day(closing.date)}"
-  }
-
-  (seasons, "{(last - first + 1).with_noun("game", "games")} · {dates}")
+fn stretch(first: Str, last: Str) -> Text {
+  if first == last { first } else { "{first} to {last}" }
 }
 
 expect [-5, 0, 12345].map(swing => signed(swing)) == ["−0.5", "0.0", "+1,234.5"]
