@@ -161,6 +161,17 @@ test "a deal that was entered twice can be removed" {
   expect tab.value("Deal 1, non-dealer’s hand") == "12" and standing(tab).starts_with("Swan 15–14")
 }
 
+test "a deal can be removed by the keyboard, and Tab still goes from box to box" {
+  tab = open_small_league()
+  tab.click("Edit scores")
+  tab.press_in("Deal 1, crib", "tab")
+  expect tab.is_focused("Deal 2, non-dealer’s play")
+  tab.press("shift+tab")
+  expect tab.is_focused("Remove deal 1")
+  tab.press("enter")
+  expect tab.value("Deal 1, dealer’s hand") == "16"
+}
+
 test "a half-filled sheet isn't lost to Escape" {
   tab = open_small_league()
   tab.click("Enter a game")
