@@ -1,5 +1,5 @@
 import test_tabs { BrowserTab, css, open_tab, role, wait }
-import ./examples { close_game }
+import ./examples { close_game, deal, game_of }
 import ./league { League }
 import ./pages { caption, go, open_league, open_small_league }
 
@@ -170,6 +170,25 @@ test "a deal can be removed by the keyboard, and Tab still goes from box to box"
   expect tab.is_focused("Remove deal 1")
   tab.press("enter")
   expect tab.value("Deal 1, dealer’s hand") == "16"
+}
+
+test "the keyboard reaches every control on the sheet" {
+  tab = open_league(League {
+    name: "Pegged out",
+    games: [game_of([deal([1, 1, 0, 0, 0]), deal([5, 6])], target: 5)],
+  })
+
+  tab.click("Edit scores")
+  controls = tab.count(css("dialog :is(button, input, select, a, summary)"))
+  tab.focus("Save game")
+  var reached = Set<Text>()
+  for _ in 0..2 * controls {
+    _ = reached.add(tab.name_of(css(":is(button, input, select, a, summary):focus-within")))
+    if tab.is_focused("Home side") { break }
+    tab.press("shift+tab")
+  }
+
+  expect reached.size == controls
 }
 
 test "a half-filled sheet isn't lost to Escape" {
