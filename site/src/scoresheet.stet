@@ -25,7 +25,7 @@ pub view Scoresheet(edit sheet: Sheet) {
     @sheet = @sheet.with_room()
   }
 
-  <div class="scoresheet" on.input={@sheet = @sheet.with_room()}>
+  <div class="scoresheet" tabindex="-1" on.input={@sheet = @sheet.with_room()}>
     <div class="line titles" aria-hidden="true">
       <span>"Deal"</span>
       for part in Part.all {
@@ -55,6 +55,9 @@ pub view Scoresheet(edit sheet: Sheet) {
 }
 
 view Line(edit row: Row, deal: Size, game: Game, race: Race, on.remove) {
+  // Tab goes straight from the crib to the next deal, so it's Shift + Tab that stops at Remove.
+  var is_in_crib = false
+
   live first = deal * counts_in_a_deal
   live dealer = dealer_of(deal, game.first_dealer)
 
@@ -84,6 +87,8 @@ view Line(edit row: Row, deal: Size, game: Game, race: Race, on.remove) {
           enterkeyhint="next"
           autocomplete="off"
           value={edit @row.cells[Int(part)]}
+          on.focus={@is_in_crib = part == :crib}
+          on.blur={@is_in_crib = false}
           on.keydown.enter.prevent={move_on(part)}
         />
       </label>
@@ -98,7 +103,7 @@ view Line(edit row: Row, deal: Size, game: Game, race: Race, on.remove) {
       <button
         type="button"
         class="ghost icon small"
-        tabindex="-1"
+        tabindex={if @is_in_crib { -1 } else { 0 }}
         aria-label="Remove deal {deal + 1}"
         on.click={on.remove()}
       >
