@@ -70,6 +70,17 @@ test "the records that the chances come from leave out each winning count and al
     == "4 scored 2 times"
 }
 
+fn record_rows(tab: BrowserTab) -> List<List<Text>> {
+  tab.press_in("The records in figures", "enter")
+  tab.texts(css(".figures tbody td")).chunks(6).map(row => copy row)
+}
+
+test "the keyboard can find out how often each score was made" {
+  tab = open_league(League { name: "One", games: [game_of([deal([2, 3, 2, 8, 8]), deal([2])])] })
+  tab.click("The odds")
+  expect record_rows(tab).map(row => row.join(" ")) == ["2 2 0 1 0 0", "3 0 1 0 0 0", "8 0 0 0 1 1"]
+}
+
 test "games to 121 and to 61 share the records, and each ends at its own target" {
   deals: List<Deal> = [deal([2, 3, 12, 24, 24]), deal([4, 5, 14, 8, 20])]
   games = [game_of(deals, target: 121), game_of(deals, target: 61)]
