@@ -81,6 +81,25 @@ test "the keyboard can find out how often each score was made" {
   expect record_rows(tab).map(row => row.join(" ")) == ["2 2 0 1 0 0", "3 0 1 0 0 0", "8 0 0 0 1 1"]
 }
 
+test "whatever a tip tells only a mouse is in the table of records" {
+  set_time_limit(120s)
+  tab = open_small_league()
+  for list in ["Great comebacks", "Every game", "The odds"] {
+    tab.click(list)
+    expect tab.count(css("[data-tip]:not(button)")) == tab.count(css(".histogram [data-tip]"))
+  }
+
+  rows = record_rows(tab)
+  for column in 1..=5 {
+    bars = ".records figure:nth-child({column}) [data-tip]"
+    for points in 0..tab.count(css(bars)) {
+      times = rows.first_where(row => row[0] == "{points}").map(row => copy row[column]) else "0"
+      tip = try tab.attribute(css("{bars}:nth-child({points + 1})"), "data-tip")
+      expect tip.starts_with("{points} scored {times} time")
+    }
+  }
+}
+
 test "games to 121 and to 61 share the records, and each ends at its own target" {
   deals: List<Deal> = [deal([2, 3, 12, 24, 24]), deal([4, 5, 14, 8, 20])]
   games = [game_of(deals, target: 121), game_of(deals, target: 61)]
