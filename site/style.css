@@ -72,7 +72,7 @@ h2, h3 { font-family: var(--font-heading) }
 
 @media (max-width: 40rem) {
   .sample-note { margin-top: -.5rem }
-  .panel :is(.teams, .deals) :is(th, td) { min-width: 0; padding-inline: .2rem; font-size: 13px; white-space: normal }
-  .panel :is(.teams, .deals) th button { padding-inline: 0; margin-inline: 0 }
+  .panel :is(.teams, .deals, .figures) :is(th, td) { min-width: 0; padding-inline: .2rem; font-size: 13px; white-space: normal }
+  .panel :is(.teams, .deals, .figures) th button { padding-inline: 0; margin-inline: 0 }
   .panel .teams tr > :nth-child(2) { display: none }
 }

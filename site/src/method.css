@@ -10,3 +10,6 @@ small { color: var(--muted-foreground) }
 .histogram span { position: relative; flex: 1; display: flex; align-items: end }
 .histogram i { flex: 1; border-radius: 2px 2px 0 0; background: var(--kind) }
 .histogram small { position: absolute; top: 100%; left: 50%; translate: -50% }
+
+details { margin-top: 1rem }
+.figures :global(td) { padding-block: .2rem; height: auto }

@@ -1,6 +1,8 @@
 // How the chances are worked out, and the records that they come from.
+import fields
+import extra/data_table
 import ./books
-import ./game { Part }
+import ./game { Part, most_points }
 import ./records { Record, borrowed_deals }
 import ./words
 
@@ -26,6 +28,40 @@ pub view Method() {
   <div class="records">
     for part in Part.all { <Histogram part={part} record={books.records.of(part)}/> }
   </div>
+  <details>
+    <summary>"The records in figures"</summary>
+    <Figures/>
+  </details>
+}
+
+data ScoreRow is fields.Fields { points: Int }
+
+fn times_scored(part: Part, points: Int) -> Int { books.records.of(part).times[points] }
+
+view Figures() {
+  live columns = [data_table.column("points", "Points", sortable: false)] + Part.all.map(
+    part => data_table.column(part.name, words.part_title(part), numeric: true, has_data: false)
+  )
+  live rows = List
+    .filled_by(most_points + 1, points => ScoreRow { points })
+    .filter(row => Part.all.any(part => times_scored(part, row.points) > 0))
+  live table = data_table.table(@rows, row => "{row.points}", @columns)
+
+  <data_table.Table
+    table={@table}
+    label="How often each score was made"
+    empty="No records yet"
+    cards={false}
+    class="figures"
+  >
+    view cell(row, field) {
+      match Part.from_name(field) {
+        some(part) => "{times_scored(part, row.points).with_commas()}"
+        none => <b>"{row.points}"</b>
+      }
+    }
+  </data_table.Table>
+  if @table.page_count > 1 { <data_table.Footer table={@table}/> }
 }
 
 view Histogram(part: Part, record: Record) {
