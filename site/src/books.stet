@@ -55,18 +55,18 @@ fn forget_history() {
 // Returns whether the game took the place of `original`.
 pub fn put(game: Game, original: Game?) -> Bool {
   remember()
-  @saved.change(it => it.change(league => league.put(game, original)))
+  @saved.change(it => it.put(game, original))
 }
 
 // Returns whether the game was still there.
 pub fn remove(game: Game) -> Bool {
   remember()
-  @saved.change(it => it.change(league => league.remove(game)))
+  @saved.change(it => it.remove(game))
 }
 
 pub fn rename(name: Str) {
   remember()
-  @saved.change(it => it.change(league => league.name = name))
+  @saved.change(it => it.rename(name))
 }
 
 pub fn replace_league(league: League) {

@@ -1,12 +1,40 @@
 // What's kept in the browser.
 import json { Json }
+import ./game { Game }
 import ./league { League }
 import ./sample { sample_league }
 
 // The sample stands in until a league has been saved. It's still the sample after it's been edited.
 pub data Saved is Json { league: League? = none, is_sample: Bool = false }
 
-pub fn Saved.change<R>(edit self, make_change: fn(edit League) -> R) -> R {
+// Returns whether the game took the place of `original`.
+pub fn Saved.put(edit self, game: Game, original: Game?) -> Bool {
+  claim @league is some(now) and now.games.has(game)
+  claim if old @league is some(was) and @league is some(now) { keeps_games(was, now, original) }
+
+  @change(league => league.put(game, original))
+}
+
+// Returns whether the game was there.
+pub fn Saved.remove(edit self, game: Game) -> Bool {
+  claim if old @league is some(was) { @league is some(now) and keeps_games(was, now, game) }
+
+  @change(league => league.remove(game))
+}
+
+pub fn Saved.rename(edit self, name: Str) {
+  claim if old @league is some(was) {
+    @league is some(now) and now.games == was.games and now.name == name
+  }
+
+  @change(league => league.name = name)
+}
+
+spec fn keeps_games(was: League, now: League, but: Game?) -> Bool {
+  every game in was.games { now.games.has(game) or but == some(game) }
+}
+
+fn Saved.change<R>(edit self, make_change: fn(edit League) -> R) -> R {
   claim @league is not none
   claim @is_sample == (old @is_sample or old @league is none)
 

@@ -124,6 +124,17 @@ pub fn Sheet.so_far(self) -> Game {
   }
 }
 
+spec fn is_spelling(saved: Str, typed: Str) -> Bool {
+  saved == tidy(typed) or name_key(saved) == name_key(typed)
+}
+
+// Every count that's written is taken, unless someone has won.
+spec fn hides_no_points(game: Game) -> Bool {
+  race = Race(game.counts(), game.target)
+  race.winner() is not none
+    or every place: Size { place < race.counts.size or game.count_at(place) is none }
+}
+
 // Checks the sheet. A team or a season is spelled as it is in `others`, if it's there.
 pub fn Sheet.finish(self, others: [Game]) -> Game {
   claim if succeeds {
@@ -135,6 +146,15 @@ pub fn Sheet.finish(self, others: [Game]) -> Game {
       and result.first_dealer == @first_dealer
       and @target.trim().parse_digits(10) == some(Int(result.target))
   }
+
+  // The game goes to the sides and the season that were named, each in its own place.
+  claim if succeeds {
+    is_spelling(result.home, @home)
+      and is_spelling(result.away, @away)
+      and is_spelling(result.season, @season)
+  }
+
+  claim if succeeds { hides_no_points(result) }
 
   // Each count is saved as it was typed, and none that was typed is dropped.
   claim if succeeds {
@@ -183,7 +203,9 @@ pub fn Sheet.finish(self, others: [Game]) -> Game {
   }
 
   @check_cells()
-  Game { ..@so_far(), season, home, away }
+  game = Game { ..@so_far(), season, home, away }
+  check_blanks(game)
+  game
 }
 
 pub fn Sheet.problem(self) -> Problem? {
@@ -203,15 +225,19 @@ fn Sheet.check_cells(self) {
       if row.mistake(part) is some(mistake) { fail cell_problem(deal, part, mistake) }
     }
   }
+}
 
-  // Counting stops at a blank, so in an unfinished game one would hide all the points after it.
-  game = @so_far()
+// Counting stops at a blank, so in an unfinished game one would hide all the points after it.
+fn check_blanks(game: Game) {
+  claim succeeds == (hides_no_points(game) and game.count_at(0) is not none)
+
   race = Race(game.counts(), game.target)
-  written = @rows.sum(row => row.cells.count(cell => not cell.is_blank()))
   counted = race.counts.size
-  if race.winner() is none and (counted < written or written == 0) {
+  written = List.filled_by(game.deals.size * counts_in_a_deal, place => game.count_at(place))
+  has_more = written[counted..].any(count => count is not none)
+  if race.winner() is none and (has_more or counted == 0) {
     deal = counted / counts_in_a_deal
-    part = part_at(counted % counts_in_a_deal, @rows.get(deal)?.dealer_pegged_first else false)
+    part = part_at(counted % counts_in_a_deal, game.deals.get(deal)?.dealer_pegged_first else false)
     fail cell_problem(deal, part, "This is blank. If nothing was scored, write 0.")
   }
 }
