@@ -13,7 +13,7 @@ pub view Comebacks() {
   <ol class="comebacks">
     for comeback in @ranked[..min(@ranked.size, most_cards)] {
       story = reading.trace.spans[comeback.index].story
-      verdict = story.verdict() else continue
+      verdict = story.verdict() else panic("a comeback is a finished game")
       <li>
         <button class="plain" on.click={reading.open_game(comeback.index)}>
           <span class="odds"><small>"won from"</small><b>{words.percent(verdict.lowest)}</b></span>

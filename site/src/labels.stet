@@ -61,7 +61,7 @@ view Flag(scale: Scale) {
   (from, to) = reading.sight.edges()
   best = reading.trace.comebacks(reading.trace.indexes_between(from, to)).first() else return
   span = reading.trace.spans[best.index]
-  verdict = span.story.verdict() else return
+  verdict = span.story.verdict() else panic("a comeback is a finished game")
   x = scale.x(span.start + verdict.low_point)
 
   if x < margin or x > scale.pixels - margin { return }

@@ -60,8 +60,9 @@ fn positions_needing(total: Int, longest: Target) -> List<Needs> {
   positions
 }
 
-// Each player has to need from 1 to `longest` points.
 pub fn Odds.for_dealer(self, stage: Stage, needs: Needs) -> F64 {
+  require 1 <= needs.pone <= @longest and 1 <= needs.dealer <= @longest
+
   @chances[@slot(stage, needs.pone, needs.dealer)]
 }
 
