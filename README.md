@@ -11,6 +11,24 @@ It's written in Stet, whose pages are experimental. It has been tried only in Ch
     stet prove
     stet release        # writes the site to site/dist
 
+## Questions for the owner
+
+Each of these has been tried. Please settle the first three before a league relies on the page.
+
+1. **May the league move to safer storage?** A browser that was killed 3 seconds after "Saved" lost
+   that game, and Stet says that it can be a minute. Stet's `:unsent` area kept it. But saved leagues
+   would have to be moved, and an older version of the page wouldn't see the games entered since.
+2. **Does it matter that two tabs saving at once lose a game?** That happened at 5 ms apart, and not at
+   20 ms, so one person can hardly do it. The cure is a record for each game, which is a like move.
+3. **When both sides could peg out, should the sheet insist on knowing who did?** It shows a tick box,
+   but if that's overlooked, or a file's `pegged_first` is blank, the non-dealer gets the win.
+4. **Are "King's Arms" and "King’s Arms" one team?** They're two at present, and so are the seasons
+   "2026-27" and "2026–27". Phones often type the curly mark.
+5. **When two tabs correct one game, should the second win?** Both versions are kept, so the game
+   counts twice until one is deleted.
+6. **Should Undo ask before it takes back a whole league?** It doesn't. Redo brings that league back
+   only until the next change, or until the page is closed.
+
 ## Using it
 
 **Readers** click the trace to open a game, and again to open a deal. Drag to move, and pinch or
@@ -22,9 +40,10 @@ They keep to the edges of the view until one is moved, and then stay put through
 move a cursor by a count, and Page Up and Page Down by a game.
 
 **The secretary** chooses *Start your own league*, and then *Enter a game*. Enter moves to the next
-box. *Edit scores* corrects or deletes a game, and *Undo* goes back up to 30 changes, until the page
-is closed or another tab changes the league. The league is kept only in that browser, so use *League
-file* to download it as CSV, both as a backup and for readers to open.
+box, and Shift + Tab also stops at the × that removes a deal. *Edit scores* corrects or deletes a
+game, and *Undo* goes back up to 30 changes, until the page is closed or another tab changes the
+league. The league is kept only in that browser, so use *League file* to download it as CSV, both as a
+backup and for readers to open.
 
 ## The rules it keeps
 
@@ -62,12 +81,17 @@ These are **proved** for every game and league, in the files named.
 - Each season's games are together and by date, however late they were entered. Seasons come as they
   began, and one night's games as they were entered (league.stet).
 - A correction takes the place of one copy of the original, and is added only if that's gone. A delete
-  takes out one copy of its game. Every other game stays, in its order (league.stet).
+  takes out one copy of its game. Every other game stays, in its order (league.stet). The value that's
+  handed to the store keeps those other games too, as it does through a renaming (saved.stet).
 - A sheet that's accepted becomes a game with just the scores, date, target and first dealer that were
-  typed. A cell's number is refused only if it can't be scored, and then always (sheet.stet).
-- Whichever button does it, a game is entered or corrected only from a sheet that was accepted. A
-  league is replaced only after a yes, or after a look at the store found no games to lose. That look
-  is only tested, and Undo and Redo don't ask (app.stet, league_menu.stet).
+  typed, and with each side's name and the season's in its own place. A cell's number is refused only
+  if it can't be scored, and then always. No blank hides points, unless the game was already won
+  (sheet.stet).
+- Whichever button does it, a single game is entered or corrected only from a sheet that was accepted.
+  A league is replaced only after a yes, or after a look at the store found no games to lose, though
+  Undo and Redo don't ask. Entering, deleting and renaming first pass the check for a league that
+  can't be read, and a download is made from a fresh look at the store (app.stet, league_menu.stet).
+  What those looks and that check find is only tested, and so is which league a yes was for.
 
 **The proofs stop** at the values that the views are given, and at the estimate of a chance: they hold
 whatever that is. They say nothing of a call that panics, and those in app.stet rest on Stet's
@@ -81,15 +105,16 @@ These are **checked as it runs**:
 
 These are **only tested**:
 
-- The chances themselves, from the records on. They're compared with a plain model (model.tests) on
-  generated leagues and on games to 121 and 61, with figures from a separate program, and with games
-  that are played out at random. They're estimates, and nothing checks them against real cribbage
-  beyond the first dealer's slight edge.
+- The chances themselves, from the records on, including which side an estimate is for. They're
+  compared with a plain model (model.tests) on generated leagues and on games to 121 and 61, with
+  figures from a separate program, and with games that are played out at random. They're estimates,
+  and nothing checks them against real cribbage beyond the first dealer's slight edge.
 - That the page hands the rules the right things: all the league's games for the records, the games in
-  view for a comeback, and the cursors' places.
-- Which blanks a sheet may have, that a good sheet is accepted, and which names are one team.
+  view for a comeback, the cursors' places, and the game that's to be corrected or deleted.
+- That a good sheet is accepted, and which names are one team.
 - CSV. Generated leagues with awkward names read back from their files.
-- Saving in the browser and Undo, with two tabs, a tab that missed another's save, and a full store.
+- Saving in the browser and Undo, with two tabs, a tab that missed another's save, a full store, and a
+  league that can't be read.
 - All that the page draws and says. The page tests read back the figures, lists and shapes of a small
   league, for the home sides and for a team that's followed away from home.
 
@@ -110,8 +135,14 @@ These are **only tested**:
 - **A game may be saved unfinished,** but not with a blank before points that would count.
 - **Names that differ only in case or spacing** are one team, or one season. Any run of spaces, tabs
   or no-break spaces counts as one space, but "RedLion" isn't "Red Lion".
-- **If two tabs correct the same game,** both versions are kept, and the second tab is told. The
-  browser has no lock on its storage, so of two saves within a few milliseconds, one may be lost.
+- **If two tabs correct the same game,** both versions are kept, and the second tab is told.
+- **A yes to replacing a league** is for that league as it was. If another tab changes it meanwhile,
+  the page asks again.
+- **A change that can't be saved** stays on the page, which warns of it, asks before it's left, and
+  tries again with the next change. If another tab saves meanwhile, that tab's league stands, and this
+  one's can only be downloaded.
+- **A saved league that can't be read** is written over only after a yes. Its text is then kept in the
+  browser's storage as `league.unread`, which the page doesn't offer.
 - **A CSV file** has a row for each deal. One bad row refuses the whole file, and says where it is.
 
 ## The code
