@@ -268,6 +268,15 @@ test "a download has the games that this tab hadn't heard of" {
   expect league_file.read(tab.downloads()[0].text()) == small_league()
 }
 
+test "a download has a correction that couldn't be saved, as the warning promises" {
+  tab = open_small_league()
+  tab.set_storage_full(true)
+  correct_crib(tab)
+  choose(tab, "Download as CSV")
+  expect league_file.read(tab.downloads()[0].text()).games
+    == [close_game(), unfinished_game(), corrected()]
+}
+
 test "a yes to replacing one league doesn't replace another" {
   tab = open_league(League { name: "Scratch", games: [close_game()] })
   attempt(tab, :sample)

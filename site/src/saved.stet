@@ -18,6 +18,10 @@ pub fn Saved.put(edit self, game: Game, original: Game?) -> Bool {
 // Returns whether the game was there.
 pub fn Saved.remove(edit self, game: Game) -> Bool {
   claim if old @league is some(was) { @league is some(now) and keeps_games(was, now, game) }
+  claim if old @league is some(was) and @league is some(now) {
+    result == was.games.has(game)
+      and now.games.size == was.games.size - (if result { 1 } else { 0 })
+  }
 
   @change(league => league.remove(game))
 }
