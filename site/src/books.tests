@@ -340,3 +340,34 @@ test "showing the sample leaves a league that can't be read alone, with its warn
   expect tab.stored(:local, "league") == damaged_league() and tab.count(css("dialog")) == 0
   expect tab.has_text(css(".alert"), "can’t be read")
 }
+
+// A browser that's killed may go back to any text that it held in the last minute.
+fn crash(tab: BrowserTab, on_disk: Text?) {
+  tab.store(:local, "league", on_disk, is_heard: false)
+  tab.reload()
+  wait(100ms)
+}
+
+test "every change outlasts a crash, however far back the browser's text goes" {
+  set_time_limit(120s)
+  change = each(Change.all)
+  tab = open_small_league()
+  make_history(tab)
+  earlier: List<Text?> = [
+    tab.stored(:local, "league"),
+    json.encode(Saved { league: small_league() }),
+    damaged_league(),
+    none,
+  ]
+
+  before = stored(tab)
+  attempt(tab, change)
+  if change is :start | :open | :sample { tab.click("Replace it") }
+  wait(100ms)
+  after = stored(tab)
+  expect after != before
+  for text in earlier {
+    crash(tab, text)
+    expect stored(tab) == after and tab.is_visible(after?.name else sample_league.name)
+  }
+}
