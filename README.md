@@ -8,26 +8,9 @@ It's written in Stet, whose pages are experimental. It has been tried only in Ch
 
     stet run --watch    # serves it at http://127.0.0.1:8080
     stet test           # the page tests need Chromium
+    stet test --scripts # also kills a real Chromium, and needs Python
     stet prove
     stet release        # writes the site to site/dist
-
-## Questions for the owner
-
-Each of these has been tried. Please settle the first three before a league relies on the page.
-
-1. **May the league move to safer storage?** A browser that was killed 3 seconds after "Saved" lost
-   that game, and Stet says that it can be a minute. Stet's `:unsent` area kept it. But saved leagues
-   would have to be moved, and an older version of the page wouldn't see the games entered since.
-2. **Does it matter that two tabs saving at once lose a game?** That happened at 5 ms apart, and not at
-   20 ms, so one person can hardly do it. The cure is a record for each game, which is a like move.
-3. **When both sides could peg out, should the sheet insist on knowing who did?** It shows a tick box,
-   but if that's overlooked, or a file's `pegged_first` is blank, the non-dealer gets the win.
-4. **Are "King's Arms" and "King’s Arms" one team?** They're two at present, and so are the seasons
-   "2026-27" and "2026–27". Phones often type the curly mark.
-5. **When two tabs correct one game, should the second win?** Both versions are kept, so the game
-   counts twice until one is deleted.
-6. **Should Undo ask before it takes back a whole league?** It doesn't. Redo brings that league back
-   only until the next change, or until the page is closed.
 
 ## Using it
 
@@ -43,7 +26,7 @@ move a cursor by a count, and Page Up and Page Down by a game.
 box, and Shift + Tab also stops at the × that removes a deal. *Edit scores* corrects or deletes a
 game, and *Undo* goes back up to 30 changes, until the page is closed or another tab changes the
 league. The league is kept only in that browser, so use *League file* to download it as CSV, both as a
-backup and for readers to open.
+backup and for readers to open. Chromium has room for about 5,000 games to 121.
 
 ## The rules it keeps
 
@@ -83,6 +66,8 @@ These are **proved** for every game and league, in the files named.
 - A correction takes the place of one copy of the original, and is added only if that's gone. A delete
   takes out one copy of its game. Every other game stays, in its order (league.stet). The value that's
   handed to the store keeps those other games too, as it does through a renaming (saved.stet).
+- A change is numbered after the latest revision that's known. While none is known, it keeps the
+  number that it had (saved.stet). Finding that revision, and what's done with it, are only tested.
 - A sheet that's accepted becomes a game with just the scores, date, target and first dealer that were
   typed, and with each side's name and the season's in its own place. A cell's number is refused only
   if it can't be scored, and then always. No blank hides points, unless the game was already won
@@ -115,6 +100,8 @@ These are **only tested**:
 - CSV. Generated leagues with awkward names read back from their files.
 - Saving in the browser and Undo, with two tabs, a tab that missed another's save, a full store, and a
   league that can't be read.
+- That a change outlasts a crash, and the move of an older page's league. The scripts in test/ kill a
+  real Chromium, open a league that fills the store, and have the browser refuse its files.
 - All that the page draws and says. The page tests read back the figures, lists and shapes of a small
   league, for the home sides and for a team that's followed away from home.
 
@@ -135,15 +122,28 @@ These are **only tested**:
 - **A game may be saved unfinished,** but not with a blank before points that would count.
 - **Names that differ only in case or spacing** are one team, or one season. Any run of spaces, tabs
   or no-break spaces counts as one space, but "RedLion" isn't "Red Lion".
-- **If two tabs correct the same game,** both versions are kept, and the second tab is told.
+- **The league is kept in a file** in the browser's IndexedDB, and a game is called saved or deleted
+  only once that's on disk. Tabs share a working copy in localStorage, whose 5 MB is the limit on
+  games. Each change has a revision number, and the file replaces a working copy that's behind it.
+- **A league that an older page saved** moves to the file as the page opens. If the file can't be read
+  or stored, the page says so, and carries on with the working copy. Should the file then turn out to
+  have later games, it wins. It also wins over a game that's entered in an older page after the move,
+  but only in a league of over about 2,500 games.
+- **Two tabs that save within a few milliseconds** of each other may lose one of the changes.
+- **If two tabs correct the same game,** both versions are kept, and the second tab is told. The game
+  counts twice until one is deleted.
+- **Undo doesn't ask,** even before it takes back a whole league. Redo brings that league back only
+  until the next change, or until the page is closed.
 - **A yes to replacing a league** is for that league as it was. If another tab changes it meanwhile,
   the page asks again.
 - **A change that can't be saved** stays on the page, which warns of it, asks before it's left, and
   tries again with the next change. If another tab saves meanwhile, that tab's league stands, and this
   one's can only be downloaded.
 - **A saved league that can't be read** is written over only after a yes. Its text is then kept in the
-  browser's storage as `league.unread`, which the page doesn't offer.
+  browser's storage as `league.unread`, which the page doesn't offer. The same is done with a damaged
+  working copy, unasked, if the file has a later league to put in its place.
 - **A CSV file** has a row for each deal. One bad row refuses the whole file, and says where it is.
+  Dates with slashes are read day first, so 03/11/2026 is 3 November.
 
 ## The code
 
@@ -153,7 +153,7 @@ It's all in site/src.
 |-|-|
 | Rules | game, race, records, odds, story, account, trace, league, sheet, league_file |
 | Geometry and words | frame, sight, plot, words, report |
-| State | saved and books (the league), reading (the view), cursors |
+| State | saved, books and keeper (the league), reading (the view), cursors |
 | Views | app, and the rest |
 
 The page uses Stet's look, data_table, gestures, undo, uploads, icons, zoomable's buttons, and the

@@ -5,6 +5,7 @@ import ./books
 import ./chart { Chart }
 import ./editor { Editor }
 import ./feature { Feature }
+import ./keeper
 import ./league_file
 import ./league_menu
 import ./masthead { Masthead }
@@ -36,6 +37,7 @@ claim never uses Storage.set except [
   books.use_sample,
   books.undo_change,
   books.redo_change,
+  keeper.bring_level,
 ]
 
 view Page() {

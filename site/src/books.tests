@@ -1,7 +1,8 @@
 import json
-import test_tabs { BrowserTab, css, open_tab, wait }
+import test_tabs { BrowserTab, css, open_blank_tab, open_tab, wait }
 import ./examples { close_game, comeback_game, small_league, unfinished_game }
 import ./league_file
+import ./saved { revision_of }
 import ./pages { open_league, open_small_league }
 
 with test_tabs
@@ -10,10 +11,13 @@ fn stored(tab: BrowserTab) -> League? {
   (try json.try_decode<Saved>(try tab.stored(:local, "league"))).league
 }
 
-// Another tab saves while this one is asleep, so this one isn't told.
-fn save_unheard(tab: BrowserTab, league: League) {
-  tab.store(:local, "league", json.encode(Saved { league }), is_heard: false)
+fn save_elsewhere(tab: BrowserTab, league: League, is_heard: Bool = true) {
+  revision = revision_of(tab.stored(:local, "league")) + 1
+  tab.store(:local, "league", json.encode(Saved { league, revision }), is_heard: is_heard)
 }
+
+// Another tab saves while this one is asleep, so this one isn't told.
+fn save_unheard(tab: BrowserTab, league: League) { save_elsewhere(tab, league, is_heard: false) }
 
 fn choose(tab: BrowserTab, item: Str) {
   tab.click("League file")
@@ -196,11 +200,7 @@ test "the cursors are let go when Undo, Redo or another tab changes the games un
   for change in ["Undo", "Redo", "another tab"] {
     tab.press_in("Cursor A", "right")
     expect tab.is_visible("Reset cursors")
-    if change == "another tab" {
-      tab.store(:local, "league", json.encode(Saved { league: small_league() }))
-    } else {
-      tab.click(change)
-    }
+    if change == "another tab" { save_elsewhere(tab, small_league()) } else { tab.click(change) }
 
     expect not tab.is_visible("Reset cursors")
   }
@@ -220,7 +220,7 @@ test "undoing a save that failed doesn't erase what another tab has saved since"
   correct_crib(tab)
   tab.set_storage_full(false)
   theirs = League { name: "Theirs", games: [close_game()] }
-  tab.store(:local, "league", json.encode(Saved { league: theirs }))
+  save_elsewhere(tab, theirs)
   tab.click("Undo")
   expect stored(tab) == theirs
 }
@@ -280,7 +280,7 @@ test "a download has a correction that couldn't be saved, as the warning promise
 test "a yes to replacing one league doesn't replace another" {
   tab = open_league(League { name: "Scratch", games: [close_game()] })
   attempt(tab, :sample)
-  tab.store(:local, "league", json.encode(Saved { league: small_league() }))
+  save_elsewhere(tab, small_league())
   expect tab.is_visible("Replace Scratch?")
   tab.click("Replace it")
   expect stored(tab) == small_league()
@@ -370,4 +370,90 @@ test "every change outlasts a crash, however far back the browser's text goes" {
     crash(tab, text)
     expect stored(tab) == after and tab.is_visible(after?.name else sample_league.name)
   }
+}
+
+fn filed(tab: BrowserTab) -> League? {
+  (try json.try_decode<Saved>((try tab.stored_file("league")).text())).league
+}
+
+fn warns_of_move(tab: BrowserTab) -> Bool {
+  tab.screen().contains("couldn’t be moved to safer storage")
+}
+
+fn open_saved(text: Str, is_full: Bool = false) -> BrowserTab {
+  tab = open_blank_tab()
+  tab.store(:local, "league", text)
+  tab.set_storage_full(is_full)
+  tab.visit("/")
+  wait(100ms)
+  tab
+}
+
+test "the old page's league is moved by itself, and an earlier one doesn't come back" {
+  tab = open_small_league()
+  expect filed(tab) == small_league() and not warns_of_move(tab)
+  crash(tab, json.encode(Saved { league: League { name: "Earlier" } }))
+  expect stored(tab) == small_league() and tab.is_visible("Test League")
+}
+
+test "the old copy doesn't come back while the page is open, whether or not it's heard" {
+  tab = open_small_league()
+  correct_crib(tab)
+  wait(100ms)
+  old_copy = json.encode(Saved { league: small_league() })
+  tab.store(:local, "league", old_copy, is_heard: each(true, false))
+  rename_to(tab, "Ours")
+  wait(100ms)
+  expect filed(tab)
+    == League { name: "Ours", games: [close_game(), unfinished_game(), corrected()] }
+}
+
+test "a league that can't be moved is kept, with a warning, and moves with the next change" {
+  text = json.encode(Saved { league: small_league() })
+  tab = open_saved(text, is_full: true)
+  expect warns_of_move(tab)
+    and tab.is_visible("Test League")
+    and tab.stored(:local, "league") == text
+  if each(false, true) { rename_to(tab, "Unsaved") }
+  tab.set_storage_full(false)
+  rename_to(tab, "Ours")
+  wait(100ms)
+  expect filed(tab) == League { ..small_league(), name: "Ours" } and not warns_of_move(tab)
+}
+
+test "an old league that can't be read is left alone, and a yes to replacing it outlasts a crash" {
+  tab = open_saved(damaged_league())
+  expect tab.stored(:local, "league") == damaged_league() and tab.stored_file("league") is none
+  attempt(tab, :start)
+  tab.click("Replace it")
+  wait(100ms)
+  crash(tab, damaged_league())
+  expect tab.is_visible("Started") and tab.count(css(".alert")) == 0
+  expect (try tab.stored_file("league.unread")).text() == damaged_league()
+}
+
+test "two tabs that take turns lose nothing to a crash, and each can undo its own change" {
+  first = open_small_league()
+  second = open_tab("/")
+  correct_crib(first)
+  rename_to(second, "Ours")
+  rename_to(first, "Mistake")
+  wait(100ms)
+  first.click("Undo")
+  wait(100ms)
+  second.close()
+  crash(first, none)
+  expect stored(first)
+    == League { name: "Ours", games: [close_game(), unfinished_game(), corrected()] }
+}
+
+test "a game that an older version of the page adds to the newest league is kept" {
+  tab = open_small_league()
+  theirs = League { ..small_league(), games: small_league().games + [close_game()] }
+  tab.store(:local, "league.replaced", tab.stored(:local, "league"))
+  tab.store(:local, "league", "\{\"league\":{json.encode(theirs)}}")
+  wait(100ms)
+  expect filed(tab) == theirs
+  crash(tab, json.encode(Saved { league: small_league() }))
+  expect stored(tab) == theirs
 }

@@ -25,6 +25,12 @@ pub fn enter_game() {
 
 pub fn correct(game: Game) { @job = Job { original: game, sheet: Sheet.of(game) } }
 
+action announce(news: Text, kind: toasts.Kind) {
+  overlap if running
+
+  if await books.is_safe() { toasts.show(news, kind: kind) }
+}
+
 pub view Editor() {
   if @job is some(open) { <Form original={open.original} start={open.sheet}/> }
 }
@@ -60,8 +66,8 @@ view Form(original: Game?, start: Sheet) {
         kind: :warning,
         duration: 0s,
       )
-    } else if not books.has_failed {
-      toasts.show("Saved {words.fixture(game)}.", kind: :success)
+    } else {
+      announce("Saved {words.fixture(game)}.", :success)
     }
   }
 
@@ -70,8 +76,8 @@ view Form(original: Game?, start: Sheet) {
     @job = none
     if not books.remove(game) {
       toasts.show("Another tab had changed that game, so it wasn’t deleted.", kind: :warning)
-    } else if not books.has_failed {
-      toasts.show("Deleted {words.fixture(game)}. Undo brings it back.")
+    } else {
+      announce("Deleted {words.fixture(game)}. Undo brings it back.", :info)
     }
   }
 

@@ -15,8 +15,10 @@ var current: Task? = none
 
 pub fn start_league() { @current = :start }
 
-fn download() {
-  league = books.newest_league()
+action download() {
+  queue if running
+
+  league = await books.newest_league()
   Files.download(File([league_file.write(league)], "{league.name}.csv", type: "text/csv"))
 }
 
@@ -27,10 +29,10 @@ pub fn may_replace() -> Bool {
     books.has_games_to_lose() returned false or dialog.confirm returned true
   }
 
-  while books.has_games_to_lose() {
+  while await books.has_games_to_lose() {
     asked_about = copy books.league
     if not await confirm_replacing() { return false }
-    if books.newest_league() == asked_about { return true }
+    if await books.newest_league() == asked_about { return true }
   }
 
   true
@@ -38,7 +40,7 @@ pub fn may_replace() -> Bool {
 
 // The sample stands in for a league that can't be read, so saving a change to it replaces that.
 pub fn may_change() -> Bool {
-  books.catch_up()
+  await books.catch_up()
   not books.is_unreadable or await may_replace()
 }
 
@@ -61,7 +63,7 @@ action show_sample() {
   skip if running
 
   // The sample already stands in for a league that can't be read, so there's nothing to do.
-  books.catch_up()
+  await books.catch_up()
   if books.is_unreadable { return }
   if await may_replace() { books.use_sample() }
 }

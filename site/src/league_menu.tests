@@ -77,7 +77,10 @@ test "a bad file changes nothing, and a good one asks first" {
 
 test "a saved league that can't be read is reported" {
   tab = open_small_league()
-  tab.store(:local, "league", "\{\"league\": 7}")
+  damaged = "\{\"league\": 7}"
+  tab.store_file("league", damaged.bytes)
+  tab.store(:local, "league", if each(false, true) { damaged } else { none }, is_heard: false)
   tab.reload()
+  wait(100ms)
   expect tab.has_text(role(:alert), "can’t be read")
 }

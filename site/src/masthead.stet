@@ -31,6 +31,12 @@ pub view Masthead() {
       "To keep them, download the league from “League file”."
     </p>
   }
+  if books.is_at_risk {
+    <p class="alert warning" role="alert">
+      "This league couldn’t be moved to safer storage. It’s still kept in this browser, but a "
+      "crash could lose the latest changes. To be sure of them, download it from “League file”."
+    </p>
+  }
   if books.is_unreadable {
     <p class="alert warning" role="alert">
       "The league that’s saved in this browser can’t be read, so this is the sample. "

@@ -5,7 +5,26 @@ import ./league { League }
 import ./sample { sample_league }
 
 // The sample stands in until a league has been saved. It's still the sample after it's been edited.
-pub data Saved is Json { league: League? = none, is_sample: Bool = false }
+pub data Saved is Json { league: League? = none, is_sample: Bool = false, revision: Int = 0 }
+
+data Numbered is Json { revision: Int = 0 }
+
+// This can be read even where the league can't.
+pub fn revision_of(text: Text?) -> Int {
+  json.try_decode<Numbered>(text else return 0)?.revision else 0
+}
+
+// Makes a change, and numbers it after `latest`. If that isn't known, this may be a league that a
+// crash has set back, so its number stays as it is and it can't overtake the file.
+pub fn Saved.revise<R>(edit self, latest: Int?, make_change: pure fn(edit Saved) -> R) -> R {
+  claim if latest is some(known) { @revision > known and @revision > old @revision }
+  claim if latest is none { @revision == old @revision }
+
+  next = if latest is some(known) { max(@revision, known) + 1 } else { @revision }
+  answer = make_change(edit self)
+  @revision = next
+  answer
+}
 
 // Returns whether the game took the place of `original`.
 pub fn Saved.put(edit self, game: Game, original: Game?) -> Bool {

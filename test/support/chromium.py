@@ -47,6 +47,7 @@ class Browser:
         self.process = subprocess.Popen(
             ["sh", "-c", 'exec "$@" 3<&0 4>&1 </dev/null >/dev/null', "sh", PROGRAM, "--headless",
              "--no-sandbox", "--remote-debugging-pipe", "--disable-background-networking",
+             "--window-size=1300,1000", "--force-prefers-reduced-motion",
              f"--user-data-dir={self.profile}"],
             stdin=subprocess.PIPE, stdout=subprocess.PIPE, stderr=subprocess.DEVNULL,
             start_new_session=True)
@@ -128,7 +129,11 @@ class Browser:
         button = f"""[...document.querySelectorAll("button, [role=menuitem]")].find(
             it => it.checkVisibility() && it.innerText.trim() == {json.dumps(label)})"""
         self.wait_for(f"!!{button}", f"a button “{label}”")
-        self.run(f"{button}.click()")
+        self.run(f"{button}.scrollIntoView({{block: 'center', behavior: 'instant'}})")
+        box = self.run(f"{button}.getBoundingClientRect().toJSON()")
+        middle = {"x": box["x"] + box["width"] / 2, "y": box["y"] + box["height"] / 2}
+        for step in ["mouseMoved", "mousePressed", "mouseReleased"]:
+            self.call("Input.dispatchMouseEvent", type=step, button="left", clickCount=1, **middle)
 
     def type(self, selector, text):
         field = f"document.querySelector({json.dumps(selector)})"
