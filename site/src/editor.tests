@@ -261,3 +261,23 @@ test "a game that another tab has just corrected isn't deleted" {
   second.click("Delete game")
   expect second.has_text(css(".toasts"), "so it wasn’t deleted") and game_count(second) == "3"
 }
+
+// Fleece are on 29 and Crown on 26, and Crown deal.
+fn begin_close_finish(tab: BrowserTab, plays: [Int], crib: Int = 6) {
+  begin_game(tab)
+  tab.type("Home side", "Fleece")
+  tab.press("tab")
+  tab.type("Away side", "Crown")
+  tab.press("tab")
+  tab.type("Date", "2026-11-03")
+  type_deal(tab, 1, [2, 3, 24, 20, crib])
+  type_deal(tab, 2, plays)
+}
+
+test "when both could peg out, nobody wins until the secretary has said who did" {
+  tab = open_small_league()
+  begin_close_finish(tab, [2, 5])
+  expect not standing(tab).contains("win")
+  tab.click("Save game")
+  expect tab.is_visible("Save game") and tab.count(css(".problem")) == 1
+}
