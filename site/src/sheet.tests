@@ -137,3 +137,25 @@ test "the order of pegging is asked only when both peg and the play ends the gam
   expect asks([5, 6]) and asks([5, 1]) and asks([1, 5])
   expect not (asks([5, 0]) or asks([0, 5]) or asks([5]) or asks([4, 4]) or asks([4, 4, 2]))
 }
+
+fn winner_of(game: Game) -> Side? { Race(game.counts(), game.target).winner() }
+
+test "with nothing answered, a sheet is accepted just if the order of play can't pick its winner" {
+  (first_dealer, is_ticked) = (each(Side.all), each(false, true))
+  for target in 1..=9 {
+    for choice in 0..1024 {
+      [a, b, hand, c, d] = List.filled_by(5, cell => [0, 1, 2, 4][(choice >> (2 * cell)) % 4])
+        else panic("there are five")
+      var sheet = sheet_with(["{a},{b},{hand},1,0", "{c},{d},2,,"])
+      (sheet.target, sheet.first_dealer) = ("{target}", first_dealer)
+      var winners = Set<Side?>()
+      for orders in 0..4 {
+        for number, edit row in sheet.rows { row.dealer_pegged_first = (orders >> number) % 2 == 1 }
+        _ = winners.add(winner_of(sheet.so_far()))
+      }
+
+      for edit row in sheet.rows { row.dealer_pegged_first = is_ticked }
+      expect (sheet.problem() is none) == (winners.size == 1)
+    }
+  }
+}
