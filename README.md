@@ -72,6 +72,9 @@ These are **proved** for every game and league, in the files named.
   typed, and with each side's name and the season's in its own place. A cell's number is refused only
   if it can't be scored, and then always. No blank hides points, unless the game was already won
   (sheet.stet).
+- If each side's play in one deal would take it to the target, a sheet is accepted only with an answer
+  to who pegged out first, and the side that it names is the winner (race.stet, sheet.stet). That an
+  answer comes only from the secretary, or from the game that's being corrected, is only tested.
 - Whichever button does it, a single game is entered or corrected only from a sheet that was accepted.
   A league is replaced only after a yes, or after a look at the store found no games to lose, though
   Undo and Redo don't ask. Entering, deleting and renaming first pass the check for a league that
@@ -116,7 +119,10 @@ These are **only tested**:
 - **The winning count is cut off at the target.** A hand of 10 when 8 were needed adds 8 to the totals,
   and is left out of the records.
 - **The play is entered as two totals,** with his heels in the dealer's. The non-dealer's is counted
-  first. When a game ends in a play in which both pegged, the sheet asks whether the dealer was first.
+  first. When a game ends in a play in which both pegged, an optional box says that the dealer was first.
+- **If both sides could peg out,** the sheet asks who did, and names no winner and can't be saved until
+  it's told. A tick in that box isn't an answer, and an answer lapses if the dealer is changed. *Edit
+  scores* shows a saved game's winner as its answer, and a download has it under `pegged_first`.
 - **A side has one hand in a deal,** as in singles, so scores that five cards can't make are refused:
   19, 25 to 27, and over 29. A play is at most 60, and a target is from 1 to 361.
 - **A game may be saved unfinished,** but not with a blank before points that would count.

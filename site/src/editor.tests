@@ -102,8 +102,7 @@ test "when both could peg out, the secretary says who did" {
   type_deal(tab, 1, [5])
   expect tab.count(css(".order")) == 0
   type_deal(tab, 1, [5, 6])
-  expect standing(tab).starts_with("crown win.")
-  tab.click(css(".order input"))
+  tab.click(role(:radio, "Swan"))
   tab.click("Save game")
   expect players(tab) == "Swan 5 100.0% Crown 0 0.0%"
 }
@@ -112,9 +111,10 @@ test "when the away side deals, the sheet names it as the one that may have pegg
   tab = open_small_league()
   begin_game(tab, target: "5")
   tab.type("First dealer", "crown")
-  type_deal(tab, 1, [5, 6])
+  type_deal(tab, 1, [4, 6])
   expect tab.has_text(css(".order"), "Tick if crown pegged these points before Swan pegged")
-  tab.click(css(".order input"))
+  type_deal(tab, 1, [5, 6])
+  tab.click(role(:radio, "crown"))
   tab.click("Save game")
   expect players(tab) == "Swan 0 0.0% Crown 5 100.0%"
 }
@@ -175,11 +175,14 @@ test "a deal can be removed by the keyboard, and Tab still goes from box to box"
 test "the keyboard reaches every control on the sheet" {
   tab = open_league(League {
     name: "Pegged out",
-    games: [game_of([deal([1, 1, 0, 0, 0]), deal([5, 6])], target: 5)],
+    games: [game_of([deal([1, 1, 0, 0, 0]), deal([5, each(1, 6)])], target: 5)],
   })
 
   tab.click("Edit scores")
-  controls = tab.count(css("dialog :is(button, input, select, a, summary)"))
+
+  // Tab stops at the radio button that's chosen, and the arrows reach the other.
+  controls =
+    tab.count(css("dialog :is(button, input, select, a, summary):not([type=radio]:not(:checked))"))
   tab.focus("Save game")
   var reached = Set<Text>()
   for _ in 0..2 * controls {
@@ -263,14 +266,14 @@ test "a game that another tab has just corrected isn't deleted" {
 }
 
 // Fleece are on 29 and Crown on 26, and Crown deal.
-fn begin_close_finish(tab: BrowserTab, plays: [Int], crib: Int = 6) {
+fn begin_close_finish(tab: BrowserTab, plays: [Int]) {
   begin_game(tab)
   tab.type("Home side", "Fleece")
   tab.press("tab")
   tab.type("Away side", "Crown")
   tab.press("tab")
   tab.type("Date", "2026-11-03")
-  type_deal(tab, 1, [2, 3, 24, 20, crib])
+  type_deal(tab, 1, [2, 3, 24, 20, 6])
   type_deal(tab, 2, plays)
 }
 
@@ -279,5 +282,74 @@ test "when both could peg out, nobody wins until the secretary has said who did"
   begin_close_finish(tab, [2, 5])
   expect not standing(tab).contains("win")
   tab.click("Save game")
-  expect tab.is_visible("Save game") and tab.count(css(".problem")) == 1
+  expect tab.texts(css(".problem")) == ["Deal 2: Say who pegged out first."]
+  expect tab.is_focused(role(:radio, "Fleece")) and chosen(tab) == []
+  expect tab.texts(css(".question label")) == ["Fleece", "Crown"] and tab.count(css(".order")) == 0
+  expect standing(tab) == "Fleece 29–26 Crown before deal 2. Say who pegged out first."
+  expect running_scores(tab) == ["29–26", ""] and tab.count(css(".late.kind-play")) == 0
+}
+
+fn chosen(tab: BrowserTab) -> List<Text> { tab.texts(css(".question label:has(:checked)")) }
+
+fn running_scores(tab: BrowserTab) -> List<Text> { tab.texts(css(".line:not(.titles) .score")) }
+
+test "the side that's named wins, and Edit scores shows that answer and doesn't ask again" {
+  (named, result) =
+    each(("Crown", "Fleece 29 0.0% Crown 31 100.0%"), ("Fleece", "Fleece 31 100.0% Crown 26 0.0%"))
+  tab = open_small_league()
+  begin_close_finish(tab, [2, 5])
+  tab.click(role(:radio, named))
+  expect standing(tab).starts_with("{named} win.")
+  tab.click("Save game")
+  expect players(tab) == result
+  tab.click("Edit scores")
+  expect chosen(tab) == [named]
+  tab.click("Save game")
+  expect tab.count(css("dialog")) == 0 and players(tab) == result
+}
+
+test "the keyboard can give either answer" {
+  tab = open_small_league()
+  begin_close_finish(tab, [2, 5])
+  tab.click("Save game")
+  tab.press("space")
+  expect standing(tab).starts_with("Fleece win.") and tab.count(css(".problem")) == 0
+  tab.press("right")
+  expect standing(tab).starts_with("Crown win.") and chosen(tab) == ["Crown"]
+}
+
+test "when only one side reaches the target, the tick box is optional" {
+  tab = open_small_league()
+  begin_close_finish(tab, [2, 5])
+  type_deal(tab, 2, [2, 4])
+  is_ticked = each(false, true)
+  if is_ticked { tab.click(css(".order input")) }
+  tab.click("Save game")
+  expect players(tab) == "Fleece 31 100.0% Crown {if is_ticked { 30 } else { 26 }} 0.0%"
+
+  // Neither a tick nor a blank said who pegged out, so a correction that raises the question asks
+  // it.
+  tab.click("Edit scores")
+  type_deal(tab, 2, [2, 5])
+  tab.click("Save game")
+  expect tab.is_focused(role(:radio, "Fleece")) and chosen(tab) == []
+}
+
+test "a change of dealer asks again, and doesn't hand the game to the other side" {
+  tab = open_small_league()
+  begin_close_finish(tab, [2, 5])
+  tab.click(role(:radio, each("Fleece", "Crown")))
+  tab.type("First dealer", "Crown")
+  expect chosen(tab) == [] and not standing(tab).contains("win")
+  tab.click(role(:radio, "Crown"))
+  expect standing(tab).starts_with("Crown win. Fleece 26–31 Crown.")
+}
+
+test "nothing is asked about a play that came after the finish" {
+  tab = open_small_league()
+  begin_close_finish(tab, [2, 5])
+  tab.type("Deal 1, crib", "8")
+  expect tab.count(css(".question, .order")) == 0 and tab.count(css(".late.kind-play")) == 2
+  tab.click("Save game")
+  expect players(tab) == "Fleece 31 100.0% Crown 26 0.0%"
 }

@@ -30,7 +30,14 @@ pub fn write(league: League) -> Text {
     ]
 
     for deal, row in Sheet.of(game).rows {
-      pegged_first = if row.dealer_pegged_first { "dealer" } else { "" }
+      pegged_first = if row.dealer_pegged_first {
+        "dealer"
+      } else if row.first_out is not none {
+        "non-dealer"
+      } else {
+        ""
+      }
+
       writer.write_row(copy heading + ["{deal + 1}"] + row.cells + [pegged_first])
     }
   }
@@ -107,7 +114,7 @@ fn read_game(lines: [Line], earlier: [Game]) -> Game {
     sheet.rows.push(read_row(line))
   }
 
-  sheet.finish(earlier) catch problem {
+  sheet.answered_as_written().finish(earlier) catch problem {
     line = if problem.field is :cell(deal, _) { lines.get(deal) else top } else { top }
     fail line.fault(problem.message)
   }

@@ -78,6 +78,7 @@ test "any league that can be typed in reads back from its file" (
     }
 
     sheet.rows[1].dealer_pegged_first = entry.dealer_pegged_first
+    sheet = sheet.answered_as_written()
     if sheet.problem() is none { league.games.push(sheet.finish(league.games)) }
   }
 
@@ -140,4 +141,21 @@ test "a bad file is refused, with its line" {
 test "no damage to a file makes the reader panic" (place: u16, junk: Text) {
   text = write(small_league())
   _ = complaint("{text.first_bytes(Int(place) % text.size)}{junk}")
+}
+
+// Fleece are on 29 and Crown on 26 when Crown deal the second.
+fn close_finish(second_deal: Str) -> Text {
+  file_with(["{heading},1,2,3,24,20,6,", "{heading},2,{second_deal}"])
+}
+
+test "a download says who pegged out first, just where both could have" {
+  for (second_deal, downloaded) in [
+    ("2,5,,,,", "2,5,,,,non-dealer"),
+    ("2,5,,,,dealer", "2,5,,,,dealer"),
+    ("2,4,,,,non-dealer", "2,4,,,,"),
+    ("2,4,,,,dealer", "2,4,,,,dealer"),
+  ] {
+    expect write(read(close_finish(second_deal))).lines()[1..]
+      == close_finish(downloaded).lines()[1..]
+  }
 }

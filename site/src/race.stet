@@ -1,5 +1,5 @@
 // The race to the target, which decides which of a game's points count.
-import ./game { Count, Side, Target }
+import ./game { Count, Game, Side, Target, counts_in_a_deal }
 
 pub data Score { home: Int = 0, away: Int = 0 }
 
@@ -95,6 +95,46 @@ pub fn Race.pegged(self, place: Size) -> Int {
 
   side = @counts[place].side
   @scores[place + 1].of(side) - @scores[place].of(side)
+}
+
+// Whether a deal begins with the game open, and each side's play in it would reach the target.
+pub spec fn could_both_peg_out(game: Game, deal: Size) -> Bool {
+  counts = game.counts()
+  5 * deal + 2 <= counts.size
+    and is_open(counts[..5 * deal], game.target)
+    and every side: Side { written(counts[..5 * deal + 2], side) >= game.target }
+}
+
+proof fn first_to_peg_wins(game: Game, deal: Size) {
+  spec counts = game.counts()
+  spec race = Race(counts, game.target)
+
+  require could_both_peg_out(game, deal)
+
+  claim race.counts.size == 5 * deal + 1
+
+  prove counts[5 * deal].side != counts[5 * deal + 1].side
+  prove not is_open(counts[..5 * deal + 1], game.target)
+  prove every n in 0..=5 * deal { is_open(counts[..n], game.target) }
+}
+
+// Returns the deal, if any, in which the game goes to whoever pegged out first.
+pub fn contested_deal(game: Game) -> Size? {
+  claim every deal: Size { (result == some(deal)) == could_both_peg_out(game, deal) }
+
+  counts = game.counts()
+  race = Race(counts, game.target)
+  last = race.counts.size - 1
+  prove every deal: Size {
+    if could_both_peg_out(game, deal) { last == 5 * deal }
+  } by {
+    if could_both_peg_out(game, deal) { first_to_peg_wins(game, deal) }
+  }
+
+  if race.winner() is none or last % counts_in_a_deal != 0 { return none }
+  reply = try counts.get(last + 1)
+  if race.final_score().of(reply.side) + reply.points < game.target { return none }
+  last / counts_in_a_deal
 }
 
 // Once a game has been won, nothing that's written after the winning count changes anything.

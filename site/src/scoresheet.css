@@ -13,7 +13,9 @@
 .late input { text-decoration: line-through; color: var(--muted-foreground); background: var(--muted); border-style: dashed }
 
 .aside { margin-left: 2.5rem }
-.order { padding: .5rem .75rem; border-radius: 8px; background: var(--paper); font-weight: 400 }
+.order, .question { padding: .5rem .75rem; border-radius: 8px; background: var(--paper); font-weight: 400 }
+.question { display: flex; flex-wrap: wrap; gap: .35rem 1.5rem; min-width: 0; overflow-wrap: anywhere }
+.question legend { float: left; width: 100%; margin: 0; padding: 0 }
 
 @media (max-width: 40rem) {
   .line { grid-template-columns: 1rem repeat(5, minmax(0, 1fr)) 1.75rem; gap: .25rem }

@@ -1,7 +1,7 @@
 // The deals of the game that's being entered, with the score so far.
 import icons { Icon }
-import ./game { Game, Part, counts_in_a_deal, dealer_of }
-import ./race { Race }
+import ./game { Game, Part, Side, counts_in_a_deal, dealer_of }
+import ./race { Race, contested_deal }
 import ./sheet { Field, Row, Sheet, order_matters }
 import ./words
 
@@ -13,12 +13,14 @@ pub fn field_id(field: Field) -> Text {
     :away => "sheet-away"
     :target => "sheet-target"
     :cell(deal, part) => "cell-{deal}-{Int(part)}"
+    :first_out => "first-out-home"
   }
 }
 
 pub view Scoresheet(edit sheet: Sheet) {
   live game = @sheet.so_far()
   live race = Race(@game.counts(), @game.target)
+  live unanswered = @sheet.unanswered_deal()
 
   fn remove(deal: Size) {
     _ = @sheet.rows.remove(deal)
@@ -39,13 +41,17 @@ pub view Scoresheet(edit sheet: Sheet) {
         deal={deal}
         game={@game}
         race={@race}
+        is_unanswered={@unanswered == some(deal)}
         on.remove={remove(deal)}
       />
     }
   </div>
   <p class="standing" role="status">
     score = words.score(@game, @race.final_score())
-    if @race.winner() is some(winner) {
+    if @unanswered is some(deal) {
+      before = words.score(@game, @race.scores[deal * counts_in_a_deal])
+      "{before} before deal {deal + 1}. Say who pegged out first."
+    } else if @race.winner() is some(winner) {
       <b>"{@game.name(winner)} win. "</b>
       "{score}. Any points after the winning count are struck out."
     } else {
@@ -54,7 +60,7 @@ pub view Scoresheet(edit sheet: Sheet) {
   </p>
 }
 
-view Line(edit row: Row, deal: Size, game: Game, race: Race, on.remove) {
+view Line(edit row: Row, deal: Size, game: Game, race: Race, is_unanswered: Bool, on.remove) {
   // Tab goes straight from the crib to the next deal, so it's Shift + Tab that stops at Remove.
   var is_in_crib = false
 
@@ -62,6 +68,7 @@ view Line(edit row: Row, deal: Size, game: Game, race: Race, on.remove) {
   live dealer = dealer_of(deal, game.first_dealer)
 
   fn is_too_late(part: Part) -> Bool {
+    if is_unanswered and part.kind == :play { return false }
     taken = race.counts.any(count => count.deal == deal and count.part == part)
     race.winner() is not none and not taken
   }
@@ -94,7 +101,7 @@ view Line(edit row: Row, deal: Size, game: Game, race: Race, on.remove) {
       </label>
     }
     <span class="score">
-      if @first < race.counts.size {
+      if @first < race.counts.size and not is_unanswered {
         score = race.scores[min(@first + counts_in_a_deal, race.counts.size)]
         "{score.home}–{score.away}"
       }
@@ -114,7 +121,23 @@ view Line(edit row: Row, deal: Size, game: Game, race: Race, on.remove) {
   if Part.all.filter_map(part => @row.mistake(part)).first() is some(mistake) {
     <p class="aside danger">{mistake}</p>
   }
-  if @row.dealer_pegged_first or order_matters(race, game, deal) {
+  if contested_deal(game) == some(deal) {
+    <fieldset class="aside question">
+      <legend>"Both sides could peg out in this play. Who pegged out first?"</legend>
+      for side in Side.all {
+        <label>
+          <input
+            type="radio"
+            id="first-out-{side.name}"
+            name="first-out"
+            checked={not is_unanswered and @row.first_out == some(side)}
+            on.change={@row.answer(side, @dealer)}
+          />
+          {game.name(side)}
+        </label>
+      }
+    </fieldset>
+  } else if @row.dealer_pegged_first or order_matters(race, game, deal) {
     <label class="aside order">
       <input type="checkbox" checked={edit @row.dealer_pegged_first}/>
       <span>

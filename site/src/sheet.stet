@@ -3,7 +3,7 @@ import time
 import unicode
 import ./game { Deal, Game, Part, Points, Side, Target, counts_in_a_deal, part_at }
 import ./league { League }
-import ./race { Race }
+import ./race { Race, contested_deal, could_both_peg_out }
 import ./words
 
 const usual_target = 121
@@ -12,6 +12,8 @@ const usual_target = 121
 pub data Row {
   cells: List<Text> = List.filled(counts_in_a_deal, ""),
   dealer_pegged_first: Bool = false,
+  // The answer to who pegged out first, which is asked if both sides could have.
+  first_out: Side? = none,
 } where cells.size == counts_in_a_deal
 
 pub data Sheet {
@@ -24,7 +26,7 @@ pub data Sheet {
   rows: List<Row> = [],
 }
 
-pub type Field = season | date | home | away | target | cell(deal: Int, part: Part)
+pub type Field = season | date | home | away | target | cell(deal: Int, part: Part) | first_out
 pub data Problem { field: Field, message: Text }
 
 // A new sheet carries on with the season and the target of the game that was last added.
@@ -35,7 +37,7 @@ pub fn Sheet.blank(league: League, today: time.Date?) -> Sheet {
 }
 
 pub fn Sheet.of(game: Game) -> Sheet {
-  Sheet {
+  sheet = Sheet {
     season: game.season,
     date: game.date,
     home: game.home,
@@ -47,6 +49,33 @@ pub fn Sheet.of(game: Game) -> Sheet {
       dealer_pegged_first: deal.dealer_pegged_first,
     }),
   }
+
+  sheet.answered_as_written()
+}
+
+// Takes the order that's written for the answer, as a saved game or a file has to. It answers no
+// question that only a later edit raises.
+pub fn Sheet.answered_as_written(self) -> Sheet {
+  var sheet = copy self
+  game = @so_far()
+  if contested_deal(game) is some(deal) {
+    sheet.rows[deal].first_out = Race(game.counts(), game.target).winner()
+  }
+
+  sheet
+}
+
+// Returns the deal whose question is waiting. An answer lapses if an edit, such as a change of
+// dealer, would give the game to the side that it didn't name.
+pub fn Sheet.unanswered_deal(self) -> Size? {
+  game = @so_far()
+  deal = try contested_deal(game)
+  if @rows[deal].first_out == Race(game.counts(), game.target).winner() { none } else { deal }
+}
+
+pub fn Row.answer(edit self, first_out: Side, dealer: Side) {
+  @first_out = first_out
+  @dealer_pegged_first = first_out == dealer
 }
 
 pub fn Sheet.without_room(self) -> Sheet {
@@ -156,6 +185,16 @@ pub fn Sheet.finish(self, others: [Game]) -> Game {
 
   claim if succeeds { hides_no_points(result) }
 
+  // If both sides could have pegged out, the winner is the side that someone named.
+  claim if succeeds {
+    every number, row in @rows {
+      if could_both_peg_out(result, number) {
+        row.first_out is some(named)
+          and Race(result.counts(), result.target).winner() == some(named)
+      }
+    }
+  }
+
   // Each count is saved as it was typed, and none that was typed is dropped.
   claim if succeeds {
     every number, row in @rows {
@@ -205,6 +244,10 @@ pub fn Sheet.finish(self, others: [Game]) -> Game {
   @check_cells()
   game = Game { ..@so_far(), season, home, away }
   check_blanks(game)
+  if @unanswered_deal() is some(deal) {
+    fail Problem { field: :first_out, message: "Deal {deal + 1}: Say who pegged out first." }
+  }
+
   game
 }
 
