@@ -149,6 +149,8 @@ These are **only tested**:
   browser's storage as `league.unread`, which the page doesn't offer. The same is done with a damaged
   working copy, unasked, if the file has a later league to put in its place.
 - **A CSV file** has a row for each deal. One bad row refuses the whole file, and says where it is.
+  If both sides could peg out and `pegged_first` is blank, as in an old backup, the non-dealer wins.
+  A notice counts those games and names the file's first five, until it's dismissed.
   Dates with slashes are read day first, so 03/11/2026 is 3 November.
 
 ## The code

@@ -265,7 +265,7 @@ test "a download has the games that this tab hadn't heard of" {
   tab = open_league(League { name: "Test League", games: [close_game()] })
   save_unheard(tab, small_league())
   choose(tab, "Download as CSV")
-  expect league_file.read(tab.downloads()[0].text()) == small_league()
+  expect league_file.read(tab.downloads()[0].text()).league == small_league()
 }
 
 test "a download has a correction that couldn't be saved, as the warning promises" {
@@ -273,7 +273,7 @@ test "a download has a correction that couldn't be saved, as the warning promise
   tab.set_storage_full(true)
   correct_crib(tab)
   choose(tab, "Download as CSV")
-  expect league_file.read(tab.downloads()[0].text()).games
+  expect league_file.read(tab.downloads()[0].text()).league.games
     == [close_game(), unfinished_game(), corrected()]
 }
 

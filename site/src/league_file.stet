@@ -3,6 +3,7 @@ import csv
 import time
 import ./game { Game, Side }
 import ./league { League }
+import ./race { contested_deal }
 import ./sheet { Row, Sheet }
 
 const columns: List<Text> = [
@@ -14,6 +15,9 @@ const columns: List<Text> = [
 const deal_column = 7
 
 pub data BadFile { message: Text }
+
+// `unanswered` has the games that went to the non-dealer because `pegged_first` was blank.
+pub data Contents { league: League, unanswered: List<Game> }
 
 pub fn write(league: League) -> Text {
   var writer = csv.Writer.for_people(',')
@@ -56,23 +60,26 @@ fn Line.cell(self, column: Str) -> Str {
 fn Line.fault(self, message: Str) -> BadFile { BadFile { message: "Line {@number}: {message}" } }
 
 // The whole file is refused if any game in it couldn't have been entered on the page.
-pub fn read(text: Str) -> League {
+pub fn read(text: Str) -> Contents {
   lines = read_lines(text) catch csv.ParseError(error) {
     fail BadFile { message: "Line {error.line} isn’t CSV: {error.kind.message()}." }
   }
 
   first = lines.first() else fail BadFile { message: "There are no deals in that file." }
-  var games = List<Game>(), start = 0
+  var games = List<Game>(), unanswered = List<Game>(), start = 0
   for end in 1..=lines.size {
     if end < lines.size and lines[end].cell("deal") != "1" { continue }
-    games.push(read_game(lines[start..end], games))
+    game = read_game(lines[start..end], games)
+    if contested_deal(game) is some(deal) and lines[start + deal].cell("pegged_first") == "" {
+      unanswered.push(game)
+    }
+
+    games.push(game)
     start = end
   }
 
-  League {
-    name: if first.cell("league").is_empty() { "Our league" } else { first.cell("league") },
-    games,
-  }
+  name = if first.cell("league").is_empty() { "Our league" } else { first.cell("league") }
+  Contents { league: League { name, games }, unanswered }
 }
 
 fn read_lines(text: Str) -> List<Line> {

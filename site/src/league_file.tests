@@ -24,7 +24,7 @@ test "what's written reads back" {
   }
 
   for league in [sample_league, small_league(), League { name: "+1", games: [odd, odd] }] {
-    expect read(write(league)) == league
+    expect read(write(league)).league == league
   }
 }
 
@@ -82,7 +82,7 @@ test "any league that can be typed in reads back from its file" (
     if sheet.problem() is none { league.games.push(sheet.finish(league.games)) }
   }
 
-  expect read(write(league)) == league
+  expect read(write(league)) == Contents { league, unanswered: [] }
 }
 
 test "the columns may be in any order, and names take the file's first spelling" {
@@ -92,7 +92,7 @@ test "the columns may be in any order, and names take the file's first spelling"
     "{heading.lower_ascii()},1,5,6,,,,dealer",
   ]
   reversed = rows.map(row => row.split(',').list().reversed().join(",")).join("\r\n")
-  expect read(reversed).games == [
+  expect read(reversed).league.games == [
     game_of([deal([2, 3, 12, 8, 4])]),
     game_of([Deal { ..deal([5, 6]), dealer_pegged_first: true }]),
   ]
@@ -116,7 +116,8 @@ test "a game's rows have to agree in every detail" {
 }
 
 test "a file that a spreadsheet has saved is read" {
-  league = read(file_with([",Winter,3/11/2026,Fleece,Crown,31,home,1,2,3,,,,", ",,,,,,,,,,,,,"]))
+  league =
+    read(file_with([",Winter,3/11/2026,Fleece,Crown,31,home,1,2,3,,,,", ",,,,,,,,,,,,,"])).league
   expect league == League { name: "Our league", games: [game_of([deal([2, 3])])] }
   expect league.games[0].date == day("2026-11-03")
 }
@@ -155,7 +156,14 @@ test "a download says who pegged out first, just where both could have" {
     ("2,4,,,,non-dealer", "2,4,,,,"),
     ("2,4,,,,dealer", "2,4,,,,dealer"),
   ] {
-    expect write(read(close_finish(second_deal))).lines()[1..]
+    expect write(read(close_finish(second_deal)).league).lines()[1..]
       == close_finish(downloaded).lines()[1..]
   }
+}
+
+test "a blank gives a contested game to the non-dealer, and only such a game is reported" {
+  game = game_of([deal([2, 3, 24, 20, 6]), deal([2, 5])])
+  expect read(close_finish("2,5,,,,"))
+    == Contents { league: League { name: "L", games: [game] }, unanswered: [game] }
+  expect read(close_finish(each("2,5,,,,non-dealer", "2,5,,,,dealer", "2,4,,,,"))).unanswered == []
 }

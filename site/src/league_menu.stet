@@ -8,6 +8,7 @@ import widgets/toasts
 import ./books
 import ./league { League }
 import ./league_file
+import ./words
 
 type Task = start | rename | open
 
@@ -127,14 +128,17 @@ view Opening() {
       return
     }
 
-    league = league_file.read(text) catch bad {
+    contents = league_file.read(text) catch bad {
       @complaint = bad.message
       return
     }
 
     if await may_replace() {
-      books.replace_league(league)
-      toasts.show("Opened {league.games.size.with_noun("game", "games")}.")
+      books.replace_league(contents.league)
+      toasts.show("Opened {contents.league.games.size.with_noun("game", "games")}.")
+      if not contents.unanswered.is_empty() {
+        toasts.show(words.given_to_non_dealer(contents.unanswered), kind: :warning, duration: 0s)
+      }
     }
 
     @current = none

@@ -1,5 +1,6 @@
 import test_tabs { BrowserTab, css, open_tab, role, wait }
-import ./examples { small_league }
+import ./examples { day, deal, game_of, small_league }
+import ./game { Game }
 import ./pages { caption, open_small_league }
 
 with test_tabs
@@ -83,4 +84,48 @@ test "a saved league that can't be read is reported" {
   tab.reload()
   wait(100ms)
   expect tab.has_text(role(:alert), "can’t be read")
+}
+
+fn open_file(tab: BrowserTab, text: Str) {
+  choose(tab, "Open a CSV file…")
+  drop(tab, "league.csv", text)
+}
+
+fn notices(tab: BrowserTab) -> List<Text> {
+  tab.screen().lines().filter(line => line.contains("the non-dealer, ")).map(line => "{line}")
+}
+
+// Both sides could peg out in each game, and the old page left `pegged_first` blank.
+fn old_backup(days: [Int]) -> Text {
+  game = game_of([deal([2, 3, 24, 20, 6]), deal([2, 5])])
+  games = days.map(number => Game { ..game, date: day("2026-11-0{number}") })
+  league_file.write(League { name: "Old", games }).replace(",non-dealer", ",")
+}
+
+test "a game that a file leaves to the non-dealer is named, until the notice is dismissed" {
+  tab = open_tab("/")
+  open_file(tab, old_backup([3]))
+  wait(1m)
+  expect tab.texts(css(".player > b")) == ["31", "26"]
+  expect notices(tab).size == 1
+    and tab.has_text(
+      css(".toasts"),
+      "1 game was given to the non-dealer, since the file doesn’t say who pegged out first: "
+        + "Fleece v Crown, 3 Nov 2026.",
+    )
+  tab.click("Dismiss")
+  expect notices(tab) == []
+  choose(tab, "Download as CSV")
+  reader = open_tab("/", browser: "reader")
+  open_file(reader, tab.downloads()[0].text())
+  expect reader.texts(css(".player > b")) == ["31", "26"] and notices(reader) == []
+}
+
+test "the notice counts all such games, and names the first five" {
+  (days, ending) = each(([1, 2, 3, 4, 5][..], "."), ([1, 2, 3, 4, 5, 6, 7][..], "; and 2 more."))
+  tab = open_tab("/")
+  open_file(tab, old_backup(days))
+  named = [1, 2, 3, 4, 5].map(number => "Fleece v Crown, {number} Nov 2026").join("; ")
+  expect tab.has_text(css(".toasts"), "{days.size} games were given to the non-dealer")
+  expect tab.has_text(css(".toasts"), "first: {named}{ending}")
 }

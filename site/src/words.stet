@@ -45,6 +45,13 @@ pub fn fixture(game: Game) -> Text { "{game.home} v {game.away}" }
 
 pub fn score(game: Game, pegs: Score) -> Text { "{game.home} {pegs.home}–{pegs.away} {game.away}" }
 
+pub fn given_to_non_dealer(games: [Game]) -> Text {
+  named = games[..min(games.size, 5)].map(game => "{fixture(game)}, {day(game.date)}")
+  rest = if games.size > named.size { "; and {(games.size - named.size).with_commas()} more" } else { "" }
+  "{games.size.with_noun("game was", "games were")} given to the non-dealer, since the file "
+    + "doesn’t say who pegged out first: {named.join("; ")}{rest}."
+}
+
 pub fn outcome(story: Story) -> Text {
   verdict = story.verdict() else return "Not finished"
   "{story.game.name(verdict.winner)} won from {percent(verdict.lowest)}"
