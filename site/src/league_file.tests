@@ -167,3 +167,19 @@ test "a blank gives a contested game to the non-dealer, and only such a game is 
     == Contents { league: League { name: "L", games: [game] }, unanswered: [game] }
   expect read(close_finish(each("2,5,,,,non-dealer", "2,5,,,,dealer", "2,4,,,,"))).unanswered == []
 }
+
+fn fixture_row(season: Str, home: Str, away: Str, deal: Int = 1) -> Text {
+  "L,{season},2026-11-03,{home},{away},31,home,{deal},2,3,2,8,4,"
+}
+
+test "a pub that's typed on a laptop and on a phone is one team" {
+  league = read(file_with([
+    fixture_row("2026-27", "King's Arms", "Crown"),
+    fixture_row("2026–27", "Crown", "King’s Arms"),
+  ])).league
+  expect league.seasons() == ["2026-27"] and league.teams() == ["Crown", "King's Arms"]
+  sheet = Sheet.of(league.games[0])
+  expect Sheet { ..sheet, home: "King’s Arms", away: "King's Arms" }.problem()?.message
+    == "A side can’t play itself."
+  expect Sheet { ..sheet, home: "Kings Arms" }.finish(league.games).home == "Kings Arms"
+}
