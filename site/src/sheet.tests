@@ -159,3 +159,37 @@ test "with nothing answered, a sheet is accepted just if the order of play can't
     }
   }
 }
+
+// Marks are alike if they have the same family.
+table Mark  | text: Str | family: Int {
+  straight  | "'"       | 1
+  opening   | "‘"       | 1
+  closing   | "’"       | 1
+  hyphen    | "-"       | 2
+  en_dash   | "–"       | 2
+  em_dash   | "—"       | 2
+  space     | " "       | 3
+  no_break  | "\u{a0}"  | 3
+  quote     | "\""      | 4
+  full_stop | "."       | 5
+  left_out  | ""        | 6
+}
+
+test "two names are one, in the first spelling, just if all their marks are alike" {
+  for first in Mark.all {
+    for later in Mark.all {
+      known = "Ma{first.text}Pa{first.text}s"
+      typed = "MA{later.text}PA{later.text}S"
+      is_alike = first.family == later.family
+      league = [Game { ..close_game(), away: known, season: known }]
+      sheet = Sheet { ..Sheet.of(close_game()), season: typed }
+      at_home = Sheet { ..sheet, home: typed }.finish(league)
+      visiting = Sheet { ..sheet, away: typed }.finish(league)
+      for name in [at_home.home, visiting.away, visiting.season] {
+        expect name == (if is_alike { known } else { typed.replace("\u{a0}", " ") })
+      }
+
+      expect (Sheet { ..sheet, home: known, away: typed }.problem() is none) == not is_alike
+    }
+  }
+}
