@@ -126,8 +126,13 @@ These are **only tested**:
 - **A side has one hand in a deal,** as in singles, so scores that five cards can't make are refused:
   19, 25 to 27, and over 29. A play is at most 60, and a target is from 1 to 361.
 - **A game may be saved unfinished,** but not with a blank before points that would count.
-- **Names that differ only in case or spacing** are one team, or one season. Any run of spaces, tabs
-  or no-break spaces counts as one space, but "RedLion" isn't "Red Lion".
+- **Names that differ only in case, spacing or the style of a mark** are one team, or one season, in
+  the spelling that the league had first. Any run of spaces, tabs or no-break spaces counts as one
+  space. The apostrophes ' ‘ ’ are alike, and so are the dashes - – —. But "RedLion" isn't "Red Lion",
+  and "Kings Arms" isn't "King's Arms". To join a team that's already split, download the league and
+  open that file.
+- **A file's game between two such spellings,** as in King's Arms v King’s Arms, keeps both, so that an
+  old backup still opens. The sheet refuses that game until one side is renamed.
 - **The league is kept in a file** in the browser's IndexedDB, and a game is called saved or deleted
   only once that's on disk. Tabs share a working copy in localStorage, whose 5 MB is the limit on
   games. Each change has a revision number, and the file replaces a working copy that's behind it.

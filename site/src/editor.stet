@@ -52,7 +52,7 @@ view Form(original: Game?, start: Sheet) {
 
   fn save() {
     if not await league_menu.may_change() { return }
-    game = @sheet.finish(@others) catch refusal {
+    game = @sheet.finish(@others, whole_league: books.league.games) catch refusal {
       @was_refused = true
       return Window.focus(field_id(refusal.field))
     }

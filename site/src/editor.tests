@@ -1,5 +1,5 @@
 import test_tabs { BrowserTab, css, open_tab, role, wait }
-import ./examples { close_game, deal, game_of }
+import ./examples { close_game, deal, game_of, unfinished_game }
 import ./league { League }
 import ./pages { caption, go, open_league, open_small_league }
 
@@ -352,4 +352,33 @@ test "nothing is asked about a play that came after the finish" {
   expect tab.count(css(".question, .order")) == 0 and tab.count(css(".late.kind-play")) == 2
   tab.click("Save game")
   expect players(tab) == "Fleece 31 100.0% Crown 26 0.0%"
+}
+
+test "a team is suggested however its marks are typed, and can't play itself" {
+  tab = open_league(League { name: "L", games: [Game { ..close_game(), home: "King's-Arms" }] })
+  begin_game(tab)
+  for typed in ["King’s–", "King‘s—"] {
+    tab.type("Home side", typed)
+    expect tab.texts(css("[role=option]")) == ["King's-Arms"]
+  }
+
+  tab.type("Home side", "King’s–Arms")
+  tab.press("escape")
+  tab.type("Away side", "King's-Arms")
+  tab.press("tab")
+  tab.click("Save game")
+  expect tab.texts(css(".problem")) == ["A side can’t play itself."]
+}
+
+test "correcting the game that first named a split team keeps that spelling" {
+  later = Game { ..unfinished_game(), home: "King’s Arms" }
+  tab = open_league(League {
+    name: "L",
+    games: [Game { ..close_game(), home: "King's Arms" }, later],
+  })
+
+  tab.click("Edit scores")
+  tab.type("Deal 1, crib", "2")
+  tab.click("Save game")
+  expect caption(tab)[0] == "King's Arms v Crown"
 }

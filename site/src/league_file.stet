@@ -4,7 +4,7 @@ import time
 import ./game { Game, Side }
 import ./league { League }
 import ./race { contested_deal }
-import ./sheet { Row, Sheet }
+import ./sheet { Row, Sheet, with_plain_marks }
 
 const columns: List<Text> = [
   "league", "season", "date", "home", "away", "target", "first_dealer", "deal",
@@ -56,6 +56,8 @@ data Line { number: Int, cells: List<Text> }
 fn Line.cell(self, column: Str) -> Str {
   @cells[columns.find(column) else panic("there's no such column")]
 }
+
+fn Line.details(self) -> List<Text> { @cells[..deal_column].map(cell => with_plain_marks(cell)) }
 
 fn Line.fault(self, message: Str) -> BadFile { BadFile { message: "Line {@number}: {message}" } }
 
@@ -112,7 +114,7 @@ fn read_game(lines: [Line], earlier: [Game]) -> Game {
   }
 
   for deal, line in lines {
-    if line.cell("deal") != "{deal + 1}" or line.cells[..deal_column] != top.cells[..deal_column] {
+    if line.cell("deal") != "{deal + 1}" or line.details() != top.details() {
       fail line.fault(
         "A game’s rows have to go deal 1, 2, 3 and so on, with the same details in each."
       )
@@ -121,7 +123,7 @@ fn read_game(lines: [Line], earlier: [Game]) -> Game {
     sheet.rows.push(read_row(line))
   }
 
-  sheet.answered_as_written().finish(earlier) catch problem {
+  sheet.answered_as_written().finish(earlier, is_from_file: true) catch problem {
     line = if problem.field is :cell(deal, _) { lines.get(deal) else top } else { top }
     fail line.fault(problem.message)
   }

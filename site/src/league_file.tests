@@ -183,3 +183,21 @@ test "a pub that's typed on a laptop and on a phone is one team" {
     == "A side can’t play itself."
   expect Sheet { ..sheet, home: "Kings Arms" }.finish(league.games).home == "Kings Arms"
 }
+
+test "a game's rows may differ in the style of a mark" {
+  rows = [fixture_row("A-B", "King's", "Crown"), fixture_row("A—B", "King‘s", "Crown", deal: 2)]
+  expect read(file_with(rows)).league.games.map(game => "{game.season} {game.home}")
+    == ["A-B King's"]
+}
+
+test "an old file with a game between two spellings still opens, and its other games are joined" {
+  league = read(file_with([
+    fixture_row("Winter", "King's Arms", "King’s Arms"),
+    fixture_row("Winter", "King’s Arms", "Crown"),
+  ])).league
+  expect league.games.map(game => "{game.home} v {game.away}")
+    == ["King's Arms v King’s Arms", "King's Arms v Crown"]
+  expect read(write(league)).league == league
+  expect complaint(file_with([fixture_row("Winter", "King's Arms", "KING'S  ARMS")]))
+    == "Line 2: A side can’t play itself."
+}

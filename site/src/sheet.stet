@@ -164,8 +164,14 @@ spec fn hides_no_points(game: Game) -> Bool {
     or every place: Size { place < race.counts.size or game.count_at(place) is none }
 }
 
-// Checks the sheet. A team or a season is spelled as it is in `others`, if it's there.
-pub fn Sheet.finish(self, others: [Game]) -> Game {
+// Checks the sheet. A team or a season that's in `others` takes its first spelling there. For a
+// correction, `whole_league` has the original too, since that may have had the name first.
+pub fn Sheet.finish(
+  self,
+  others: [Game],
+  whole_league: [Game] = [],
+  is_from_file: Bool = false,
+) -> Game {
   claim if succeeds {
     result.home != result.away and result.home != "" and result.away != "" and result.season != ""
   }
@@ -214,9 +220,9 @@ pub fn Sheet.finish(self, others: [Game]) -> Game {
     }
   }
 
-  teams = others.flat_map(game => [game.home, game.away])
-  (home, away) = (spelled(@home, teams), spelled(@away, teams))
-  season = spelled(@season, others.map(game => game.season))
+  (teams, all_teams) = (sides_in(others), sides_in(whole_league))
+  var home = spelled(@home, teams, all_teams), away = spelled(@away, teams, all_teams)
+  season = spelled(@season, others.map(game => game.season), whole_league.map(game => game.season))
   if home.is_empty() {
     fail Problem { field: :home, message: "Name the home side." }
   }
@@ -226,7 +232,12 @@ pub fn Sheet.finish(self, others: [Game]) -> Game {
   }
 
   if name_key(home) == name_key(away) {
-    fail Problem { field: :away, message: "A side can’t play itself." }
+    if not is_from_file or unicode.name_key(tidy(@home)) == unicode.name_key(tidy(@away)) {
+      fail Problem { field: :away, message: "A side can’t play itself." }
+    }
+
+    // An older page took these for two teams, and its file still has to open.
+    (home, away) = (tidy(@home), tidy(@away))
   }
 
   if @date is none {
@@ -303,11 +314,23 @@ fn tidy(name: Str) -> Text {
 }
 
 // Two names are one team, or one season, if this is the same for both.
-fn name_key(name: Str) -> Text { unicode.name_key(tidy(name)) }
+fn name_key(name: Str) -> Text { unicode.name_key(with_plain_marks(tidy(name))) }
 
-fn spelled(typed: Str, known: [Text]) -> Text {
+// Phones and word processors put curly apostrophes and long dashes in place of the plain ones.
+pub fn with_plain_marks(name: Str) -> Text {
+  name.replace("‘", "'").replace("’", "'").replace("–", "-").replace("—", "-")
+}
+
+fn sides_in(games: [Game]) -> List<Text> { games.flat_map(game => [game.home, game.away]) }
+
+fn spelled(typed: Str, in_others: [Text], in_league: [Text]) -> Text {
+  known = first_alike(typed, in_others) else return tidy(typed)
+  first_alike(typed, in_league) else known
+}
+
+fn first_alike(typed: Str, names: [Text]) -> Text? {
   key = name_key(typed)
-  Set.of(known).keys().first_where(name => name_key(name) == key) else tidy(typed)
+  Set.of(names).keys().first_where(name => name_key(name) == key)
 }
 
 // Whether the game ends in this deal's play with both sides pegging, so that the order matters.
