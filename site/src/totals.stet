@@ -118,4 +118,9 @@ view Teams() {
     }
   </data_table.Table>
   if @table.page_count > 1 { <data_table.Footer table={@table}/> }
+  if not reading.team.is_empty() {
+    <small class="muted">
+      "The other teams’ rows count only their games against {reading.team}."
+    </small>
+  }
 }

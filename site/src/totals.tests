@@ -117,3 +117,10 @@ test "following another team lets the cursors go" {
   tab.type("Follow", "Woolpack")
   expect net(tab) == ["+11.4", "for Woolpack, whose chance went from 43.3% to 54.7%"]
 }
+
+test "while a team is followed, the table says that the others' rows are only against it" {
+  tab = open_small_league()
+  expect not tab.has_text(css(".totals"), "count only their games")
+  tab.type("Follow", "Fleece")
+  expect tab.is_visible("The other teams’ rows count only their games against Fleece.")
+}
