@@ -1,5 +1,8 @@
-.deals :global(td) { padding-block: .2rem; height: auto }
-.points { display: flex; gap: .3rem; font-variant-numeric: tabular-nums }
-.points > span { min-width: 1.4em; text-align: right; font-weight: 600; color: var(--kind) }
-del { margin-left: .25em; font-weight: 400; color: var(--muted-foreground) }
+.deals :global(td) { padding-block: .2rem; height: auto; vertical-align: baseline }
+.points { display: grid; grid-template-columns: repeat(3, 1.9em); column-gap: .15em; font-variant-numeric: tabular-nums }
+.points > span { text-align: right; font-weight: 600; color: var(--kind) }
+.points > .kind-hand { grid-column: 2 }
+.points > .kind-crib { grid-column: 3 }
+small { display: block; margin-top: -.3em; font-size: .78em; font-weight: 400; white-space: nowrap; color: inherit }
+del { font-weight: 400; color: var(--muted-foreground) }
 .link { min-width: 1.5rem }

@@ -60,10 +60,12 @@ view Points(story: Story, deal: Int, side: Side) {
     for place in deal * counts_in_a_deal..(deal + 1) * counts_in_a_deal {
       count = story.game.count_at(place) else continue
       if count.side != side { continue }
-      pegged = if place < story.size() { story.race.pegged(place) } else { 0 }
       <span class="kind-{count.part.kind.name}">
-        if place < story.size() { "{pegged}" }
-        if place >= story.size() or pegged < count.points {
+        if place < story.size() {
+          pegged = story.race.pegged(place)
+          "{pegged}"
+          if pegged < count.points { <small>" of {count.points}"</small> }
+        } else {
           <del title="The game was over">"{count.points}"</del>
         }
       </span>

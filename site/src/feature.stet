@@ -60,6 +60,7 @@ pub view Feature() {
     <small class="muted">
       "Each deal’s " <b class="kind-play">"play"</b> ", " <b class="kind-hand">"hand"</b> " and "
       <b class="kind-crib">"crib"</b> ", and its swing for {story.game.name(@span.top)}. "
+      "“6 of 8” is one count of 8, of which 6 were needed to win. "
       "Points that are struck out came too late to count."
     </small>
   </section>

@@ -33,8 +33,9 @@ test "points after the finish are struck out, and stay out of the score" {
   go(tab, "Earlier")
   go(tab, "Earlier")
   expect players(tab) == "Fleece 31 100.0% Crown 19 0.0%"
-  expect tab.texts(css(".deals del")) == ["16", "24", "20"]
-  expect tab.texts(css(".deals tbody tr:has(del) .points > span")) == ["4", "1216", "5", "24", "20"]
+  expect tab.texts(css(".deals del")) == ["24", "20"]
+  expect tab.texts(css(".deals tbody tr:has(del) .points > span"))
+    == ["4", "12 of 16", "5", "24", "20"]
   expect tab.texts(css(".deals td:nth-child(n+4)")) == ["15–14", "−36.5", "31–19", "+79.8"]
 }
 
@@ -72,4 +73,19 @@ test "the pegs follow the pointer, and the deal that's open" {
   tab.hover(css("h1"))
   expect caption(tab)[0] == "Crown v Fleece, deal 1"
   expect players(tab) == "Crown 24 92.5% Fleece 2 7.5%"
+}
+
+test "a count that's cut off reads as one, and stays in its column" {
+  deals = [deal([1, 1, 2, 2, 2]), deal([1, 1, 2, 2, 2]), deal([1, 1, 2, 21, 18])]
+  tab = open_league(League { name: "Cut off", games: [game_of(deals, target: 46)] })
+  tab.resize(each(1300, 375), 1000)
+  expect tab.texts(css(".deals tr:last-child td:nth-child(2) .points > span"))
+    == ["1", "21", "16 of 18"]
+  for kind in ["play", "hand", "crib"] {
+    boxes = tab.bounding_boxes(css(".deals td:nth-child(2) .kind-{kind}"))
+    expect boxes.size >= 2 and boxes.all(box => box.x == boxes[0].x and box.width == boxes[0].width)
+  }
+
+  expect not tab.overflows_horizontally(css(".deals small"))
+  expect not tab.overflows_horizontally(css(".deals"))
 }
