@@ -382,3 +382,15 @@ test "correcting the game that first named a split team keeps that spelling" {
   tab.click("Save game")
   expect caption(tab)[0] == "King's Arms v Crown"
 }
+
+test "a phone shows the running score by each deal, and nothing scrolls sideways" {
+  tab = open_small_league()
+  tab.resize(390, 800)
+  begin_close_finish(tab, [2, 5])
+  expect not tab.overflows_horizontally(css("dialog"))
+  type_deal(tab, 2, [2, 4])
+  expect running_scores(tab) == ["29–26", "31–26"]
+  for selector in ["html", "dialog", ".scoresheet"] {
+    expect not tab.overflows_horizontally(css(selector))
+  }
+}

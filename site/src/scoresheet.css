@@ -18,8 +18,12 @@
 .question legend { float: left; width: 100%; margin: 0; padding: 0 }
 
 @media (max-width: 40rem) {
-  .line { grid-template-columns: 1rem repeat(5, minmax(0, 1fr)) 1.75rem; gap: .25rem }
-  .score, .titles > :first-child { display: none }
+  .line { grid-template-columns: 1rem repeat(5, minmax(0, 1fr)) 3.25rem; gap: 0 .25rem }
+  /* The score shares the last column with the ×, and stands above it. */
+  .line:not(.titles) > :is(b, label) { grid-row: 1 / span 2 }
+  .line:not(.titles) > .score { grid-area: 1 / 7; align-self: start; padding: 0; font-size: 13px; font-weight: 600 }
+  .line > button { grid-area: 2 / 7; justify-self: end }
+  .titles > :first-child { display: none }
   .titles { font-size: 11px }
   .titles > :nth-child(2) { grid-column: 2 }
   .aside { margin-left: 0 }
