@@ -15,6 +15,7 @@
 .aside { margin-left: 2.5rem }
 .order, .question { padding: .5rem .75rem; border-radius: 8px; background: var(--paper); font-weight: 400 }
 .question { display: flex; flex-wrap: wrap; gap: .35rem 1.5rem; min-width: 0; overflow-wrap: anywhere }
+.question:focus-within { outline: 2px solid var(--primary); outline-offset: -2px }
 .question legend { float: left; width: 100%; margin: 0; padding: 0 }
 
 @media (max-width: 40rem) {
