@@ -220,8 +220,11 @@ pub fn Sheet.finish(
     }
   }
 
+  // An older page took such sides for two teams, and its file still has to open.
+  keeps_both = is_from_file and differ_just_in_marks(@home, @away)
   (teams, all_teams) = (sides_in(others), sides_in(whole_league))
-  var home = spelled(@home, teams, all_teams), away = spelled(@away, teams, all_teams)
+  home = if keeps_both { tidy(@home) } else { spelled(@home, teams, all_teams) }
+  away = if keeps_both { tidy(@away) } else { spelled(@away, teams, all_teams) }
   season = spelled(@season, others.map(game => game.season), whole_league.map(game => game.season))
   if home.is_empty() {
     fail Problem { field: :home, message: "Name the home side." }
@@ -231,13 +234,8 @@ pub fn Sheet.finish(
     fail Problem { field: :away, message: "Name the away side." }
   }
 
-  if name_key(home) == name_key(away) {
-    if not is_from_file or unicode.name_key(tidy(@home)) == unicode.name_key(tidy(@away)) {
-      fail Problem { field: :away, message: "A side can’t play itself." }
-    }
-
-    // An older page took these for two teams, and its file still has to open.
-    (home, away) = (tidy(@home), tidy(@away))
+  if name_key(home) == name_key(away) and not keeps_both {
+    fail Problem { field: :away, message: "A side can’t play itself." }
   }
 
   if @date is none {
@@ -319,6 +317,10 @@ fn name_key(name: Str) -> Text { unicode.name_key(with_plain_marks(tidy(name))) 
 // Phones and word processors put curly apostrophes and long dashes in place of the plain ones.
 pub fn with_plain_marks(name: Str) -> Text {
   name.replace("‘", "'").replace("’", "'").replace("–", "-").replace("—", "-")
+}
+
+fn differ_just_in_marks(one: Str, other: Str) -> Bool {
+  name_key(one) == name_key(other) and unicode.name_key(tidy(one)) != unicode.name_key(tidy(other))
 }
 
 fn sides_in(games: [Game]) -> List<Text> { games.flat_map(game => [game.home, game.away]) }

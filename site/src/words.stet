@@ -47,7 +47,12 @@ pub fn score(game: Game, pegs: Score) -> Text { "{game.home} {pegs.home}–{pegs
 
 pub fn given_to_non_dealer(games: [Game]) -> Text {
   named = games[..min(games.size, 5)].map(game => "{fixture(game)}, {day(game.date)}")
-  rest = if games.size > named.size { "; and {(games.size - named.size).with_commas()} more" } else { "" }
+  rest = if games.size > named.size {
+    "; and {(games.size - named.size).with_commas()} more"
+  } else {
+    ""
+  }
+
   "{games.size.with_noun("game was", "games were")} given to the non-dealer, since the file "
     + "doesn’t say who pegged out first: {named.join("; ")}{rest}."
 }
