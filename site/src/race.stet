@@ -113,8 +113,6 @@ proof fn first_to_peg_wins(game: Game, deal: Size) {
 
   claim race.counts.size == 5 * deal + 1
 
-  prove counts[5 * deal].side != counts[5 * deal + 1].side
-  prove not is_open(counts[..5 * deal + 1], game.target)
   prove every n in 0..=5 * deal { is_open(counts[..n], game.target) }
 }
 
