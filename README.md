@@ -119,7 +119,8 @@ These are **only tested**:
 - **The winning count is cut off at the target.** A hand of 10 when 8 were needed adds 8 to the totals,
   and is left out of the records.
 - **The play is entered as two totals,** with his heels in the dealer's. The non-dealer's is counted
-  first. When a game ends in a play in which both pegged, an optional box says that the dealer was first.
+  first. When a game ends in a play in which both pegged, an optional box says that the dealer was
+  first.
 - **If both sides could peg out,** the sheet asks who did, and names no winner and can't be saved until
   it's told. A tick in that box isn't an answer, and an answer lapses if the dealer is changed. *Edit
   scores* shows a saved game's winner as its answer, and a download has it under `pegged_first`.
@@ -136,6 +137,7 @@ These are **only tested**:
 - **The league is kept in a file** in the browser's IndexedDB, and a game is called saved or deleted
   only once that's on disk. Tabs share a working copy in localStorage, whose 5 MB is the limit on
   games. Each change has a revision number, and the file replaces a working copy that's behind it.
+  After a crash, that takes a moment as the page opens, and any change or download waits for it.
 - **A league that an older page saved** moves to the file as the page opens. If the file can't be read
   or stored, the page says so, and carries on with the working copy. Should the file then turn out to
   have later games, it wins. It also wins over a game that's entered in an older page after the move,
@@ -160,7 +162,7 @@ These are **only tested**:
 
 ## The code
 
-It's all in site/src.
+It's all in site/src, apart from the scripts in test/.
 
 | | |
 |-|-|
