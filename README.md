@@ -28,6 +28,30 @@ game, and *Undo* goes back up to 30 changes, until the page is closed or another
 league. The league is kept only in that browser, so use *League file* to download it as CSV, both as a
 backup and for readers to open. Chromium has room for about 5,000 games to 121.
 
+## Matches, players and the tables
+
+- **A match** is the games with one season, date, home side and away side, and a sixteenth begins
+  another. Its games stand together on the trace, as they were entered, and are titled like "game 2 of
+  5". A night's matches come in the order of their first games.
+- **Games in a match** is set for each season, from 1 to 15, or left blank. A match has that many
+  games, or as many as are entered if that's more. A side wins it by winning more than half. It's drawn
+  if they all finish and the sides are level, and is otherwise open. Games after the win still count as
+  games.
+- **The match chance** is a side's chance of winning the match, with a draw as half a win. Games are
+  independent, and taken in order. Earlier ones stand at their last chance, the current one at its
+  chance then, later ones at their opening chance, and any that isn't entered at 50%. It's worked out
+  exactly from the tenths shown, and a half is rounded towards the home side. Until the match is won,
+  it stays from 0.1% to 99.9%.
+- **A match swing** is a change in the match chance. A won match turned on the count that did most for
+  its winner, and was won from the winner's least chance. The cursors total game swings at every level.
+- **A game may name a player** for either side. A player belongs to one team, so Fleece's Dave isn't
+  Crown's, and within a team spellings join as teams' do.
+- **The two tables** cover the latest season in view, whoever is followed. A win is 2 points and a draw
+  1, and an open match adds only its finished games. Teams go by points, then game difference, then
+  name. Players go by their total match swing, greatest first.
+- **A CSV file** may have the columns `home_player`, `away_player` and `match_games`, and each may be
+  blank. A bad number, or two different ones in a season, refuses the file.
+
 ## The rules it keeps
 
 These are **proved** for every game and league, in the files named.
