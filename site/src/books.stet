@@ -74,15 +74,15 @@ fn hear_outside_change() {
 }
 
 // Returns whether the game took the place of `original`.
-pub fn put(game: Game, original: Game?) -> Bool {
+pub fn put(game: Game, original: Game?, twin: Size) -> Bool {
   remember()
-  save(it => it.put(game, original))
+  save(it => it.put(game, original, twin))
 }
 
 // Returns whether the game was still there.
-pub fn remove(game: Game) -> Bool {
+pub fn remove(game: Game, twin: Size) -> Bool {
   remember()
-  save(it => it.remove(game))
+  save(it => it.remove(game, twin))
 }
 
 pub fn rename(name: Str) {

@@ -1,9 +1,9 @@
 import json
 import test_tabs { BrowserTab, css, open_blank_tab, open_tab, wait }
-import ./examples { close_game, comeback_game, small_league, unfinished_game }
+import ./examples { away_win, close_game, comeback_game, home_win, small_league, unfinished_game }
 import ./league_file
 import ./saved { revision_of }
-import ./pages { open_league, open_small_league }
+import ./pages { go, open_league, open_small_league }
 
 with test_tabs
 
@@ -456,4 +456,22 @@ test "a game that an older version of the page adds to the newest league is kept
   expect filed(tab) == theirs
   crash(tab, json.encode(Saved { league: small_league() }))
   expect stored(tab) == theirs
+}
+
+test "of two games that are alike, the one that's open is corrected or deleted" {
+  tab = open_league(League { name: "Twins", games: [home_win(), away_win(), home_win()] })
+  go(tab, "Game")
+  while not tab.is_disabled("Later") { go(tab, "Later") }
+  tab.type("Follow", "Crown")
+  tab.click("Edit scores")
+  tab.click("Save game")
+  expect tab.is_disabled("Later")
+  correct_crib(tab)
+  mended = Game { ..home_win(), deals: [examples.deal([2, 3, 4, 20, 2])] }
+  expect (try stored(tab)).games == [home_win(), away_win(), mended]
+  tab.click("Edit scores")
+  tab.type("Deal 1, crib", "8")
+  tab.click("Save game")
+  attempt(tab, :delete)
+  expect (try stored(tab)).games == [home_win(), away_win()]
 }

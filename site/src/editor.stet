@@ -13,8 +13,8 @@ import ./scoresheet { Scoresheet, field_id }
 import ./sheet { Sheet }
 import ./words
 
-// `original` is none for a new game.
-data Job { original: Game?, sheet: Sheet }
+// `original` is none for a new game. `twin` says which it is, if the league has several alike.
+data Job { original: Game?, twin: Size = 0, sheet: Sheet }
 
 var job: Job? = none
 
@@ -23,7 +23,9 @@ pub fn enter_game() {
   @job = Job { original: none, sheet: Sheet.blank(books.league, today) }
 }
 
-pub fn correct(game: Game) { @job = Job { original: game, sheet: Sheet.of(game) } }
+pub fn correct(game: Game, twin: Size) {
+  @job = Job { original: game, twin, sheet: Sheet.of(game) }
+}
 
 action announce(news: Text, kind: toasts.Kind) {
   overlap if running
@@ -32,10 +34,12 @@ action announce(news: Text, kind: toasts.Kind) {
 }
 
 pub view Editor() {
-  if @job is some(open) { <Form original={open.original} start={open.sheet}/> }
+  if @job is some(open) {
+    <Form original={open.original} twin={open.twin} start={open.sheet}/>
+  }
 }
 
-view Form(original: Game?, start: Sheet) {
+view Form(original: Game?, twin: Size, start: Sheet) {
   var sheet = start.with_room()
   var was_refused = false
 
@@ -58,8 +62,9 @@ view Form(original: Game?, start: Sheet) {
     }
 
     @job = none
-    was_replaced = books.put(game, original)
-    reading.show(game)
+    new_twin = books.league.twin_if_put(game, original, twin)
+    was_replaced = books.put(game, original, twin)
+    reading.show(game, new_twin)
     if original is not none and not was_replaced {
       toasts.show(
         "Another tab had changed that game, so this was added beside it.",
@@ -74,7 +79,7 @@ view Form(original: Game?, start: Sheet) {
   fn delete(game: Game) {
     if not await league_menu.may_change() { return }
     @job = none
-    if not books.remove(game) {
+    if not books.remove(game, twin) {
       toasts.show("Another tab had changed that game, so it wasn’t deleted.", kind: :warning)
     } else {
       announce("Deleted {words.fixture(game)}. Undo brings it back.", :info)

@@ -61,3 +61,10 @@ pub fn small_league() -> League {
 pub fn small_trace(viewpoint: Viewpoint) -> Trace {
   Trace(stories_of(small_league(), Records(small_league().games)), viewpoint)
 }
+
+// Three games of one deal each: Fleece win 31–6, Crown win 1–31, and one is unfinished at 3–6.
+pub fn home_win() -> Game { game_of([deal([2, 3, 4, 20, 8])]) }
+
+pub fn away_win() -> Game { game_of([deal([7, 1, 24])]) }
+
+pub fn unfinished() -> Game { game_of([deal([2, 3, 4])]) }

@@ -38,7 +38,9 @@ pub view Feature() {
         if reading.sight.level != :game {
           <button class="small" on.click={reading.open_game(@index)}>"Zoom to this game"</button>
         }
-        <button class="small" on.click={editor.correct(story.game)}>"Edit scores"</button>
+        <button class="small" on.click={editor.correct(story.game, reading.trace.twin_at(@index))}>
+          "Edit scores"
+        </button>
       </div>
     </header>
     <p class="report">{report.sentences(story).join(" ")}</p>

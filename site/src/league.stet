@@ -4,9 +4,37 @@ import ./game { Game }
 
 pub data League is Json { name: Text, games: List<Game> = [] }
 
+// Games that are alike are told apart by `twin`, which is how many of them were entered before this
+// one. If another tab has left too few, the last is meant.
+pub fn League.place_of(self, game: Game, twin: Size) -> Size? {
+  claim (result is none) == not @games.has(game)
+  claim if result is some(place) { @is_twin_at(place, game, twin) }
+
+  var found: Size? = none, seen = 0
+  for place, other in @games {
+    if other != game { continue }
+    if seen == twin { return place }
+    (found, seen) = (place, seen + 1)
+  }
+
+  found
+}
+
+spec fn League.is_twin_at(self, place: Int, game: Game, twin: Size) -> Bool {
+  0 <= place < @games.size
+    and @games[place] == game
+    and @games[..place].count(it => it == game) == min(twin, @games.count(it => it == game) - 1)
+}
+
+// Which twin a game would be, once it had been put in the place of `original`.
+pub fn League.twin_if_put(self, game: Game, original: Game?, twin: Size) -> Size {
+  place = if original is some(wanted) { @place_of(wanted, twin) } else { none }
+  @games[..place else @games.size].count(other => other == game)
+}
+
 // Puts a game in the place of `original`, and returns whether that was there. If it's a new game,
 // or another tab has since changed the original, it's added and nothing is overwritten.
-pub fn League.put(edit self, take game: Game, original: Game?) -> Bool {
+pub fn League.put(edit self, take game: Game, original: Game?, twin: Size = 0) -> Bool {
   claim @games.has(old game) and @name == old @name
   claim @games.size == old @games.size + (if result { 0 } else { 1 })
   claim every place, other in old @games { @games[place] == other or original == some(other) }
@@ -15,11 +43,12 @@ pub fn League.put(edit self, take game: Game, original: Game?) -> Bool {
   claim if result {
     any place, replaced in old @games {
       original == some(replaced)
+        and (old self).is_twin_at(place, replaced, twin)
         and @games == (old @games)[..place] + [old game] + (old @games)[place + 1..]
     }
   }
 
-  if original is some(wanted) and @games.find(wanted) is some(place) {
+  if original is some(wanted) and @place_of(wanted, twin) is some(place) {
     @games[place] = game
     return true
   }
@@ -29,19 +58,20 @@ pub fn League.put(edit self, take game: Game, original: Game?) -> Bool {
 }
 
 // Returns whether the game was there. If it was entered twice, one of the two stays.
-pub fn League.remove(edit self, game: Game) -> Bool {
+pub fn League.remove(edit self, game: Game, twin: Size = 0) -> Bool {
   claim result == (old @games).has(game)
   claim every other in old @games { other == game or @games.has(other) }
   claim @games.size == old @games.size - (if result { 1 } else { 0 })
   claim @name == old @name
   claim if not result { @games == old @games }
   claim if result {
-    any place, removed in old @games {
-      removed == game and @games == (old @games)[..place] + (old @games)[place + 1..]
+    any place, _ in old @games {
+      (old self).is_twin_at(place, game, twin)
+        and @games == (old @games)[..place] + (old @games)[place + 1..]
     }
   }
 
-  _ = @games.remove(@games.find(game) else return false)
+  _ = @games.remove(@place_of(game, twin) else return false)
   true
 }
 

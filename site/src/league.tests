@@ -60,6 +60,15 @@ test "of two games that are alike, just one is corrected or deleted" {
   expect thinned.remove(twice) and thinned.games == [other, twice, other]
 }
 
+test "the twin that's meant is the one that's changed, or the last if there are too few" {
+  (twice, other) = (played("Winter", "2026-11-03"), played("Winter", "2026-11-10"))
+  entered = League { name: "Test", games: [twice, other, twice] }
+  twin = each(1, 2)
+  var corrected = copy entered, thinned = copy entered
+  expect corrected.put(other, twice, twin: twin) and corrected.games == [twice, other, other]
+  expect thinned.remove(twice, twin: twin) and thinned.games == [twice, other]
+}
+
 test "a game that's saved unchanged isn't added again, unless it's entered as new" {
   var league = League { name: "Test", games: [close_game()] }
   expect league.put(close_game(), close_game()) and league.games.size == 1

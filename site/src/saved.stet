@@ -27,22 +27,22 @@ pub fn Saved.revise<R>(edit self, latest: Int?, make_change: pure fn(edit Saved)
 }
 
 // Returns whether the game took the place of `original`.
-pub fn Saved.put(edit self, game: Game, original: Game?) -> Bool {
+pub fn Saved.put(edit self, game: Game, original: Game?, twin: Size) -> Bool {
   claim @league is some(now) and now.games.has(game)
   claim if old @league is some(was) and @league is some(now) { keeps_games(was, now, original) }
 
-  @change(league => league.put(game, original))
+  @change(league => league.put(game, original, twin: twin))
 }
 
 // Returns whether the game was there.
-pub fn Saved.remove(edit self, game: Game) -> Bool {
+pub fn Saved.remove(edit self, game: Game, twin: Size) -> Bool {
   claim if old @league is some(was) { @league is some(now) and keeps_games(was, now, game) }
   claim if old @league is some(was) and @league is some(now) {
     result == was.games.has(game)
       and now.games.size == was.games.size - (if result { 1 } else { 0 })
   }
 
-  @change(league => league.remove(game))
+  @change(league => league.remove(game, twin: twin))
 }
 
 pub fn Saved.rename(edit self, name: Str) {
