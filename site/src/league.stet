@@ -1,5 +1,6 @@
 // A league's games, as they're saved.
 import json { Json }
+import ./fixture { Match, matches_of }
 import ./game { Game }
 
 pub data League is Json { name: Text, games: List<Game> = [] }
@@ -82,99 +83,107 @@ pub fn League.others(self, original: Game?) -> List<Game> {
   rest.games
 }
 
-// No other season's game comes between two games of a season.
-spec fn keeps_seasons_together(games: [Game]) -> Bool {
-  every later in 0..games.size {
+// No other season's match comes between two matches of a season.
+spec fn keeps_seasons_together(matches: [Match]) -> Bool {
+  every later in 0..matches.size {
     every earlier in 0..later {
-      games[earlier].season != games[later].season
-        or every between in earlier..later { games[between].season == games[later].season }
+      matches[earlier].fixture.season != matches[later].fixture.season
+        or every between in earlier..later {
+          matches[between].fixture.season == matches[later].fixture.season
+        }
     }
   }
 }
 
-spec fn is_by_date_within_seasons(games: [Game]) -> Bool {
-  every later in 0..games.size {
+spec fn is_by_date_within_seasons(matches: [Match]) -> Bool {
+  every later in 0..matches.size {
     every earlier in 0..later {
-      games[earlier].season != games[later].season or games[earlier].date <= games[later].date
+      matches[earlier].fixture.season != matches[later].fixture.season
+        or matches[earlier].fixture.date <= matches[later].fixture.date
     }
   }
 }
 
-// No game is told after a season that hadn't begun when it was played.
-spec fn has_seasons_as_they_began(games: [Game]) -> Bool {
-  every later in 0..games.size {
+// No match is told after a season that hadn't begun when it was played.
+spec fn has_seasons_as_they_began(matches: [Match]) -> Bool {
+  every later in 0..matches.size {
     every earlier in 0..later {
-      any opener in games {
-        opener.season == games[earlier].season and opener.date <= games[later].date
+      any opener in matches {
+        opener.fixture.season == matches[earlier].fixture.season
+          and opener.fixture.date <= matches[later].fixture.date
       }
     }
   }
 }
 
-spec fn keeps_each_night_as_entered(games: [Game], entered: [Game]) -> Bool {
-  every later in 0..games.size {
+spec fn keeps_each_night_as_entered(matches: [Match], entered: [Match]) -> Bool {
+  every later in 0..matches.size {
     every earlier in 0..later {
-      games[earlier].season != games[later].season
-        or games[earlier].date != games[later].date
-        or appears_before(entered, games[earlier], games[later])
+      matches[earlier].fixture.season != matches[later].fixture.season
+        or matches[earlier].fixture.date != matches[later].fixture.date
+        or appears_before(entered, matches[earlier], matches[later])
     }
   }
 }
 
-// Returns the games by date, but with each season's together, even if two seasons overlap.
-pub fn League.in_order(self) -> List<Game> {
-  claim is_permutation(result, @games)
+// Returns the matches by date, but with each season's together, even if two seasons overlap.
+pub fn League.in_order(self) -> List<Match> {
+  claim is_permutation(result, matches_of(@games))
   claim keeps_seasons_together(result)
   claim is_by_date_within_seasons(result)
   claim has_seasons_as_they_began(result)
-  claim keeps_each_night_as_entered(result, @games)
+  claim keeps_each_night_as_entered(result, matches_of(@games))
 
-  var games = @games.sorted_by(game => game.date)
-  spec by_date = games
-  spec names = games.map(game => game.season)
-  seasons = distinct(games.map(game => game.season))
-  games.sort_by(game => seasons.find(game.season) else 0)
+  var matches = matches_of(@games).sorted_by(it => it.fixture.date)
+  spec by_date = matches
+  spec names = matches.map(it => it.fixture.season)
+  seasons = distinct(matches.map(it => it.fixture.season))
+  matches.sort_by(it => seasons.find(it.fixture.season) else 0)
 
-  // A season's first place in `by_date` is its opening game, and the seasons go by those places.
-  prove every game in games { names.has(game.season) and by_date.has(game) }
-  prove every later in 0..games.size {
+  // A season's first place in `by_date` is its opening match, and the seasons go by those places.
+  prove every it in matches { names.has(it.fixture.season) and by_date.has(it) }
+  prove every later in 0..matches.size {
     every earlier in 0..later {
-      (names.find(games[earlier].season) else 0) <= (names.find(games[later].season) else 0)
+      (names.find(matches[earlier].fixture.season) else 0)
+        <= (names.find(matches[later].fixture.season) else 0)
     }
   }
 
-  prove every game in games {
-    spec opener = by_date[names.find(game.season) else 0]
-    opener.season == game.season and opener.date <= game.date and games.has(opener)
+  prove every it in matches {
+    spec opener = by_date[names.find(it.fixture.season) else 0]
+    opener.fixture.season == it.fixture.season
+      and opener.fixture.date <= it.fixture.date
+      and matches.has(opener)
   }
 
-  prove every later in 0..games.size {
+  prove every later in 0..matches.size {
     every earlier in 0..later {
-      by_date[names.find(games[earlier].season) else 0].date <= games[later].date
+      by_date[names.find(matches[earlier].fixture.season) else 0].fixture.date
+        <= matches[later].fixture.date
     }
   }
 
-  // Each sort leaves the games that it can't tell apart in the order that they had.
-  prove every later in 0..games.size {
+  // Each sort leaves the matches that it can't tell apart in the order that they had.
+  prove every later in 0..matches.size {
     every earlier in 0..later {
-      if games[earlier].season == games[later].season {
-        appears_before(by_date, games[earlier], games[later])
+      if matches[earlier].fixture.season == matches[later].fixture.season {
+        appears_before(by_date, matches[earlier], matches[later])
       }
     }
   }
 
   prove every later in 0..by_date.size {
     every earlier in 0..later {
-      if by_date[earlier].date == by_date[later].date {
-        appears_before(@games, by_date[earlier], by_date[later])
+      if by_date[earlier].fixture.date == by_date[later].fixture.date {
+        appears_before(matches_of(@games), by_date[earlier], by_date[later])
       }
     }
   }
 
-  games
+  matches
 }
 
-pub fn League.seasons(self) -> List<Text> { distinct(@in_order().map(game => game.season)) }
+pub fn League.seasons(self) -> List<Text> { distinct(@in_order().map(it => it.fixture.season)) }
 
 pub fn League.teams(self) -> List<Text> {
   claim every game in @games { result.has(game.home) and result.has(game.away) }

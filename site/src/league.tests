@@ -1,13 +1,15 @@
-import ./examples { close_game, day }
+import ./examples { away_win, close_game, day, home_win }
 import ./sample { sample_league }
 
 fn played(season: Str, date: Str) -> Game { Game { ..close_game(), season, date: day(date) } }
+
+fn told(league: League) -> List<List<Game>> { league.in_order().map(it => copy it.games) }
 
 test "games are ordered by date within seasons that overlap" {
   (late, cup, early) =
     (played("Winter", "2026-12-01"), played("Cup", "2026-11-10"), played("Winter", "2026-11-03"))
   league = League { name: "Test", games: [late, cup, early] }
-  expect league.in_order() == [early, late, cup]
+  expect told(league) == [[early], [late], [cup]]
   expect league.seasons() == ["Winter", "Cup"]
   expect league.teams() == ["Crown", "Fleece"]
 }
@@ -16,29 +18,52 @@ type Season = winter | cup | summer
 type Night = Int where 1 <= it <= 4
 
 // A plain model: take the earliest game that's left, and then all of its season, night by night.
-fn by_hand(games: [Game]) -> List<Game> {
-  var told = List<Game>()
+// Each game that's left that night begins a match, which takes up to fifteen of the same sides'.
+fn by_hand(games: [Game]) -> List<List<Game>> {
+  var matches = List<List<Game>>(), left: List<Game> = games
   for opening_day in 1..=4 {
     for opener in games {
-      if opener.date.day != opening_day or told.has(opener) { continue }
+      if opener.date.day != opening_day { continue }
       for date in 1..=4 {
-        told += games.filter(game => game.season == opener.season and game.date.day == date)
+        night = left.filter(game => game.season == opener.season and game.date.day == date)
+        for first in night {
+          if not left.has(first) { continue }
+          theirs = night.filter(
+            game => left.has(game) and game.home == first.home and game.away == first.away
+          )
+          taken: List<Game> = theirs[..min(theirs.size, 15)]
+          left.retain(game => not taken.has(game))
+          matches.push(taken)
+        }
       }
     }
   }
 
-  told
+  matches
 }
 
-test "scorecards that come in any order are told as a plain model tells them" (
-  cards: List<(Season, Night)>,
-) {
-  games = List.filled_by(cards.size, number => Game {
-    ..played(cards[number].0.name, "2026-11-0{cards[number].1}"),
-    home: "Team {cards.size - number}",
-  })
+type Pub = fleece | crown | swan
+type Run = Int where 1 <= it <= 9
+type Cards = List<(Season, Night, Pub, Pub, Run)> where it.size <= 30
 
-  expect League { name: "Test", games }.in_order() == by_hand(games)
+test "scorecards that come in any order are told as a plain model tells them" (cards: Cards) {
+  var games = List<Game>()
+  for (season, night, home, away, run) in cards {
+    // Each game has its own target, so that no two are alike.
+    for _ in 0..run {
+      game = played(season.name, "2026-11-0{night}")
+      games.push(Game { ..game, home: home.name, away: away.name, target: games.size + 1 })
+    }
+  }
+
+  expect told(League { name: "Test", games }) == by_hand(games)
+}
+
+test "a sixteenth game begins another match, after those that began before it" {
+  other = Game { ..away_win(), home: "Swan" }
+  fifteen = List.filled(15, home_win())
+  games = fifteen[..1] + [other] + fifteen[1..] + [away_win(), other, home_win()]
+  expect told(League { name: "Test", games }) == [fifteen, [other, other], [away_win(), home_win()]]
 }
 
 test "a correction replaces its game, unless that has changed meanwhile" {

@@ -189,7 +189,14 @@ test "a team's totals between two cursors are those of the moves between them" (
 ) {
   league = league_of(cards)
   stories = stories_of(league, Records(league.games))
-  expect stories.map(story => story.game) == league.games.sorted_by(game => game.date)
+  expect stories.map(story => story.game) == league.games.sorted_by(
+    game => (
+      game.date,
+      league.games.find_where(
+        it => (it.date, it.home, it.away) == (game.date, game.home, game.away)
+      ) else 0,
+    )
+  )
 
   var wanted = Account {}, position = 0
   for story in stories {

@@ -12,12 +12,12 @@ pub const gap = 5
 
 // Tells each of the league's games once, in the league's order, and raced to its own target.
 pub fn stories_of(league: League, records: Records) -> List<Story> {
-  claim result.map(story => story.game) == league.in_order()
+  claim result.map(story => story.game) == league.in_order().flat_map(it => it.games)
   claim is_permutation(result.map(story => story.game), league.games)
   claim every story in result { story.race == Race(story.game.counts(), story.game.target) }
 
   odds = Odds(records, league.games.map(game => game.target).max() else 1)
-  league.in_order().map(game => Story(game, odds))
+  league.in_order().flat_map(it => it.games).map(game => Story(game, odds))
 }
 
 // Whose chance is wanted: a team's in the games that it played, or every home side's.
