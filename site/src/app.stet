@@ -25,6 +25,7 @@ claim before books.put(game, _, _) { Sheet.finish returned game }
 claim before books.put(_, _, _) { league_menu.may_change() returned true }
 claim before books.remove(_, _) { league_menu.may_change() returned true }
 claim before books.rename(_) { league_menu.may_change() returned true }
+claim before books.set_games_in_a_match(_, _) { league_menu.may_change() returned true }
 
 // A file is the league's only backup, so it's never made from a copy that may be out of date.
 claim before league_file.write(league) { books.newest_league() returned league }
@@ -33,6 +34,7 @@ claim never uses Storage.set except [
   books.put,
   books.remove,
   books.rename,
+  books.set_games_in_a_match,
   books.replace_league,
   books.use_sample,
   books.undo_change,

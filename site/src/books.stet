@@ -2,6 +2,7 @@
 import router
 import storage
 import extra/undo
+import ./fixture { MatchGames }
 import ./game { Game }
 import ./keeper
 import ./league { League }
@@ -26,6 +27,7 @@ pub live can_undo = @history.can_undo()
 pub live can_redo = @history.can_redo()
 
 pub live teams = @league.teams()
+pub live seasons = @league.seasons()
 pub live records = Records(@league.games)
 pub live stories = stories_of(@league, @records)
 
@@ -90,6 +92,12 @@ pub fn rename(name: Str) {
   save(it => it.rename(name))
 }
 
+// No game moves on the trace, so the reader keeps their place.
+pub fn set_games_in_a_match(season: Str, games: MatchGames?) {
+  record_for_undo()
+  save(it => it.set_games_in_a_match(season, games))
+}
+
 pub fn replace_league(league: League) {
   remember()
   overwrite(Saved { league })
@@ -112,9 +120,13 @@ fn save<R: Owned>(make_change: pure fn(edit Saved) -> R) -> R {
 }
 
 fn remember() {
+  record_for_undo()
+  reading.start_over()
+}
+
+fn record_for_undo() {
   @saved.read_again()
   @history.record(copy @saved.value)
-  reading.start_over()
 }
 
 pub fn undo_change() {

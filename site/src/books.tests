@@ -3,7 +3,7 @@ import test_tabs { BrowserTab, css, open_blank_tab, open_tab, wait }
 import ./examples { away_win, close_game, comeback_game, home_win, small_league, unfinished_game }
 import ./league_file
 import ./saved { revision_of }
-import ./pages { go, open_league, open_small_league }
+import ./pages { go, open_league, open_small_league, set_match_games }
 
 with test_tabs
 
@@ -44,7 +44,7 @@ fn correct_crib(tab: BrowserTab) {
 }
 
 // Every way that the page has of writing to the store.
-type Change = correct | delete | rename | start | open | sample | undo | redo
+type Change = correct | delete | rename | match_games | start | open | sample | undo | redo
 
 // Goes as far as any question, and leaves that unanswered.
 fn attempt(tab: BrowserTab, change: Change) {
@@ -55,6 +55,7 @@ fn attempt(tab: BrowserTab, change: Change) {
       tab.click("Delete game")
     }
     :rename => rename_to(tab, "Renamed")
+    :match_games => set_match_games(tab, "3")
     :start => {
       choose(tab, "Start a new league…")
       tab.type("League’s name", "Started")

@@ -142,7 +142,7 @@ view Heading(edit sheet: Sheet) {
       id="sheet-season"
       label="Season"
       text={edit @sheet.season}
-      known={books.league.seasons()}
+      known={books.seasons}
     />
     <label>
       "Target"

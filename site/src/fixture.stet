@@ -4,6 +4,21 @@ import ./game { Game, Side }
 
 pub const longest_match = 15
 
+pub type MatchGames = Int where 1 <= it <= longest_match, "must be from 1 to 15"
+
+pub data BadNumber {}
+
+// Reads the games in a match, as they're typed. A blank is none.
+pub fn read_match_games(text: Str) -> MatchGames? {
+  claim succeeds == (text.is_blank() or (text.trim().parse_digits(10) is some(n) and 1 <= n <= 15))
+  claim if succeeds { (result is none) == text.is_blank() }
+  claim if succeeds and result is some(games) { text.trim().parse_digits(10) == some(Int(games)) }
+
+  if text.is_blank() { return none }
+  number = text.trim().parse_digits(10) else fail BadNumber {}
+  some(MatchGames.of(number) else fail BadNumber {})
+}
+
 pub data Fixture { season: Text, date: time.Date, home: Text, away: Text }
 
 pub fn Fixture.of(game: Game) -> Fixture {

@@ -1,9 +1,35 @@
 // A league's games, as they're saved.
 import json { Json }
-import ./fixture { Match, matches_of }
+import ./fixture { Match, MatchGames, matches_of }
 import ./game { Game }
+import ./names { name_key }
 
-pub data League is Json { name: Text, games: List<Game> = [] }
+// `match_games` has the games in a match, for each season where that isn't blank.
+pub data League is Json {
+  name: Text,
+  games: List<Game> = [],
+  match_games: Map<Text, MatchGames> = Map(),
+}
+
+// A season's spellings share one number, so it outlasts a respelling, and a file never has two.
+pub fn League.games_in_a_match(self, season: Str) -> MatchGames? {
+  for name, games in @match_games {
+    if name == season or name_key(name) == name_key(season) { return games }
+  }
+
+  none
+}
+
+pub fn League.set_games_in_a_match(edit self, season: Str, games: MatchGames?) {
+  claim @games_in_a_match(season) == games
+  claim @games == old @games and @name == old @name
+  claim every name, number in old @match_games {
+    name_key(name) == name_key(season) or @match_games.get(name) == some(number)
+  }
+
+  @match_games.retain((name, _) => name_key(name) != name_key(season))
+  if games is some(number) { @match_games[season] = number }
+}
 
 // Games that are alike are told apart by `twin`, which is how many of them were entered before this
 // one. If another tab has left too few, the last is meant.
@@ -36,7 +62,7 @@ pub fn League.twin_if_put(self, game: Game, original: Game?, twin: Size) -> Size
 // Puts a game in the place of `original`, and returns whether that was there. If it's a new game,
 // or another tab has since changed the original, it's added and nothing is overwritten.
 pub fn League.put(edit self, take game: Game, original: Game?, twin: Size = 0) -> Bool {
-  claim @games.has(old game) and @name == old @name
+  claim @games.has(old game) and @name == old @name and @match_games == old @match_games
   claim @games.size == old @games.size + (if result { 0 } else { 1 })
   claim every place, other in old @games { @games[place] == other or original == some(other) }
   claim result == (original is some(wanted) and (old @games).has(wanted))
@@ -63,7 +89,7 @@ pub fn League.remove(edit self, game: Game, twin: Size = 0) -> Bool {
   claim result == (old @games).has(game)
   claim every other in old @games { other == game or @games.has(other) }
   claim @games.size == old @games.size - (if result { 1 } else { 0 })
-  claim @name == old @name
+  claim @name == old @name and @match_games == old @match_games
   claim if not result { @games == old @games }
   claim if result {
     any place, _ in old @games {

@@ -66,6 +66,14 @@ test "a sixteenth game begins another match, after those that began before it" {
   expect told(League { name: "Test", games }) == [fifteen, [other, other], [away_win(), home_win()]]
 }
 
+test "a season's spellings share their games in a match" {
+  var league = League { name: "Test" }
+  league.set_games_in_a_match("2026-27", 5)
+  expect league.games_in_a_match("2026–27") == 5 and league.games_in_a_match("2026") is none
+  league.set_games_in_a_match("2026–27", none)
+  expect league == League { name: "Test" }
+}
+
 test "a correction replaces its game, unless that has changed meanwhile" {
   (first, second) = (played("Winter", "2026-11-03"), played("Winter", "2026-11-10"))
   third = played("Winter", "2026-11-17")

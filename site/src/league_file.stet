@@ -3,8 +3,9 @@ import csv
 import time
 import ./game { Game, Side }
 import ./league { League }
+import ./names { with_plain_marks }
 import ./race { contested_deal }
-import ./sheet { Row, Sheet, with_plain_marks }
+import ./sheet { Row, Sheet }
 
 const columns: List<Text> = [
   "league", "season", "date", "home", "away", "target", "first_dealer", "deal",

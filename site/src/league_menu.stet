@@ -8,13 +8,16 @@ import widgets/toasts
 import ./books
 import ./league { League }
 import ./league_file
+import ./match_games { MatchGamesForm }
 import ./words
 
-type Task = start | rename | open
+type Task = start | rename | open | match_games
 
 var current: Task? = none
 
 pub fn start_league() { @current = :start }
+
+pub fn ask_match_games() { @current = :match_games }
 
 action download() {
   queue if running
@@ -77,6 +80,9 @@ pub view LeagueMenu() {
     </MenuItem>
     <MenuItem on.click={@current = :open}>"Open a CSV file…"</MenuItem>
     <MenuItem on.click={@current = :rename}>"Rename the league…"</MenuItem>
+    <MenuItem disabled={books.league.games.is_empty()} on.click={ask_match_games()}>
+      "Games in a match…"
+    </MenuItem>
     <MenuItem on.click={start_league()}>"Start a new league…"</MenuItem>
     <MenuItem on.click={show_sample()}>"Show the sample league"</MenuItem>
   </Menu>
@@ -84,6 +90,7 @@ pub view LeagueMenu() {
     some(:start) => <Naming is_new/>
     some(:rename) => <Naming is_new={false}/>
     some(:open) => <Opening/>
+    some(:match_games) => <MatchGamesForm on.close={@current = none}/>
     none => {}
   }
 }

@@ -35,3 +35,11 @@ pub fn go(tab: BrowserTab, label: Str) {
   tab.click(label)
   wait(600ms)
 }
+
+// Sets it for the latest season in view.
+pub fn set_match_games(tab: BrowserTab, typed: Str) {
+  tab.click("League file")
+  tab.click("Games in a match…")
+  tab.type("Games in a match", typed)
+  tab.click("Save")
+}

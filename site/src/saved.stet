@@ -1,5 +1,6 @@
 // What's kept in the browser.
 import json { Json }
+import ./fixture { MatchGames }
 import ./game { Game }
 import ./league { League }
 import ./sample { sample_league }
@@ -51,6 +52,13 @@ pub fn Saved.rename(edit self, name: Str) {
   }
 
   @change(league => league.name = name)
+}
+
+pub fn Saved.set_games_in_a_match(edit self, season: Str, games: MatchGames?) {
+  claim @league is some(now) and now.games_in_a_match(season) == games
+  claim if old @league is some(was) { @league is some(now) and now.games == was.games }
+
+  @change(league => league.set_games_in_a_match(season, games))
 }
 
 spec fn keeps_games(was: League, now: League, but: Game?) -> Bool {

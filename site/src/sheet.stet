@@ -1,8 +1,8 @@
 // A game's scoresheet as it's being typed, and the checks that make it a game.
 import time
-import unicode
 import ./game { Deal, Game, Part, Points, Side, Target, counts_in_a_deal, part_at }
 import ./league { League }
+import ./names { differ_just_in_marks, name_key, tidy }
 import ./race { Race, contested_deal, could_both_peg_out }
 import ./words
 
@@ -299,28 +299,6 @@ fn cell_problem(deal: Int, part: Part, advice: Str) -> Problem {
     field: :cell(deal, part),
     message: "Deal {deal + 1}, {words.part_title(part).lower_ascii()}: {advice}",
   }
-}
-
-// Any run of spaces becomes one plain space, since a pasted name may have tabs or no-break spaces.
-fn tidy(name: Str) -> Text {
-  var spaced = ""
-  for letter in unicode.trim(name).chars {
-    spaced.push_char(if letter.is_space() { ' ' } else { letter })
-  }
-
-  spaced.split(' ').list().filter(word => word != "").join(" ")
-}
-
-// Two names are one team, or one season, if this is the same for both.
-fn name_key(name: Str) -> Text { unicode.name_key(with_plain_marks(tidy(name))) }
-
-// Phones and word processors put curly apostrophes and long dashes in place of the plain ones.
-pub fn with_plain_marks(name: Str) -> Text {
-  name.replace("‘", "'").replace("’", "'").replace("–", "-").replace("—", "-")
-}
-
-fn differ_just_in_marks(one: Str, other: Str) -> Bool {
-  name_key(one) == name_key(other) and unicode.name_key(tidy(one)) != unicode.name_key(tidy(other))
 }
 
 fn sides_in(games: [Game]) -> List<Text> { games.flat_map(game => [game.home, game.away]) }

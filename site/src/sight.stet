@@ -90,6 +90,14 @@ pub fn Sight.chosen(self) -> Int? {
   if from <= anchor < to { anchor } else { none }
 }
 
+// The seasons that are in view, in the trace's order. Between two games, it's the nearer one's.
+pub fn Sight.seasons(self, trace: Trace) -> List<Text> {
+  (from, to) = @edges()
+  var indexes = trace.indexes_between(from, to)
+  if indexes.is_empty() { indexes.push(trace.index_at(@frame.middle())) }
+  Set.of(indexes.map(index => trace.spans[index].story.game.season)).keys()
+}
+
 // The index of the game to tell of: the one that the reader went to, or else the best comeback.
 pub fn Sight.featured(self, trace: Trace) -> Size {
   if @chosen() is some(position) { return trace.index_at(F64(position)) }
