@@ -14,7 +14,7 @@ pub fn Tally.of(self, kind: Kind) -> Int {
 
 pub fn Tally.total(self) -> Int { @play + @hand + @crib }
 
-fn Tally.add(edit self, kind: Kind, amount: Int) {
+pub fn Tally.add(edit self, kind: Kind, amount: Int) {
   match kind {
     :play => @play += amount
     :hand => @hand += amount

@@ -1,5 +1,6 @@
 // Small games for the other tests to share.
 import time
+import ./fixture { MatchGames }
 import ./game { Deal, Game, Points, Side, Target }
 import ./league { League }
 import ./records { Records }
@@ -68,3 +69,10 @@ pub fn home_win() -> Game { game_of([deal([2, 3, 4, 20, 8])]) }
 pub fn away_win() -> Game { game_of([deal([7, 1, 24])]) }
 
 pub fn unfinished() -> Game { game_of([deal([2, 3, 4])]) }
+
+// A league whose matches in Winter have this many games.
+pub fn league_of(games: [Game], match_games: MatchGames? = none) -> League {
+  var league = League { name: "Test League", games }
+  league.set_games_in_a_match("Winter", match_games)
+  league
+}
