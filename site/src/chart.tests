@@ -1,5 +1,6 @@
 import test_tabs { BrowserTab, css, open_tab, wait }
-import ./pages { caption, go, open_small_league, x_of }
+import ./examples { two_nights }
+import ./pages { caption, go, open_league, open_small_league, x_of }
 
 with test_tabs
 
@@ -213,4 +214,24 @@ test "a sideways wheel moves along the trace, and a plain one leaves it alone" {
   expect tab.attribute("Cursor A", "aria-valuenow") == "28"
   tab.scroll_by(picture, x_of(tab, 28.0, 28.0, 38.0) - x_of(tab, 31.0, 28.0, 38.0), 0.0)
   expect tab.attribute("Cursor A", "aria-valuenow") == "25"
+}
+
+test "a match's games come together, and are numbered wherever they're named" {
+  tab = open_league(two_nights())
+  tab.click("Every game")
+  go(tab, "Zoom to Fleece v Crown, game 1 of 2, 3 Nov 2026")
+  expect tab.texts(css(".ends dd"))[0] == "The start of Fleece v Crown, game 1 of 2, 3 Nov 2026"
+  expect tab.texts(css(".results tbody td:first-child"))[0] == "10 Nov 2026 · game 1 of 2"
+  for title in [
+    "Fleece v Crown, game 2 of 2",
+    "Swan v Bull, game 1 of 2",
+    "Swan v Bull, game 2 of 2",
+    "Crown v Fleece, game 1 of 2",
+  ] {
+    go(tab, "Later")
+    expect caption(tab)[0] == title
+  }
+
+  go(tab, "Deal")
+  expect caption(tab)[0] == "Crown v Fleece, game 1 of 2, deal 1"
 }

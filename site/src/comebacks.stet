@@ -12,7 +12,8 @@ pub view Comebacks() {
   if @ranked.is_empty() { <p class="empty">"No game has been finished yet."</p> }
   <ol class="comebacks">
     for comeback in @ranked[..min(@ranked.size, most_cards)] {
-      story = reading.trace.spans[comeback.index].story
+      span = reading.trace.spans[comeback.index]
+      story = span.story
       verdict = story.verdict() else panic("a comeback is a finished game")
       <li>
         <button class="plain" on.click={reading.open_game(comeback.index)}>
@@ -23,7 +24,7 @@ pub view Comebacks() {
             " beat {story.game.name(verdict.winner.other())}"
           </span>
           <small class="how">
-            "{words.day(story.game.date)} · turned on {words.count_title(story, verdict.turning_point)}"
+            "{words.occasion(reading.trace, span)} · turned on {words.count_title(story, verdict.turning_point)}"
           </small>
         </button>
       </li>

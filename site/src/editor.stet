@@ -138,12 +138,7 @@ view Heading(edit sheet: Sheet) {
       </select>
     </label>
     <label>"Date" <input id="sheet-date" type="date" value={edit @sheet.date}/></label>
-    <NameField
-      id="sheet-season"
-      label="Season"
-      text={edit @sheet.season}
-      known={books.seasons}
-    />
+    <NameField id="sheet-season" label="Season" text={edit @sheet.season} known={books.seasons}/>
     <label>
       "Target"
       <input

@@ -76,3 +76,25 @@ pub fn league_of(games: [Game], match_games: MatchGames? = none) -> League {
   league.set_games_in_a_match("Winter", match_games)
   league
 }
+
+// A match is two games. Two are played side by side, then a return begins, and a week on Bull lose.
+pub fn two_nights() -> League {
+  (swan, later) = (between("Swan", "Bull", away_win()), between("Bull", "Crown", away_win()))
+  games = [
+    home_win(),
+    swan,
+    home_win(),
+    between("Swan", "Bull", home_win()),
+    between("Crown", "Fleece", home_win()),
+    Game { ..later, date: day("2026-11-10") },
+    Game { ..later, date: day("2026-11-10") },
+  ]
+
+  league_of(games, match_games: 2)
+}
+
+pub fn between(home: Str, away: Str, game: Game) -> Game { Game { ..game, home, away } }
+
+pub fn trace_of(league: League, viewpoint: Viewpoint = :home_sides) -> Trace {
+  Trace(stories_of(league, Records(league.games)), viewpoint)
+}

@@ -110,7 +110,7 @@ fn Oracle.home_wins(edit self, from: Position) -> F64 {
 // Expects every chance on the trace to be the model's, to the nearest tenth of a percent.
 fn compare_chances(league: League) {
   var oracle = Oracle(league.games)
-  for story in stories_of(league, Records(league.games)) {
+  for story in stories_of(league, Records(league.games)).flat_map(it => it.games) {
     positions = [opening(story.game)] + moves_of(story.game).map(move => move.after)
     expect story.size() == positions.size - 1
     for counted, position in positions {
@@ -188,7 +188,8 @@ test "a team's totals between two cursors are those of the moves between them" (
   other: Step,
 ) {
   league = league_of(cards)
-  stories = stories_of(league, Records(league.games))
+  matches = stories_of(league, Records(league.games))
+  stories = matches.flat_map(it => it.games)
   expect stories.map(story => story.game) == league.games.sorted_by(
     game => (
       game.date,
@@ -218,5 +219,5 @@ test "a team's totals between two cursors are those of the moves between them" (
     position += 5
   }
 
-  expect Trace(stories, :home_sides).account(:team(team.name), one, other) == wanted
+  expect Trace(matches, :home_sides).account(:team(team.name), one, other) == wanted
 }

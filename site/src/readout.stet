@@ -41,7 +41,7 @@ pub view Readout(position: F64, scale: Scale) {
       <span>{words.shift(story, span.top, place)}</span>
     } else {
       <strong>{words.score(story.game, story.race.final_score())}</strong>
-      <span>{words.day(story.game.date)}</span>
+      <span>{words.occasion(reading.trace, span)}</span>
       <span>{words.outcome(story)}</span>
     }
   </div>

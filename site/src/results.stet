@@ -9,6 +9,8 @@ import ./words
 data Result is fields.Fields {
   index: Int,
   date: time.Date,
+  title: Text,
+  occasion: Text,
   season: Text,
   home: Text,
   away: Text,
@@ -22,6 +24,8 @@ fn result_of(index: Size, span: Span) -> Result {
   Result {
     index,
     date: game.date,
+    title: words.game_title(reading.trace, span),
+    occasion: words.occasion(reading.trace, span),
     season: game.season,
     home: game.home,
     away: game.away,
@@ -50,10 +54,10 @@ pub view Results() {
       match field {
         "date" => <button
           class="link"
-          aria-label="Zoom to {row.home} v {row.away}, {words.day(row.date)}"
+          aria-label="Zoom to {row.title}, {words.day(row.date)}"
           on.click={reading.open_game(row.index)}
         >
-          {words.day(row.date)}
+          {row.occasion}
         </button>
         "lowest" => if row.lowest is some(lowest) { "{words.percent(lowest)}" }
         else => "{@table.cell_text(row, field)}"

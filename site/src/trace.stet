@@ -1,7 +1,9 @@
 // The league's games laid end to end along one axis, on which each count is one step long.
 import ./account { Account, account_of, holes, swings }
+import ./fixture { MatchGames }
 import ./game { Game, Kind, Side }
 import ./league { League }
+import ./match_story { MatchStory }
 import ./odds { Odds }
 import ./race { Race }
 import ./records { Records }
@@ -11,13 +13,29 @@ import ./story { Story }
 pub const gap = 5
 
 // Tells each of the league's games once, in the league's order, and raced to its own target.
-pub fn stories_of(league: League, records: Records) -> List<Story> {
-  claim result.map(story => story.game) == league.in_order().flat_map(it => it.games)
-  claim is_permutation(result.map(story => story.game), league.games)
-  claim every story in result { story.race == Race(story.game.counts(), story.game.target) }
+pub fn stories_of(league: League, records: Records) -> List<MatchStory> {
+  claim result.size == league.in_order().size
+  claim every index, played in league.in_order() {
+    result[index].fixture == played.fixture
+      and result[index].games.map(story => story.game) == played.games
+      and result[index].size
+        == max(played.games.size, league.games_in_a_match(played.fixture.season) else 0)
+  }
+
+  claim is_permutation(result.flat_map(it => it.games).map(story => story.game), league.games)
+  claim every told in result {
+    every story in told.games { story.race == Race(story.game.counts(), story.game.target) }
+  }
 
   odds = Odds(records, league.games.map(game => game.target).max() else 1)
-  league.in_order().flat_map(it => it.games).map(game => Story(game, odds))
+  var stories = List<MatchStory>(), size: MatchGames? = none
+  for played in league.in_order() {
+    season = played.fixture.season
+    if stories.last()?.fixture.season != season { size = league.games_in_a_match(season) }
+    stories.push(MatchStory(played, size, odds))
+  }
+
+  stories
 }
 
 // Whose chance is wanted: a team's in the games that it played, or every home side's.
@@ -36,8 +54,9 @@ pub fn Viewpoint.side_in(self, game: Game) -> Side? {
   }
 }
 
-// A game's place on the axis. `top` is the side whose wins are drawn at the top.
-pub data Span { story: Story, start: Int, top: Side }
+// A game's place on the axis. `top` is the side whose wins are drawn at the top, and `number` is
+// how many of its match's games come before it.
+pub data Span { story: Story, start: Int, top: Side, match_index: Size, number: Size }
 
 pub fn Span.end(self) -> Int { @start + @story.size() }
 
@@ -54,26 +73,36 @@ pub fn Span.place_at(self, position: F64) -> Size? {
   if 0 <= place < @story.size() { place } else { none }
 }
 
-pub type Trace { pub readonly spans: List<Span> }
+// A match's place on the axis. `first` is the index of its first game.
+pub data MatchSpan { story: MatchStory, first: Size, start: Int, end: Int, top: Side }
 
-pub fn Trace.new(stories: [Story], viewpoint: Viewpoint) -> Trace {
+pub type Trace { pub readonly spans: List<Span>, pub readonly matches: List<MatchSpan> }
+
+pub fn Trace.new(stories: [MatchStory], viewpoint: Viewpoint) -> Trace {
   claim result.spans.map(span => span.story)
-    == stories.filter(story => viewpoint.side_in(story.game) is not none)
+    == stories.flat_map(it => it.games).filter(story => viewpoint.side_in(story.game) is not none)
   claim every span in result.spans { viewpoint.side_in(span.story.game) == some(span.top) }
   claim every span in result.spans { 0 <= span.start and span.end() < result.length() }
   claim every later in 1..result.spans.size {
     result.spans[later - 1].end() < result.spans[later].start
   }
 
-  var spans = List<Span>(), start = 0
-  for story in stories {
-    top = viewpoint.side_in(story.game) else continue
-    spans.push(Span { story, start, top })
-    start += story.size() + gap
+  var spans = List<Span>(), matches = List<MatchSpan>(), start = 0
+  for told in stories {
+    top = viewpoint.side_in(told.games[0].game) else continue
+    (first, opening) = (spans.size, start)
+    for number, story in told.games {
+      spans.push(Span { story, start, top, match_index: matches.size, number })
+      start += story.size() + gap
+    }
+
+    matches.push(MatchSpan { story: told, first, start: opening, end: start - gap, top })
   }
 
-  Trace { spans }
+  Trace { spans, matches }
 }
+
+pub fn Trace.match_of(self, span: Span) -> read MatchSpan { @matches[span.match_index] }
 
 pub fn Trace.length(self) -> Int { (@spans.last()?.end() else 0) + gap }
 

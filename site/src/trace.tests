@@ -1,5 +1,5 @@
 import ./account { Tally }
-import ./examples { deal, small_league, small_trace }
+import ./examples { deal, small_league, small_trace, trace_of, two_nights }
 import ./game { Deal, Points }
 
 test "games are laid end to end, with a gap after each" {
@@ -14,6 +14,26 @@ test "games are laid end to end, with a gap after each" {
 test "following a team keeps its games, with its wins at the top" {
   trace = small_trace(:team("Fleece"))
   expect trace.spans.map(span => (span.start, span.top)) == [(0, :home), (13, :away)]
+}
+
+test "a night's matches stand one after another, each with its games together" {
+  trace = trace_of(two_nights())
+  expect trace.matches.map(it => (it.story.fixture.home, it.story.outcome(), it.start, it.end)) == [
+    ("Fleece", :won(:home), 0, 15),
+    ("Swan", :drawn, 20, 33),
+    ("Crown", :open, 38, 43),
+    ("Bull", :won(:away), 48, 59),
+  ]
+  expect trace.matches[2].story.last_chance(:home) == 750
+  expect trace.spans.map(span => trace.match_of(span).first + span.number) == [0, 1, 2, 3, 4, 5, 6]
+  expect trace_of(two_nights(), viewpoint: :team("Bull")).matches.map(it => (it.first, it.top))
+    == [(0, :away), (2, :home)]
+}
+
+test "each season's matches have that season's number of games" {
+  var league = small_league()
+  league.set_games_in_a_match(each("Winter", "WINTER"), 3)
+  expect trace_of(league).matches.map(it => Int(it.story.size)) == [3, 3, 1]
 }
 
 // The chances are 567 … 270, 1000 in the first game, and 433, 409, 456 … in the second.

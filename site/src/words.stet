@@ -5,7 +5,7 @@ import ./frame { nearest_step }
 import ./sight { Sight, deal_at }
 import ./race { Score }
 import ./story { Story }
-import ./trace { Trace, Viewpoint }
+import ./trace { Span, Trace, Viewpoint }
 
 const months: List<Text> = [
   "Jan", "Feb", "Mar", "Apr", "May", "Jun", "Jul", "Aug", "Sep", "Oct", "Nov", "Dec",
@@ -42,6 +42,23 @@ pub fn owned_by(name: Str) -> Text {
 }
 
 pub fn fixture(game: Game) -> Text { "{game.home} v {game.away}" }
+
+// Such as "game 2 of 5". A game that's the whole of its match needs no number.
+pub fn game_number(trace: Trace, span: Span) -> Text? {
+  size = trace.match_of(span).story.size
+  if size == 1 { none } else { "game {span.number + 1} of {size}" }
+}
+
+pub fn game_title(trace: Trace, span: Span) -> Text {
+  number = game_number(trace, span) else return fixture(span.story.game)
+  "{fixture(span.story.game)}, {number}"
+}
+
+// Such as "3 Nov 2026 · game 2 of 5".
+pub fn occasion(trace: Trace, span: Span) -> Text {
+  number = game_number(trace, span) else return day(span.story.game.date)
+  "{day(span.story.game.date)} · {number}"
+}
 
 pub fn score(game: Game, pegs: Score) -> Text { "{game.home} {pegs.home}–{pegs.away} {game.away}" }
 
@@ -84,7 +101,7 @@ pub fn shift(story: Story, side: Side, place: Size) -> Text {
 pub fn moment(trace: Trace, position: Int) -> Text {
   span = trace.spans[trace.index_at(F64(position))]
   (story, counted) = (span.story, span.counted_at(position))
-  game = "{fixture(story.game)}, {day(story.game.date)}"
+  game = "{game_title(trace, span)}, {day(story.game.date)}"
   if counted == 0 { return "The start of {game}" }
   if counted == story.size() and story.verdict() is not none { return "The end of {game}" }
   deal = story.race.counts[counted - 1].deal + 1
@@ -105,12 +122,12 @@ pub fn caption(trace: Trace, sight: Sight) -> (Text, Text) {
   span = trace.spans[trace.index_at(sight.frame.middle())]
   game = span.story.game
   if sight.level == :game {
-    return (fixture(game), "{day(game.date)} · {game.season} · first to {game.target}")
+    return (game_title(trace, span), "{day(game.date)} · {game.season} · first to {game.target}")
   }
 
   deal = deal_at(span, nearest_step(sight.frame.middle() - 0.5))
   dealer = game.name(dealer_of(deal, game.first_dealer))
-  ("{fixture(game)}, deal {deal + 1}", "{day(game.date)} · {owned_by(dealer)} deal and crib")
+  ("{game_title(trace, span)}, deal {deal + 1}", "{day(game.date)} · {owned_by(dealer)} deal and crib")
 }
 
 fn wide_caption(trace: Trace, sight: Sight) -> (Text, Text) {
