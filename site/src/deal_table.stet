@@ -28,8 +28,8 @@ fn open_deal(span: Span, number: Int) {
 pub view DealTable(span: Span) {
   live columns = [
     data_table.column("number", "Deal", sortable: false),
-    data_table.column("home", span.story.game.home, has_data: false),
-    data_table.column("away", span.story.game.away, has_data: false),
+    data_table.column("home", words.player(span.story.game, :home), has_data: false),
+    data_table.column("away", words.player(span.story.game, :away), has_data: false),
     data_table.column("score", "Score", sortable: false, numeric: true),
     data_table.column("swing", "Swing", sortable: false),
   ]

@@ -1,7 +1,7 @@
 .editor { width: min(52rem, 100vw - 1rem); max-width: none; padding-bottom: 0; scroll-padding-bottom: 7rem }
 form { max-width: none }
 h2 { font-size: 1.5rem }
-.heading { display: grid; grid-template-columns: repeat(3, minmax(0, 1fr)); gap: .75rem }
+.heading { display: grid; grid-template-columns: repeat(4, minmax(0, 1fr)); gap: .75rem }
 
 footer {
   position: sticky;

@@ -10,7 +10,7 @@ import ./game { Game, Side }
 import ./league_menu
 import ./reading
 import ./scoresheet { Scoresheet, field_id }
-import ./sheet { Sheet }
+import ./sheet { Sheet, known_players }
 import ./words
 
 // `original` is none for a new game. `twin` says which it is, if the league has several alike.
@@ -127,10 +127,28 @@ view Form(original: Game?, twin: Size, start: Sheet) {
 view Heading(edit sheet: Sheet) {
   live names = @sheet.so_far()
 
+  // These two keep the league from being searched again for each point that's typed.
+  live home = copy @sheet.home
+  live away = copy @sheet.away
+  live home_players = known_players(@home, books.league)
+  live away_players = known_players(@away, books.league)
+
   // Enter would send the form, long before the sheet is ready.
   <div class="heading" on.keydown.enter.prevent={}>
     <NameField id="sheet-home" label="Home side" text={edit @sheet.home} known={books.teams}/>
     <NameField id="sheet-away" label="Away side" text={edit @sheet.away} known={books.teams}/>
+    <NameField
+      id="sheet-home-player"
+      label="Home player"
+      text={edit @sheet.home_player}
+      known={@home_players}
+    />
+    <NameField
+      id="sheet-away-player"
+      label="Away player"
+      text={edit @sheet.away_player}
+      known={@away_players}
+    />
     <label>
       "First dealer"
       <select value={edit @sheet.first_dealer}>

@@ -1,5 +1,5 @@
 import test_tabs { BrowserTab, css, open_tab, role, wait }
-import ./examples { close_game, deal, game_of, unfinished_game }
+import ./examples { close_game, deal, game_of, match_night, unfinished_game }
 import ./league { League }
 import ./pages { caption, go, open_league, open_small_league }
 
@@ -393,4 +393,27 @@ test "a phone shows the running score by each deal, and nothing scrolls sideways
   for selector in ["html", "dialog", ".scoresheet"] {
     expect not tab.overflows_horizontally(css(selector))
   }
+}
+
+fn suggestions(tab: BrowserTab, field: Str, typed: Str) -> List<Text> {
+  tab.type(field, typed)
+  shown = tab.texts(css("[role=option]"))
+  tab.press("tab")
+  shown
+}
+
+test "the sheet suggests each side's own players, and saves them in their first spelling" {
+  tab = open_league(match_night())
+  begin_game(tab)
+  expect suggestions(tab, "Home player", "a") == []
+  _ = suggestions(tab, "Home side", "FLEECE")
+  expect suggestions(tab, "Home player", "a") == ["Ann", "Dave"]
+  expect suggestions(tab, "Away player", "a") == ["Dave"]
+  _ = suggestions(tab, "Home player", "ann")
+  _ = suggestions(tab, "Away player", "")
+  type_deal(tab, 1, [2, 3, 4, 20, 8])
+  tab.click("Save game")
+  expect players(tab) == "Ann Fleece 31 100.0% Crown 6 0.0%"
+  tab.click("Edit scores")
+  expect tab.value("Home player") == "Ann" and tab.value("Away player") == ""
 }

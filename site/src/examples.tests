@@ -98,3 +98,18 @@ pub fn between(home: Str, away: Str, game: Game) -> Game { Game { ..game, home, 
 pub fn trace_of(league: League, viewpoint: Viewpoint = :home_sides) -> Trace {
   Trace(stories_of(league, Records(league.games)), viewpoint)
 }
+
+pub fn played_by(home: Str, away: Str, game: Game) -> Game {
+  Game { ..game, home_player: "{home}", away_player: "{away}" }
+}
+
+// A match is three games, and Fleece win it from a game down. Each team has a Dave.
+pub fn match_night() -> League {
+  games = [
+    played_by("Ann", "Dave", away_win()),
+    played_by("Dave", "Bob", home_win()),
+    played_by("Ann", "Bob", home_win()),
+  ]
+
+  league_of(games, match_games: 3)
+}

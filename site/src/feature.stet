@@ -49,19 +49,24 @@ pub view Feature() {
         for side in Side.all {
           <p class="player {side.name}">
             <i></i>
-            <span class="name">{story.game.name(side)}</span>
+            <span class="name">{story.game.player(side) else story.game.name(side)}</span>
+            if story.game.player(side) is not none {
+              <small class="muted">{story.game.name(side)}</small>
+            }
             <b>"{story.race.scores[@counted].of(side)}"</b>
             <span class="muted">{words.percent(story.chance(side, @counted))}</span>
           </p>
         }
       </div>
       <Board race={story.race} counted={@counted}/>
-      <figcaption class="muted">{words.moment(reading.trace, @span.start + @counted)}</figcaption>
+      <figcaption class="muted">
+        {words.moment(reading.trace, @span.start + @counted, by_player: true)}
+      </figcaption>
     </figure>
     <DealTable span={@span}/>
     <small class="muted">
       "Each deal’s " <b class="kind-play">"play"</b> ", " <b class="kind-hand">"hand"</b> " and "
-      <b class="kind-crib">"crib"</b> ", and its swing for {story.game.name(@span.top)}. "
+      <b class="kind-crib">"crib"</b> ", and its swing for {words.player(story.game, @span.top)}. "
       "“6 of 8” is one count of 8, of which 6 were needed to win. "
       "Points that are struck out came too late to count."
     </small>

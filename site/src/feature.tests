@@ -1,5 +1,5 @@
 import test_tabs { BrowserTab, css }
-import ./examples { deal, game_of }
+import ./examples { deal, game_of, played_by, small_league }
 import ./league { League }
 import ./pages { caption, go, open_league, open_small_league, x_of }
 
@@ -88,4 +88,19 @@ test "a count that's cut off reads as one, and stays in its column" {
 
   expect not tab.overflows_horizontally(css(".deals small"))
   expect not tab.overflows_horizontally(css(".deals"))
+}
+
+test "a game's players are named in its report, on its board and over its deals" {
+  var league = small_league()
+  league.games[2] = played_by("Bob", "Ann", league.games[2])
+  tab = open_league(league)
+  expect tab.texts(css(".report")) == [
+    "Ann was down to 7.5%, at 2–24 in deal 1. It turned on Ann’s hand of 16 in deal 2, "
+      + "a swing of 36.3 to Ann. The loser’s costliest count was Bob’s hand of 2 in deal 2, "
+      + "which lost them 19.6.",
+  ]
+  expect players(tab) == "Bob Crown 26 0.0% Ann Fleece 31 100.0%"
+  expect tab.texts(css(".deals th"))[1..3] == ["Bob", "Ann"]
+  go(tab, "Zoom to deal 1")
+  expect tab.has_text(css(".feature figcaption"), "After Bob’s crib in deal 1 of Crown v Fleece")
 }

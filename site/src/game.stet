@@ -67,12 +67,21 @@ pub data Game is Json {
   target: Target,
   first_dealer: Side,
   deals: List<Deal>,
+  home_player: Text? = none,
+  away_player: Text? = none,
 }
 
 pub fn Game.name(self, side: Side) -> Str {
   match side {
     :home => @home
     :away => @away
+  }
+}
+
+pub fn Game.player(self, side: Side) -> read Text? {
+  match side {
+    :home => @home_player
+    :away => @away_player
   }
 }
 

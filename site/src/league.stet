@@ -1,7 +1,7 @@
 // A league's games, as they're saved.
 import json { Json }
 import ./fixture { Match, MatchGames, matches_of }
-import ./game { Game }
+import ./game { Game, Side }
 import ./names { name_key }
 
 // `match_games` has the games in a match, for each season where that isn't blank.
@@ -220,6 +220,18 @@ pub fn League.teams(self) -> List<Text> {
   claim result.all_distinct(team => team)
 
   distinct(@games.map(game => game.home) + @games.map(game => game.away)).sorted()
+}
+
+// Returns those who have played for a team in these games, as they first come.
+pub fn players_of(team: Str, games: [Game]) -> List<Text> {
+  var players = Set<Text>()
+  for game in games {
+    for side in Side.all {
+      if game.name(side) == team and game.player(side) is some(player) { _ = players.add(player) }
+    }
+  }
+
+  players.keys()
 }
 
 // Returns each name once, in the order in which they first come.

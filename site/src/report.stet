@@ -1,36 +1,39 @@
 // The report of a game, in sentences.
 import ./game { Side }
 import ./story { Story, Verdict }
-import ./words { count_title, percent, tenths }
+import ./words { count_title, percent, player, tenths }
 
 pub fn sentences(story: Story) -> List<Text> {
   verdict = story.verdict() else return ["This game isn’t finished, so nobody is certain of it."]
   var told: List<Text> = [low_point(story, verdict), turning_point(story, verdict)]
   if costliest(story, verdict.winner.other()) is some(place) and place != verdict.turning_point {
     cost = tenths(story.swing(verdict.winner, place))
-    told.push("The losers’ costliest count was {described(story, place)}, which lost them {cost}.")
+    whose = if story.game.player(verdict.winner.other()) is none { "losers’" } else { "loser’s" }
+    told.push("The {whose} costliest count was {described(story, place)}, which lost them {cost}.")
   }
 
   told
 }
 
 fn described(story: Story, place: Size) -> Text {
-  "{count_title(story, place)} in deal {story.race.counts[place].deal + 1}"
+  "{count_title(story, place, by_player: true)} in deal {story.race.counts[place].deal + 1}"
 }
 
 fn low_point(story: Story, verdict: Verdict) -> Text {
-  (name, lowest) = (story.game.name(verdict.winner), percent(verdict.lowest))
+  (name, lowest) = (player(story.game, verdict.winner), percent(verdict.lowest))
   if verdict.low_point == 0 { return "{name} began at {lowest}, and never fell below it." }
   score = story.race.scores[verdict.low_point]
   standing = "{score.of(verdict.winner)}–{score.of(verdict.winner.other())}"
   deal = story.race.counts[verdict.low_point - 1].deal + 1
-  "{name} were down to {lowest}, at {standing} in deal {deal}."
+  was = if story.game.player(verdict.winner) is none { "were" } else { "was" }
+  "{name} {was} down to {lowest}, at {standing} in deal {deal}."
 }
 
 fn turning_point(story: Story, verdict: Verdict) -> Text {
   place = verdict.turning_point
   swing = tenths(story.swing(verdict.winner, place))
-  "It turned on {described(story, place)}, a swing of {swing} to {story.game.name(verdict.winner)}."
+  winner = player(story.game, verdict.winner)
+  "It turned on {described(story, place)}, a swing of {swing} to {winner}."
 }
 
 // The place of the side's own count that did it most harm, if any did it harm.

@@ -1,7 +1,7 @@
 // A game's scoresheet as it's being typed, and the checks that make it a game.
 import time
 import ./game { Deal, Game, Part, Points, Side, Target, counts_in_a_deal, part_at }
-import ./league { League }
+import ./league { League, players_of }
 import ./names { differ_just_in_marks, name_key, tidy }
 import ./race { Race, contested_deal, could_both_peg_out }
 import ./words
@@ -21,6 +21,8 @@ pub data Sheet {
   date: time.Date?,
   home: Text = "",
   away: Text = "",
+  home_player: Text = "",
+  away_player: Text = "",
   target: Text,
   first_dealer: Side = :home,
   rows: List<Row> = [],
@@ -42,6 +44,8 @@ pub fn Sheet.of(game: Game) -> Sheet {
     date: game.date,
     home: game.home,
     away: game.away,
+    home_player: game.home_player else "",
+    away_player: game.away_player else "",
     target: "{game.target}",
     first_dealer: game.first_dealer,
     rows: game.deals.map(deal => Row {
@@ -157,6 +161,11 @@ spec fn is_spelling(saved: Str, typed: Str) -> Bool {
   saved == tidy(typed) or name_key(saved) == name_key(typed)
 }
 
+spec fn is_player(saved: Text?, typed: Str) -> Bool {
+  name = saved else return typed.is_blank()
+  not typed.is_blank() and is_spelling(name, typed)
+}
+
 // Every count that's written is taken, unless someone has won.
 spec fn hides_no_points(game: Game) -> Bool {
   race = Race(game.counts(), game.target)
@@ -164,8 +173,8 @@ spec fn hides_no_points(game: Game) -> Bool {
     or every place: Size { place < race.counts.size or game.count_at(place) is none }
 }
 
-// Checks the sheet. A team or a season that's in `others` takes its first spelling there. For a
-// correction, `whole_league` has the original too, since that may have had the name first.
+// Checks the sheet. A team, a season or a team's player that's in `others` takes its first spelling
+// there. For a correction, `whole_league` has the original too, which may have had the name first.
 pub fn Sheet.finish(
   self,
   others: [Game],
@@ -187,6 +196,10 @@ pub fn Sheet.finish(
     is_spelling(result.home, @home)
       and is_spelling(result.away, @away)
       and is_spelling(result.season, @season)
+  }
+
+  claim if succeeds {
+    is_player(result.home_player, @home_player) and is_player(result.away_player, @away_player)
   }
 
   claim if succeeds { hides_no_points(result) }
@@ -251,7 +264,15 @@ pub fn Sheet.finish(
   }
 
   @check_cells()
-  game = Game { ..@so_far(), season, home, away }
+  game = Game {
+    ..@so_far(),
+    season,
+    home,
+    away,
+    home_player: player_spelled(@home_player, home, others, whole_league),
+    away_player: player_spelled(@away_player, away, others, whole_league),
+  }
+
   check_blanks(game)
   if @unanswered_deal() is some(deal) {
     fail Problem { field: :first_out, message: "Deal {deal + 1}: Say who pegged out first." }
@@ -306,6 +327,17 @@ fn sides_in(games: [Game]) -> List<Text> { games.flat_map(game => [game.home, ga
 fn spelled(typed: Str, in_others: [Text], in_league: [Text]) -> Text {
   known = first_alike(typed, in_others) else return tidy(typed)
   first_alike(typed, in_league) else known
+}
+
+fn player_spelled(typed: Str, team: Str, others: [Game], whole_league: [Game]) -> Text? {
+  if typed.is_blank() { return none }
+  spelled(typed, players_of(team, others), players_of(team, whole_league))
+}
+
+// The players to suggest for a side, however its name has been typed.
+pub fn known_players(typed_team: Str, league: League) -> List<Text> {
+  team = first_alike(typed_team, sides_in(league.games)) else return []
+  players_of(team, league.games).sorted_by(player => name_key(player))
 }
 
 fn first_alike(typed: Str, names: [Text]) -> Text? {

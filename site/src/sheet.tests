@@ -1,4 +1,4 @@
-import ./examples { close_game, day, deal, game_of }
+import ./examples { close_game, day, deal, game_of, played_by }
 import ./sample { sample_league }
 
 fn sheet_with(rows: [Str]) -> Sheet {
@@ -112,6 +112,17 @@ test "a name that was saved with such a space is still the same team" {
     field: :away,
     ..,
   }
+}
+
+test "a player takes the spelling that their own team has, at home or away" {
+  known = [played_by("O'Neil", "DAVE", close_game())]
+  turned = Sheet { ..Sheet.of(close_game()), home: "crown", away: "fleece" }
+  game = Sheet { ..turned, home_player: "dave ", away_player: "o’neil" }.finish(known)
+  expect (game.home_player, game.away_player) == ("DAVE", "O'Neil")
+  strangers = Sheet { ..turned, home_player: " o’neil", away_player: "Dave" }.finish(known)
+  expect (strangers.home_player, strangers.away_player) == ("o’neil", "Dave")
+  lone = Sheet { ..turned, home_player: " \u{a0}", away_player: "Ann  Lee" }.finish(known)
+  expect (lone.home_player, lone.away_player) == (none, "Ann Lee")
 }
 
 test "a new sheet carries on from the last game" {

@@ -60,6 +60,12 @@ pub fn occasion(trace: Trace, span: Span) -> Text {
   "{day(span.story.game.date)} · {number}"
 }
 
+// A side's player, or its team if it has none. Two players who share a name have their teams too.
+pub fn player(game: Game, side: Side) -> Text {
+  name = game.player(side) else return game.name(side)
+  if game.player(side.other()) == some(name) { "{name} ({game.name(side)})" } else { name }
+}
+
 pub fn score(game: Game, pegs: Score) -> Text { "{game.home} {pegs.home}–{pegs.away} {game.away}" }
 
 pub fn given_to_non_dealer(games: [Game]) -> Text {
@@ -79,17 +85,18 @@ pub fn outcome(story: Story) -> Text {
   "{story.game.name(verdict.winner)} won from {percent(verdict.lowest)}"
 }
 
-// Such as "Fleece’s crib".
-pub fn count_name(story: Story, place: Size) -> Text {
+// Such as "Fleece’s crib", or by player "Ann’s crib".
+pub fn count_name(story: Story, place: Size, by_player: Bool = false) -> Text {
   count = story.race.counts[place]
-  "{owned_by(story.game.name(count.side))} {count.part.kind.name}"
+  name = if by_player { player(story.game, count.side) } else { story.game.name(count.side) }
+  "{owned_by(name)} {count.part.kind.name}"
 }
 
 // Such as "Fleece’s crib of 12", which also says so if the game ended partway through it.
-pub fn count_title(story: Story, place: Size) -> Text {
+pub fn count_title(story: Story, place: Size, by_player: Bool = false) -> Text {
   (points, pegged) = (story.race.counts[place].points, story.race.pegged(place))
   needed = if pegged < points { " ({pegged} needed)" } else { "" }
-  "{count_name(story, place)} of {points}{needed}"
+  "{count_name(story, place, by_player: by_player)} of {points}{needed}"
 }
 
 pub fn shift(story: Story, side: Side, place: Size) -> Text {
@@ -98,14 +105,14 @@ pub fn shift(story: Story, side: Side, place: Size) -> Text {
 }
 
 // Says where a cursor is.
-pub fn moment(trace: Trace, position: Int) -> Text {
+pub fn moment(trace: Trace, position: Int, by_player: Bool = false) -> Text {
   span = trace.spans[trace.index_at(F64(position))]
   (story, counted) = (span.story, span.counted_at(position))
   game = "{game_title(trace, span)}, {day(story.game.date)}"
   if counted == 0 { return "The start of {game}" }
   if counted == story.size() and story.verdict() is not none { return "The end of {game}" }
   deal = story.race.counts[counted - 1].deal + 1
-  "After {count_name(story, counted - 1)} in deal {deal} of {game}"
+  "After {count_name(story, counted - 1, by_player: by_player)} in deal {deal} of {game}"
 }
 
 // What the top and the bottom of the trace stand for.
