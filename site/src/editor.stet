@@ -18,6 +18,9 @@ data Job { original: Game?, twin: Size = 0, sheet: Sheet }
 
 var job: Job? = none
 
+// This goes up when one sheet follows another, so that the form starts afresh.
+var sheet_number = 0
+
 pub fn enter_game() {
   today = locale.local_date(Clock.now())
   @job = Job { original: none, sheet: Sheet.blank(books.league, today) }
@@ -25,6 +28,12 @@ pub fn enter_game() {
 
 pub fn correct(game: Game, twin: Size) {
   @job = Job { original: game, twin, sheet: Sheet.of(game) }
+}
+
+fn enter_next(game: Game) {
+  @job = Job { original: none, sheet: Sheet.after(game) }
+  @sheet_number += 1
+  Window.focus("sheet-home-player")
 }
 
 action announce(news: Text, kind: toasts.Kind) {
@@ -35,7 +44,7 @@ action announce(news: Text, kind: toasts.Kind) {
 
 pub view Editor() {
   if @job is some(open) {
-    <Form original={open.original} twin={open.twin} start={open.sheet}/>
+    <Form key={@sheet_number} original={open.original} twin={open.twin} start={open.sheet}/>
   }
 }
 
@@ -54,7 +63,9 @@ view Form(original: Game?, twin: Size, start: Sheet) {
     await router.ask_before_leaving("Leave without saving this game?")
   }
 
-  fn save() {
+  action save(enters_next: Bool = false) {
+    skip if running
+
     if not await league_menu.may_change() { return }
     game = @sheet.finish(@others, whole_league: books.league.games) catch refusal {
       @was_refused = true
@@ -62,6 +73,7 @@ view Form(original: Game?, twin: Size, start: Sheet) {
     }
 
     @job = none
+    if enters_next { enter_next(game) }
     new_twin = books.league.twin_if_put(game, original, twin)
     was_replaced = books.put(game, original, twin)
     reading.show(game, new_twin)
@@ -101,7 +113,7 @@ view Form(original: Game?, twin: Size, start: Sheet) {
   }
 
   <dialog.AlertDialog class="editor" aria-label={@title} on.close={close()}>
-    <form novalidate on.submit={await save()}>
+    <form novalidate on.submit={save()}>
       <h2>{@title}</h2>
       if books.is_sample and original is none {
         <p class="muted">
@@ -118,6 +130,7 @@ view Form(original: Game?, twin: Size, start: Sheet) {
           </button>
         }
         <button type="button" on.click={close()}>"Cancel"</button>
+        <button type="button" on.click={save(enters_next: true)}>"Save and enter next"</button>
         <button class="primary">"Save game"</button>
       </footer>
     </form>

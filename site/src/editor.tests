@@ -1,5 +1,5 @@
 import test_tabs { BrowserTab, css, open_tab, role, wait }
-import ./examples { close_game, deal, game_of, match_night, unfinished_game }
+import ./examples { close_game, deal, game_of, league_of, match_night, unfinished_game }
 import ./league { League }
 import ./pages { caption, go, open_league, open_small_league }
 
@@ -416,4 +416,61 @@ test "the sheet suggests each side's own players, and saves them in their first 
   expect players(tab) == "Ann Fleece 31 100.0% Crown 6 0.0%"
   tab.click("Edit scores")
   expect tab.value("Home player") == "Ann" and tab.value("Away player") == ""
+}
+
+fn begin_match(tab: BrowserTab, deal: [Int]) {
+  begin_game(tab)
+  for (field, typed) in [
+    ("Home side", "Fleece"),
+    ("Away side", "Crown"),
+    ("Home player", "Ann"),
+    ("Away player", "Bob"),
+    ("Season", "Winter"),
+  ] {
+    _ = suggestions(tab, field, typed)
+  }
+
+  tab.type("Date", "2026-11-03")
+  type_deal(tab, 1, deal)
+}
+
+fn top_of_sheet(tab: BrowserTab) -> List<Text> {
+  ["Home side", "Away side", "Home player", "Away player", "Date", "Season", "Target"].map(
+    field => tab.value(field)
+  )
+}
+
+test "Save and enter next saves, and opens an empty sheet for the same match" {
+  tab = open_league(league_of([]))
+  begin_match(tab, [2, 3, 4, 20, 8])
+  tab.click("Save and enter next")
+  expect tab.has_text(css(".toasts"), "Saved Fleece v Crown.") and tab.is_focused("Home player")
+  expect top_of_sheet(tab) == ["Fleece", "Crown", "", "", "2026-11-03", "Winter", "31"]
+  expect running_scores(tab) == [""] and parts.all(part => tab.value("Deal 1, {part}") == "")
+  tab.click("Cancel")
+  expect tab.count(css("dialog")) == 0 and players(tab) == "Ann Fleece 31 100.0% Bob Crown 6 0.0%"
+  tab.reload()
+  expect game_count(tab) == "1"
+}
+
+test "Save and enter next is refused as Save is, and the sheet stays as typed" {
+  tab = open_league(league_of([]))
+  begin_match(tab, [2, 3, 19, 20, 8])
+  tab.click("Save and enter next")
+  expect tab.has_text(css(".problem"), "No five cards score 19.") and not tab.is_visible("Undo")
+  expect tab.is_focused("Deal 1, non-dealer’s hand") and tab.value("Deal 1, dealer’s hand") == "20"
+  expect top_of_sheet(tab) == ["Fleece", "Crown", "Ann", "Bob", "2026-11-03", "Winter", "31"]
+}
+
+test "the sheet after a correction is a new game, and so is the one after that" {
+  tab = open_league(league_of([close_game()]))
+  tab.click("Edit scores")
+  for _ in 0..2 {
+    tab.click("Save and enter next")
+    expect tab.is_visible("Enter a game") and not tab.is_visible("Delete game")
+    type_deal(tab, 1, [2, 3, 4, 20, 8])
+  }
+
+  tab.click("Save game")
+  expect caption(tab)[0] == "Fleece v Crown, game 3 of 3"
 }

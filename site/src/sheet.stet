@@ -38,6 +38,17 @@ pub fn Sheet.blank(league: League, today: time.Date?) -> Sheet {
   Sheet { season, date: today, target: "{last?.target else usual_target}" }
 }
 
+// An empty sheet for the next game of a match.
+pub fn Sheet.after(game: Game) -> Sheet {
+  Sheet {
+    season: game.season,
+    date: game.date,
+    home: game.home,
+    away: game.away,
+    target: "{game.target}",
+  }
+}
+
 pub fn Sheet.of(game: Game) -> Sheet {
   sheet = Sheet {
     season: game.season,
