@@ -13,8 +13,9 @@ pub data League is Json {
 
 // A season's spellings share one number, so it outlasts a respelling, and a file never has two.
 pub fn League.games_in_a_match(self, season: Str) -> MatchGames? {
+  key = name_key(season)
   for name, games in @match_games {
-    if name == season or name_key(name) == name_key(season) { return games }
+    if name_key(name) == key { return games }
   }
 
   none

@@ -1,9 +1,10 @@
 // A league as a CSV file, with a row for each deal. The rows of a game begin again from deal 1.
 import csv
 import time
+import ./fixture { read_match_games }
 import ./game { Game, Side }
 import ./league { League }
-import ./names { with_plain_marks }
+import ./names { name_key, with_plain_marks }
 import ./race { contested_deal }
 import ./sheet { Row, Sheet }
 
@@ -11,6 +12,10 @@ const columns: List<Text> = [
   "league", "season", "date", "home", "away", "target", "first_dealer", "deal",
   "non_dealer_play", "dealer_play", "non_dealer_hand", "dealer_hand", "crib", "pegged_first",
 ]
+
+// Older files don't have these, and any of their cells may be blank.
+const optional_columns: List<Text> = ["home_player", "away_player", "match_games"]
+const all_columns: List<Text> = columns + optional_columns
 
 // The columns before `deal` describe the game, and the five after it have the points.
 const deal_column = 7
@@ -22,7 +27,7 @@ pub data Contents { league: League, unanswered: List<Game> }
 
 pub fn write(league: League) -> Text {
   var writer = csv.Writer.for_people(',')
-  writer.write_row(columns)
+  writer.write_row(all_columns)
   for game in league.games {
     heading: List<Text> = [
       league.name,
@@ -34,7 +39,10 @@ pub fn write(league: League) -> Text {
       game.first_dealer.name,
     ]
 
-    for deal, row in Sheet.of(game).rows {
+    sheet = Sheet.of(game)
+    match_games = league.games_in_a_match(game.season).map(games => "{games}") else ""
+    ending: List<Text> = [sheet.home_player, sheet.away_player, match_games]
+    for deal, row in sheet.rows {
       pegged_first = if row.dealer_pegged_first {
         "dealer"
       } else if row.first_out is not none {
@@ -43,7 +51,7 @@ pub fn write(league: League) -> Text {
         ""
       }
 
-      writer.write_row(copy heading + ["{deal + 1}"] + row.cells + [pegged_first])
+      writer.write_row(copy heading + ["{deal + 1}"] + row.cells + [pegged_first] + ending)
     }
   }
 
@@ -51,11 +59,11 @@ pub fn write(league: League) -> Text {
   "\u{feff}{writer.take_text()}"
 }
 
-// A row's cells are in the order of `columns`, whatever their order in the file.
+// A row's cells are in the order of `all_columns`, whatever their order in the file.
 data Line { number: Int, cells: List<Text> }
 
 fn Line.cell(self, column: Str) -> Str {
-  @cells[columns.find(column) else panic("there's no such column")]
+  @cells[all_columns.find(column) else panic("there's no such column")]
 }
 
 fn Line.details(self) -> List<Text> { @cells[..deal_column].map(cell => with_plain_marks(cell)) }
@@ -69,20 +77,38 @@ pub fn read(text: Str) -> Contents {
   }
 
   first = lines.first() else fail BadFile { message: "There are no deals in that file." }
-  var games = List<Game>(), unanswered = List<Game>(), start = 0
+  name = if first.cell("league").is_empty() { "Our league" } else { first.cell("league") }
+  var league = League { name }, unanswered = List<Game>(), start = 0
   for end in 1..=lines.size {
     if end < lines.size and lines[end].cell("deal") != "1" { continue }
-    game = read_game(lines[start..end], games)
+    game = read_game(lines[start..end], league.games)
+    take_match_games(edit league, game.season, lines[start..end])
     if contested_deal(game) is some(deal) and lines[start + deal].cell("pegged_first") == "" {
       unanswered.push(game)
     }
 
-    games.push(game)
+    league.games.push(game)
     start = end
   }
 
-  name = if first.cell("league").is_empty() { "Our league" } else { first.cell("league") }
-  Contents { league: League { name, games }, unanswered }
+  Contents { league, unanswered }
+}
+
+fn take_match_games(edit league: League, season: Str, lines: [Line]) {
+  var known = league.games_in_a_match(season)
+  for line in lines {
+    games = read_match_games(line.cell("match_games")) catch _ {
+      fail line.fault("“match_games” has to be a whole number from 1 to 15, or blank.")
+    }
+
+    number = games else continue
+    if known is some(earlier) and earlier != number {
+      fail line.fault("“match_games” is {number}, but an earlier row of {season} has {earlier}.")
+    }
+
+    if known is none { league.set_games_in_a_match(season, number) }
+    known = number
+  }
 }
 
 fn read_lines(text: Str) -> List<Line> {
@@ -94,7 +120,7 @@ fn read_lines(text: Str) -> List<Line> {
   }
 
   while reader.next() {
-    cells = columns.map(column => csv.unescape_formula((reader.get(column) else "").trim()))
+    cells = all_columns.map(column => csv.unescape_formula((reader.get(column) else "").trim()))
     if cells.any(cell => cell != "") { lines.push(Line { number: reader.line, cells }) }
   }
 
@@ -109,6 +135,8 @@ fn read_game(lines: [Line], earlier: [Game]) -> Game {
       else fail top.fault("Write the date as 2026-11-03 or 03/11/2026."),
     home: top.cell("home"),
     away: top.cell("away"),
+    home_player: read_player(lines, "home_player"),
+    away_player: read_player(lines, "away_player"),
     target: top.cell("target"),
     first_dealer: Side.from_name(top.cell("first_dealer"))
       else fail top.fault("The first dealer has to be “home” or “away”."),
@@ -128,6 +156,20 @@ fn read_game(lines: [Line], earlier: [Game]) -> Game {
     line = if problem.field is :cell(deal, _) { lines.get(deal) else top } else { top }
     fail line.fault(problem.message)
   }
+}
+
+// It's enough to name a player in one of a game's rows.
+fn read_player(lines: [Line], column: Str) -> Text {
+  first = lines.first_where(line => not line.cell(column).is_blank()) else return ""
+  name = first.cell(column)
+  for line in lines {
+    other = line.cell(column)
+    if other != name and not other.is_blank() and name_key(other) != name_key(name) {
+      fail line.fault("“{column}” is {other}, but an earlier row of this game has {name}.")
+    }
+  }
+
+  name
 }
 
 fn read_row(line: Line) -> Row {

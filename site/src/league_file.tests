@@ -1,4 +1,5 @@
-import ./examples { close_game, day, deal, game_of, small_league }
+import ./examples { close_game, day, deal, game_of, match_night, small_league }
+import ./fixture { MatchGames }
 import ./game { Deal, Target }
 import ./sample { sample_league }
 
@@ -13,7 +14,7 @@ const heading = "L,Winter,2026-11-03,Fleece,Crown,31,home"
 
 test "a league is written with a row for each deal" {
   expect write(League { name: "L", games: [close_game()] }).lines()[1..]
-    == ["{heading},1,2,3,12,8,4,", "{heading},2,4,5,16,24,20,"]
+    == ["{heading},1,2,3,12,8,4,,,,", "{heading},2,4,5,16,24,20,,,,"]
 }
 
 test "what's written reads back" {
@@ -53,6 +54,9 @@ fn text_of(name: Name) -> Text { name.map(piece => piece.text).join("") }
 data Entry {
   home: Name,
   away: Name,
+  home_player: Name?,
+  away_player: Name?,
+  match_games: MatchGames?,
   season: Name,
   date: time.Date,
   target: Target,
@@ -72,6 +76,8 @@ test "any league that can be typed in reads back from its file" (
       date: entry.date,
       home: text_of(entry.home),
       away: text_of(entry.away),
+      home_player: entry.home_player.map(name => text_of(name)) else "",
+      away_player: entry.away_player.map(name => text_of(name)) else "",
       target: "{entry.target}",
       first_dealer: entry.first_dealer,
       rows: Sheet.of(close_game()).rows,
@@ -79,7 +85,10 @@ test "any league that can be typed in reads back from its file" (
 
     sheet.rows[1].dealer_pegged_first = entry.dealer_pegged_first
     sheet = sheet.answered_as_written()
-    if sheet.problem() is none { league.games.push(sheet.finish(league.games)) }
+    if sheet.problem() is not none { continue }
+    game = sheet.finish(league.games)
+    league.set_games_in_a_match(game.season, entry.match_games)
+    league.games.push(game)
   }
 
   expect read(write(league)) == Contents { league, unanswered: [] }
@@ -157,7 +166,7 @@ test "a download says who pegged out first, just where both could have" {
     ("2,4,,,,dealer", "2,4,,,,dealer"),
   ] {
     expect write(read(close_finish(second_deal)).league).lines()[1..]
-      == close_finish(downloaded).lines()[1..]
+      == close_finish(downloaded).replace("\n", ",,,\n").lines()[1..]
   }
 }
 
@@ -200,4 +209,64 @@ test "an old file with a game between two spellings still opens, and its other g
   expect read(write(league)).league == league
   expect complaint(file_with([fixture_row("Winter", "King's Arms", "KING'S  ARMS")]))
     == "Line 2: A side can’t play itself."
+}
+
+test "players and the games in a match are written, and read back" {
+  expect write(match_night()).lines().map(line => line.split(',').list()[14..].join(","))
+    == ["home_player,away_player,match_games", "Ann,Dave,3", "Dave,Bob,3", "Ann,Bob,3"]
+  expect read(write(match_night())).league == match_night()
+}
+
+test "each of the three newer columns may be missing" {
+  kept = [each(false, true), each(false, true), each(false, true)]
+  rows = write(match_night()).lines().map(line => {
+    var cells = line.split(',').list()
+    for column in reverse 0..3 {
+      if not kept[column] { _ = cells.remove(14 + column) }
+    }
+
+    cells.join(",")
+  })
+
+  var wanted = match_night()
+  for edit game in wanted.games {
+    if not kept[0] { game.home_player = none }
+    if not kept[1] { game.away_player = none }
+  }
+
+  if not kept[2] { wanted.set_games_in_a_match("Winter", none) }
+  expect read(rows.join("\n")).league == wanted
+}
+
+fn with_last_number(number: Str) -> Text {
+  "{write(match_night()).trim().strip_suffix("3") else panic("a match is three games")}{number}"
+}
+
+test "a bad number of games, or a second one, refuses the file at its line" {
+  expect complaint(with_last_number("5"))
+    == "Line 4: “match_games” is 5, but an earlier row of Winter has 3."
+  expect complaint(with_last_number(each("0", "16", "-3", "3.0", "three")))
+    == "Line 4: “match_games” has to be a whole number from 1 to 15, or blank."
+  expect read(with_last_number("")).league == match_night()
+}
+
+fn newer_file(rows: [(Str, Int, Str)]) -> Text {
+  lines = rows.map(((season, deal, rest)) => "{fixture_row(season, "A", "B", deal: deal)},{rest}")
+  "{all_columns.join(",")}\n{lines.join("\n")}"
+}
+
+test "each season has its own number, in any of its rows and any of its spellings" {
+  league = read(newer_file([("Cup", 1, ",,"), ("Cup", 2, ",,2"), ("Winter", 1, ",,5")])).league
+  expect ["Cup", "Winter"].map(season => league.games_in_a_match(season) else 0) == [2, 5]
+  expect complaint(newer_file([("Cup", 1, ",,2"), ("Winter", 1, ",,5"), ("CUP", 1, ",,5")]))
+    .starts_with("Line 4: ")
+}
+
+test "a game has one player a side, who may be named in any of its rows" {
+  games = read(newer_file([
+    ("Cup", 1, "Ann,,"), ("Cup", 2, "ANN,Bob,"), ("Cup", 1, "ann,,"),
+  ])).league.games
+  expect games.map(game => (game.home_player, game.away_player)) == [("Ann", "Bob"), ("Ann", none)]
+  expect complaint(newer_file([("Cup", 1, "Ann,Bob,"), ("Cup", 2, "Ann,Rob,")]))
+    == "Line 3: “away_player” is Rob, but an earlier row of this game has Bob."
 }
