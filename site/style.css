@@ -65,6 +65,10 @@ h2, h3 { font-family: var(--font-heading) }
 .panel h2 { font-size: 1.35rem }
 .panel tr { --row-background: var(--card) }
 
+.report { font: 1.15rem/1.4 var(--font-heading) }
+.net { display: flex; align-items: center; gap: .9rem }
+.net strong { font: 700 2.4rem/1 var(--font-heading); white-space: nowrap }
+
 .no-games { display: grid; justify-items: center; gap: .75rem; padding: 5rem 1.5rem; text-align: center }
 .no-games h2 { font-size: 1.75rem }
 
@@ -72,7 +76,7 @@ h2, h3 { font-family: var(--font-heading) }
 
 @media (max-width: 40rem) {
   .sample-note { margin-top: -.5rem }
-  .panel :is(.teams, .deals, .figures) :is(th, td) { min-width: 0; padding-inline: .2rem; font-size: 13px; white-space: normal }
-  .panel :is(.teams, .deals, .figures) th button { padding-inline: 0; margin-inline: 0 }
+  .panel :is(.teams, .deals, .figures, .games) :is(th, td) { min-width: 0; padding-inline: .2rem; font-size: 13px; white-space: normal }
+  .panel :is(.teams, .deals, .figures, .games) th button { padding-inline: 0; margin-inline: 0 }
   .panel .teams tr > :nth-child(2) { display: none }
 }

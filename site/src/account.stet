@@ -34,6 +34,8 @@ pub data Account {
 
 pub fn Account.swing(self, kind: Kind) -> Int { @own.of(kind) + @theirs.of(kind) }
 
+pub fn Account.swings(self) -> Tally { @own.plus(@theirs) }
+
 pub fn Account.net(self) -> Int { @own.total() + @theirs.total() }
 
 pub fn Account.plus(self, other: Account) -> Account {

@@ -9,6 +9,7 @@ import ./keeper
 import ./league_file
 import ./league_menu
 import ./masthead { Masthead }
+import ./match_panel { MatchPanel }
 import ./reading
 import ./sheet { Sheet }
 import ./shelf { Shelf }
@@ -59,7 +60,7 @@ view Games() {
     <Chart/>
   </section>
   <div class="panels">
-    <Feature/>
+    if reading.sight.level == :whole_match { <MatchPanel/> } else { <Feature/> }
     <Totals/>
   </div>
   <Shelf/>

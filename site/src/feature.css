@@ -1,5 +1,3 @@
-.report { font: 1.15rem/1.4 var(--font-heading) }
-
 figure { display: grid; gap: .45rem; margin: 0 }
 figcaption { font-size: 13px }
 

@@ -43,3 +43,9 @@ pub fn set_match_games(tab: BrowserTab, typed: Str) {
   tab.type("Games in a match", typed)
   tab.click("Save")
 }
+
+// A table's rows, each as its cells with spaces between.
+pub fn rows(tab: BrowserTab, selector: Str) -> List<Text> {
+  columns = tab.count(css("{selector} thead th"))
+  tab.texts(css("{selector} tbody td")).chunks(columns).map(row => row.join(" "))
+}

@@ -1,5 +1,6 @@
-// The report of a game, in sentences.
+// The reports of a game and of a match, in sentences.
 import ./game { Side }
+import ./match_story { MatchStory }
 import ./story { Story, Verdict }
 import ./words { count_title, percent, player, tenths }
 
@@ -42,4 +43,23 @@ fn costliest(story: Story, side: Side) -> Size? {
     .filled_by(story.size(), place => place)
     .filter(place => story.race.counts[place].side == side and story.swing(side, place) < 0)
     .min_by(place => story.swing(side, place))
+}
+
+pub fn match_sentences(story: MatchStory) -> List<Text> {
+  verdict = story.verdict() else return [without_winner(story)]
+  (name, spot) = (story.fixture.name(verdict.winner), verdict.turning_point)
+  games = "{story.wins(verdict.winner)}–{story.wins(verdict.winner.other())}"
+  count = count_title(story.games[spot.game], spot.place, by_player: true)
+  swing = tenths(story.swing(verdict.winner, spot.game, spot.place))
+  [
+    "{name} won {games} from {percent(verdict.lowest)}.",
+    "It turned on {count} in game {spot.game + 1}, a swing of {swing} to {name}.",
+  ]
+}
+
+fn without_winner(story: MatchStory) -> Text {
+  (home, away) = (story.wins(:home), story.wins(:away))
+  if story.outcome() == :drawn { return "The match was drawn {home}–{away}." }
+  left = (story.size - home - away).with_noun("game", "games")
+  "The match is open at {home}–{away}, with {left} to finish."
 }

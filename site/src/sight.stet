@@ -2,11 +2,12 @@
 // `Sight.whole`, these are for a trace that has at least one game.
 import ./frame { Frame, nearest_step }
 import ./game { counts_in_a_deal }
-import ./trace { Span, Trace }
+import ./trace { MatchSpan, Span, Trace }
 
 pub table Level | title: Str {
   league        | "League"
   season        | "Season"
+  whole_match   | "Match"
   game          | "Game"
   deal          | "Deal"
 }
@@ -18,7 +19,7 @@ pub fn Sight.whole(trace: Trace) -> Sight {
   Sight { frame: Frame.between(0, trace.length()), level: :league }
 }
 
-// Shows the season, game or deal that has the count which starts at this position.
+// Shows the season, match, game or deal that has the count which starts at this position.
 pub fn Sight.at(trace: Trace, level: Level, position: Int) -> Sight {
   index = trace.index_at(F64(position))
   span = trace.spans[index]
@@ -26,6 +27,7 @@ pub fn Sight.at(trace: Trace, level: Level, position: Int) -> Sight {
   (from, to) = match level {
     :league => (0, trace.length())
     :season => season_bounds(trace, index)
+    :whole_match => (trace.match_of(span).start, trace.match_of(span).end)
     :game => (span.start, span.end())
     :deal => (deal_start, deal_start + counts_in_a_deal)
   }
@@ -54,7 +56,7 @@ pub fn Sight.reframed(self, trace: Trace, wanted: Frame) -> Sight {
   from = (wanted.middle() - width / 2.0).clamp(0.0, length - width)
   frame = Frame { from, to: from + width }
   level = if (width - @frame.width()).abs() < 1e-6 { @level } else { level_like(trace, frame) }
-  anchor = if level is :game | :deal { some(nearest_step(frame.middle() - 0.5)) } else { @anchor }
+  anchor = if level is :league | :season { @anchor } else { nearest_step(frame.middle() - 0.5) }
   Sight { frame, level, anchor }
 }
 
@@ -63,6 +65,8 @@ fn level_like(trace: Trace, frame: Frame) -> Level {
   if frame.width() <= F64(2 * counts_in_a_deal) { return :deal }
   index = trace.index_at(frame.middle())
   if frame.width() <= 1.5 * F64(trace.spans[index].story.size()) { return :game }
+  nearest = trace.match_at(frame.middle())
+  if frame.width() <= 1.5 * F64(nearest.end - nearest.start) { return :whole_match }
   (from, to) = season_bounds(trace, index)
   if frame.width() <= 1.2 * F64(to - from) { :season } else { :league }
 }
@@ -111,15 +115,33 @@ pub fn heart_of(span: Span) -> Int {
   span.start + (span.story.verdict()?.turning_point else max(span.story.size() - 1, 0))
 }
 
+// Shows a match, from where it turned, or else from the heart of its latest game.
+pub fn Sight.of_match(trace: Trace, shown: MatchSpan) -> Sight {
+  heart = if shown.verdict?.turning_point is some(spot) {
+    trace.spans[shown.first + spot.game].start + spot.place
+  } else {
+    heart_of(trace.spans[shown.first + shown.story.games.size - 1])
+  }
+
+  Sight.at(trace, :whole_match, heart)
+}
+
 pub fn Sight.at_level(self, trace: Trace, level: Level) -> Sight {
   Sight.at(trace, level, @chosen() else heart_of(trace.spans[@featured(trace)]))
 }
 
-// A tap goes to the game that's under it, and a tap on that game goes to a deal.
+// A tap goes to the match that's under it, then to a game, and then to a deal. A match of one game
+// is passed over.
 pub fn Sight.tapped(self, trace: Trace, position: F64) -> Sight {
   index = trace.index_at(position)
   span = trace.spans[index]
-  if @level is :league | :season or index != @featured(trace) {
+  under = trace.match_of(span)
+  is_open = @level == :whole_match and under.first == trace.match_at(@frame.middle()).first
+  if @level is not :game | :deal and not is_open and under.story.size > 1 {
+    return Sight.of_match(trace, under)
+  }
+
+  if @level is not :game | :deal or index != @featured(trace) {
     return Sight.at(trace, :game, heart_of(span))
   }
 
@@ -129,7 +151,7 @@ pub fn Sight.tapped(self, trace: Trace, position: F64) -> Sight {
 
 pub type Direction = earlier | later
 
-// Returns the season, game or deal before or after this one, if there is one.
+// Returns the season, match, game or deal before or after this one, if there is one.
 pub fn Sight.beside(self, trace: Trace, direction: Direction) -> Sight? {
   index = trace.index_at(@frame.middle())
   span = trace.spans[index]
@@ -142,6 +164,7 @@ pub fn Sight.beside(self, trace: Trace, direction: Direction) -> Sight? {
       while (try trace.spans.get(other)).story.game.season == season { other += way }
       Sight { ..Sight.at(trace, :season, trace.spans[other].start), anchor: none }
     }
+    :whole_match => Sight.of_match(trace, try trace.matches.get(span.match_index + way))
     :game => Sight.at(trace, :game, heart_of(try trace.spans.get(index + way)))
     :deal => {
       start =

@@ -1,4 +1,4 @@
-import ./examples { small_trace }
+import ./examples { small_trace, trace_of, two_nights }
 
 fn walk(level: Level, start: Int, direction: Direction) -> List<(Int, Int)> {
   trace = small_trace(:home_sides)
@@ -47,6 +47,24 @@ test "a tap goes to a game, and then to a deal" {
   expect game.tapped(trace, 17.9).edges() == (13, 18)
   expect game.tapped(trace, 18.1).edges() == (18, 23)
   expect game.tapped(trace, 27.0).edges() == (28, 38)
+}
+
+// The matches run from 0 to 15, from 20 to 33, from 38 to 43 and from 48 to 59.
+test "a tap goes to a match, and then to one of its games or to the next match" {
+  trace = trace_of(two_nights())
+  opened = Sight.whole(trace).tapped(trace, 21.0)
+  expect opened.level == :whole_match and opened.edges() == (20, 33)
+  expect opened.tapped(trace, 21.0).edges() == (20, 25)
+  expect opened.tapped(trace, 14.0).edges() == (0, 15)
+  expect opened.beside(trace, :later)?.edges() == (38, 43)
+  expect opened.beside(trace, :earlier)?.beside(trace, :earlier) is none
+}
+
+test "a zoom out from a match comes to the season" {
+  trace = trace_of(two_nights())
+  levels =
+    [0.8, 0.4].map(factor => Sight.at(trace, :whole_match, 0).zoomed(trace, factor, 0.0).level)
+  expect levels == [:whole_match, :season]
 }
 
 test "a zoom keeps its pivot still, even at the closest" {

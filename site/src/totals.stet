@@ -3,8 +3,8 @@ import fields
 import extra/data_table
 import ./books
 import ./cursors
-import ./game { Kind }
 import ./reading
+import ./swing_bars { SwingBars }
 import ./words
 
 live account = reading.trace.account(reading.viewpoint, cursors.earlier, cursors.later)
@@ -26,11 +26,16 @@ pub view Totals() {
       <dt>"To"</dt>
       <dd>{words.moment(reading.trace, cursors.later)}</dd>
     </dl>
+    if reading.sight.level == :whole_match {
+      <small class="muted">
+        "These are swings in each game’s own chance, and not in the match’s."
+      </small>
+    }
     if @games.is_empty() {
       <p class="empty">"Nothing was counted between the cursors. Move them further apart."</p>
     } else {
       <Net/>
-      <Bars/>
+      <SwingBars label="Swings by kind" swings={@account.swings()} own={@account.own}/>
       <Teams/>
     }
   </section>
@@ -51,25 +56,6 @@ view Net() {
       <span>"for {name} over {@games.size} games. A swing of 100 is worth one whole game."</span>
     }
   </p>
-}
-
-view Bars() {
-  live longest = Kind.all.map(kind => @account.swing(kind).abs()).max() else 0
-
-  <ul class="bars" aria-label="Swings by kind">
-    for kind in Kind.all {
-      swing = @account.swing(kind)
-      (own, theirs) = (@account.own.of(kind), @account.theirs.of(kind))
-      <li class="kind-{kind.name}">
-        <span class="name">{words.kind_title(kind)}</span>
-        <span class="track">
-          <i class.loss={swing < 0} style.width="{50 * swing.abs() / max(@longest, 1)}%"></i>
-        </span>
-        <b>{words.signed(swing)}</b>
-        <small>"own {words.signed(own)} · opponents’ {words.signed(theirs)}"</small>
-      </li>
-    }
-  </ul>
 }
 
 data TeamRow is fields.Fields { team: Text, points: Int, play: Int, hand: Int, crib: Int, net: Int }

@@ -3,7 +3,7 @@ import ./account { Account, account_of, holes, swings }
 import ./fixture { MatchGames }
 import ./game { Game, Kind, Side }
 import ./league { League }
-import ./match_story { MatchStory }
+import ./match_story { MatchStory, MatchVerdict }
 import ./odds { Odds }
 import ./race { Race }
 import ./records { Records }
@@ -74,7 +74,14 @@ pub fn Span.place_at(self, position: F64) -> Size? {
 }
 
 // A match's place on the axis. `first` is the index of its first game.
-pub data MatchSpan { story: MatchStory, first: Size, start: Int, end: Int, top: Side }
+pub data MatchSpan {
+  story: MatchStory,
+  verdict: MatchVerdict?,
+  first: Size,
+  start: Int,
+  end: Int,
+  top: Side,
+}
 
 pub type Trace { pub readonly spans: List<Span>, pub readonly matches: List<MatchSpan> }
 
@@ -96,13 +103,19 @@ pub fn Trace.new(stories: [MatchStory], viewpoint: Viewpoint) -> Trace {
       start += story.size() + gap
     }
 
-    matches.push(MatchSpan { story: told, first, start: opening, end: start - gap, top })
+    verdict = told.verdict()
+    matches.push(MatchSpan { story: told, verdict, first, start: opening, end: start - gap, top })
   }
 
   Trace { spans, matches }
 }
 
 pub fn Trace.match_of(self, span: Span) -> read MatchSpan { @matches[span.match_index] }
+
+// The match that's nearest to a position. The trace mustn't be empty.
+pub fn Trace.match_at(self, position: F64) -> read MatchSpan {
+  @match_of(@spans[@index_at(position)])
+}
 
 pub fn Trace.length(self) -> Int { (@spans.last()?.end() else 0) + gap }
 

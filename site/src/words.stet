@@ -2,6 +2,7 @@
 import time
 import ./game { Game, Kind, Part, Side, dealer_of }
 import ./frame { nearest_step }
+import ./match_story { MatchStory }
 import ./sight { Sight, deal_at }
 import ./race { Score }
 import ./story { Story }
@@ -68,6 +69,12 @@ pub fn player(game: Game, side: Side) -> Text {
 
 pub fn score(game: Game, pegs: Score) -> Text { "{game.home} {pegs.home}–{pegs.away} {game.away}" }
 
+// Such as "Fleece 2–1 Crown".
+pub fn match_score(story: MatchStory) -> Text {
+  games = Score { home: story.wins(:home), away: story.wins(:away) }
+  "{score(story.games[0].game, games)}{if story.outcome() == :open { " (open)" } else { "" }}"
+}
+
 pub fn given_to_non_dealer(games: [Game]) -> Text {
   named = games[..min(games.size, 5)].map(game => "{fixture(game)}, {day(game.date)}")
   rest = if games.size > named.size {
@@ -128,6 +135,11 @@ pub fn caption(trace: Trace, sight: Sight) -> (Text, Text) {
   if sight.level is :league | :season { return wide_caption(trace, sight) }
   span = trace.spans[trace.index_at(sight.frame.middle())]
   game = span.story.game
+  if sight.level == :whole_match {
+    about = "{owned_by(game.name(span.top))} chance of winning the match"
+    return (match_score(trace.match_of(span).story), "{day(game.date)} · {game.season} · {about}")
+  }
+
   if sight.level == :game {
     return (game_title(trace, span), "{day(game.date)} · {game.season} · first to {game.target}")
   }
