@@ -18,7 +18,7 @@ var pixels = 1000.0
 var pointer_x: F64? = none
 var pointers = gestures.Pointers.new()
 
-live scale = Scale { frame: reading.drawn_frame, pixels: @pixels }
+live scale = Scale { frame: reading.drawn_frame, pixels: @pixels, measure: reading.measure }
 
 // The position that a mouse is resting on.
 pub live pointed = @pointer_x.map(x => @scale.position_at(x))

@@ -1,5 +1,5 @@
 import test_tabs { BrowserTab, css, open_tab, wait }
-import ./examples { two_nights }
+import ./examples { match_night, two_nights }
 import ./pages { caption, go, open_league, open_small_league, x_of }
 
 with test_tabs
@@ -234,4 +234,41 @@ test "a match's games come together, and are numbered wherever they're named" {
 
   go(tab, "Deal")
   expect caption(tab)[0] == "Crown v Fleece, game 1 of 2, deal 1"
+}
+
+// The games run from 0 to 3, from 8 to 13 and from 18 to 23.
+test "a match is one line through its games, for whoever is followed" {
+  tab = open_league(match_night())
+  go(tab, "Match")
+  ends: List<Int> = [0, 3, 8, 13, 18, 23]
+  expect corners(tab, "#chart .line", 0.0, 23.0).filter(it => ends.has(it.0)).map(it => it.1)
+    == [573, 301, 301, 549, 549, 1000]
+  expect (try tab.attribute(css("#chart .line"), "d")).bytes.count(c => c == 'M') == 1
+  expect tab.texts(css("text.game")) == ["Game 1", "Game 2", "Game 3"]
+  expect tab.texts(css("text.winner")) == ["Dave", "Dave", "Ann"]
+  expect tab.texts(css("text.swing"))[11] == "+33.9" and tab.is_visible("Where a match turned")
+  [dot] = tab.bounding_boxes(css("circle.turn")) else panic("a match turns once")
+  left = tab.bounding_box(picture).x
+  expect (dot.x + dot.width / 2.0 - left - x_of(tab, 21.5, 0.0, 23.0)).abs() < 1.0
+  tab.type("Follow", "Crown")
+  expect corners(tab, "#chart .line", 0.0, 23.0).filter(it => ends.has(it.0)).map(it => it.1)
+    == [427, 699, 699, 451, 451, 0]
+}
+
+test "in a match, the pointer reads out the match chance, and a click opens a game's own" {
+  tab = open_league(match_night())
+  click_at(tab, x_of(tab, 1.0, 0.0, 28.0))
+  tab.point_at(picture, x_of(tab, 21.5, 0.0, 23.0), 200.0)
+  expect tab.texts(css(".readout > *"))[2] == "Fleece’s match chance 63.5% → 97.4% (+33.9)"
+  tab.point_at(picture, x_of(tab, 4.0, 0.0, 23.0), 200.0)
+  expect tab.texts(css(".readout > *")) == [
+    "Fleece 1–31 Crown",
+    "3 Nov 2026 · game 1 of 3",
+    "Fleece’s match chance 57.3% → 30.1% (−27.2)",
+  ]
+  click_at(tab, x_of(tab, 10.0, 0.0, 23.0))
+  expect caption(tab)[0] == "Fleece v Crown, game 2 of 3"
+  expect corners(tab, "#chart .line", 8.0, 13.0)[0] == (8, 549)
+  go(tab, "Earlier")
+  expect corners(tab, "#chart .line", 0.0, 5.0).last() == (3, 0)
 }

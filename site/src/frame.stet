@@ -1,5 +1,6 @@
 // The part of the trace that's in view, and where that puts things in the picture.
 import ./story { certain }
+import ./trace { Measure }
 
 pub data Frame { from: F64, to: F64 }
 
@@ -21,7 +22,7 @@ pub const picture_height = 436.0
 // The frame's edges are drawn this far inside the picture's, to leave room for the axis's labels.
 pub const margin = 44.0
 
-pub data Scale { frame: Frame, pixels: F64 }
+pub data Scale { frame: Frame, pixels: F64, measure: Measure = :of_game }
 
 // How many pixels wide one count is.
 pub fn Scale.step(self) -> F64 { (@pixels - 2.0 * margin) / @frame.width() }

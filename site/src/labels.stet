@@ -29,14 +29,15 @@ fn Room.fits(self, text: Str) -> Bool { F64(text.char_count()) * letter_pixels <
 
 pub view Labels(scale: Scale) {
   live shown = in_picture(reading.trace, scale)
-  live has_names = scale.step() >= 4.0
+  live is_match = reading.sight.level == :whole_match
+  live has_names = @is_match or (scale.measure == :of_game and scale.step() >= 4.0)
 
   for index in @shown {
     span = reading.trace.spans[index]
     season = span.story.game.season
     if @has_names {
-      <Names span={span} scale={scale}/>
-      <Deals span={span} scale={scale}/>
+      <Names span={span} scale={scale} by_player={@is_match}/>
+      if @is_match { <Number span={span} scale={scale}/> } else { <Deals span={span} scale={scale}/> }
     } else if @shown[0] == index or reading.trace.spans[index - 1].story.game.season != season {
       <Season index={index} scale={scale}/>
     }
@@ -99,17 +100,29 @@ fn row_of(side: Side, span: Span, beyond: F64 = 0.0) -> F64 {
   if side == span.top { trace_top - 12.0 - beyond } else { trace_bottom + 20.0 + beyond }
 }
 
-view Names(span: Span, scale: Scale) {
+view Names(span: Span, scale: Scale, by_player: Bool) {
   room = Room(scale, span.start, span.end())
 
   for side in Side.all {
     y = row_of(side, span, beyond: if scale.step() >= step_for_points { 18.0 } else { 0.0 })
-    name = span.story.game.name(side)
+    name = if by_player { words.player(span.story.game, side) } else { span.story.game.name(side) }
     if room.fits(name) {
       <text class="name" class.winner={span.story.race.winner() == side} x={room.middle()} y={y}>
         {name}
       </text>
     }
+  }
+}
+
+view Number(span: Span, scale: Scale) {
+  room = Room(scale, span.start, span.end())
+  label = if room.fits("Game {span.number + 1}") { "Game {span.number + 1}" } else { "{span.number + 1}" }
+
+  for end, x in [scale.x(span.start), scale.x(span.end())] key end {
+    <line class="deal-rule" x1={x} x2={x} y1={trace_top} y2={picture_height - 8.0}/>
+  }
+  if room.fits(label) {
+    <text class="game" x={room.middle()} y={picture_height - 8.0}>{label}</text>
   }
 }
 
@@ -136,18 +149,23 @@ view Counts(span: Span, scale: Scale) {
         "{span.story.race.pegged(place)}"
       </text>
       if scale.step() >= 46.0 {
-        <Description span={span} place={place} x={x} room={scale.step()}/>
+        <Description span={span} place={place} x={x} scale={scale}/>
       }
     </g>
   }
 }
 
-view Description(span: Span, place: Size, x: F64, room: F64) {
-  (before, after) = (span.story.chance(span.top, place), span.story.chance(span.top, place + 1))
+fn chances_around(span: Span, place: Size, scale: Scale) -> (Int, Int) {
+  before = reading.trace.chance(scale.measure, span, place)
+  (before, reading.trace.chance(scale.measure, span, place + 1))
+}
+
+view Description(span: Span, place: Size, x: F64, scale: Scale) {
+  (before, after) = chances_around(span, place, scale)
   middle = y_of((before + after) / 2)
   y = if before + after > 1100 { middle + 34.0 } else { middle - 38.0 }
   whose = words.count_name(span.story, place)
-  fits = Room { left: 0.0, right: room }.fits(whose)
+  fits = Room { left: 0.0, right: scale.step() }.fits(whose)
 
   <text class="swing" x={x} y={y}>{words.signed(after - before)}</text>
   <text class="whose" x={x} y={y + 16.0}>
@@ -156,13 +174,14 @@ view Description(span: Span, place: Size, x: F64, room: F64) {
 }
 
 view TurningPoint(span: Span, scale: Scale) {
-  place = span.story.verdict()?.turning_point else return
+  place = reading.trace.turning_point(scale.measure, span) else return
   kind = span.story.race.counts[place].part.kind
   x = scale.x(span.start + place) + scale.step() / 2.0
 
   if x < margin { return }
 
-  y = y_of((span.story.chance(span.top, place) + span.story.chance(span.top, place + 1)) / 2)
+  (before, after) = chances_around(span, place, scale)
+  y = y_of((before + after) / 2)
 
   <circle
     class="turn kind-{kind.name}"

@@ -20,13 +20,22 @@ pub data Plot {
 
 pub fn Plot.new(trace: Trace, scale: Scale) -> Plot {
   var plot = Plot { fullest_swing: fullest_swing(trace, scale) }
-  for index in in_picture(trace, scale) {
+  shown = in_picture(trace, scale)
+  if scale.measure == :of_game {
+    for index in shown { plot.add_line(trace, trace.spans[index..index + 1], scale) }
+  } else {
+    for index in matches_in_picture(trace, scale) {
+      (first, games) = (trace.matches[index].first, trace.matches[index].story.games.size)
+      plot.add_line(trace, trace.spans[first..first + games], scale)
+    }
+  }
+
+  for index in shown {
     span = trace.spans[index]
-    plot.add_line(span, scale)
     if scale.step() >= step_for_counts {
-      for place in 0..span.story.size() { plot.add_count(span, place, scale) }
-    } else if span.story.verdict() is some(verdict) {
-      plot.add_count(span, verdict.turning_point, scale)
+      for place in 0..span.story.size() { plot.add_count(trace, span, place, scale) }
+    } else if trace.turning_point(scale.measure, span) is some(place) {
+      plot.add_count(trace, span, place, scale)
     }
   }
 
@@ -43,12 +52,23 @@ pub fn in_picture(trace: Trace, scale: Scale) -> List<Size> {
   indexes
 }
 
+pub fn matches_in_picture(trace: Trace, scale: Scale) -> List<Size> {
+  var indexes = List<Size>()
+  for index, it in trace.matches {
+    if scale.x(it.end) >= 0.0 and scale.x(it.start) <= scale.pixels { indexes.push(index) }
+  }
+
+  indexes
+}
+
 // The largest swing of any game that's in the frame, rounded up to ten percentage points.
 fn fullest_swing(trace: Trace, scale: Scale) -> Int {
   var largest = 1
   for index in trace.indexes_between(nearest_step(scale.frame.from), nearest_step(scale.frame.to)) {
-    story = trace.spans[index].story
-    for place in 0..story.size() { largest = max(largest, story.swing(:home, place).abs()) }
+    span = trace.spans[index]
+    for place in 0..span.story.size() {
+      largest = max(largest, trace.swing(scale.measure, span, place).abs())
+    }
   }
 
   largest.ceil_div(100) * 100
@@ -56,32 +76,41 @@ fn fullest_swing(trace: Trace, scale: Scale) -> Int {
 
 pub fn point(x: F64, y: F64) -> Text { "{x.to_fixed(1)} {y.to_fixed(1)}" }
 
-fn corner(span: Span, counted: Size, scale: Scale) -> Text {
-  point(scale.x(span.start + counted), y_of(span.story.chance(span.top, counted)))
+fn corner(trace: Trace, span: Span, counted: Size, scale: Scale) -> Text {
+  point(scale.x(span.start + counted), y_of(trace.chance(scale.measure, span, counted)))
 }
 
-fn Plot.add_line(edit self, span: Span, scale: Scale) {
-  size = span.story.size()
-  counts: List<Size> = if scale.step() >= step_for_counts {
-    List.filled_by(size + 1, counted => counted)
-  } else {
-    [0, span.story.verdict()?.low_point else 0, size]
-  }
+// Draws one line through a game, or through a match's games.
+fn Plot.add_line(edit self, trace: Trace, spans: [Span], scale: Scale) {
+  corners = spans
+    .flat_map(span => {
+      counts: List<Size> = if scale.step() >= step_for_counts {
+        List.filled_by(span.story.size() + 1, counted => counted)
+      } else {
+        [0, span.story.verdict()?.low_point else 0, span.story.size()]
+      }
 
-  corners = counts.map(counted => corner(span, counted, scale)).join("L")
+      counts.map(counted => corner(trace, span, counted, scale))
+    })
+    .join("L")
+
   even = y_of(certain / 2)
+  (left, right) = (scale.x(spans[0].start), scale.x(spans[spans.size - 1].end()))
   @line.add("M{corners}")
-  @area.add("M{point(scale.x(span.start), even)}L{corners}L{point(scale.x(span.end()), even)}Z")
+  @area.add("M{point(left, even)}L{corners}L{point(right, even)}Z")
 }
 
-fn Plot.add_count(edit self, span: Span, place: Size, scale: Scale) {
+fn Plot.add_count(edit self, trace: Trace, span: Span, place: Size, scale: Scale) {
   kind = Int(span.story.race.counts[place].part.kind)
   if scale.step() >= step_for_colours {
-    @strokes[kind].add("M{corner(span, place, scale)}L{corner(span, place + 1, scale)}")
+    @strokes[kind].add(
+      "M{corner(trace, span, place, scale)}L{corner(trace, span, place + 1, scale)}"
+    )
   }
 
   // Only a game in the margin can have a swing that's too large for its bar.
-  share = (F64(span.story.swing(span.top, place)) / F64(@fullest_swing)).clamp(-1.0, 1.0)
+  swing = trace.swing(scale.measure, span, place)
+  share = (F64(swing) / F64(@fullest_swing)).clamp(-1.0, 1.0)
   middle = scale.x(span.start + place) + scale.step() / 2.0
   tip = swings_middle - swings_reach * share
   @bars[kind].add("M{point(middle, swings_middle)}V{tip.to_fixed(1)}")

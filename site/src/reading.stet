@@ -16,6 +16,7 @@ pub live team = if books.teams.has(@followed_team) { @followed_team } else { "" 
 pub live viewpoint: Viewpoint = if @team.is_empty() { :home_sides } else { :team(@team) }
 pub live trace = Trace(books.stories, @viewpoint)
 pub live sight = @chosen_sight else Sight.whole(@trace)
+pub live measure = @sight.measure()
 pub live seasons: List<Text> = if @trace.spans.is_empty() { [] } else { @sight.seasons(@trace) }
 pub live latest_season: Text = @seasons.last() else ""
 

@@ -38,11 +38,15 @@ pub view Readout(position: F64, scale: Scale) {
       count = story.race.counts[place]
       <strong class="kind-{count.part.kind.name}">{words.count_title(story, place)}</strong>
       <span>"Deal {count.deal + 1} · {words.score(story.game, story.race.scores[place + 1])}"</span>
-      <span>{words.shift(story, span.top, place)}</span>
+      <span>{words.shift(reading.trace, scale.measure, span, place, place + 1)}</span>
     } else {
       <strong>{words.score(story.game, story.race.final_score())}</strong>
       <span>{words.occasion(reading.trace, span)}</span>
-      <span>{words.outcome(story)}</span>
+      if scale.measure == :of_game {
+        <span>{words.outcome(story)}</span>
+      } else {
+        <span>{words.shift(reading.trace, :of_match, span, 0, story.size())}</span>
+      }
     }
   </div>
 }

@@ -2,7 +2,7 @@
 // `Sight.whole`, these are for a trace that has at least one game.
 import ./frame { Frame, nearest_step }
 import ./game { counts_in_a_deal }
-import ./trace { MatchSpan, Span, Trace }
+import ./trace { MatchSpan, Measure, Span, Trace }
 
 pub table Level | title: Str {
   league        | "League"
@@ -83,6 +83,8 @@ pub fn Sight.can_zoom_in(self) -> Bool { @frame.width() > F64(counts_in_a_deal) 
 pub fn Sight.panned(self, trace: Trace, steps: F64) -> Sight {
   @reframed(trace, Frame { from: @frame.from + steps, to: @frame.to + steps })
 }
+
+pub fn Sight.measure(self) -> Measure { if @level == :whole_match { :of_match } else { :of_game } }
 
 // The positions at the frame's two edges.
 pub fn Sight.edges(self) -> (Int, Int) { (nearest_step(@frame.from), nearest_step(@frame.to)) }

@@ -7,7 +7,7 @@ import ./match_story { MatchStory, MatchVerdict }
 import ./odds { Odds }
 import ./race { Race }
 import ./records { Records }
-import ./story { Story }
+import ./story { Chance, Story }
 
 // The steps between one game and the next. The chance starts afresh there, which isn't a swing.
 pub const gap = 5
@@ -115,6 +115,28 @@ pub fn Trace.match_of(self, span: Span) -> read MatchSpan { @matches[span.match_
 // The match that's nearest to a position. The trace mustn't be empty.
 pub fn Trace.match_at(self, position: F64) -> read MatchSpan {
   @match_of(@spans[@index_at(position)])
+}
+
+// Which chance is drawn: that of winning each game, or each match.
+pub type Measure = of_game | of_match
+
+// The top side's chance, after this many of a game's counts.
+pub fn Trace.chance(self, measure: Measure, span: Span, counted: Size) -> Chance {
+  match measure {
+    :of_game => span.story.chance(span.top, counted)
+    :of_match => @match_of(span).story.chance(span.top, span.number, counted)
+  }
+}
+
+pub fn Trace.swing(self, measure: Measure, span: Span, place: Size) -> Int {
+  @chance(measure, span, place + 1) - @chance(measure, span, place)
+}
+
+// The place where a game turned, or where its match did if that was in this game.
+pub fn Trace.turning_point(self, measure: Measure, span: Span) -> Size? {
+  if measure == :of_game { return span.story.verdict()?.turning_point }
+  spot = try @match_of(span).verdict?.turning_point
+  if spot.game == span.number { spot.place } else { none }
 }
 
 pub fn Trace.length(self) -> Int { (@spans.last()?.end() else 0) + gap }

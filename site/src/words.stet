@@ -6,7 +6,7 @@ import ./match_story { MatchStory }
 import ./sight { Sight, deal_at }
 import ./race { Score }
 import ./story { Story }
-import ./trace { Span, Trace, Viewpoint }
+import ./trace { Measure, Span, Trace, Viewpoint }
 
 const months: List<Text> = [
   "Jan", "Feb", "Mar", "Apr", "May", "Jun", "Jul", "Aug", "Sep", "Oct", "Nov", "Dec",
@@ -106,9 +106,12 @@ pub fn count_title(story: Story, place: Size, by_player: Bool = false) -> Text {
   "{count_name(story, place, by_player: by_player)} of {points}{needed}"
 }
 
-pub fn shift(story: Story, side: Side, place: Size) -> Text {
-  (before, after) = (story.chance(side, place), story.chance(side, place + 1))
-  "{story.game.name(side)} {percent(before)} → {percent(after)} ({signed(after - before)})"
+// How the top side's chance moved between two moments of a game.
+pub fn shift(trace: Trace, measure: Measure, span: Span, from: Size, to: Size) -> Text {
+  (before, after) = (trace.chance(measure, span, from), trace.chance(measure, span, to))
+  name = span.story.game.name(span.top)
+  whose = if measure == :of_game { name } else { "{owned_by(name)} match chance" }
+  "{whose} {percent(before)} → {percent(after)} ({signed(after - before)})"
 }
 
 // Says where a cursor is.
