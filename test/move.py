@@ -22,9 +22,9 @@ with open_browser() as browser:
     browser.click("Replace it")
     browser.expect("Calder Valley Crib League")
     browser.visit("/")
-    expect_games(browser, 90)
+    expect_games(browser, 358)
     browser.crash_and_reopen()
-    expect_games(browser, 90)
+    expect_games(browser, 358)
 
 with open_browser() as browser:
     full = old_league(5160, name="x" * (ROOM - len(old_league(5160, name=""))))

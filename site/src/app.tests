@@ -8,9 +8,10 @@ with test_tabs
 test "the page opens on the sample league" {
   tab = open_tab("/")
   expect tab.is_visible("Calder Valley Crib League")
-  expect (tab.attribute(css("#chart .line"), "d") else "").bytes.count(c => c == 'M') == 90
+  expect (tab.attribute(css("#chart .line"), "d") else "").bytes.count(c => c == 'M') == 358
   expect tab.texts(css("text.season")) == ["2024–25", "2025–26", "2026–27"]
-  expect tab.texts(css(".flag text")) == ["Fleece won from {tab.texts(css(".odds b"))[0]}"]
+  expect tab.texts(css(".flag text"))
+    == ["Shoulder of Mutton won from {tab.texts(css(".odds b"))[0]}"]
 }
 
 test "nothing is cut off on a phone" {
@@ -21,6 +22,10 @@ test "nothing is cut off on a phone" {
     expect not tab.overflows_horizontally(css(selector))
   }
 
+  go(tab, "Match")
+  expect not tab.overflows_horizontally(css("html"))
+    and not tab.overflows_horizontally(css(".games"))
+  go(tab, "Game")
   tab.click("Edit scores")
   expect not tab.overflows_horizontally(css("dialog"))
 }
@@ -39,7 +44,7 @@ test "two fingers zoom, and a touch that's taken away does nothing more" {
   wait(600ms)
   expect caption(tab)[0] == "2025–26"
   tab.tap(picture)
-  expect caption(tab)[0].contains(" v ")
+  expect tab.is_visible("How the match went")
 }
 
 test "a saved game with no deals breaks nothing" {

@@ -1,5 +1,6 @@
-import test_tabs { BrowserTab, css, open_tab, wait }
-import ./examples { match_night, two_nights }
+import test_tabs { BrowserTab, css, wait }
+import ./examples { game_of, match_night, small_league, two_nights }
+import ./game { Game }
 import ./pages { caption, go, open_league, open_small_league, x_of }
 
 with test_tabs
@@ -174,14 +175,24 @@ test "a followed team's wins are at the top of the labels, the dots and the over
   expect tab.texts(css("text.swing")) == ["+4.3", "+3.1", "+19.6", "+36.3", "+29.2"]
 }
 
+// Games with no deals lengthen the trace, and change no chance.
+fn open_from_afar() -> BrowserTab {
+  var league = small_league()
+  league.games += List.filled(30, Game { ..game_of([]), season: "Spring" })
+  tab = open_league(league)
+  tab.resize(640, 1000)
+  wait(100ms)
+  tab
+}
+
 test "from afar, a followed team's comeback is flagged near the end where it would have lost" {
-  tab = open_tab("/")
+  tab = open_from_afar()
   expect tab.texts(css("text.end")) == ["▲ Home win", "▼ Away win"]
   tab.type("Follow", "Fleece")
   expect tab.texts(css("text.end")) == ["▲ Fleece win", "▼ Fleece lose"]
-  expect tab.texts(css(".flag text")) == ["Fleece won from 2.4%"]
+  expect tab.texts(css(".flag text")) == ["Fleece won from 7.5%"]
   height = try (try tab.attribute(css(".flag circle"), "cy")).to_float()
-  expect (height - (288.0 - 210.0 * 0.024)).abs() < 0.01
+  expect (height - (288.0 - 210.0 * 0.075)).abs() < 0.01
 }
 
 test "the overview's ticks point to the winners, and are longer for a greater comeback" {
@@ -191,14 +202,14 @@ test "the overview's ticks point to the winners, and are longer for a greater co
 }
 
 test "the flag is on the line, where the greatest comeback's winner was lowest" {
-  tab = open_tab("/")
+  tab = open_from_afar()
   tab.click("Zoom to this game")
   go(tab, "Season")
 
-  // The winners were the away side, so their 2.4% is that far below the top of the 210 pixels.
-  expect tab.texts(css(".flag text")) == ["Fleece won from 2.4%"]
+  // The winners were the away side, so their 7.5% is that far below the top of the 210 pixels.
+  expect tab.texts(css(".flag text")) == ["Fleece won from 7.5%"]
   height = try (try tab.attribute(css(".flag circle"), "cy")).to_float()
-  expect (height - (78.0 + 210.0 * 0.024)).abs() < 0.01
+  expect (height - (78.0 + 210.0 * 0.075)).abs() < 0.01
 }
 
 // A test's tab sends no Ctrl with its wheel, even while the key is down, so this makes the event.

@@ -37,7 +37,11 @@ pub view Labels(scale: Scale) {
     season = span.story.game.season
     if @has_names {
       <Names span={span} scale={scale} by_player={@is_match}/>
-      if @is_match { <Number span={span} scale={scale}/> } else { <Deals span={span} scale={scale}/> }
+      if @is_match {
+        <Number span={span} scale={scale}/>
+      } else {
+        <Deals span={span} scale={scale}/>
+      }
     } else if @shown[0] == index or reading.trace.spans[index - 1].story.game.season != season {
       <Season index={index} scale={scale}/>
     }
@@ -116,7 +120,11 @@ view Names(span: Span, scale: Scale, by_player: Bool) {
 
 view Number(span: Span, scale: Scale) {
   room = Room(scale, span.start, span.end())
-  label = if room.fits("Game {span.number + 1}") { "Game {span.number + 1}" } else { "{span.number + 1}" }
+  label = if room.fits("Game {span.number + 1}") {
+    "Game {span.number + 1}"
+  } else {
+    "{span.number + 1}"
+  }
 
   for end, x in [scale.x(span.start), scale.x(span.end())] key end {
     <line class="deal-rule" x1={x} x2={x} y1={trace_top} y2={picture_height - 8.0}/>

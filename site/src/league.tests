@@ -1,4 +1,4 @@
-import ./examples { away_win, close_game, day, home_win }
+import ./examples { away_win, close_game, day, home_win, trace_of }
 import ./sample { sample_league }
 
 fn played(season: Str, date: Str) -> Game { Game { ..close_game(), season, date: day(date) } }
@@ -108,8 +108,15 @@ test "a game that's saved unchanged isn't added again, unless it's entered as ne
   expect not league.put(close_game(), none) and league.games.size == 2
 }
 
-test "in each sample season, every pub plays each other once at home" {
-  expect sample_league.games.size == 90
-  expect Set.of(sample_league.games.map(game => (game.season, game.home, game.away))).size == 90
+test "in each sample season, every pub has one match at home to each other" {
+  fixtures =
+    sample_league.in_order().map(it => (it.fixture.season, it.fixture.home, it.fixture.away))
+  expect fixtures.size == 90 and Set.of(fixtures).size == 90
   expect sample_league.games.all(game => game.home != game.away)
+}
+
+test "the sample has players, and its latest season has wins, draws and an open match" {
+  expect sample_league.games.all(game => Side.all.all(side => game.player(side) is not none))
+  outcomes = trace_of(sample_league).matches[60..].map(it => it.story.outcome())
+  expect Set.of(outcomes).size == 4
 }

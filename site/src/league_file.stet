@@ -51,7 +51,7 @@ pub fn write(league: League) -> Text {
         ""
       }
 
-      writer.write_row(copy heading + ["{deal + 1}"] + row.cells + [pegged_first] + ending)
+      writer.write_row(copy heading + ["{deal + 1}"] + row.cells + [pegged_first] + copy ending)
     }
   }
 

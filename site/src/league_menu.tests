@@ -33,7 +33,7 @@ test "the sample is still called made up once it's been changed" {
   tab.type("League’s name", "Ours")
   tab.click("Rename")
   expect tab.is_visible("Ours") and tab.is_visible("Start your own league")
-  expect caption(tab)[1].starts_with("90 games")
+  expect caption(tab)[1].starts_with("358 games")
   choose(tab, "Show the sample league")
   expect tab.is_visible("Replace Ours?")
 }

@@ -63,8 +63,8 @@ fn rows_of(shown: MatchSpan) -> List<GameRow> {
 view Games(shown: MatchSpan) {
   live columns = [
     data_table.column("number", "Game", sortable: false),
-    data_table.column("home", shown.story.fixture.home, sortable: false, cell_class: "wrap"),
-    data_table.column("away", shown.story.fixture.away, sortable: false, cell_class: "wrap"),
+    data_table.column("home", shown.story.fixture.home, sortable: false),
+    data_table.column("away", shown.story.fixture.away, sortable: false),
     data_table.column("score", "Score", sortable: false, numeric: true),
     data_table.column("chance", "Chance after", sortable: false, numeric: true),
     data_table.column("swing", "Match swing", sortable: false, numeric: true),

@@ -84,7 +84,9 @@ pub fn Sight.panned(self, trace: Trace, steps: F64) -> Sight {
   @reframed(trace, Frame { from: @frame.from + steps, to: @frame.to + steps })
 }
 
-pub fn Sight.measure(self) -> Measure { if @level == :whole_match { :of_match } else { :of_game } }
+pub fn Sight.measure(self) -> Measure {
+  if @level == :whole_match { :of_match } else { :of_game }
+}
 
 // The positions at the frame's two edges.
 pub fn Sight.edges(self) -> (Int, Int) { (nearest_step(@frame.from), nearest_step(@frame.to)) }

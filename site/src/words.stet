@@ -149,7 +149,10 @@ pub fn caption(trace: Trace, sight: Sight) -> (Text, Text) {
 
   deal = deal_at(span, nearest_step(sight.frame.middle() - 0.5))
   dealer = game.name(dealer_of(deal, game.first_dealer))
-  ("{game_title(trace, span)}, deal {deal + 1}", "{day(game.date)} · {owned_by(dealer)} deal and crib")
+  (
+    "{game_title(trace, span)}, deal {deal + 1}",
+    "{day(game.date)} · {owned_by(dealer)} deal and crib",
+  )
 }
 
 fn wide_caption(trace: Trace, sight: Sight) -> (Text, Text) {
