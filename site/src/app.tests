@@ -7,11 +7,12 @@ with test_tabs
 
 test "the page opens on the sample league" {
   tab = open_tab("/")
+  tab.resize(1300, 1000)
+  wait(100ms)
   expect tab.is_visible("Calder Valley Crib League")
-  expect (tab.attribute(css("#chart .line"), "d") else "").bytes.count(c => c == 'M') == 358
+  expect (tab.attribute(css("#chart .line"), "d") else "").bytes.count(c => c == 'M') == 90
   expect tab.texts(css("text.season")) == ["2024–25", "2025–26", "2026–27"]
-  expect tab.texts(css(".flag text"))
-    == ["Shoulder of Mutton won from {tab.texts(css(".odds b"))[0]}"]
+  expect tab.has_text(css(".flag text"), " won the match from ")
 }
 
 test "nothing is cut off on a phone" {

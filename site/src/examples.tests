@@ -113,3 +113,20 @@ pub fn match_night() -> League {
 
   league_of(games, match_games: 3)
 }
+
+// Each week from 3 November has the same four matches of five games: a home win from two games
+// down, an away win, a home win, and one that's open at 2–2.
+pub fn long_season(weeks: Int) -> League {
+  (h, a, u) = (home_win(), away_win(), unfinished())
+  night = [a, a, h, h, h].map(game => between("Fleece", "Crown", game))
+    + [a, a, a, a, h].map(game => between("Swan", "Bull", game))
+    + [h, h, h, h, h].map(game => between("Ship", "Star", game))
+    + [h, a, h, a, u].map(game => between("Bell", "Plough", game))
+  var games = List<Game>()
+  for week in 0..weeks {
+    date = day("2026-11-03").plus_days(7 * week) else panic("that's within the calendar")
+    games += night.map(game => Game { ..game, date })
+  }
+
+  league_of(games, match_games: 5)
+}

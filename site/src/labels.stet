@@ -1,10 +1,13 @@
 // The words and marks on the trace. Each appears once there's room for it.
+import ./calendar { Calendar }
 import ./frame { Scale, margin, picture_height, trace_bottom, trace_top, y_of }
 import ./game { Side, counts_in_a_deal }
-import ./plot { in_picture }
+import ./match_story { Spot }
+import ./plot { in_picture, matches_in_picture }
 import ./reading
 import ./sight { season_bounds }
-import ./trace { Span }
+import ./story { certain }
+import ./trace { Measure, Span }
 import ./words
 
 // A generous guess at a letter's width, since nothing is measured.
@@ -17,21 +20,30 @@ const end_label_pixels = 200.0
 const step_for_points = 16.0
 
 // A stretch of the axis, cut down to the part that's inside the picture's margins.
-data Room { left: F64, right: F64 }
+pub data Room { left: F64, right: F64 }
 
-fn Room.new(scale: Scale, from: Int, to: Int) -> Room {
+pub fn Room.new(scale: Scale, from: Int, to: Int) -> Room {
   Room { left: max(scale.x(from), margin), right: min(scale.x(to), scale.pixels - margin) }
 }
 
-fn Room.middle(self) -> F64 { (@left + @right) / 2.0 }
+pub fn Room.middle(self) -> F64 { (@left + @right) / 2.0 }
 
-fn Room.fits(self, text: Str) -> Bool { F64(text.char_count()) * letter_pixels <= @right - @left }
+pub fn Room.fits(self, text: Str) -> Bool {
+  F64(text.char_count()) * letter_pixels <= @right - @left
+}
 
 pub view Labels(scale: Scale) {
   live shown = in_picture(reading.trace, scale)
+  live lines = if scale.measure == :of_game {
+    @shown.size
+  } else {
+    matches_in_picture(reading.trace, scale).size
+  }
+
   live is_match = reading.sight.level == :whole_match
   live has_names = @is_match or (scale.measure == :of_game and scale.step() >= 4.0)
 
+  if not @has_names { <Calendar scale={scale}/> }
   for index in @shown {
     span = reading.trace.spans[index]
     season = span.story.game.season
@@ -47,7 +59,7 @@ pub view Labels(scale: Scale) {
     }
 
     if scale.step() >= step_for_points { <Counts span={span} scale={scale}/> }
-    if @shown.size <= 400 { <TurningPoint span={span} scale={scale}/> }
+    if @lines <= 400 { <TurningPoint span={span} scale={scale}/> }
   }
 
   if scale.step() >= step_for_points {
@@ -58,29 +70,61 @@ pub view Labels(scale: Scale) {
     <text class="end" x={margin + 8.0} y={trace_top - 10.0}>"▲ {top}"</text>
     <text class="end" x={margin + 8.0} y={trace_bottom + 20.0}>"▼ {bottom}"</text>
     <Flag scale={scale}/>
+  } else if @is_match {
+    span = reading.trace.spans[reading.trace.index_at(reading.sight.frame.middle())]
+    (top, bottom) = (span.story.game.name(span.top), span.story.game.name(span.top.other()))
+    <text class="end" x={margin + 8.0} y={trace_top - 32.0}>"▲ {top} win the match"</text>
+    <text class="end" x={margin + 8.0} y={trace_bottom + 38.0}>"▼ {bottom} win the match"</text>
+  }
+}
+
+// The lowest ebb of a game's or a match's winner.
+data Ebb { position: Int, chance: Int, is_top_winner: Bool, label: Text }
+
+fn greatest_comeback(measure: Measure) -> Ebb? {
+  (from, to) = reading.sight.edges()
+  if measure == :of_match { return greatest_match_comeback(from, to) }
+  best = try reading.trace.comebacks(reading.trace.indexes_between(from, to)).first()
+  span = reading.trace.spans[best.index]
+  verdict = span.story.verdict() else panic("a comeback is a finished game")
+  Ebb {
+    position: span.start + verdict.low_point,
+    chance: span.story.chance(span.top, verdict.low_point),
+    is_top_winner: verdict.winner == span.top,
+    label: words.outcome(span.story),
+  }
+}
+
+fn greatest_match_comeback(from: Int, to: Int) -> Ebb? {
+  best = try reading.trace.matches.min_by(it => {
+    if it.start < to and from < it.end and it.verdict is some(won) { won.lowest } else { certain }
+  })
+
+  verdict = try best.verdict
+  Spot { game, place } = verdict.low_point
+  Ebb {
+    position: reading.trace.spans[best.first + game].start + place,
+    chance: best.story.chance(best.top, game, place),
+    is_top_winner: verdict.winner == best.top,
+    label: words.match_outcome(best.story),
   }
 }
 
 // From afar, the greatest comeback in view is flagged at its lowest ebb.
 view Flag(scale: Scale) {
-  (from, to) = reading.sight.edges()
-  best = reading.trace.comebacks(reading.trace.indexes_between(from, to)).first() else return
-  span = reading.trace.spans[best.index]
-  verdict = span.story.verdict() else panic("a comeback is a finished game")
-  x = scale.x(span.start + verdict.low_point)
+  ebb = greatest_comeback(scale.measure) else return
+  x = scale.x(ebb.position)
 
   if x < margin or x > scale.pixels - margin { return }
 
-  y = y_of(span.story.chance(span.top, verdict.low_point))
-  row = row_of(verdict.winner.other(), span)
-  label = words.outcome(span.story)
-  half = F64(label.char_count()) * letter_pixels / 2.0
+  row = if ebb.is_top_winner { trace_bottom + 20.0 } else { trace_top - 12.0 }
+  half = F64(ebb.label.char_count()) * letter_pixels / 2.0
   (leftmost, rightmost) = (end_label_pixels + half, scale.pixels - margin - half)
 
   <g class="flag">
-    <circle cx={x} cy={y} r="7"/>
+    <circle cx={x} cy={y_of(ebb.chance)} r="7"/>
     if leftmost <= rightmost {
-      <text x={x.clamp(leftmost, rightmost)} y={row}>{label}</text>
+      <text x={x.clamp(leftmost, rightmost)} y={row}>{ebb.label}</text>
     }
   </g>
 }

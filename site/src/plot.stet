@@ -1,10 +1,13 @@
 // The trace's shapes, as SVG paths.
 import ./frame { Scale, nearest_step, swings_middle, swings_reach, y_of }
 import ./story { certain }
-import ./trace { Span, Trace }
+import ./trace { Measure, Span, Trace }
 
 // With fewer pixels than this for a count, a game is drawn by its main points alone.
 const step_for_counts = 0.12
+
+// A match has several games' counts, so it needs more room before they can be told apart.
+const step_for_match_counts = 0.7
 
 // With fewer than this, the line is all one colour.
 const step_for_colours = 2.0
@@ -32,7 +35,7 @@ pub fn Plot.new(trace: Trace, scale: Scale) -> Plot {
 
   for index in shown {
     span = trace.spans[index]
-    if scale.step() >= step_for_counts {
+    if has_room_for_counts(scale) {
       for place in 0..span.story.size() { plot.add_count(trace, span, place, scale) }
     } else if trace.turning_point(scale.measure, span) is some(place) {
       plot.add_count(trace, span, place, scale)
@@ -80,14 +83,32 @@ fn corner(trace: Trace, span: Span, counted: Size, scale: Scale) -> Text {
   point(scale.x(span.start + counted), y_of(trace.chance(scale.measure, span, counted)))
 }
 
+fn has_room_for_counts(scale: Scale) -> Bool {
+  scale.step() >= (if scale.measure == :of_game { step_for_counts } else { step_for_match_counts })
+}
+
+// From afar, a line goes through just its opening, its winner's low point and each game's end.
+fn main_points(trace: Trace, span: Span, measure: Measure) -> List<Size> {
+  if measure == :of_game {
+    return [0, span.story.verdict()?.low_point else 0, span.story.size()]
+  }
+
+  var points: List<Size> = if span.number == 0 { [0] } else { [] }
+  if trace.match_of(span).verdict?.low_point is some(low) and low.game == span.number {
+    if 0 < low.place < span.story.size() { points.push(low.place) }
+  }
+
+  points + [span.story.size()]
+}
+
 // Draws one line through a game, or through a match's games.
 fn Plot.add_line(edit self, trace: Trace, spans: [Span], scale: Scale) {
   corners = spans
     .flat_map(span => {
-      counts: List<Size> = if scale.step() >= step_for_counts {
+      counts: List<Size> = if has_room_for_counts(scale) {
         List.filled_by(span.story.size() + 1, counted => counted)
       } else {
-        [0, span.story.verdict()?.low_point else 0, span.story.size()]
+        main_points(trace, span, scale.measure)
       }
 
       counts.map(counted => corner(trace, span, counted, scale))

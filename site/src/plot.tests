@@ -1,11 +1,9 @@
-import ./examples { small_trace }
+import ./examples { match_night, small_trace, trace_of }
 import ./frame { Frame }
-import ./trace { Viewpoint }
 
 // Reads the line back as each game's chances, from so far off that only main points are drawn.
-fn outlines(viewpoint: Viewpoint) -> List<List<Int>> {
-  trace = small_trace(viewpoint)
-  line = Plot(trace, Scale { frame: Frame.between(0, 10_000), pixels: 1000.0 }).line
+fn outlines(trace: Trace, measure: Measure) -> List<List<Int>> {
+  line = Plot(trace, Scale { frame: Frame.between(0, 10_000), pixels: 1000.0, measure }).line
   line.split('M').list()[1..].map(game => game.split('L').list().map(corner => {
     y = (corner.cut(' ').1 else "").to_float() else panic("that isn't a corner")
     ((288.0 - y) / 0.21).round().to_int() else panic("that isn't a height")
@@ -13,6 +11,13 @@ fn outlines(viewpoint: Viewpoint) -> List<List<Int>> {
 }
 
 test "from afar, a finished game still goes by its low point to a certain win" {
-  expect outlines(:home_sides) == [[567, 202, 1000], [433, 433, 547], [567, 925, 0]]
-  expect outlines(:team("Fleece")) == [[567, 202, 1000], [433, 75, 1000]]
+  expect outlines(small_trace(:home_sides), :of_game)
+    == [[567, 202, 1000], [433, 433, 547], [567, 925, 0]]
+  expect outlines(small_trace(:team("Fleece")), :of_game) == [[567, 202, 1000], [433, 75, 1000]]
+}
+
+test "from afar, so does a won match" {
+  expect outlines(trace_of(match_night()), :of_match) == [[573, 301, 549, 1000]]
+  expect outlines(trace_of(match_night(), viewpoint: :team("Crown")), :of_match)
+    == [[427, 699, 451, 0]]
 }

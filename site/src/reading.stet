@@ -3,6 +3,7 @@ import ./books
 import ./cursors
 import ./frame { Frame }
 import ./game { Game }
+import ./nights { nights_of }
 import ./sight { Level, Sight, heart_of }
 import ./trace { Trace, Viewpoint }
 
@@ -15,8 +16,9 @@ var gliding_frame: Frame? = none
 pub live team = if books.teams.has(@followed_team) { @followed_team } else { "" }
 pub live viewpoint: Viewpoint = if @team.is_empty() { :home_sides } else { :team(@team) }
 pub live trace = Trace(books.stories, @viewpoint)
+pub live nights = nights_of(@trace)
 pub live sight = @chosen_sight else Sight.whole(@trace)
-pub live measure = @sight.measure()
+pub live measure = @sight.measure(@trace)
 pub live seasons: List<Text> = if @trace.spans.is_empty() { [] } else { @sight.seasons(@trace) }
 pub live latest_season: Text = @seasons.last() else ""
 

@@ -11,6 +11,8 @@ pub view Highlight(position: F64, scale: Scale) {
   span = reading.trace.spans[reading.trace.index_at(position)]
   (from, to) = if pointed_count(span, position, scale) is some(place) {
     (span.start + place, span.start + place + 1)
+  } else if points_at_matches(scale) {
+    (reading.trace.match_of(span).start, reading.trace.match_of(span).end)
   } else {
     (span.start, span.end())
   }
@@ -21,6 +23,10 @@ pub view Highlight(position: F64, scale: Scale) {
     width={scale.x(to) - scale.x(from)}
     height={trace_bottom - trace_top}
   />
+}
+
+fn points_at_matches(scale: Scale) -> Bool {
+  scale.measure == :of_match and reading.sight.level != :whole_match
 }
 
 fn pointed_count(span: Span, position: F64, scale: Scale) -> Size? {
@@ -39,6 +45,11 @@ pub view Readout(position: F64, scale: Scale) {
       <strong class="kind-{count.part.kind.name}">{words.count_title(story, place)}</strong>
       <span>"Deal {count.deal + 1} · {words.score(story.game, story.race.scores[place + 1])}"</span>
       <span>{words.shift(reading.trace, scale.measure, span, place, place + 1)}</span>
+    } else if points_at_matches(scale) {
+      whole = reading.trace.match_of(span).story
+      <strong>{words.match_score(whole)}</strong>
+      <span>{words.day(story.game.date)}</span>
+      <span>{words.match_outcome(whole)}</span>
     } else {
       <strong>{words.score(story.game, story.race.final_score())}</strong>
       <span>{words.occasion(reading.trace, span)}</span>

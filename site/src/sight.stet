@@ -4,6 +4,9 @@ import ./frame { Frame, nearest_step }
 import ./game { counts_in_a_deal }
 import ./trace { MatchSpan, Measure, Span, Trace }
 
+// A league with more games than this is drawn from afar by its matches.
+const most_games_apart = 40
+
 pub table Level | title: Str {
   league        | "League"
   season        | "Season"
@@ -84,8 +87,9 @@ pub fn Sight.panned(self, trace: Trace, steps: F64) -> Sight {
   @reframed(trace, Frame { from: @frame.from + steps, to: @frame.to + steps })
 }
 
-pub fn Sight.measure(self) -> Measure {
-  if @level == :whole_match { :of_match } else { :of_game }
+pub fn Sight.measure(self, trace: Trace) -> Measure {
+  is_crowded = @level is :league | :season and trace.spans.size > most_games_apart
+  if @level == :whole_match or is_crowded { :of_match } else { :of_game }
 }
 
 // The positions at the frame's two edges.

@@ -12,7 +12,9 @@ const months: List<Text> = [
   "Jan", "Feb", "Mar", "Apr", "May", "Jun", "Jul", "Aug", "Sep", "Oct", "Nov", "Dec",
 ]
 
-pub fn day(date: time.Date) -> Text { "{date.day} {months[date.month - 1]} {date.year}" }
+pub fn day(date: time.Date) -> Text { "{day_and_month(date)} {date.year}" }
+
+pub fn day_and_month(date: time.Date) -> Text { "{date.day} {months[date.month - 1]}" }
 
 // Writes the size of a number of tenths.
 pub fn tenths(number: Int) -> Text { "{(number.abs() / 10).with_commas()}.{number.abs() % 10}" }
@@ -90,6 +92,11 @@ pub fn given_to_non_dealer(games: [Game]) -> Text {
 pub fn outcome(story: Story) -> Text {
   verdict = story.verdict() else return "Not finished"
   "{story.game.name(verdict.winner)} won from {percent(verdict.lowest)}"
+}
+
+pub fn match_outcome(story: MatchStory) -> Text {
+  verdict = story.verdict() else return if story.outcome() == :drawn { "Drawn" } else { "Still open" }
+  "{story.fixture.name(verdict.winner)} won the match from {percent(verdict.lowest)}"
 }
 
 // Such as "Fleece’s crib", or by player "Ann’s crib".
