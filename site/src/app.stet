@@ -10,6 +10,7 @@ import ./league_file
 import ./league_menu
 import ./masthead { Masthead }
 import ./match_panel { MatchPanel }
+import ./night_picker { NightPicker }
 import ./reading
 import ./sheet { Sheet }
 import ./shelf { Shelf }
@@ -58,6 +59,7 @@ view Games() {
   <section id="trace" class="table-top dark" aria-label="The trace">
     <Toolbar/>
     <Chart/>
+    <NightPicker/>
   </section>
   <div class="panels">
     if reading.sight.level == :whole_match { <MatchPanel/> } else { <Feature/> }

@@ -3,13 +3,15 @@ import page
 import extra/gestures { Motion }
 import extra/zoomable/buttons
 import ./cursors { Cursors }
-import ./frame { Scale, picture_height }
+import ./frame { Scale, picture_height, swings_middle, swings_reach }
 import ./chart_key { Key }
 import ./labels { Labels }
 import ./layers { Axis, Shapes }
+import ./nights { night_at }
 import ./overview { Overview }
 import ./reading
 import ./readout { Highlight, Readout }
+import ./sight { Sight }
 import ./toolbar
 
 const narrowest = 200.0
@@ -57,8 +59,13 @@ fn press_key(event: KeyEvent) {
   move(motion)
 }
 
-fn tap(x: F64) {
-  reading.go_to(reading.sight.tapped(reading.trace, @scale.position_at(x)))
+fn tap(x: F64, y: F64) {
+  position = @scale.position_at(x)
+  if y > swings_middle + swings_reach and not labels.has_names(@scale) {
+    return reading.go_to(Sight.of_night(night_at(reading.nights, position)))
+  }
+
+  reading.go_to(reading.sight.tapped(reading.trace, position))
 }
 
 fn zoom_by(factor: F64) {
@@ -81,7 +88,7 @@ pub view Chart() {
       on.pointerdown={@pointers.press(event)}
       on.pointermove={follow_pointer(event)}
       on.pointerleave={@pointer_x = none}
-      on.pointerup={if @pointers.lift(event) { tap(event.x) }}
+      on.pointerup={if @pointers.lift(event) { tap(event.x, event.y) }}
       on.pointercancel={@pointers.cancel(event)}
       on.wheel={turn_wheel(event)}
       on.keydown={press_key(event)}

@@ -32,6 +32,11 @@ pub fn Room.fits(self, text: Str) -> Bool {
   F64(text.char_count()) * letter_pixels <= @right - @left
 }
 
+// Close up, games are named and their deals or numbers are shown, in place of seasons and dates.
+pub fn has_names(scale: Scale) -> Bool {
+  if scale.measure == :of_match { reading.sight.level == :whole_match } else { scale.step() >= 4.0 }
+}
+
 pub view Labels(scale: Scale) {
   live shown = in_picture(reading.trace, scale)
   live lines = if scale.measure == :of_game {
@@ -41,13 +46,12 @@ pub view Labels(scale: Scale) {
   }
 
   live is_match = reading.sight.level == :whole_match
-  live has_names = @is_match or (scale.measure == :of_game and scale.step() >= 4.0)
 
-  if not @has_names { <Calendar scale={scale}/> }
+  if not has_names(scale) { <Calendar scale={scale}/> }
   for index in @shown {
     span = reading.trace.spans[index]
     season = span.story.game.season
-    if @has_names {
+    if has_names(scale) {
       <Names span={span} scale={scale} by_player={@is_match}/>
       if @is_match {
         <Number span={span} scale={scale}/>
@@ -65,7 +69,7 @@ pub view Labels(scale: Scale) {
   if scale.step() >= step_for_points {
     <text class="end" x="6" y={trace_top - 12.0}>"pts"</text>
     <text class="end" x="6" y={trace_bottom + 20.0}>"pts"</text>
-  } else if not @has_names {
+  } else if not has_names(scale) {
     (top, bottom) = words.ends(reading.viewpoint)
     <text class="end" x={margin + 8.0} y={trace_top - 10.0}>"▲ {top}"</text>
     <text class="end" x={margin + 8.0} y={trace_bottom + 20.0}>"▼ {bottom}"</text>

@@ -2,6 +2,7 @@
 // `Sight.whole`, these are for a trace that has at least one game.
 import ./frame { Frame, nearest_step }
 import ./game { counts_in_a_deal }
+import ./nights { Night }
 import ./trace { MatchSpan, Measure, Span, Trace }
 
 // A league with more games than this is drawn from afar by its matches.
@@ -132,6 +133,12 @@ pub fn Sight.of_match(trace: Trace, shown: MatchSpan) -> Sight {
   }
 
   Sight.at(trace, :whole_match, heart)
+}
+
+// A night is seen as a short stretch of its season.
+pub fn Sight.of_night(night: Night) -> Sight {
+  to = max(night.end, night.start + counts_in_a_deal)
+  Sight { frame: Frame.between(night.start, to), level: :season }
 }
 
 pub fn Sight.at_level(self, trace: Trace, level: Level) -> Sight {
