@@ -10,8 +10,10 @@ test "the page opens on the sample league" {
   tab.resize(1300, 1000)
   wait(100ms)
   expect tab.is_visible("Calder Valley Crib League")
-  expect (tab.attribute(css("#chart .line"), "d") else "").bytes.count(c => c == 'M') == 90
+  paths = [1, 2, 3, 4, 5].map(n => tab.attribute(css(".tiles path:nth-child({n})"), "d") else "")
+  expect paths.join("").bytes.count(c => c == 'M') == 90
   expect tab.texts(css("text.season")) == ["2024–25", "2025–26", "2026–27"]
+  go(tab, "Season")
   expect tab.has_text(css(".flag text"), " won the match from ")
 }
 
@@ -45,7 +47,7 @@ test "two fingers zoom, and a touch that's taken away does nothing more" {
   wait(600ms)
   expect caption(tab)[0] == "2025–26"
   tab.tap(picture)
-  expect tab.is_visible("How the match went")
+  expect caption(tab)[1].starts_with("15 games · ")
 }
 
 test "a saved game with no deals breaks nothing" {

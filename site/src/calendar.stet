@@ -52,11 +52,15 @@ fn dated(nights: [Night], scale: Scale) -> List<Night> {
 pub view Calendar(scale: Scale) {
   <path class="bands" d={bands(reading.nights, scale)}/>
   for night in dated(reading.nights, scale) { <Date night={night} scale={scale}/> }
+  if not scale.is_by_night { <Results scale={scale}/> }
+}
+
+view Results(scale: Scale) {
   for index in matches_in_picture(reading.trace, scale) {
     shown = reading.trace.matches[index]
     room = Room(scale, shown.start - gap / 2, shown.end + gap / 2)
     long = words.match_score(shown.story)
-    short = "{shown.story.wins(shown.top)}–{shown.story.wins(shown.top.other())}"
+    short = words.games_won(shown.story, shown.top)
     if room.fits(long) {
       <text class="result" x={room.middle()} y={trace_bottom + 37.0}>{long}</text>
     } else if shown.story.size > 1 and room.fits(" {short} ") {

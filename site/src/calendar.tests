@@ -1,27 +1,78 @@
-import test_tabs { BrowserTab, css }
+import test_tabs { BrowserTab, css, wait }
 import ./examples { long_season, trace_of }
-import ./pages { go, open_league, x_of }
+import ./game { Kind }
+import ./pages { caption, go, open_league, x_of }
 
 with test_tabs
 
-// A night is 183 steps long, and its matches begin at 0, 46, 88 and 138.
-const length = 14.0 * 183.0
+const picture = css("#chart > svg")
 
-fn lines(tab: BrowserTab) -> Int {
-  (tab.attribute(css("#chart .line"), "d") else "").bytes.count(c => c == 'M')
+fn shapes(tab: BrowserTab, selector: Str) -> Int {
+  (tab.attribute(css(selector), "d") else "").bytes.count(c => c == 'M')
 }
 
-test "a season of 280 games is drawn as its matches, with each night's date" {
+fn lines(tab: BrowserTab) -> Int { shapes(tab, "#chart .line") }
+
+test "a season of 120 games is drawn as its matches, with each night's date" {
+  tab = open_league(long_season(6))
+  expect lines(tab) == 24 and tab.count(css("circle.turn")) == 18
+  expect shapes(tab, ".overview path") == 18
+  expect tab.texts(css("text.date"))[..2] == ["3 Nov 2026", "10 Nov 2026"]
+  expect tab.texts(css("text.result"))[4..8] == ["3–2", "1–4", "5–0", "2–2"]
+  least = try trace_of(long_season(6)).matches.filter_map(it => it.verdict?.lowest).min()
+  expect tab.texts(css(".flag text")) == ["Bull won the match from {words.percent(least)}"]
+
+  // A night is 183 steps long, and its second match runs from 46 to 83.
+  tab.point_at(picture, x_of(tab, 183.0 + 60.0, 0.0, 6.0 * 183.0), 200.0)
+  expect tab.texts(css(".readout > *"))[..2] == ["Swan 1–4 Bull", "10 Nov 2026"]
+}
+
+test "a season of 280 games is a pile of results for each night, which a click opens" {
   tab = open_league(long_season(14))
-  expect lines(tab) == 56 and tab.count(css("circle.turn")) == 42
   dates = tab.texts(css("text.date"))
   expect dates.size == 14 and dates[..2] == ["3 Nov", "10 Nov"] and dates[13] == "2 Feb"
-  least = try trace_of(long_season(14)).matches.filter_map(it => it.verdict?.lowest).min()
-  expect tab.texts(css(".flag text")) == ["Bull won the match from {words.percent(least)}"]
-  tab.point_at(css("#chart > svg"), x_of(tab, 183.0 + 60.0, 0.0, length), 200.0)
-  expect tab.texts(css(".readout > *"))[..2] == ["Swan 1–4 Bull", "10 Nov 2026"]
+  turns = trace_of(long_season(14)).matches.filter_map(it => {
+    spot = try it.verdict?.turning_point
+    some(it.story.games[spot.game].race.counts[spot.place].part.kind)
+  })
+
+  expect lines(tab) == 0 and turns.size == 42
+  for kind in Kind.all {
+    expect shapes(tab, ".tiles .kind-{kind.name}") == turns.count(it => it == kind)
+  }
+
+  expect shapes(tab, ".tiles path.open") == 14 and shapes(tab, ".tiles .drawn") == 0
+  expect tab.texts(css(".tiles text"))[..4] == ["3–2", "5–0", "2–2", "1–4"]
+
+  // The open match lies across the middle, which is 183 pixels down, with the home wins above it.
+  heights = [1, 2, 3, 4].map(n => tab.attribute(css(".tiles text:nth-of-type({n})"), "y") else "")
+  expect heights == ["119", "153", "187", "221"]
+  tab.point_at(picture, x_of(tab, 1.5, 0.0, 14.0), 200.0)
+  expect tab.texts(css(".readout > *")) == [
+    "10 Nov 2026",
+    "Fleece 3–2 Crown",
+    "Swan 1–4 Bull",
+    "Ship 5–0 Star",
+    "Bell 2–2 Plough (open)",
+  ]
+  tab.pointer_down()
+  tab.pointer_up()
+  wait(600ms)
+  expect caption(tab)[1] == "20 games · 10 Nov 2026" and tab.count(css(".tiles")) == 0
+}
+
+test "on a phone, dates are left out so that none overlap, and a followed team's wins are on top" {
+  tab = open_league(long_season(14))
+  tab.resize(375, 800)
   tab.type("Follow", "Bull")
-  expect tab.texts(css("text.result")) == List.filled(14, "4–1")
+  dates = tab.bounding_boxes(css("text.date"))
+  expect dates.size >= 4
+  for later in 1..dates.size {
+    expect dates[later - 1].x + dates[later - 1].width < dates[later].x
+  }
+
+  tiles = tab.bounding_box(css(".tiles .kind-hand"))
+  expect tiles.y + tiles.height - tab.bounding_box(picture).y < 183.0
 }
 
 test "a league of up to forty games is still drawn game by game, with its results" {

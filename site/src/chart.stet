@@ -12,6 +12,7 @@ import ./overview { Overview }
 import ./reading
 import ./readout { Highlight, Readout }
 import ./sight { Sight }
+import ./tiles { Tiles }
 import ./toolbar
 
 const narrowest = 200.0
@@ -20,7 +21,16 @@ var pixels = 1000.0
 var pointer_x: F64? = none
 var pointers = gestures.Pointers.new()
 
-live scale = Scale { frame: reading.drawn_frame, pixels: @pixels, measure: reading.measure }
+// The least width at which the usual match's line can be read.
+const match_pixels = 28.0
+
+live scale = {
+  plain = Scale { frame: reading.drawn_frame, pixels: @pixels, measure: reading.measure }
+  is_cramped =
+    plain.step() * F64(reading.trace.length()) < match_pixels * F64(reading.trace.matches.size)
+  is_wide = reading.sight.level is :league | :season
+  Scale { ..plain, is_by_night: is_cramped and is_wide and reading.measure == :of_match }
+}
 
 // The position that a mouse is resting on.
 pub live pointed = @pointer_x.map(x => @scale.position_at(x))
@@ -61,10 +71,9 @@ fn press_key(event: KeyEvent) {
 
 fn tap(x: F64, y: F64) {
   position = @scale.position_at(x)
-  if y > swings_middle + swings_reach and not labels.has_names(@scale) {
-    return reading.go_to(Sight.of_night(night_at(reading.nights, position)))
-  }
-
+  is_on_date = y > swings_middle + swings_reach and not labels.has_names(@scale)
+  night = Sight.of_night(night_at(reading.nights, position))
+  if is_on_date or (@scale.is_by_night and night != reading.sight) { return reading.go_to(night) }
   reading.go_to(reading.sight.tapped(reading.trace, position))
 }
 
@@ -96,14 +105,14 @@ pub view Chart() {
       <Shapes scale={@scale}/>
       if @pointed is some(position) { <Highlight position={position} scale={@scale}/> }
       <Labels scale={@scale}/>
-      <Axis/>
+      if @scale.is_by_night { <Tiles scale={@scale}/> } else { <Axis/> }
     </svg>
     <Cursors scale={@scale}/>
     if @pointed is some(position) { <Readout position={position} scale={@scale}/> }
   </div>
   <Overview/>
   <div class="zoom">
-    <Key/>
+    <Key is_by_night={@scale.is_by_night}/>
     <buttons.Buttons
       can_zoom_in={reading.sight.can_zoom_in()}
       can_zoom_out={reading.sight.frame.width() < F64(reading.trace.length())}

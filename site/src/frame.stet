@@ -22,7 +22,8 @@ pub const picture_height = 436.0
 // The frame's edges are drawn this far inside the picture's, to leave room for the axis's labels.
 pub const margin = 44.0
 
-pub data Scale { frame: Frame, pixels: F64, measure: Measure = :of_game }
+// With `is_by_night`, there's no line, and each night's matches are piled up in its place.
+pub data Scale { frame: Frame, pixels: F64, measure: Measure = :of_game, is_by_night: Bool = false }
 
 // How many pixels wide one count is.
 pub fn Scale.step(self) -> F64 { (@pixels - 2.0 * margin) / @frame.width() }

@@ -63,7 +63,7 @@ pub view Labels(scale: Scale) {
     }
 
     if scale.step() >= step_for_points { <Counts span={span} scale={scale}/> }
-    if @lines <= 400 { <TurningPoint span={span} scale={scale}/> }
+    if @lines <= 400 and not scale.is_by_night { <TurningPoint span={span} scale={scale}/> }
   }
 
   if scale.step() >= step_for_points {
@@ -73,7 +73,7 @@ pub view Labels(scale: Scale) {
     (top, bottom) = words.ends(reading.viewpoint)
     <text class="end" x={margin + 8.0} y={trace_top - 10.0}>"▲ {top}"</text>
     <text class="end" x={margin + 8.0} y={trace_bottom + 20.0}>"▼ {bottom}"</text>
-    <Flag scale={scale}/>
+    if not scale.is_by_night { <Flag scale={scale}/> }
   } else if @is_match {
     span = reading.trace.spans[reading.trace.index_at(reading.sight.frame.middle())]
     (top, bottom) = (span.story.game.name(span.top), span.story.game.name(span.top.other()))
@@ -153,11 +153,12 @@ fn row_of(side: Side, span: Span, beyond: F64 = 0.0) -> F64 {
 }
 
 view Names(span: Span, scale: Scale, by_player: Bool) {
+  game = span.story.game
   room = Room(scale, span.start, span.end())
 
   for side in Side.all {
     y = row_of(side, span, beyond: if scale.step() >= step_for_points { 18.0 } else { 0.0 })
-    name = if by_player { words.player(span.story.game, side) } else { span.story.game.name(side) }
+    name = if by_player and game.player(side) is some(player) { player } else { game.name(side) }
     if room.fits(name) {
       <text class="name" class.winner={span.story.race.winner() == side} x={room.middle()} y={y}>
         {name}

@@ -9,6 +9,7 @@ pub view Shapes(scale: Scale) {
 
   <g class="grid">
     for chance in [0, 250, 500, 750, 1000] {
+      if scale.is_by_night and chance != 500 { continue }
       <line
         class.even={chance == 500}
         x1="0"

@@ -10,14 +10,25 @@ const height = 28.0
 var is_held = false
 
 // A tick points to its winner's end of the axis, and is longer for a greater comeback.
+fn tick(trace: Trace, start: Int, end: Int, lowest: Int, is_top_winner: Bool) -> Text {
+  x = width * F64(start + end) / 2.0 / F64(trace.length())
+  length = height / 2.0 * (1.0 - 1.4 * F64(lowest) / F64(certain))
+  way = if is_top_winner { -1.0 } else { 1.0 }
+  "M{point(x, height / 2.0)}v{(way * max(length, 2.0)).to_fixed(1)}"
+}
+
 fn ticks(trace: Trace) -> Text {
   var path = ""
-  for span in trace.spans {
-    verdict = span.story.verdict() else continue
-    x = width * F64(span.start + span.end()) / 2.0 / F64(trace.length())
-    length = height / 2.0 * (1.0 - 1.4 * F64(verdict.lowest) / F64(certain))
-    way = if verdict.winner == span.top { -1.0 } else { 1.0 }
-    path.add("M{point(x, height / 2.0)}v{(way * max(length, 2.0)).to_fixed(1)}")
+  if trace.is_long() {
+    for it in trace.matches {
+      verdict = it.verdict else continue
+      path.add(tick(trace, it.start, it.end, verdict.lowest, verdict.winner == it.top))
+    }
+  } else {
+    for span in trace.spans {
+      verdict = span.story.verdict() else continue
+      path.add(tick(trace, span.start, span.end(), verdict.lowest, verdict.winner == span.top))
+    }
   }
 
   path

@@ -26,7 +26,7 @@ pub fn Plot.new(trace: Trace, scale: Scale) -> Plot {
   shown = in_picture(trace, scale)
   if scale.measure == :of_game {
     for index in shown { plot.add_line(trace, trace.spans[index..index + 1], scale) }
-  } else {
+  } else if not scale.is_by_night {
     for index in matches_in_picture(trace, scale) {
       (first, games) = (trace.matches[index].first, trace.matches[index].story.games.size)
       plot.add_line(trace, trace.spans[first..first + games], scale)

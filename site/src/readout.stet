@@ -1,5 +1,6 @@
 // What's under the pointer.
 import ./frame { Scale, trace_bottom, trace_top }
+import ./nights { night_at }
 import ./reading
 import ./trace { Span }
 import ./words
@@ -7,9 +8,15 @@ import ./words
 // Closer than this many pixels to a count, the pointer picks out counts and not games.
 const step_for_counts = 8.0
 
+// A night's readout lists this many matches. A click on the night lists them all.
+const most_results = 8
+
 pub view Highlight(position: F64, scale: Scale) {
   span = reading.trace.spans[reading.trace.index_at(position)]
-  (from, to) = if pointed_count(span, position, scale) is some(place) {
+  (from, to) = if scale.is_by_night {
+    night = night_at(reading.nights, position)
+    (night.start, night.end)
+  } else if pointed_count(span, position, scale) is some(place) {
     (span.start + place, span.start + place + 1)
   } else if points_at_matches(scale) {
     (reading.trace.match_of(span).start, reading.trace.match_of(span).end)
@@ -40,7 +47,14 @@ pub view Readout(position: F64, scale: Scale) {
   x = scale.x(0) + position * scale.step()
 
   <div class="readout" class.flipped={x > scale.pixels / 2.0} style.left="{x}px">
-    if pointed_count(span, position, scale) is some(place) {
+    if scale.is_by_night {
+      night = night_at(reading.nights, position)
+      <strong>{words.day(night.date)}</strong>
+      for index in night.first..night.first + min(night.size, most_results) {
+        <span>{words.match_score(reading.trace.matches[index].story)}</span>
+      }
+      if night.size > most_results { <span>"and {night.size - most_results} more"</span> }
+    } else if pointed_count(span, position, scale) is some(place) {
       count = story.race.counts[place]
       <strong class="kind-{count.part.kind.name}">{words.count_title(story, place)}</strong>
       <span>"Deal {count.deal + 1} · {words.score(story.game, story.race.scores[place + 1])}"</span>

@@ -2,7 +2,7 @@
 import ./game { Side }
 import ./match_story { MatchStory }
 import ./story { Story, Verdict }
-import ./words { count_title, percent, player, tenths }
+import ./words { count_title, games_won, percent, player, tenths }
 
 pub fn sentences(story: Story) -> List<Text> {
   verdict = story.verdict() else return ["This game isn’t finished, so nobody is certain of it."]
@@ -48,7 +48,7 @@ fn costliest(story: Story, side: Side) -> Size? {
 pub fn match_sentences(story: MatchStory) -> List<Text> {
   verdict = story.verdict() else return [without_winner(story)]
   (name, spot) = (story.fixture.name(verdict.winner), verdict.turning_point)
-  games = "{story.wins(verdict.winner)}–{story.wins(verdict.winner.other())}"
+  games = games_won(story, verdict.winner)
   count = count_title(story.games[spot.game], spot.place, by_player: true)
   swing = tenths(story.swing(verdict.winner, spot.game, spot.place))
   [

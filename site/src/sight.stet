@@ -5,9 +5,6 @@ import ./game { counts_in_a_deal }
 import ./nights { Night }
 import ./trace { MatchSpan, Measure, Span, Trace }
 
-// A league with more games than this is drawn from afar by its matches.
-const most_games_apart = 40
-
 pub table Level | title: Str {
   league        | "League"
   season        | "Season"
@@ -89,7 +86,7 @@ pub fn Sight.panned(self, trace: Trace, steps: F64) -> Sight {
 }
 
 pub fn Sight.measure(self, trace: Trace) -> Measure {
-  is_crowded = @level is :league | :season and trace.spans.size > most_games_apart
+  is_crowded = @level is :league | :season and trace.is_long()
   if @level == :whole_match or is_crowded { :of_match } else { :of_game }
 }
 

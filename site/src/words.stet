@@ -77,6 +77,11 @@ pub fn match_score(story: MatchStory) -> Text {
   "{score(story.games[0].game, games)}{if story.outcome() == :open { " (open)" } else { "" }}"
 }
 
+// Such as "2–1", with this side's games first.
+pub fn games_won(story: MatchStory, side: Side) -> Text {
+  "{story.wins(side)}–{story.wins(side.other())}"
+}
+
 pub fn given_to_non_dealer(games: [Game]) -> Text {
   named = games[..min(games.size, 5)].map(game => "{fixture(game)}, {day(game.date)}")
   rest = if games.size > named.size {
@@ -95,7 +100,8 @@ pub fn outcome(story: Story) -> Text {
 }
 
 pub fn match_outcome(story: MatchStory) -> Text {
-  verdict = story.verdict() else return if story.outcome() == :drawn { "Drawn" } else { "Still open" }
+  verdict = story.verdict()
+    else return if story.outcome() == :drawn { "Drawn" } else { "Still open" }
   "{story.fixture.name(verdict.winner)} won the match from {percent(verdict.lowest)}"
 }
 
