@@ -14,6 +14,7 @@ import ./night_picker { NightPicker }
 import ./reading
 import ./sheet { Sheet }
 import ./shelf { Shelf }
+import ./tables { Tables }
 import ./toolbar { Toolbar }
 import ./totals { Totals }
 
@@ -65,6 +66,7 @@ view Games() {
     if reading.sight.level == :whole_match { <MatchPanel/> } else { <Feature/> }
     <Totals/>
   </div>
+  <Tables/>
   <Shelf/>
 }
 

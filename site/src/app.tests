@@ -21,7 +21,7 @@ test "nothing is cut off on a phone" {
   tab = open_tab("/")
   tab.resize(375, 800)
   wait(100ms)
-  for selector in ["html", ".teams", ".deals", "[role=tablist]"] {
+  for selector in ["html", ".teams", ".deals", ".team-table", ".player-table", "[role=tablist]"] {
     expect not tab.overflows_horizontally(css(selector))
   }
 
