@@ -1,3 +1,4 @@
+.scope { margin-bottom: .6rem }
 .comebacks { display: grid; grid-template-columns: repeat(auto-fill, minmax(min(100%, 20rem), 1fr)); gap: .85rem; list-style: none; margin: 0; padding: 0 }
 
 button {

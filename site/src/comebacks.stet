@@ -7,8 +7,13 @@ import ./words
 const most_cards = 6
 
 pub view Comebacks() {
-  live ranked = reading.trace.comebacks(reading.trace.indexes_between(0, reading.trace.length()))
+  live season: Text? = if reading.seasons is [only] { only } else { none }
+  live ranked = reading.trace.comebacks(
+    reading.trace.indexes_between(0, reading.trace.length())
+      .filter(index => @season is none or @season == reading.trace.spans[index].story.game.season)
+  )
 
+  <p class="scope muted">"In {@season else "every season"}"</p>
   if @ranked.is_empty() { <p class="empty">"No game has been finished yet."</p> }
   <ol class="comebacks">
     for comeback in @ranked[..min(@ranked.size, most_cards)] {

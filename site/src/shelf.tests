@@ -23,6 +23,19 @@ test "the comebacks are ranked, and each opens its game" {
   expect tab.attribute(css(".comebacks li:first-child .turn"), "d") == "M189.6 43.3L212.8 21.5"
   tab.click(css(".comebacks li:last-child button"))
   expect caption(tab)[0] == "Fleece v Crown"
+  expect tab.texts(css(".comebacks .odds b")) == ["20.2%"]
+}
+
+test "while one season is in view, or any part of it, the comebacks are all of that season's" {
+  tab = open_small_league()
+  expect tab.is_visible("In every season")
+  go(tab, "Season")
+  expect tab.texts(css(".comebacks .odds b")) == ["7.5%"] and tab.is_visible("In Spring")
+  go(tab, "Earlier")
+  expect tab.texts(css(".comebacks .odds b")) == ["20.2%"] and tab.is_visible("In Winter")
+  tab.type("Night", "10 Nov 2026")
+  expect tab.texts(css(".comebacks .odds b")) == ["20.2%"]
+  go(tab, "League")
   expect tab.texts(css(".comebacks .odds b")) == ["7.5%", "20.2%"]
 }
 
