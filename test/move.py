@@ -10,12 +10,14 @@ with open_browser() as browser:
     browser.save_as_old_page(old_league(3600))
     browser.visit("/")
     expect_games(browser, 3600)
-    enter_game(browser)
+    enter_game(browser, players=("Ann", "Bob"))
     browser.expect("Saved Swan v Crown.")
     browser.crash_and_reopen()
     expect_games(browser, 3601)
     browser.visit("/")
     expect_games(browser, 3601)
+    browser.expect("Ann\tSwan")
+    browser.expect("Bob\tCrown")
 
     browser.click("League file")
     browser.click("Show the sample league")

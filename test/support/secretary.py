@@ -13,10 +13,13 @@ def old_league(games, name="Old League"):
     return json.dumps(saved, separators=(",", ":"))
 
 
-def enter_game(browser):
+def enter_game(browser, players=None):
     browser.click("Enter a game")
     browser.type("#sheet-home", "Swan")
     browser.type("#sheet-away", "Crown")
+    if players:
+        browser.type("#sheet-home-player", players[0])
+        browser.type("#sheet-away-player", players[1])
     browser.type("#cell-0-0", "2")
     browser.click("Save game")
 
