@@ -1,6 +1,6 @@
 // A league's games, as they're saved.
 import json { Json }
-import ./fixture { Match, MatchGames, matches_of }
+import ./fixture { Match, MatchGames, have_the_same_games, matches_of }
 import ./game { Game, Side }
 import ./names { name_key }
 
@@ -13,6 +13,12 @@ pub data League is Json {
 
 // A season's spellings share one number, so it outlasts a respelling, and a file never has two.
 pub fn League.games_in_a_match(self, season: Str) -> MatchGames? {
+  claim if result is some(games) {
+    any name, number in @match_games { name_key(name) == name_key(season) and number == games }
+  } else {
+    every name, _ in @match_games { name_key(name) != name_key(season) }
+  }
+
   key = name_key(season)
   for name, games in @match_games {
     if name_key(name) == key { return games }
@@ -30,6 +36,11 @@ pub fn League.set_games_in_a_match(edit self, season: Str, games: MatchGames?) {
 
   @match_games.retain((name, _) => name_key(name) != name_key(season))
   if games is some(number) { @match_games[season] = number }
+  prove every name, number in @match_games {
+    name_key(name) != name_key(season) or games == some(number)
+  }
+
+  prove games is none or @match_games.has(season)
 }
 
 // Games that are alike are told apart by `twin`, which is how many of them were entered before this
@@ -156,6 +167,7 @@ spec fn keeps_each_night_as_entered(matches: [Match], entered: [Match]) -> Bool 
 // Returns the matches by date, but with each season's together, even if two seasons overlap.
 pub fn League.in_order(self) -> List<Match> {
   claim is_permutation(result, matches_of(@games))
+  claim is_permutation(result.flat_map(it => it.games), @games)
   claim keeps_seasons_together(result)
   claim is_by_date_within_seasons(result)
   claim has_seasons_as_they_began(result)
@@ -166,6 +178,8 @@ pub fn League.in_order(self) -> List<Match> {
   spec names = matches.map(it => it.fixture.season)
   seasons = distinct(matches.map(it => it.fixture.season))
   matches.sort_by(it => seasons.find(it.fixture.season) else 0)
+
+  proof have_the_same_games(matches, matches_of(@games))
 
   // A season's first place in `by_date` is its opening match, and the seasons go by those places.
   prove every it in matches { names.has(it.fixture.season) and by_date.has(it) }

@@ -9,12 +9,18 @@ import ./story { Chance, Story, certain }
 
 pub type Outcome = won(Side) | drawn | open
 
-pub fn wins(games: [Story], side: Side) -> Int {
+fn wins(games: [Story], side: Side) -> Int {
   games.count(story => story.race.winner() == some(side))
 }
 
+proof fn wins_are_finished_games(games: [Story]) {
+  claim wins(games, :home) + wins(games, :away) == games.count(it => it.race.winner() is not none)
+
+  if games.size > 0 { wins_are_finished_games(games[..games.size - 1]) }
+}
+
 // Whether a side has won more than half of `size` games, after this many of one game's counts.
-pub fn has_won(side: Side, size: Int, games: [Story], game: Size, counted: Size) -> Bool {
+fn has_won(side: Side, size: Int, games: [Story], game: Size, counted: Size) -> Bool {
   race = games[game].race
   is_out = race.scores[counted].of(side) == race.target
   2 * (wins(games[..game], side) + (if is_out { 1 } else { 0 })) > size
@@ -29,6 +35,7 @@ pub type MatchStory {
   chances: List<List<Chance>>,
 }
   claim 1 <= @games.size <= @size and @chances.size == @games.size
+  claim every story in @games { Fixture.of(story.game) == @fixture }
   claim every game, story in @games { @chances[game].size == story.size() + 1 }
   // Nothing happens between two games.
   claim every game in 1..@games.size {
@@ -52,6 +59,13 @@ pub fn MatchStory.new(played: Match, set_size: MatchGames?, odds: Odds) -> Match
   size = max(games.size, set_size else 0)
   var chances = List<List<Chance>>()
   for game in 0..games.size {
+    invariant chances.size == game
+      and every earlier, during in chances { is_certain_once_won(during, size, games, earlier) }
+
+    invariant every later in 1..game {
+      chances[later][0] == chances[later - 1][games[later - 1].size()]
+    }
+
     var during = chances_during(games, size, game)
 
     // A game opens where the one before it left off.
@@ -62,12 +76,18 @@ pub fn MatchStory.new(played: Match, set_size: MatchGames?, odds: Odds) -> Match
   MatchStory { fixture: played.fixture, size, games, chances }
 }
 
-fn chances_during(games: [Story], size: Int, game: Size) -> List<Chance> {
-  claim result.size == games[game].size() + 1
-  claim every n, chance in result {
+spec fn is_certain_once_won(chances: [Chance], size: Int, games: [Story], game: Size) -> Bool {
+  chances.size == games[game].size() + 1 and every n, chance in chances {
     (chance == certain) == has_won(:home, size, games, game, n)
-      and (chance == 0) == (has_won(:away, size, games, game, n) and chance != certain)
+      and (chance == 0) == has_won(:away, size, games, game, n)
   }
+}
+
+fn chances_during(games: [Story], size: Int, game: Size) -> List<Chance> {
+  require game < games.size <= size
+  claim is_certain_once_won(result, size, games, game)
+
+  proof wins_are_finished_games(games[..game])
 
   prospects = Prospects(
     games[..game].map(story => story.chance(:home, story.size()))
@@ -91,6 +111,7 @@ pub fn MatchStory.outcome(self) -> Outcome {
       and @games.all(story => story.race.winner() is not none)
       and @wins(:home) == @wins(:away))
 
+  proof wins_are_finished_games(@games)
   (home, away) = (@wins(:home), @wins(:away))
   if 2 * home > @size { return :won(:home) }
   if 2 * away > @size { return :won(:away) }
@@ -118,14 +139,23 @@ pub fn MatchStory.game_swing(self, side: Side, game: Size) -> Int {
 
 pub fn MatchStory.swings_by_kind(self, side: Side) -> Tally {
   claim result.total() == @last_chance(side) - @chance(side, 0, 0)
-  claim every kind: Kind {
-    result.of(kind)
-      == range_list(0, @games.size).sum(game => @swings_of(kind, side, game, @games[game].size()))
-  }
+  claim every kind: Kind { result.of(kind) == @swings_before(kind, side, @games.size) }
 
   var tally = Tally {}
   for game, story in @games {
-    for place, count in story.race.counts { tally.add(count.part.kind, @swing(side, game, place)) }
+    invariant tally.total() + @chance(side, 0, 0)
+      == (if game < @games.size { @chance(side, game, 0) } else { @last_chance(side) })
+    invariant every kind: Kind { tally.of(kind) == @swings_before(kind, side, game) }
+
+    spec before = tally
+    for place, count in story.race.counts {
+      invariant tally.total() + @chance(side, 0, 0) == @chance(side, game, place)
+      invariant every kind: Kind {
+        tally.of(kind) == before.of(kind) + @swings_of(kind, side, game, place)
+      }
+
+      tally.add(count.part.kind, @swing(side, game, place))
+    }
   }
 
   tally
@@ -133,15 +163,25 @@ pub fn MatchStory.swings_by_kind(self, side: Side) -> Tally {
 
 // What one kind of points did to a side's chance of the match, in a game's first counts.
 spec fn MatchStory.swings_of(self, kind: Kind, side: Side, game: Int, counted: Int) -> Int {
+  if not (0 <= game < @games.size and counted <= @games[game].size()) { return 0 }
   range_list(0, counted).sum(place => {
     if @games[game].race.counts[place].part.kind == kind { @swing(side, game, place) } else { 0 }
   })
 }
 
+// The same, over the first games.
+spec fn MatchStory.swings_before(self, kind: Kind, side: Side, games: Int) -> Int {
+  range_list(0, games).sum(game => @swings_of(kind, side, game, @games[game].size()))
+}
+
+spec fn MatchStory.swings_of_games(self, side: Side, games: Int) -> Int {
+  range_list(0, games).sum(game => @game_swing(side, game))
+}
+
 // The first games' swings come to the whole change in chance by their end.
 pub proof fn game_swings_add_up(story: MatchStory, side: Side, last: Size) {
   require last < story.games.size
-  claim range_list(0, last + 1).sum(game => story.game_swing(side, game))
+  claim story.swings_of_games(side, last + 1)
     == story.chance(side, last, story.games[last].size()) - story.chance(side, 0, 0)
 
   if last > 0 { game_swings_add_up(story, side, last - 1) }
@@ -215,12 +255,21 @@ pub fn MatchStory.verdict(self) -> MatchVerdict? {
   }
 }
 
+spec fn MatchStory.is_best_so_far(self, side: Side, best: Spot?, end: Spot) -> Bool {
+  if best is some(spot) { return @did_most(side, spot, end) }
+  end.place == 0 and every game in 0..end.game { @games[game].size() == 0 }
+}
+
 fn MatchStory.turning_point(self, side: Side) -> Spot? {
   claim if result is some(spot) { @did_most(side, spot, Spot { game: @games.size, place: 0 }) }
 
   var best: Spot? = none
   for game, story in @games {
+    invariant @is_best_so_far(side, best, Spot { game, place: 0 })
+
     for place in 0..story.size() {
+      invariant @is_best_so_far(side, best, Spot { game, place })
+
       if best is some(spot) and @swing(side, game, place) <= @swing(side, spot.game, spot.place) {
         continue
       }
@@ -237,7 +286,11 @@ fn MatchStory.low_point(self, side: Side) -> Spot {
 
   var low = Spot { game: 0, place: 0 }
   for game, story in @games {
+    invariant @was_least(side, low, Spot { game, place: 0 })
+
     for place in 0..=story.size() {
+      invariant @was_least(side, low, Spot { game, place })
+
       if @chance(side, game, place) < @chance(side, low.game, low.place) {
         low = Spot { game, place }
       }

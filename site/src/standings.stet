@@ -18,7 +18,9 @@ pub fn TeamLine.points(self) -> Int { 2 * @won + @drawn }
 
 pub fn TeamLine.difference(self) -> Int { @games_for - @games_against }
 
-fn one_if(condition: Bool) -> Int { if condition { 1 } else { 0 } }
+fn one_if(condition: Bool) -> Int {
+  if condition { 1 } else { 0 }
+}
 
 // What one match brings one of its sides.
 fn line_of(story: MatchStory, side: Side) -> TeamLine {
@@ -33,23 +35,133 @@ fn line_of(story: MatchStory, side: Side) -> TeamLine {
   }
 }
 
+type Column = won | drawn | lost | games_for | games_against
+
+spec fn TeamLine.of(self, column: Column) -> Int {
+  match column {
+    :won => @won
+    :drawn => @drawn
+    :lost => @lost
+    :games_for => @games_for
+    :games_against => @games_against
+  }
+}
+
+// What a side has earned from a match, by the rules.
+spec fn earned(story: MatchStory, side: Side, column: Column) -> Int {
+  match column {
+    :won => if story.outcome() == :won(side) { 1 } else { 0 }
+    :drawn => if story.outcome() == :drawn { 1 } else { 0 }
+    :lost => if story.outcome() == :won(side.other()) { 1 } else { 0 }
+    :games_for => story.wins(side)
+    :games_against => story.wins(side.other())
+  }
+}
+
+spec fn earned_by(team: Str, story: MatchStory, season: Str, column: Column) -> Int {
+  if story.fixture.season != season { return 0 }
+  (if story.fixture.home == team { earned(story, :home, column) } else { 0 })
+    + (if story.fixture.away == team { earned(story, :away, column) } else { 0 })
+}
+
+spec fn earned_in(story: MatchStory, season: Str, column: Column) -> Int {
+  if story.fixture.season != season { return 0 }
+  earned(story, :home, column) + earned(story, :away, column)
+}
+
+spec fn plays_in(team: Str, story: MatchStory, season: Str) -> Bool {
+  story.fixture.season == season and (story.fixture.home == team or story.fixture.away == team)
+}
+
 // Returns a line for each team in the season's matches, in the table's order.
 pub fn team_table(stories: [MatchStory], season: Str) -> List<TeamLine> {
-  var lines = Map<Text, TeamLine>()
-  for story in stories {
-    if story.fixture.season != season { continue }
-    for side in Side.all {
-      more = line_of(story, side)
-      edit line = lines.get_or_insert(more.team, TeamLine { team: more.team })
-      line.won += more.won
-      line.drawn += more.drawn
-      line.lost += more.lost
-      line.games_for += more.games_for
-      line.games_against += more.games_against
+  claim result.all_distinct(line => line.team)
+  claim every team: Text {
+    (any line in result { line.team == team }) == (any it in stories { plays_in(team, it, season) })
+  }
+
+  claim every line in result {
+    every column: Column {
+      line.of(column) == stories.sum(story => earned_by(line.team, story, season, column))
     }
   }
 
+  claim every column: Column {
+    result.sum(line => line.of(column)) == stories.sum(story => earned_in(story, season, column))
+  }
+
+  claim every later in 1..result.size {
+    spec (above, below) = (result[later - 1], result[later])
+    (2 * above.won + above.drawn, above.games_for - above.games_against)
+      >= (2 * below.won + below.drawn, below.games_for - below.games_against)
+  }
+
+  var lines = Map<Text, TeamLine>()
+  for done, story in stories {
+    invariant every team, line in lines { line.team == team }
+    invariant every team: Text {
+      lines.has(team) == (any it in stories[..done] { plays_in(team, it, season) })
+    }
+
+    invariant every team: Text {
+      every column: Column {
+        entry(lines, team, column) == stories[..done].sum(it => earned_by(team, it, season, column))
+      }
+    }
+
+    invariant every column: Column {
+      lines.values().sum(line => line.of(column))
+        == stories[..done].sum(it => earned_in(it, season, column))
+    }
+
+    if story.fixture.season != season { continue }
+    add(edit lines, line_of(story, :home))
+    add(edit lines, line_of(story, :away))
+  }
+
   lines.values().sorted_by(it => (-it.points(), -it.difference(), name_key(it.team)))
+}
+
+spec fn entry(lines: Map<Text, TeamLine>, team: Text, column: Column) -> Int {
+  lines.get(team)?.of(column) else 0
+}
+
+fn add(edit lines: Map<Text, TeamLine>, more: TeamLine) {
+  claim every team: Text {
+    lines.has(team) == ((old lines).has(team) or team == more.team)
+  }
+
+  claim every team, line in lines { line.team == ((old lines).get(team)?.team else team) }
+  claim every team: Text {
+    every column: Column {
+      entry(lines, team, column)
+        == entry(old lines, team, column) + (if team == more.team { more.of(column) } else { 0 })
+    }
+  }
+
+  claim every column: Column {
+    lines.values().sum(line => line.of(column))
+      == (old lines).values().sum(line => line.of(column)) + more.of(column)
+  }
+
+  edit line = lines.get_or_insert(more.team, TeamLine { team: more.team })
+  line.won += more.won
+  line.drawn += more.drawn
+  line.lost += more.lost
+  line.games_for += more.games_for
+  line.games_against += more.games_against
+}
+
+// Each finished game is for one side and against the other. A match that's won or drawn is played
+// by both and shares out two points, and an open one shares out none.
+pub proof fn each_result_counts_once(story: MatchStory) {
+  spec season = story.fixture.season
+  spec finished = story.games.count(it => it.race.winner() is not none)
+  claim earned_in(story, season, :games_for) == finished
+  claim earned_in(story, season, :games_against) == finished
+  claim earned_in(story, season, :won) == earned_in(story, season, :lost)
+  claim 2 * earned_in(story, season, :won) + earned_in(story, season, :drawn)
+    == (if story.outcome() == :open { 0 } else { 2 })
 }
 
 pub data PlayerLine { player: Text, team: Text, won: Int = 0, lost: Int = 0, swing: Int = 0 }

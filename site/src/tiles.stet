@@ -88,7 +88,9 @@ pub view Tiles(scale: Scale) {
   }
 
   <g class="tiles">
-    for kind in Kind.all { <path class="won kind-{kind.name}" d={path_of(:turned_by(kind))}/> }
+    for kind in Kind.all {
+      <path class="won kind-{kind.name}" d={path_of(:turned_by(kind))}/>
+    }
     <path class="drawn" d={path_of(:drawn)}/>
     <path class="open" d={path_of(:open)}/>
     for index, tile in @tiles key index {

@@ -1,6 +1,6 @@
 // The league's games laid end to end along one axis, on which each count is one step long.
 import ./account { Account, account_of, holes, swings }
-import ./fixture { MatchGames }
+import ./fixture { Match, MatchGames }
 import ./game { Game, Kind, Side }
 import ./league { League }
 import ./match_story { MatchStory, MatchVerdict }
@@ -12,24 +12,29 @@ import ./story { Chance, Story }
 // The steps between one game and the next. The chance starts afresh there, which isn't a swing.
 pub const gap = 5
 
+spec fn tells(told: MatchStory, played: Match, league: League) -> Bool {
+  told.fixture == played.fixture
+    and told.games.map(story => story.game) == played.games
+    and told.size == max(played.games.size, league.games_in_a_match(played.fixture.season) else 0)
+    and every story in told.games { story.race == Race(story.game.counts(), story.game.target) }
+}
+
 // Tells each of the league's games once, in the league's order, and raced to its own target.
 pub fn stories_of(league: League, records: Records) -> List<MatchStory> {
   claim result.size == league.in_order().size
-  claim every index, played in league.in_order() {
-    result[index].fixture == played.fixture
-      and result[index].games.map(story => story.game) == played.games
-      and result[index].size
-        == max(played.games.size, league.games_in_a_match(played.fixture.season) else 0)
-  }
-
+  claim every index, played in league.in_order() { tells(result[index], played, league) }
   claim is_permutation(result.flat_map(it => it.games).map(story => story.game), league.games)
-  claim every told in result {
-    every story in told.games { story.race == Race(story.game.counts(), story.game.target) }
-  }
 
   odds = Odds(records, league.games.map(game => game.target).max() else 1)
   var stories = List<MatchStory>(), size: MatchGames? = none
-  for played in league.in_order() {
+  matches = league.in_order()
+  for done, played in matches {
+    invariant stories.size == done
+    invariant done == 0 or size == league.games_in_a_match(matches[done - 1].fixture.season)
+    invariant every index, told in stories { tells(told, matches[index], league) }
+    invariant stories.flat_map(it => it.games).map(story => story.game)
+      == matches[..done].flat_map(it => it.games)
+
     season = played.fixture.season
     if stories.last()?.fixture.season != season { size = league.games_in_a_match(season) }
     stories.push(MatchStory(played, size, odds))
@@ -85,6 +90,22 @@ pub data MatchSpan {
 
 pub type Trace { pub readonly spans: List<Span>, pub readonly matches: List<MatchSpan> }
 
+// The games so far are apart, in order and the right way up, and the next would begin at `next`.
+spec fn are_laid_out(spans: [Span], viewpoint: Viewpoint, next: Int) -> Bool {
+  next == (if spans.size == 0 { 0 } else { spans[spans.size - 1].end() + gap })
+    and (every span in spans {
+      viewpoint.side_in(span.story.game) == some(span.top) and 0 <= span.start and span.end() < next
+    })
+    and every later in 1..spans.size { spans[later - 1].end() < spans[later].start }
+}
+
+spec fn is_in_its_match(span: Span, matches: [MatchSpan]) -> Bool {
+  whole = matches.get(span.match_index) else return false
+  whole.top == span.top
+    and span.number < whole.story.games.size
+    and whole.story.games[span.number] == span.story
+}
+
 pub fn Trace.new(stories: [MatchStory], viewpoint: Viewpoint) -> Trace {
   claim result.spans.map(span => span.story)
     == stories.flat_map(it => it.games).filter(story => viewpoint.side_in(story.game) is not none)
@@ -94,11 +115,36 @@ pub fn Trace.new(stories: [MatchStory], viewpoint: Viewpoint) -> Trace {
     result.spans[later - 1].end() < result.spans[later].start
   }
 
+  // Each game is drawn with its own match's chances, and for the same side.
+  claim every span in result.spans { is_in_its_match(span, result.matches) }
+
   var spans = List<Span>(), matches = List<MatchSpan>(), start = 0
-  for told in stories {
+  for done, told in stories {
+    invariant spans.map(span => span.story) == stories[..done]
+      .flat_map(it => it.games)
+      .filter(story => viewpoint.side_in(story.game) is not none)
+    invariant are_laid_out(spans, viewpoint, start)
+    invariant every span in spans { is_in_its_match(span, matches) }
+
+    prove every story in told.games {
+      viewpoint.side_in(story.game) == viewpoint.side_in(told.games[0].game)
+    }
+
     top = viewpoint.side_in(told.games[0].game) else continue
     (first, opening) = (spans.size, start)
+    spec before = spans
     for number, story in told.games {
+      invariant spans.map(span => span.story)
+        == before.map(span => span.story) + told.games[..number]
+      invariant are_laid_out(spans, viewpoint, start)
+      invariant spans.size == first + number and spans[..first] == before
+      invariant every index in first..spans.size {
+        spans[index].match_index == matches.size
+          and spans[index].number == index - first
+          and spans[index].top == top
+          and spans[index].story == told.games[index - first]
+      }
+
       spans.push(Span { story, start, top, match_index: matches.size, number })
       start += story.size() + gap
     }
