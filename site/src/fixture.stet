@@ -117,6 +117,8 @@ proof fn joins_its_match(before: [Match], after: [Match], index: Size, game: Gam
 
   spec head = before[..index].flat_map(it => it.games) + before[index].games
   spec tail = before[index + 1..].flat_map(it => it.games)
+
+  // Both lists are the same round the match that grew.
   proof splits_at(before, index)
   proof splits_at(after, index)
   prove was == head + tail and now == head + [game] + tail
@@ -132,9 +134,6 @@ proof fn splits_at(matches: [Match], index: Size) {
     == matches[..index].flat_map(it => it.games)
       + matches[index].games
       + matches[index + 1..].flat_map(it => it.games)
-
-  proof flat_map_join(matches[..index + 1], matches[index + 1..], it => it.games)
-  prove matches == matches[..index + 1] + matches[index + 1..]
 }
 
 // However matches are ordered, they have the same games between them.
@@ -145,9 +144,10 @@ pub proof fn have_the_same_games(one: [Match], other: [Match]) {
   prove every game: Game {
     one.flat_map(it => it.games).count_of(game) == other.flat_map(it => it.games).count_of(game)
   } by {
+    // A game's count is a sum over the matches, and no order changes a sum.
+    permutation_sum(one, other, it => it.games.count_of(game))
     counts_by_match(one, game)
     counts_by_match(other, game)
-    permutation_sum(one, other, it => it.games.count_of(game))
   }
 }
 

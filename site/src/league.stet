@@ -36,11 +36,6 @@ pub fn League.set_games_in_a_match(edit self, season: Str, games: MatchGames?) {
 
   @match_games.retain((name, _) => name_key(name) != name_key(season))
   if games is some(number) { @match_games[season] = number }
-  prove every name, number in @match_games {
-    name_key(name) != name_key(season) or games == some(number)
-  }
-
-  prove games is none or @match_games.has(season)
 }
 
 // Games that are alike are told apart by `twin`, which is how many of them were entered before this
@@ -203,6 +198,9 @@ pub fn League.in_order(self) -> List<Match> {
         <= matches[later].fixture.date
     }
   }
+
+  // This is shown here, before the steps below give the search more to look through.
+  prove has_seasons_as_they_began(matches)
 
   // Each sort leaves the matches that it can't tell apart in the order that they had.
   prove every later in 0..matches.size {

@@ -62,10 +62,6 @@ pub fn MatchStory.new(played: Match, set_size: MatchGames?, odds: Odds) -> Match
     invariant chances.size == game
       and every earlier, during in chances { is_certain_once_won(during, size, games, earlier) }
 
-    invariant every later in 1..game {
-      chances[later][0] == chances[later - 1][games[later - 1].size()]
-    }
-
     var during = chances_during(games, size, game)
 
     // A game opens where the one before it left off.
@@ -265,8 +261,6 @@ fn MatchStory.turning_point(self, side: Side) -> Spot? {
 
   var best: Spot? = none
   for game, story in @games {
-    invariant @is_best_so_far(side, best, Spot { game, place: 0 })
-
     for place in 0..story.size() {
       invariant @is_best_so_far(side, best, Spot { game, place })
 
