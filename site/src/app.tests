@@ -1,5 +1,5 @@
 import test_tabs { css, open_blank_tab, open_tab, wait }
-import ./examples { close_game, game_of }
+import ./examples { close_game, game_of, long_season }
 import ./league { League }
 import ./pages { caption, go, open_league, open_small_league }
 
@@ -21,10 +21,20 @@ test "nothing is cut off on a phone" {
   tab = open_tab("/")
   tab.resize(375, 800)
   wait(100ms)
-  for selector in ["html", ".teams", ".deals", ".team-table", ".player-table", "[role=tablist]"] {
+  for selector in [
+    "html",
+    ".table-top > header",
+    ".teams",
+    ".deals",
+    ".team-table",
+    ".player-table",
+    "[role=tablist]",
+  ] {
     expect not tab.overflows_horizontally(css(selector))
   }
 
+  (buttons, table_top) = (tab.bounding_box(css(".table-top nav")), tab.bounding_box(css("#trace")))
+  expect buttons.x + buttons.width < table_top.x + table_top.width
   go(tab, "Match")
   expect not tab.overflows_horizontally(css("html"))
     and not tab.overflows_horizontally(css(".games"))
@@ -64,4 +74,9 @@ test "a saved game with no deals breaks nothing" {
 test "clicking and typing at random breaks nothing" {
   set_time_limit(180s)
   open_small_league().run_random_steps(120)
+}
+
+test "nor does it in a league that's drawn by its matches" {
+  set_time_limit(180s)
+  open_league(long_season(3)).run_random_steps(120)
 }

@@ -40,6 +40,7 @@ data GameRow is fields.Fields {
   home: Text,
   away: Text,
   score: Text,
+  is_finished: Bool,
   chance: Text,
   swing: Text,
 }
@@ -48,12 +49,12 @@ fn rows_of(shown: MatchSpan) -> List<GameRow> {
   List.filled_by(shown.story.games.size, number => {
     story = shown.story.games[number]
     score = story.race.final_score()
-    note = if story.race.winner() is none { " (unfinished)" } else { "" }
     GameRow {
       number: number + 1,
       home: story.game.home_player else "–",
       away: story.game.away_player else "–",
-      score: "{score.home}–{score.away}{note}",
+      score: "{score.home}–{score.away}",
+      is_finished: story.race.winner() is not none,
       chance: words.percent(shown.story.chance(shown.top, number, story.size())),
       swing: words.signed(shown.story.game_swing(shown.top, number)),
     }
@@ -81,6 +82,10 @@ view Games(shown: MatchSpan) {
         >
           "{row.number}"
         </button>
+        "score" => {
+          <span class="score">{row.score}</span>
+          if not row.is_finished { <small>" (unfinished)"</small> }
+        }
         "swing" => <b>{row.swing}</b>
         else => "{@table.cell_text(row, field)}"
       }

@@ -11,5 +11,6 @@ nav { display: flex; align-items: center; gap: .4rem }
 @media (max-width: 40rem) {
   header { padding-inline: .75rem }
   .follow, nav, .follow select, .segmented, .segmented button { flex: 1 1 auto }
-  .segmented button { padding-inline: .4rem }
+  nav { gap: .2rem }
+  .segmented button { padding-inline: .2rem; font-size: 13px }
 }
