@@ -29,8 +29,9 @@ h2, h3 { font-family: var(--font-heading) }
 .masthead h1 em { color: var(--primary-text) }
 .masthead p { color: var(--muted-foreground); margin-top: .25rem }
 
-/* The trace lies on a card table, which is dark whatever the page round it is. */
-.table-top {
+/* The trace lies on a card table, which is dark whatever the page round it is. A data table has a
+   <div> of this class too. */
+section.table-top {
   --play: #72c7f2;
   --hand: #f6c453;
   --crib: #ff8577;
