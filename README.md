@@ -1,8 +1,8 @@
 # Where the Match Turned
 
 A cribbage league's seasons as one long trace of winning chances. Zoom from the seasons to a single
-deal, and see where each game swung, and whether the play, a hand or the crib did it. It's one web
-page with no server, and opens on a made-up league.
+deal, and see where each match and each game swung, and whether the play, a hand or the crib did it.
+It keeps the league's tables too. It's one web page with no server, and opens on a made-up league.
 
 It's written in Stet, whose pages are experimental. It has been tried only in Chromium.
 
@@ -14,19 +14,26 @@ It's written in Stet, whose pages are experimental. It has been tried only in Ch
 
 ## Using it
 
-**Readers** click the trace to open a game, and again to open a deal. Drag to move, and pinch or
+**Readers** click the trace to open a match, then a game, and then a deal. Drag to move, and pinch or
 Ctrl + scroll to zoom. With the trace in focus, the arrows, `+`, `-` and `0` do the same. The top is
-a home win, or a win for the team that you *Follow*.
+a home win, or a win for the team that you *Follow*. To find a night and its matches, choose it under
+*Night*, or click its date on the trace.
+
+*Match* draws the match chance, and *Game* and *Deal* the game's. *League* and *Season* draw each game
+if the trace has up to 40, and otherwise each match. Where matches are too narrow for lines, each night
+is a pile of tiles, with the top side's wins above the middle, and a click opens that night.
 
 Drag the cursors **A** and **B** to total the swings between any two moments, by kind and by team.
 They keep to the edges of the view until one is moved, and then stay put through any zoom. The arrows
 move a cursor by a count, and Page Up and Page Down by a game.
 
 **The secretary** chooses *Start your own league*, and then *Enter a game*. Enter moves to the next
-box, and Shift + Tab also stops at the × that removes a deal. *Edit scores* corrects or deletes a
-game, and *Undo* goes back up to 30 changes, until the page is closed or another tab changes the
-league. The league is kept only in that browser, so use *League file* to download it as CSV, both as a
-backup and for readers to open. Chromium has room for about 5,000 games to 121.
+box, and Shift + Tab also stops at the × that removes a deal. *Save and enter next* opens an empty
+sheet with the same sides, date, season and target. *Games in a match* is under *League file*. *Edit
+scores* corrects or deletes a game, and *Undo* goes back up to 30 changes, until the page is closed or
+another tab changes the league. The league is kept only in that browser, so use *League file* to
+download it as CSV, both as a backup and for readers to open. Chromium has room for about 5,000 games
+to 121, or a few hundred fewer if they name players.
 
 ## Matches, players and the tables
 
@@ -81,28 +88,47 @@ These are **proved** for every game and league, in the files named.
 - A ranking of comebacks has each finished game that it was asked about once, with that game's own
   least chance, and the least first (trace.stet).
 
+*Matches*
+
+- Each game is in one match, of up to fifteen with its season, date and sides, in the order of entry.
+  Only a sixteenth begins another, and matches come in the order of their first games (fixture.stet).
+- A match has its season's number of games, or as many as are entered if that's more (trace.stet). It's
+  won just if a side has more than half, and drawn just if all have finished level (match_story.stet).
+- A match is 100% for a side from the count that wins it, and never before. No later game moves it. Its
+  swings add up exactly to its whole change in chance, by game and by kind (match_story.stet).
+- A won match's turning point is the count that did most for its winner, and "won from" is the winner's
+  least chance. A tie goes to the earliest (match_story.stet).
+- The teams' table has one line for each team in the season, with just what that team's matches earned
+  it. Each finished game counts once for one side and once against the other, and each match that's won
+  or drawn counts once for each. It's in order of points and then game difference (standings.stet).
+
 *The league*
 
 - The trace tells each of the league's games once. Following a team keeps just that team's games, with
   its side as the top (trace.stet).
 - Each season's games are together and by date, however late they were entered. Seasons come as they
-  began, and one night's games as they were entered (league.stet).
+  began, and one night's matches in the order of their first games (league.stet).
 - A correction takes the place of one copy of the original, and is added only if that's gone. A delete
-  takes out one copy of its game. Every other game stays, in its order (league.stet). The value that's
-  handed to the store keeps those other games too, as it does through a renaming (saved.stet).
+  takes out one copy of its game. Of several that are alike, it's the one that was asked for, or the
+  last if there are now too few. Every other game stays, in its order (league.stet). The value that's
+  handed to the store keeps those other games too, as it does through a renaming or a change in the
+  games in a match (saved.stet).
+- The games in a match are accepted just if they're blank or from 1 to 15 (fixture.stet). Setting them
+  changes no other season's, and nor does entering or deleting a game (league.stet).
 - A change is numbered after the latest revision that's known. While none is known, it keeps the
   number that it had (saved.stet). Finding that revision, and what's done with it, are only tested.
 - A sheet that's accepted becomes a game with just the scores, date, target and first dealer that were
-  typed, and with each side's name and the season's in its own place. A cell's number is refused only
-  if it can't be scored, and then always. No blank hides points, unless the game was already won
+  typed, and with each side's name, each player's and the season's in its own place. A cell's
+  number is refused only if it can't be scored, and then always. No blank hides points, unless the game was already won
   (sheet.stet).
 - If each side's play in one deal would take it to the target, a sheet is accepted only with an answer
   to who pegged out first, and the side that it names is the winner (race.stet, sheet.stet). That an
   answer comes only from the secretary, or from the game that's being corrected, is only tested.
 - Whichever button does it, a single game is entered or corrected only from a sheet that was accepted.
   A league is replaced only after a yes, or after a look at the store found no games to lose, though
-  Undo and Redo don't ask. Entering, deleting and renaming first pass the check for a league that
-  can't be read, and a download is made from a fresh look at the store (app.stet, league_menu.stet).
+  Undo and Redo don't ask. Entering, deleting, renaming and setting the games in a match first pass the
+  check for a league that can't be read, and a download is made from a fresh look at the store
+  (app.stet, league_menu.stet).
   What those looks and that check find is only tested, and so is which league a yes was for.
 
 **The proofs stop** at the values that the views are given, and at the estimate of a chance: they hold
@@ -111,8 +137,8 @@ experimental model of a page.
 
 These are **checked as it runs**:
 
-- A saved league has real dates, counts from 0 to 60 and targets from 1 to 361, or it's reported as
-  unreadable. The sheet's other checks aren't run on it again.
+- A saved league has real dates, counts from 0 to 60, targets from 1 to 361 and matches of 1 to 15
+  games, or it's reported as unreadable. The sheet's other checks aren't run on it again.
 - The odds reach as far as a game's target, and a count that's asked for is within its game.
 
 These are **only tested**:
@@ -121,9 +147,12 @@ These are **only tested**:
   compared with a plain model (model.tests) on generated leagues and on games to 121 and 61, with
   figures from a separate program, and with games that are played out at random. They're estimates,
   and nothing checks them against real cribbage beyond the first dealer's slight edge.
+- The match chance while it isn't certain, and its rounding. It's compared with models that try every
+  way that the games could go (prospects.tests, match_model.tests).
+- The players' table, apart from its order by swing, and the order of level teams by name.
 - That the page hands the rules the right things: all the league's games for the records, the games in
-  view for a comeback, the cursors' places, and the game that's to be corrected or deleted.
-- That a good sheet is accepted, and which names are one team.
+  view for a comeback, the season for the tables, the cursors' places, and the game that's to be corrected or deleted.
+- That a good sheet is accepted, and which names are one team or one player.
 - CSV. Generated leagues with awkward names read back from their files.
 - Saving in the browser and Undo, with two tabs, a tab that missed another's save, a full store, and a
   league that can't be read.
@@ -140,6 +169,17 @@ These are **only tested**:
   figures, steadies a new league. In the model a dealer always pegs at least one.
 - **Chances are whole tenths of a percent,** so the figures shown add up exactly. An unfinished game
   stays between 0.1% and 99.9%.
+- **A game that's the whole of its match** isn't titled "game 1 of 1", and a click goes straight to it.
+- **The latest season in view** is the last one on the trace, where seasons come as they began. So a
+  cup that began midway through a season is later than it. *Great comebacks* lists one season's while
+  just that one is in view, at any level, and otherwise every season's.
+- **Players are named** in "How it went", at the *Match* level and in their table. The lists, the
+  cursors and the counts on the trace go by teams. A player's total includes any unfinished game's
+  swing, and level players go by name.
+- **A season's spellings share its games in a match.** It can be set once the season has a game, and is
+  remembered, though not downloaded, if the season's games are all deleted.
+- **A file need give a player or a number only once** in a game's or a season's rows. Two different
+  players for one side of a game refuse it.
 - **The winning count is cut off at the target.** A hand of 10 when 8 were needed adds 8 to the totals,
   and is left out of the records.
 - **The play is entered as two totals,** with his heels in the dealer's. The non-dealer's is counted
@@ -166,6 +206,8 @@ These are **only tested**:
   or stored, the page says so, and carries on with the working copy. Should the file then turn out to
   have later games, it wins. It also wins over a game that's entered in an older page after the move,
   but only in a league of over about 2,500 games.
+- **A tab that still has an older page open** drops the players and the games in a match if it saves.
+  Reload any such tab.
 - **Two tabs that save within a few milliseconds** of each other may lose one of the changes.
 - **If two tabs correct the same game,** both versions are kept, and the second tab is told. The game
   counts twice until one is deleted.
@@ -190,8 +232,9 @@ It's all in site/src, apart from the scripts in test/.
 
 | | |
 |-|-|
-| Rules | game, race, records, odds, story, account, trace, league, sheet, league_file |
-| Geometry and words | frame, sight, plot, words, report |
+| Rules | game, race, records, odds, story, account, trace, league, names, sheet, league_file |
+| Rules for matches | fixture, prospects, match_story, standings |
+| Geometry and words | frame, sight, nights, plot, words, report |
 | State | saved, books and keeper (the league), reading (the view), cursors |
 | Views | app, and the rest |
 
