@@ -119,8 +119,8 @@ These are **proved** for every game and league, in the files named.
   number that it had (saved.stet). Finding that revision, and what's done with it, are only tested.
 - A sheet that's accepted becomes a game with just the scores, date, target and first dealer that were
   typed, and with each side's name, each player's and the season's in its own place. A cell's
-  number is refused only if it can't be scored, and then always. No blank hides points, unless the game was already won
-  (sheet.stet).
+  number is refused only if it can't be scored, and then always. No blank hides points, unless the game
+  was already won (sheet.stet).
 - If each side's play in one deal would take it to the target, a sheet is accepted only with an answer
   to who pegged out first, and the side that it names is the winner (race.stet, sheet.stet). That an
   answer comes only from the secretary, or from the game that's being corrected, is only tested.

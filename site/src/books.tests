@@ -215,6 +215,12 @@ test "a saved league with a count, a target or a date that can't be isn't read" 
   expect json.try_decode<Saved>(text.replace(good, bad)) is none
 }
 
+test "nor is one whose matches are too long" {
+  text = json.encode(Saved { league: examples.match_night() })
+  expect json.try_decode<Saved>(text) is not none
+  expect json.try_decode<Saved>(text.replace(`"Winter":3`, `"Winter":16`)) is none
+}
+
 test "undoing a save that failed doesn't erase what another tab has saved since" {
   tab = open_small_league()
   tab.set_storage_full(true)

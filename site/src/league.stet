@@ -30,6 +30,7 @@ pub fn League.games_in_a_match(self, season: Str) -> MatchGames? {
 pub fn League.set_games_in_a_match(edit self, season: Str, games: MatchGames?) {
   claim @games_in_a_match(season) == games
   claim @games == old @games and @name == old @name
+  claim every name, _ in @match_games { name == season or (old @match_games).has(name) }
   claim every name, number in old @match_games {
     name_key(name) == name_key(season) or @match_games.get(name) == some(number)
   }
@@ -174,8 +175,6 @@ pub fn League.in_order(self) -> List<Match> {
   seasons = distinct(matches.map(it => it.fixture.season))
   matches.sort_by(it => seasons.find(it.fixture.season) else 0)
 
-  proof have_the_same_games(matches, matches_of(@games))
-
   // A season's first place in `by_date` is its opening match, and the seasons go by those places.
   prove every it in matches { names.has(it.fixture.season) and by_date.has(it) }
   prove every later in 0..matches.size {
@@ -219,6 +218,7 @@ pub fn League.in_order(self) -> List<Match> {
     }
   }
 
+  proof have_the_same_games(matches, matches_of(@games))
   matches
 }
 
