@@ -12,6 +12,12 @@ It's written in Stet, whose pages are experimental. It has been tried only in Ch
     stet prove
     stet release        # writes the site to site/dist
 
+## An open question
+
+Should the prize for the best hand go by the cards held, even where the game ended partway through the
+hand? The page takes a winning hand of 24 when 8 were needed as 8, in the average and the best hand as
+well as the points, since points past the target "never enter anyone's totals" (SPEC.md).
+
 ## Using it
 
 **Readers** click the trace to open a match, then a game, and then a deal. Drag to move, and pinch or
@@ -21,7 +27,9 @@ a home win, or a win for the team that you *Follow*. To find a night and its mat
 
 *Match* draws the match chance, and *Game* and *Deal* the game's. *League* and *Season* draw each game
 if the trace has up to 40, and otherwise each match. Where matches are too narrow for lines, each night
-is a pile of tiles, with the top side's wins above the middle, and a click opens that night.
+is a pile of tiles, with the top side's wins above the middle, and a click opens that night. However
+far off a line is, it goes through the dot where it turned. The dates under the trace all have their
+year if there's room for that, and otherwise none has.
 
 Drag the cursors **A** and **B** to total the swings between any two moments, by kind and by team.
 They keep to the edges of the view until one is moved, and then stay put through any zoom. The arrows
@@ -55,7 +63,17 @@ to 121, or a few hundred fewer if they name players.
   Crown's, and within a team spellings join as teams' do.
 - **The two tables** cover the latest season in view, whoever is followed. A win is 2 points and a draw
   1, and an open match adds only its finished games. Teams go by points, then game difference, then
-  name. Players go by their total match swing, greatest first.
+  name. Players open in order of their total match swing, greatest first.
+- **A player's points** are the total of their play, hands and cribs in that season. Their **average
+  hand** is the total of their hands over how many they had, to one decimal place with a half rounded
+  up, and their **best hand** is the highest of those. A crib isn't a hand. A hand of 0 is one, and a
+  blank isn't. A player who has had no hand shows "–" for both. Unfinished games count as far as they
+  go, and a side with no player named adds to nobody.
+- **Only what was pegged counts** in those three figures. A hand that came after the finish isn't one
+  that the player had, and a winning hand of 24 when 8 were needed is a hand of 8.
+- **To order the players** by match swing, points, average hand or best hand, click that heading. It's
+  always greatest first, across all the pages. Players who show the same figure keep their order by
+  match swing, and "–" comes last.
 - **A CSV file** may have the columns `home_player`, `away_player` and `match_games`, and each may be
   blank. A bad number, or two different ones in a season, refuses the file.
 
