@@ -2,7 +2,7 @@
 // chances from the real code, since model.tests checks those, and has to take nothing else.
 import ./examples { between, deal, game_of, league_of }
 import ./fixture { MatchGames }
-import ./game { Game, Points, Side }
+import ./game { Deal, Game, Points, Side }
 import ./match_story { MatchStory }
 import ./records { Records }
 import ./standings { player_table, team_table }
@@ -151,4 +151,87 @@ test "the players' table is the model's" (cards: Cards, size: Length?) {
 
   expect player_table(stories, "Winter").map(it => (it.player, it.team, it.won, it.lost, it.swing))
     == wanted
+}
+
+type Deals = List<Counts> where it.size <= 4
+
+// A game to 12, which may go on being written down after it's won, or after a blank.
+data LongCard {
+  host: Pub,
+  is_cup: Bool,
+  first_dealer: Side,
+  whole_deals: List<(Few, Few, Few, Few, Few, Bool)>,
+  last_deals: Deals,
+  home_player: Player?,
+  away_player: Player?,
+}
+
+fn game_on(card: LongCard) -> Game {
+  deals = card.whole_deals.map(((a, b, c, d, e, dealer_pegged_first)) => Deal {
+    ..deal([a, b, c, d, e]),
+    dealer_pegged_first,
+  }) + card.last_deals.map(counts => deal(counts.map(points => Points(points))))
+
+  Game {
+    ..game_of(deals, target: 12, first_dealer: card.first_dealer),
+    season: if card.is_cup { "Cup" } else { "Winter" },
+    home: card.host.name,
+    away: Pub.all[(Int(card.host) + 1) % 3].name,
+    home_player: card.home_player.map(player => "{player.name}"),
+    away_player: card.away_player.map(player => "{player.name}"),
+  }
+}
+
+// Goes through the sheet a point at a time, and returns a side's points and each of its hands.
+fn pegged_by(side: Side, game: Game) -> (Int, List<Int>) {
+  var ours = 0, theirs = 0, hands = List<Int>(), is_dealer = game.first_dealer == side
+  for it in game.deals {
+    var cells: List<(Points?, Bool, Bool)> = [
+      (it.pone_play, not is_dealer, false),
+      (it.dealer_play, is_dealer, false),
+      (it.pone_hand, not is_dealer, true),
+      (it.dealer_hand, is_dealer, true),
+      (it.crib, is_dealer, false),
+    ]
+    if it.dealer_pegged_first { cells.swap(0, 1) }
+    for (cell, is_ours, is_hand) in cells {
+      points = cell else return (ours, hands)
+      if is_ours and is_hand { hands.push(0) }
+      for _ in 0..points {
+        if is_ours { ours += 1 } else { theirs += 1 }
+        if is_ours and is_hand { hands[hands.size - 1] += 1 }
+        if ours == game.target or theirs == game.target { return (ours, hands) }
+      }
+    }
+
+    is_dealer = not is_dealer
+  }
+
+  (ours, hands)
+}
+
+test "each player's points and hands are the model's" (cards: List<LongCard>) {
+  games = cards.map(card => game_on(card))
+  for line in player_table(stories_of(league_of(games), Records(games)), "Winter") {
+    var points = 0, hands = List<Int>()
+    for game in games {
+      for (side, team, player) in [
+        (Side.home, game.home, game.home_player),
+        (Side.away, game.away, game.away_player),
+      ] {
+        if game.season != "Winter" or team != line.team or player != line.player { continue }
+        (more_points, more_hands) = pegged_by(side, game)
+        points += more_points
+        hands += more_hands
+      }
+    }
+
+    expect line.points == points and line.best_hand() == hands.sorted().last()
+    if hands.is_empty() {
+      expect line.average_hand() is none
+    } else {
+      (tenths, left_over) = (10 * hands.sum() / hands.size, 10 * hands.sum() % hands.size)
+      expect line.average_hand() == tenths + (if 2 * left_over >= hands.size { 1 } else { 0 })
+    }
+  }
 }

@@ -97,6 +97,16 @@ pub fn Race.pegged(self, place: Size) -> Int {
   @scores[place + 1].of(side) - @scores[place].of(side)
 }
 
+// What each of a side's hands pegged. One that came after the finish wasn't taken, so it isn't here.
+pub fn Race.hands(self, side: Side) -> List<Int> {
+  var hands = List<Int>()
+  for place, count in @counts {
+    if count.side == side and count.part.kind == :hand { hands.push(@pegged(place)) }
+  }
+
+  hands
+}
+
 // Whether a deal begins with the game open, and each side's play in it would reach the target.
 pub spec fn could_both_peg_out(game: Game, deal: Size) -> Bool {
   counts = game.counts()

@@ -164,7 +164,23 @@ pub proof fn each_result_counts_once(story: MatchStory) {
     == (if story.outcome() == :open { 0 } else { 2 })
 }
 
-pub data PlayerLine { player: Text, team: Text, won: Int = 0, lost: Int = 0, swing: Int = 0 }
+pub data PlayerLine {
+  player: Text,
+  team: Text,
+  won: Int = 0,
+  lost: Int = 0,
+  swing: Int = 0,
+  points: Int = 0,
+  hands: List<Int> = [],
+}
+
+// In tenths of a point, as it's shown, with a half rounded up.
+pub fn PlayerLine.average_hand(self) -> Int? {
+  if @hands.is_empty() { return none }
+  (20 * @hands.sum() + @hands.size).floor_div(2 * @hands.size)
+}
+
+pub fn PlayerLine.best_hand(self) -> Int? { @hands.max() }
 
 // Returns a line for each player that the season's games name, greatest total match swing first.
 pub fn player_table(stories: [MatchStory], season: Str) -> List<PlayerLine> {
@@ -181,6 +197,8 @@ pub fn player_table(stories: [MatchStory], season: Str) -> List<PlayerLine> {
         line.won += one_if(told.race.winner() == some(side))
         line.lost += one_if(told.race.winner() == some(side.other()))
         line.swing += story.game_swing(side, number)
+        line.points += told.race.final_score().of(side)
+        line.hands += told.race.hands(side)
       }
     }
   }

@@ -5,3 +5,25 @@
   .standings :global(:is(th, td)) { padding-inline: .15rem; font-size: 13px }
   .team-table :global(th) { font-size: 11px }
 }
+
+.player-table { container-type: inline-size }
+.player-table :global(:is(th, td)) { padding-inline: .3rem }
+.player-table :global(td:nth-child(-n + 2)) { overflow-wrap: anywhere }
+
+/* Where eight columns would be cramped, the player and the team go on a line above the figures. */
+@container (max-width: 33rem) {
+  .player-table :global(tr) {
+    display: grid;
+    grid-template-columns: 28fr 30fr 54fr 50fr 60fr 44fr;
+    align-items: end;
+    padding-block: .3rem;
+    border-bottom: 1px solid var(--border);
+  }
+
+  .player-table :global(tr > :is(th, td)) { padding: 0; height: auto; border: 0; box-shadow: none }
+  .player-table :global(tr > :nth-child(-n + 2)) { grid-column: span 3 }
+  .player-table :global(tr > :nth-child(2)) { text-align: end; color: var(--muted-foreground) }
+  .player-table :global(td:first-child) { font-weight: 600 }
+  .player-table :global(th) { font-size: 11px }
+  .player-table :global(th:nth-child(n + 3)) { padding-inline-start: .3rem }
+}

@@ -20,7 +20,8 @@ pub view Tables() {
       <h2 id="player-table">"Players, {reading.latest_season}"</h2>
       <Players/>
       <small class="muted">
-        "Games won and lost, and what those games did to their team’s chances of its matches."
+        "Games won and lost, and what those games did to their team’s chances of its matches. "
+        "Points and hands are as pegged, so they stop where a game was won. A crib isn’t a hand."
       </small>
     </section>
   </div>
@@ -69,14 +70,24 @@ view Teams() {
   if @table.page_count > 1 { <data_table.Footer table={@table}/> }
 }
 
-data PlayerRow is fields.Fields { player: Text, team: Text, won: Int, lost: Int, swing: Int }
+data PlayerRow is fields.Fields {
+  player: Text,
+  team: Text,
+  won: Int,
+  lost: Int,
+  swing: Int,
+  points: Int,
+  average_hand: Int?,
+  best_hand: Int?,
+}
 
 view Players() {
   var query = Query { page_size: 10 }
 
   live columns = [
     ("player", "Player"), ("team", "Team"), ("won", "Won"), ("lost", "Lost"),
-    ("swing", "Match swing"),
+    ("swing", "Match swing"), ("points", "Points"), ("average_hand", "Average hand"),
+    ("best_hand", "Best hand"),
   ].map(((field, label)) => data_table.column(field, label, sortable: false))
   live rows = player_table(books.stories, reading.latest_season).map(it => PlayerRow {
     player: it.player,
@@ -84,6 +95,9 @@ view Players() {
     won: it.won,
     lost: it.lost,
     swing: it.swing,
+    points: it.points,
+    average_hand: it.average_hand(),
+    best_hand: it.best_hand(),
   })
 
   live table = data_table.table(
@@ -102,10 +116,12 @@ view Players() {
     class="standings player-table"
   >
     view cell(row, field) {
-      if field == "swing" {
-        <b>{words.signed(row.swing)}</b>
-      } else {
-        "{@table.cell_text(row, field)}"
+      match field {
+        "swing" => <b>{words.signed(row.swing)}</b>
+        "points" => "{row.points.with_commas()}"
+        "average_hand" => "{row.average_hand.map(it => words.tenths(it)) else "–"}"
+        "best_hand" => "{row.best_hand.map(it => "{it}") else "–"}"
+        else => "{@table.cell_text(row, field)}"
       }
     }
   </data_table.Table>

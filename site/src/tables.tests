@@ -1,6 +1,7 @@
-import test_tabs { css }
+import test_tabs { BrowserTab, css }
 import ./examples {
-  away_win, between, day, home_win, league_of, match_night, played_by, two_nights, unfinished,
+  away_win, between, day, deal, game_of, home_win, league_of, match_night, played_by, two_nights,
+  unfinished,
 }
 import ./game { Game }
 import ./pages { go, open_league, rows, set_match_games }
@@ -23,10 +24,10 @@ test "players go by their match swings, and each team has its own Dave" {
   for team in ["The whole league", "Crown"] {
     tab.type("Follow", team)
     expect rows(tab, ".player-table") == [
-      "Dave Crown 1 0 +27.2",
-      "Dave Fleece 1 0 +24.8",
-      "Ann Fleece 1 1 +17.9",
-      "Bob Crown 0 2 −69.9",
+      "Dave Crown 1 0 +27.2 31 24.0 24",
+      "Dave Fleece 1 0 +24.8 31 20.0 20",
+      "Ann Fleece 1 1 +17.9 32 20.0 20",
+      "Bob Crown 0 2 −69.9 12 4.0 4",
     ]
   }
 }
@@ -59,4 +60,78 @@ test "the tables are for the latest season in view" {
   go(tab, "League")
   tab.type("Follow", "Crown")
   expect tab.is_visible("Teams, Winter")
+}
+
+fn open_ann_v_bob(games: [Game]) -> BrowserTab {
+  open_league(league_of(games.map(game => played_by("Ann", "Bob", game))))
+}
+
+// Each player's name, points, average hand and best hand.
+fn figures(tab: BrowserTab) -> List<Text> {
+  tab.texts(css(".player-table tbody td")).chunks(8).map(row => "{row[0]} {row[5..].join(" ")}")
+}
+
+test "a player's points and hands follow a correction, and its undoing" {
+  tab = open_ann_v_bob([home_win()])
+  expect tab.texts(css(".player-table th"))[5..] == ["Points", "Average hand", "Best hand"]
+  expect figures(tab) == ["Ann 31 20.0 20", "Bob 6 4.0 4"]
+  tab.click("Edit scores")
+  tab.type("Deal 1, non-dealer’s hand", "9")
+  tab.click("Save game")
+  expect figures(tab) == ["Ann 31 20.0 20", "Bob 11 9.0 9"]
+  tab.click("Undo")
+  expect figures(tab) == ["Ann 31 20.0 20", "Bob 6 4.0 4"]
+}
+
+test "an unfinished game counts as far as it goes, a crib isn't a hand, and a 0 is one" {
+  tab = open_ann_v_bob([game_of([deal([2, 3, 4, 8, 12]), deal([1, 5, 7, 0, 6])], target: 61)])
+  expect figures(tab) == ["Ann 31 7.5 8", "Bob 17 2.0 4"]
+}
+
+fn open_with_no_hand_for_ann() -> BrowserTab {
+  open_ann_v_bob([unfinished(), unfinished(), unfinished(), game_of([deal([2, 3, 5])])])
+}
+
+test "an average's half is rounded up, and a blank isn't a hand" {
+  expect figures(open_with_no_hand_for_ann()).sorted() == ["Ann 12 – –", "Bob 25 4.3 5"]
+}
+
+test "a winning hand counts for what was needed, and the hands after it weren't had" {
+  // Bob needs 8 of his 24, and Ann never takes her 29.
+  game = game_of([deal([2, 3, 4, 6, 1]), deal([1, 5, 2, 4, 7]), deal([1, 1, 24, 29, 20])])
+  expect figures(open_ann_v_bob([game])) == ["Bob 31 5.3 8", "Ann 14 4.0 6"]
+}
+
+test "a side with no player named adds to nobody" {
+  games = [played_by("Ann", "Bob", home_win()), Game { ..home_win(), away_player: "Bob" }]
+  expect figures(open_league(league_of(games))) == ["Ann 31 20.0 20", "Bob 12 4.0 4"]
+}
+
+test "points and hands are for the latest season in view, whoever is followed" {
+  tab = open_ann_v_bob([
+    home_win(),
+    Game { ..away_win(), season: "Spring", date: day("2027-03-02") },
+  ])
+  tab.type("Follow", each("The whole league", "Crown"))
+  expect figures(tab) == ["Bob 31 24.0 24", "Ann 1 – –"]
+  tab.type("Night", "3 Nov 2026")
+  expect figures(tab) == ["Ann 31 20.0 20", "Bob 6 4.0 4"]
+}
+
+test "all eight columns can be read on a phone, however long the names" {
+  game = between("The Shoulder of Mutton and Cucumbers", "Crown", home_win())
+  name = "Bartholomew Featherstonehaugh-Micklethwaite"
+  tab = open_league(league_of(List.filled(40, played_by(name, "Bob", game)), match_games: 1))
+  for width in [320, 375, 700, 1100, 1300] {
+    tab.resize(width, 800)
+    for selector in ["html", ".player-table", ".player-table th", ".player-table td"] {
+      expect not tab.overflows_horizontally(css(selector))
+    }
+
+    expect figures(tab) == ["{name} 1,240 20.0 20", "Bob 240 4.0 4"]
+    headings = tab.bounding_boxes(css(".player-table th"))
+    for place, cell in tab.bounding_boxes(css(".player-table td")) {
+      expect (cell.x - headings[place % 8].x).abs() < 1.0
+    }
+  }
 }

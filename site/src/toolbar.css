@@ -14,3 +14,7 @@ nav { display: flex; align-items: center; gap: .4rem }
   nav { gap: .2rem }
   .segmented button { padding-inline: .2rem; font-size: 13px }
 }
+
+@media (max-width: 22rem) {
+  .segmented button { font-size: 11px }
+}
