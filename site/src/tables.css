@@ -8,7 +8,9 @@
 
 .player-table { container-type: inline-size }
 .player-table :global(:is(th, td)) { padding-inline: .3rem }
-.player-table :global(td:nth-child(-n + 2)) { overflow-wrap: anywhere }
+.player-table :global(td:nth-child(-n + 2)) { min-width: 5.5rem; overflow-wrap: anywhere }
+.player-table :global(th button) { height: auto; margin: 0; padding: 0 }
+.player-table :global(th button span) { width: min-content; white-space: normal; text-align: end }
 
 /* Where eight columns would be cramped, the player and the team go on a line above the figures. */
 @container (max-width: 33rem) {
@@ -26,4 +28,5 @@
   .player-table :global(td:first-child) { font-weight: 600 }
   .player-table :global(th) { font-size: 11px }
   .player-table :global(th:nth-child(n + 3)) { padding-inline-start: .3rem }
+  .player-table :global(th button) { flex-direction: column-reverse; align-items: end; gap: 0 }
 }

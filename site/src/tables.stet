@@ -21,7 +21,8 @@ pub view Tables() {
       <Players/>
       <small class="muted">
         "Games won and lost, and what those games did to their team’s chances of its matches. "
-        "Points and hands are as pegged, so they stop where a game was won. A crib isn’t a hand."
+        "Points and hands are as pegged, so they stop where a game was won. A crib isn’t a hand. "
+        "Choose one of the last four headings to order the players by it."
       </small>
     </section>
   </div>
@@ -81,14 +82,28 @@ data PlayerRow is fields.Fields {
   best_hand: Int?,
 }
 
+// A click on a heading would sort upwards, then downwards and then not at all, and with Shift it
+// would add to the order. Here the order is always by the latest heading alone, greatest first.
+fn greatest_first(asked: Query, current: Query) -> Query {
+  sort = data_table.read_sorts(asked.sort).last().map(it => "-{it.field}") else current.sort
+  Query { ..asked, sort }
+}
+
 view Players() {
-  var query = Query { page_size: 10 }
+  var query = Query { sort: "-swing", page_size: 10 }
 
   live columns = [
-    ("player", "Player"), ("team", "Team"), ("won", "Won"), ("lost", "Lost"),
-    ("swing", "Match swing"), ("points", "Points"), ("average_hand", "Average hand"),
-    ("best_hand", "Best hand"),
-  ].map(((field, label)) => data_table.column(field, label, sortable: false))
+    data_table.column("player", "Player", sortable: false),
+    data_table.column("team", "Team", sortable: false),
+    data_table.column("won", "Won", sortable: false),
+    data_table.column("lost", "Lost", sortable: false),
+    data_table.column("swing", "Match swing"),
+    data_table.column("points", "Points"),
+    data_table.column("average_hand", "Average hand"),
+    data_table.column("best_hand", "Best hand"),
+  ]
+
+  // These come by match swing. The table leaves rows that tie in that order, and puts blanks last.
   live rows = player_table(books.stories, reading.latest_season).map(it => PlayerRow {
     player: it.player,
     team: it.team,
@@ -105,7 +120,7 @@ view Players() {
     row => "{row.team}\n{row.player}",
     @columns,
     @query,
-    on.query: @query = value,
+    on.query: @query = greatest_first(value, @query),
   )
 
   <data_table.Table
@@ -116,13 +131,15 @@ view Players() {
     class="standings player-table"
   >
     view cell(row, field) {
-      match field {
-        "swing" => <b>{words.signed(row.swing)}</b>
-        "points" => "{row.points.with_commas()}"
-        "average_hand" => "{row.average_hand.map(it => words.tenths(it)) else "–"}"
-        "best_hand" => "{row.best_hand.map(it => "{it}") else "–"}"
-        else => "{@table.cell_text(row, field)}"
+      text = match field {
+        "swing" => words.signed(row.swing)
+        "points" => row.points.with_commas()
+        "average_hand" => row.average_hand.map(it => words.tenths(it)) else "–"
+        "best_hand" => row.best_hand.map(it => "{it}") else "–"
+        else => @table.cell_text(row, field)
       }
+
+      if @table.sort?.field == field { <b>{text}</b> } else { "{text}" }
     }
   </data_table.Table>
   if @rows.size > 10 { <data_table.Footer table={@table}/> }

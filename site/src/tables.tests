@@ -1,4 +1,4 @@
-import test_tabs { BrowserTab, css }
+import test_tabs { BrowserTab, css, open_tab }
 import ./examples {
   away_win, between, day, deal, game_of, home_win, league_of, match_night, played_by, two_nights,
   unfinished,
@@ -124,7 +124,7 @@ test "all eight columns can be read on a phone, however long the names" {
   tab = open_league(league_of(List.filled(40, played_by(name, "Bob", game)), match_games: 1))
   for width in [320, 375, 700, 1100, 1300] {
     tab.resize(width, 800)
-    for selector in ["html", ".player-table", ".player-table th", ".player-table td"] {
+    for selector in ["html", ".player-table", ".player-table :is(th, th *, td)"] {
       expect not tab.overflows_horizontally(css(selector))
     }
 
@@ -133,5 +133,96 @@ test "all eight columns can be read on a phone, however long the names" {
     for place, cell in tab.bounding_boxes(css(".player-table td")) {
       expect (cell.x - headings[place % 8].x).abs() < 1.0
     }
+  }
+}
+
+fn order_by(tab: BrowserTab, heading: Str) {
+  tab.click(css(".player-table th button", text: heading))
+}
+
+test "any of four headings orders the players, and those who are level stay by match swing" {
+  tab = open_league(match_night())
+  opening = rows(tab, ".player-table")
+  expect tab.texts(css(".player-table th button"))
+    == ["Match swing", "Points", "Average hand", "Best hand"]
+  order_by(tab, "Points")
+  expect rows(tab, ".player-table") == [opening[2], opening[0], opening[1], opening[3]]
+  expect tab.texts(css(".player-table td b")) == ["32", "31", "31", "12"]
+  for heading in ["Best hand", "Average hand", "Match swing"] {
+    order_by(tab, "Points")
+    order_by(tab, heading)
+    expect rows(tab, ".player-table") == opening
+  }
+}
+
+test "another click, or one with Shift, is still greatest first and by that heading alone" {
+  tab = open_league(match_night())
+  opening = figures(tab)
+  for _ in 0..3 {
+    order_by(tab, "Match swing")
+    expect figures(tab) == opening
+  }
+
+  for _ in 0..3 {
+    order_by(tab, "Points")
+    expect figures(tab).map(row => row.cut(' ').0) == ["Ann", "Dave", "Dave", "Bob"]
+  }
+
+  tab.key_down("shift")
+  order_by(tab, "Best hand")
+  expect figures(tab) == opening
+  expect tab.texts(css(".player-table th[aria-sort=descending]")) == ["Best hand"]
+}
+
+test "a player with no hand comes last" {
+  tab = open_with_no_hand_for_ann()
+  order_by(tab, each("Average hand", "Best hand"))
+  expect figures(tab) == ["Bob 25 4.3 5", "Ann 12 – –"]
+}
+
+test "that's even after a player whose hands were all 0" {
+  tab = open_ann_v_bob([game_of([deal([0, 9, 0])])])
+  expect figures(tab) == ["Ann 9 – –", "Bob 0 0.0 0"]
+  order_by(tab, each("Average hand", "Best hand"))
+  expect figures(tab) == ["Bob 0 0.0 0", "Ann 9 – –"]
+}
+
+test "averages that are shown alike are level, though one is really greater" {
+  bob = [4, 4, 4, 5].map(hand => played_by("Ann", "Bob", game_of([deal([20, 1, hand])])))
+  cat = [4, 4, 5].map(hand => played_by("Ann", "Cat", game_of([deal([0, 20, hand])])))
+  tab = open_league(league_of(bob + cat))
+  order_by(tab, "Average hand")
+  expect figures(tab) == ["Bob 97 4.3 5", "Cat 13 4.3 5", "Ann 64 – –"]
+}
+
+// Reads the sample's thirty players, from the page that's open to the third.
+fn three_pages(tab: BrowserTab) -> List<List<Text>> {
+  var cells = tab.texts(css(".player-table tbody td"))
+  for page in [2, 3] {
+    tab.click("Page {page}")
+    cells += tab.texts(css(".player-table tbody td"))
+  }
+
+  cells.chunks(8).map(row => copy row)
+}
+
+fn number_in(cell: Str) -> F64 {
+  cell.replace(",", "").replace("−", "-").to_float() else panic("that isn't a number")
+}
+
+test "an order begins at the first page, and has each player once across all the pages" {
+  tab = open_tab("/")
+  opening = three_pages(tab)
+  expect opening.size == 30
+  for (column, heading) in [
+    (5, "Points"), (6, "Average hand"), (7, "Best hand"), (4, "Match swing"),
+  ] {
+    var wanted = List<List<Text>>()
+    for row in opening {
+      wanted.insert(wanted.count(it => number_in(it[column]) >= number_in(row[column])), row)
+    }
+
+    order_by(tab, heading)
+    expect three_pages(tab) == wanted
   }
 }
