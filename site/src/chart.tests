@@ -1,4 +1,4 @@
-import test_tabs { BrowserTab, css, wait }
+import test_tabs { BrowserTab, css, open_tab, wait }
 import ./examples { game_of, match_night, small_league, two_nights }
 import ./game { Game }
 import ./pages { caption, go, open_league, open_small_league, x_of }
@@ -282,4 +282,44 @@ test "in a match, the pointer reads out the match chance, and a click opens a ga
   expect corners(tab, "#chart .line", 8.0, 13.0)[0] == (8, 549)
   go(tab, "Earlier")
   expect corners(tab, "#chart .line", 0.0, 5.0).last() == (3, 0)
+}
+
+// How far each dot is from the nearest point of the line, in pixels.
+fn dots_off_the_line(tab: BrowserTab) -> List<F64> {
+  var pieces = List<((F64, F64), (F64, F64))>()
+  for line in (tab.attribute(css("#chart .line"), "d") else "").split('M') {
+    ends = line.split('L').list().filter_map(corner => {
+      (across, down) = corner.cut(' ')
+      some((try across.to_float(), try (try down).to_float()))
+    })
+
+    for later in 1..ends.size { pieces.push((ends[later - 1], ends[later])) }
+  }
+
+  box = tab.bounding_box(picture)
+  tab.bounding_boxes(css("circle.turn")).map(dot => {
+    (x, y) = (dot.x + dot.width / 2.0 - box.x, dot.y + dot.height / 2.0 - box.y)
+    var least = box.height
+    for ((x1, y1), (x2, y2)) in pieces {
+      (across, down) = (x2 - x1, y2 - y1)
+      if across == 0.0 and down == 0.0 { continue }
+      along = ((x - x1) * across + (y - y1) * down) / (across * across + down * down)
+      share = along.clamp(0.0, 1.0)
+      least = min(least, (x1 + share * across - x).hypot(y1 + share * down - y))
+    }
+
+    least
+  })
+}
+
+test "each dot sits on its match's line, however few of the counts are drawn" {
+  tab = open_tab("/")
+  tab.resize(1300, 1000)
+  tab.type("Follow", "Hare & Hounds")
+  go(tab, "Season")
+  expect dots_off_the_line(tab).map(pixels => pixels < 0.5) == List.filled(5, true)
+  for level in ["League", "Match"] {
+    go(tab, level)
+    expect dots_off_the_line(tab).all(pixels => pixels < 0.5)
+  }
 }

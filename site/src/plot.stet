@@ -87,18 +87,21 @@ fn has_room_for_counts(scale: Scale) -> Bool {
   scale.step() >= (if scale.measure == :of_game { step_for_counts } else { step_for_match_counts })
 }
 
-// From afar, a line goes through just its opening, its winner's low point and each game's end.
+// From afar, a line goes through just its opening, its winner's low point, each game's end, and
+// both ends of the count where it turned, whose dot is halfway between them.
 fn main_points(trace: Trace, span: Span, measure: Measure) -> List<Size> {
+  var points: List<Size> = [span.story.size()]
   if measure == :of_game {
-    return [0, span.story.verdict()?.low_point else 0, span.story.size()]
+    points += [0, span.story.verdict()?.low_point else 0]
+  } else {
+    if span.number == 0 { points.push(0) }
+    if trace.match_of(span).verdict?.low_point is some(low) and low.game == span.number {
+      points.push(low.place)
+    }
   }
 
-  var points: List<Size> = if span.number == 0 { [0] } else { [] }
-  if trace.match_of(span).verdict?.low_point is some(low) and low.game == span.number {
-    if 0 < low.place < span.story.size() { points.push(low.place) }
-  }
-
-  points + [span.story.size()]
+  if trace.turning_point(measure, span) is some(place) { points += [place, place + 1] }
+  Set.of(points).keys().sorted()
 }
 
 // Draws one line through a game, or through a match's games.

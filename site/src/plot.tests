@@ -10,14 +10,15 @@ fn outlines(trace: Trace, measure: Measure) -> List<List<Int>> {
   }))
 }
 
-test "from afar, a finished game still goes by its low point to a certain win" {
+test "from afar, a finished game still goes by its low point and its turn to a certain win" {
   expect outlines(small_trace(:home_sides), :of_game)
-    == [[567, 202, 1000], [433, 433, 547], [567, 925, 0]]
-  expect outlines(small_trace(:team("Fleece")), :of_game) == [[567, 202, 1000], [433, 75, 1000]]
+    == [[567, 202, 270, 1000], [433, 547], [567, 925, 655, 292, 0]]
+  expect outlines(small_trace(:team("Fleece")), :of_game)
+    == [[567, 202, 270, 1000], [433, 75, 345, 708, 1000]]
 }
 
 test "from afar, so does a won match" {
-  expect outlines(trace_of(match_night()), :of_match) == [[573, 301, 549, 1000]]
+  expect outlines(trace_of(match_night()), :of_match) == [[573, 301, 549, 635, 974, 1000]]
   expect outlines(trace_of(match_night(), viewpoint: :team("Crown")), :of_match)
-    == [[427, 699, 451, 0]]
+    == [[427, 699, 451, 365, 26, 0]]
 }
