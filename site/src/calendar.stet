@@ -49,9 +49,21 @@ fn dated(nights: [Night], scale: Scale) -> List<Night> {
   picked
 }
 
+fn fits_whole_date(room: Room, night: Night) -> Bool { room.fits(words.day(night.date) + "    ") }
+
 pub view Calendar(scale: Scale) {
+  live nights = dated(reading.nights, scale)
+
+  // The dates are all alike. This goes by each night's whole width, so that the years don't come
+  // and go as one is dragged over the edge.
+  live has_years = @nights.all(night => {
+    fits_whole_date(Room { left: scale.x(night.start), right: scale.x(night.end) }, night)
+  })
+
   <path class="bands" d={bands(reading.nights, scale)}/>
-  for night in dated(reading.nights, scale) { <Date night={night} scale={scale}/> }
+  for night in @nights {
+    <Date night={night} has_year={@has_years} scale={scale}/>
+  }
   if not scale.is_by_night { <Results scale={scale}/> }
 }
 
@@ -69,13 +81,16 @@ view Results(scale: Scale) {
   }
 }
 
-view Date(night: Night, scale: Scale) {
+view Date(night: Night, has_year: Bool, scale: Scale) {
   room = Room(scale, night.start, night.end)
-  x = (scale.x(night.start) + scale.x(night.end)) / 2.0
+  middle = (scale.x(night.start) + scale.x(night.end)) / 2.0
+  x = if fits_whole_date(room, night) { room.middle() } else { middle }
 
-  if room.fits(words.day(night.date) + "    ") {
-    <text class="date" x={room.middle()} y={dates_row}>{words.day(night.date)}</text>
-  } else if margin <= x <= scale.pixels - margin {
+  if x < margin or x > scale.pixels - margin { return }
+
+  if has_year {
+    <text class="date" x={x} y={dates_row}>{words.day(night.date)}</text>
+  } else {
     <path class="tick" d="M{x.to_fixed(1)} {dates_row - 17.0}v5"/>
     <text class="date" x={x} y={dates_row}>{words.day_and_month(night.date)}</text>
   }

@@ -1,4 +1,4 @@
-import test_tabs { BrowserTab, css, wait }
+import test_tabs { BrowserTab, css, open_tab, wait }
 import ./examples { long_season, trace_of }
 import ./game { Kind }
 import ./pages { caption, go, open_league, x_of }
@@ -87,4 +87,28 @@ test "a game of a long season still shows its own chance" {
   expect tab.is_visible("Where a match turned")
   go(tab, "Game")
   expect tab.is_visible("Where a game turned") and tab.count(css("text.date")) == 0
+}
+
+test "where one night has no room for its year, none has a year" {
+  tab = open_tab("/")
+  tab.resize(1300, 1000)
+  tab.type("Follow", "Hare & Hounds")
+  go(tab, "Season")
+  expect tab.texts(css("text.date")).join(", ")
+    == "6 Oct, 13 Oct, 20 Oct, 27 Oct, 3 Nov, 10 Nov, 17 Nov, 24 Nov, 1 Dec, 8 Dec"
+}
+
+test "dates keep their years, and stay apart, as their nights move over the edge" {
+  tab = open_league(long_season(14))
+  go(tab, "Zoom in")
+  go(tab, "Zoom in")
+  for _ in 0..12 {
+    tab.scroll_by(picture, 17.0, 0.0)
+    expect tab.texts(css("text.date")).all(date => date.words().list().size == 3)
+    dates = tab.bounding_boxes(css("text.date"))
+    expect dates.size >= 3
+    for later in 1..dates.size {
+      expect dates[later - 1].x + dates[later - 1].width < dates[later].x
+    }
+  }
 }
