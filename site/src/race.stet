@@ -97,10 +97,26 @@ pub fn Race.pegged(self, place: Size) -> Int {
   @scores[place + 1].of(side) - @scores[place].of(side)
 }
 
-// What each of a side's hands pegged. One that came after the finish wasn't taken, so it isn't here.
+// A side's hands among the first counts, each as it was written or as much of it as was needed.
+pub spec fn Race.hands_before(self, side: Side, counted: Int) -> [Int] {
+  range_list(0, counted)
+    .filter(n => @counts[n].side == side and @counts[n].part is :pone_hand | :dealer_hand)
+    .map(n => min(@counts[n].points, @target - @scores[n].of(side)))
+}
+
+// What each of a side's hands pegged. One that came after the finish wasn't taken, so it isn't
+// here.
 pub fn Race.hands(self, side: Side) -> List<Int> {
+  claim result == @hands_before(side, @counts.size)
+
+  // Nobody's hands come to more than they scored, however much was written down.
+  claim result.sum() <= @final_score().of(side) and every hand in result { hand >= 0 }
+
   var hands = List<Int>()
   for place, count in @counts {
+    invariant hands == @hands_before(side, place)
+    invariant hands.sum() <= @scores[place].of(side) and every hand in hands { hand >= 0 }
+
     if count.side == side and count.part.kind == :hand { hands.push(@pegged(place)) }
   }
 

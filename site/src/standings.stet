@@ -2,6 +2,7 @@
 import ./game { Side }
 import ./match_story { MatchStory, Outcome }
 import ./names { name_key }
+import ./story { Story }
 
 pub data TeamLine {
   team: Text,
@@ -176,32 +177,101 @@ pub data PlayerLine {
 
 // In tenths of a point, as it's shown, with a half rounded up.
 pub fn PlayerLine.average_hand(self) -> Int? {
+  claim (result is none) == (@hands.size == 0)
+  claim if result is some(tenths) {
+    (2 * tenths - 1) * @hands.size <= 20 * @hands.sum() < (2 * tenths + 1) * @hands.size
+  }
+
   if @hands.is_empty() { return none }
   (20 * @hands.sum() + @hands.size).floor_div(2 * @hands.size)
 }
 
-pub fn PlayerLine.best_hand(self) -> Int? { @hands.max() }
+pub fn PlayerLine.best_hand(self) -> Int? {
+  claim (result is none) == (@hands.size == 0)
+  claim if result is some(best) {
+    @hands.has(best) and every hand in @hands { hand <= best }
+  }
+
+  @hands.max()
+}
+
+// A team, and the name of one of its players.
+type Who = (Text, Text)
+
+spec fn is_on(side: Side, who: Who, told: Story) -> Bool {
+  told.game.name(side) == who.0 and told.game.player(side) == some(who.1)
+}
+
+spec fn is_in(who: Who, told: Story) -> Bool { is_on(:home, who, told) or is_on(:away, who, told) }
+
+spec fn points_of(who: Who, told: Story) -> Int {
+  (if is_on(:home, who, told) { told.race.final_score().home } else { 0 })
+    + (if is_on(:away, who, told) { told.race.final_score().away } else { 0 })
+}
+
+spec fn hands_of(who: Who, told: Story) -> [Int] {
+  (if is_on(:home, who, told) { told.race.hands_before(:home, told.size()) } else { [] })
+    + (if is_on(:away, who, told) { told.race.hands_before(:away, told.size()) } else { [] })
+}
+
+spec fn games_in(stories: [MatchStory], season: Str) -> [Story] {
+  stories.filter(story => story.fixture.season == season).flat_map(story => story.games)
+}
+
+// Whether there's a line for just the players in these games, with just what each of them pegged.
+spec fn are_totals_of(lines: Map<Who, PlayerLine>, games: [Story]) -> Bool {
+  every who: Who {
+    lines.has(who) == games.any(told => is_in(who, told))
+      and (lines.get(who)?.points else 0) == games.sum(told => points_of(who, told))
+      and hands_in(lines, who) == games.flat_map(told => hands_of(who, told))
+  }
+}
+
+spec fn hands_in(lines: Map<Who, PlayerLine>, who: Who) -> [Int] {
+  if lines.get(who) is some(line) { line.hands } else { [] }
+}
 
 // Returns a line for each player that the season's games name, greatest total match swing first.
 pub fn player_table(stories: [MatchStory], season: Str) -> List<PlayerLine> {
+  spec games = games_in(stories, season)
+  claim result.all_distinct(line => (line.team, line.player))
+  claim every who: Who {
+    (any line in result { (line.team, line.player) == who }) == games.any(told => is_in(who, told))
+  }
+
+  claim every line in result {
+    line.points == games.sum(told => points_of((line.team, line.player), told))
+      and line.hands == games.flat_map(told => hands_of((line.team, line.player), told))
+  }
+
   claim every later in 1..result.size { result[later - 1].swing >= result[later].swing }
 
-  var lines = Map<(Text, Text), PlayerLine>()
-  for story in stories {
+  var lines = Map<Who, PlayerLine>()
+  for done, story in stories {
+    invariant every who, line in lines { (line.team, line.player) == who }
+    invariant are_totals_of(lines, games_in(stories[..done], season))
+
     if story.fixture.season != season { continue }
-    for number, told in story.games {
-      for side in Side.all {
-        player = told.game.player(side) else continue
-        team: Text = told.game.name(side)
-        edit line = lines.get_or_insert((team, copy player), PlayerLine { player, team })
-        line.won += one_if(told.race.winner() == some(side))
-        line.lost += one_if(told.race.winner() == some(side.other()))
-        line.swing += story.game_swing(side, number)
-        line.points += told.race.final_score().of(side)
-        line.hands += told.race.hands(side)
-      }
+    for number in 0..story.games.size {
+      invariant every who, line in lines { (line.team, line.player) == who }
+      invariant are_totals_of(lines, games_in(stories[..done], season) + story.games[..number])
+
+      add_game(edit lines, story, number, :home)
+      add_game(edit lines, story, number, :away)
     }
   }
 
   lines.values().sorted_by(it => (-it.swing, name_key(it.player), name_key(it.team)))
+}
+
+fn add_game(edit lines: Map<Who, PlayerLine>, story: MatchStory, number: Size, side: Side) {
+  told = story.games[number]
+  player = told.game.player(side) else return
+  team: Text = told.game.name(side)
+  edit line = lines.get_or_insert((team, copy player), PlayerLine { player, team })
+  line.won += one_if(told.race.winner() == some(side))
+  line.lost += one_if(told.race.winner() == some(side.other()))
+  line.swing += story.game_swing(side, number)
+  line.points += told.race.final_score().of(side)
+  line.hands += told.race.hands(side)
 }
