@@ -119,6 +119,11 @@ These are **proved** for every game and league, in the files named.
 - The teams' table has one line for each team in the season, with just what that team's matches earned
   it. Each finished game counts once for one side and once against the other, and each match that's won
   or drawn counts once for each. It's in order of points and then game difference (standings.stet).
+- The players' table has one line for each player that the season's games name, greatest match swing
+  first. A player's points and hands are just those that they pegged in those games (standings.stet),
+  and a game's hands never come to more than its score (race.stet). The average hand is their mean to
+  the nearest tenth, with a half rounded up, and the best is the highest. Both are missing just if
+  there was no hand (standings.stet).
 
 *The league*
 
@@ -167,7 +172,10 @@ These are **only tested**:
   and nothing checks them against real cribbage beyond the first dealer's slight edge.
 - The match chance while it isn't certain, and its rounding. It's compared with models that try every
   way that the games could go (prospects.tests, match_model.tests).
-- The players' table, apart from its order by swing, and the order of level teams by name.
+- A player's games won and lost, their total match swing, and the order of level teams and players by
+  name.
+- Ordering the players by a heading, and their pages, which are data_table's work. A test reads every
+  page of the sample in each of the four orders.
 - That the page hands the rules the right things: all the league's games for the records, the games in
   view for a comeback, the season for the tables, the cursors' places, and the game that's to be corrected or deleted.
 - That a good sheet is accepted, and which names are one team or one player.
@@ -194,6 +202,9 @@ These are **only tested**:
 - **Players are named** in "How it went", at the *Match* level and in their table. The lists, the
   cursors and the counts on the trace go by teams. A player's total includes any unfinished game's
   swing, and level players go by name.
+- **The players' order** stays as it was chosen through a change of season or of scores, until the
+  page is reloaded. Where the table is narrow, as on a phone, each player's name and team go on a line
+  above their six figures.
 - **A season's spellings share its games in a match.** It can be set once the season has a game, and is
   remembered, though not downloaded, if the season's games are all deleted.
 - **A file need give a player or a number only once** in a game's or a season's rows. Two different
@@ -265,4 +276,5 @@ dialog, toasts, tabs, menus, tooltips and combobox widgets. It leaves these part
   may be out of view.
 - **data_table's grid** opens one cell at a time, and keeps only valid edits. The scoresheet is a form,
   so that a phone shows its number pad and the score follows each key.
+- **data_table's cards** would give each player eight lines on a phone, with no columns to compare.
 - **shortcuts** is for keys that work across a page, and these belong to whatever has the focus.
