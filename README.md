@@ -121,9 +121,9 @@ These are **proved** for every game and league, in the files named.
   or drawn counts once for each. It's in order of points and then game difference (standings.stet).
 - The players' table has one line for each player that the season's games name, greatest match swing
   first. A player's points and hands are just those that they pegged in those games (standings.stet),
-  and a game's hands never come to more than its score (race.stet). The average hand is their mean to
-  the nearest tenth, with a half rounded up, and the best is the highest. Both are missing just if
-  there was no hand (standings.stet).
+  and a side's hands in a game never come to more than its score (race.stet). The average hand is their
+  mean to the nearest tenth, with a half rounded up, and the best is the highest. Both are missing just
+  if there was no hand (standings.stet).
 
 *The league*
 
@@ -202,9 +202,8 @@ These are **only tested**:
 - **Players are named** in "How it went", at the *Match* level and in their table. The lists, the
   cursors and the counts on the trace go by teams. A player's total includes any unfinished game's
   swing, and level players go by name.
-- **The players' order** stays as it was chosen through a change of season or of scores, until the
-  page is reloaded. Where the table is narrow, as on a phone, each player's name and team go on a line
-  above their six figures.
+- **The players' order** stays as it was chosen when the season in view changes, but isn't saved. Where
+  the table is narrow, as on a phone, each player's name and team go on a line above their six figures.
 - **A season's spellings share its games in a match.** It can be set once the season has a game, and is
   remembered, though not downloaded, if the season's games are all deleted.
 - **A file need give a player or a number only once** in a game's or a season's rows. Two different

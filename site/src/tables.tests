@@ -226,3 +226,11 @@ test "an order begins at the first page, and has each player once across all the
     expect three_pages(tab) == wanted
   }
 }
+
+test "the order stays when another season comes into view" {
+  spring = Game { ..home_win(), season: "Spring", date: day("2027-03-02") }
+  tab = open_league(league_of(match_night().games + [spring], match_games: 3))
+  order_by(tab, "Points")
+  tab.type("Night", "3 Nov 2026")
+  expect figures(tab) == ["Ann 32 20.0 20", "Dave 31 24.0 24", "Dave 31 20.0 20", "Bob 12 4.0 4"]
+}
