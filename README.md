@@ -116,14 +116,19 @@ These are **proved** for every game and league, in the files named.
   swings add up exactly to its whole change in chance, by game and by kind (match_story.stet).
 - A won match's turning point is the count that did most for its winner, and "won from" is the winner's
   least chance. A tie goes to the earliest (match_story.stet).
-- The teams' table has one line for each team in the season, with just what that team's matches earned
-  it. Each finished game counts once for one side and once against the other, and each match that's won
-  or drawn counts once for each. It's in order of points and then game difference (standings.stet).
+
+*The tables*
+
+- The teams' table has one line for each team in the season, with just its own wins, draws, losses and
+  games for and against. Each finished game, and each match that's won or drawn, counts once for each
+  side. It's in order of points and then game difference (standings.stet). The figures under *Played*
+  and *Points* are only tested.
 - The players' table has one line for each player that the season's games name, greatest match swing
-  first. A player's points and hands are just those that they pegged in those games (standings.stet),
-  and a side's hands in a game never come to more than its score (race.stet). The average hand is their
-  mean to the nearest tenth, with a half rounded up, and the best is the highest. Both are missing just
-  if there was no hand (standings.stet).
+  first. A player has just the points and hands that their side pegged in their games (standings.stet).
+  Which side of a game a player was on is only tested.
+- A side's hands in a game never come to more than its score (race.stet).
+- The average hand is right to the nearest tenth, with a half rounded up, and the best hand is the
+  highest. A player has both unless they've had no hand (standings.stet).
 
 *The league*
 
@@ -131,32 +136,34 @@ These are **proved** for every game and league, in the files named.
   its side as the top (trace.stet).
 - Each season's games are together and by date, however late they were entered. Seasons come as they
   began, and one night's matches in the order of their first games (league.stet).
-- A correction takes the place of one copy of the original, and is added only if that's gone. A delete
-  takes out one copy of its game. Of several that are alike, it's the one that was asked for, or the
-  last if there are now too few. Every other game stays, in its order (league.stet). The value that's
-  handed to the store keeps those other games too, as it does through a renaming or a change in the
-  games in a match (saved.stet).
+- A correction replaces one game, and is added as a new game only if the original has gone. A delete
+  takes out one game. Of identical games, it's the one that was chosen, or the last if another tab has
+  left too few. Every other game stays, in its order (league.stet).
+- Renaming the league, or setting the games in a match, changes no game (saved.stet).
 - The games in a match are accepted just if they're blank or from 1 to 15 (fixture.stet). Setting them
   changes no other season's, and nor does entering or deleting a game (league.stet).
-- A change is numbered after the latest revision that's known. While none is known, it keeps the
-  number that it had (saved.stet). Finding that revision, and what's done with it, are only tested.
-- A sheet that's accepted becomes a game with just the scores, date, target and first dealer that were
-  typed, and with each side's name, each player's and the season's in its own place. A cell's
-  number is refused only if it can't be scored, and then always. No blank hides points, unless the game
-  was already won (sheet.stet).
-- If each side's play in one deal would take it to the target, a sheet is accepted only with an answer
-  to who pegged out first, and the side that it names is the winner (race.stet, sheet.stet). That an
-  answer comes only from the secretary, or from the game that's being corrected, is only tested.
-- Whichever button does it, a single game is entered or corrected only from a sheet that was accepted.
-  A league is replaced only after a yes, or after a look at the store found no games to lose, though
-  Undo and Redo don't ask. Entering, deleting, renaming and setting the games in a match first pass the
-  check for a league that can't be read, and a download is made from a fresh look at the store
-  (app.stet, league_menu.stet).
-  What those looks and that check find is only tested, and so is which league a yes was for.
+- Each change gets a higher revision number than the latest that the page knows of, so that the newest
+  league can be found after a crash. If the page knows of none, the number stays as it was (saved.stet).
 
-**The proofs stop** at the values that the views are given, and at the estimate of a chance: they hold
-whatever that is. They say nothing of a call that panics, and those in app.stet rest on Stet's
-experimental model of a page.
+*Entering and replacing*
+
+- A sheet that's accepted becomes a game with just the scores, date, target and first dealer that were
+  typed, and with each name in its own place. A box takes every number that can be scored, and no
+  other. No blank hides points, unless the game was already won (sheet.stet).
+- If each side's play in one deal would take it to the target, a sheet is accepted only with an answer
+  to who pegged out first, and the side that it names is the winner (race.stet, sheet.stet). Where
+  the answer comes from is only tested. A file that gives none is taken to name the non-dealer.
+- A single game is entered or corrected only from a sheet that was accepted (app.stet).
+- A league is replaced only after a yes, or if the page finds no games to lose. Undo, Redo and recovery
+  from a crash don't ask (app.stet, league_menu.stet).
+- Before entering, deleting, renaming or setting the games in a match, the page checks whether the
+  saved league can be read. Before a download, it looks for the newest league (app.stet).
+
+**The proofs stop** short of the screen and of the browser's storage. That a changed league is saved
+whole is only tested. So are what the page finds when it looks at the saved league, and which league a
+yes was for. The proofs hold whatever the estimate of a chance is, so they don't show that it's a good
+one. They say nothing of a call that panics, and those in app.stet rest on Stet's experimental model of
+a page.
 
 These are **checked as it runs**:
 
