@@ -1,7 +1,7 @@
 import test_tabs { BrowserTab, css, open_tab, role, wait }
 import ./examples { day, deal, game_of, small_league }
 import ./game { Game }
-import ./pages { caption, open_small_league }
+import ./pages { caption, open_small_league, rows }
 
 with test_tabs
 
@@ -128,4 +128,44 @@ test "the notice counts all such games, and names the first five" {
   named = [1, 2, 3, 4, 5].map(number => "Fleece v Crown, {number} Nov 2026").join("; ")
   expect tab.has_text(css(".toasts"), "{days.size} games were given to the non-dealer")
   expect tab.has_text(css(".toasts"), "first: {named}{ending}")
+}
+
+// Ann beat Bob in the first game of five. Each extra heading has a cell of its own.
+fn one_game(season: Str, home_player: Str, match_games: Str, extra: [Str] = []) -> Text {
+  "league,{season},date,home,away,target,first_dealer,deal,non_dealer_play,dealer_play,"
+    + "non_dealer_hand,dealer_hand,crib,pegged_first,{home_player},away_player,{match_games}"
+    + extra.map(heading => ",{heading}").join("")
+    + "\nL,Winter,2026-11-03,Fleece,Crown,31,home,1,2,3,4,20,8,,Ann,Bob,5{",3".repeat(extra.size)}"
+}
+
+fn warnings(tab: BrowserTab) -> List<Text> { tab.texts(css(".toasts [data-kind=warning]")) }
+
+test "a heading may have capitals, or spaces for underscores, and a download has neither" {
+  tab = open_tab("/")
+  open_file(tab, one_game(each("season", "Season"), "Home Player", "MATCH_GAMES"))
+  expect tab.has_text(css(".toasts"), "Opened 1 game.") and warnings(tab) == []
+  expect rows(tab, ".team-table")[0] == "Fleece 0 0 0 0 1 0 0"
+  expect rows(tab, ".player-table")[0] == "Ann Fleece 1 0 +17.4 31 20.0 20"
+  choose(tab, "Download as CSV")
+  expect tab.downloads()[0].text().replace("\u{feff}", "").lines()
+    == one_game("season", "home_player", "match_games").lines()
+}
+
+test "a column that isn't read is named until the notice is dismissed, unless it has no heading" {
+  tab = open_tab("/")
+  open_file(tab, one_game("season", "home_plyer", "match_games", extra: ["notes", ""]))
+  expect tab.texts(css(".player-table td:first-child")) == ["Bob"]
+  wait(1m)
+  expect warnings(tab) == ["2 columns of the file were ignored: “home_plyer”, “notes”."]
+  tab.click("Dismiss")
+  expect warnings(tab) == []
+}
+
+test "a file that has a column twice changes nothing" {
+  tab = open_small_league()
+  before = tab.stored(:local, "league")
+  open_file(tab, one_game("season", "home_player", "match_games", extra: ["Match games"]))
+  expect tab.texts(css("dialog [role=alert]"))
+    == ["That file has one column twice, as “match_games” and “Match games”."]
+  expect tab.is_visible("Test League") and tab.stored(:local, "league") == before
 }
