@@ -22,8 +22,9 @@ const deal_column = 7
 
 pub data BadFile { message: Text }
 
-// `unanswered` has the games that went to the non-dealer because `pegged_first` was blank.
-pub data Contents { league: League, unanswered: List<Game> }
+// `unanswered` has the games that went to the non-dealer because `pegged_first` was blank, and
+// `ignored` has the headings of the columns that weren't read.
+pub data Contents { league: League, unanswered: List<Game>, ignored: List<Text> = [] }
 
 pub fn write(league: League) -> Text {
   var writer = csv.Writer.for_people(',')

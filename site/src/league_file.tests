@@ -270,3 +270,49 @@ test "a game has one player a side, who may be named in any of its rows" {
   expect complaint(newer_file([("Cup", 1, "Ann,Bob,"), ("Cup", 2, "Ann,Rob,")]))
     == "Line 3: “away_player” is Rob, but an earlier row of this game has Bob."
 }
+
+// Each bit makes one letter a capital, or one underscore a space.
+fn respelled(name: Str, bits: u16) -> Text {
+  List
+    .filled_by(name.size, at => {
+      letter = name[at..at + 1]
+      if (bits >> at) % 2 == 0 { "{letter}" } else { letter.upper_ascii().replace("_", " ") }
+    })
+    .join("")
+}
+
+const extra_names: List<Text> = [
+  "", "_", "notes", "my_notes", "home_plyer", "homeplayer", "match-games", "date", "match_games",
+]
+
+type ExtraName = Size where it < extra_names.size
+data Extra { name: ExtraName, spelling: u16, place: u8 }
+type Extras = List<Extra> where it.size <= 4
+
+test "however a file's columns are headed, each is read or named, or else it's there twice" (
+  spellings: [u16; 17],
+  extras: Extras,
+) {
+  var rows = csv.rows(write(match_night()), ',')
+  for column, edit name in rows[0] { name = respelled(name, spellings[column]) }
+  var is_extra = List.filled(all_columns.size, false)
+  for extra in extras {
+    place = Int(extra.place) % (is_extra.size + 1)
+    is_extra.insert(place, true)
+    rows[0].insert(place, respelled(extra_names[extra.name], extra.spelling))
+    for edit row in rows[1..] { row.insert(place, "7") }
+  }
+
+  text = rows.map(row => row.join(",")).join("\n")
+  var named = List<Text>()
+  for column, written in rows[0] {
+    if is_extra[column] and not written.is_blank() { named.push(written) }
+  }
+
+  names = all_columns + named.map(written => written.lower_ascii().replace(" ", "_"))
+  if Set.of(names).size < names.size {
+    expect complaint(text).starts_with("That file has one column twice")
+  } else {
+    expect read(text) == Contents { league: match_night(), unanswered: [], ignored: named }
+  }
+}
