@@ -76,6 +76,10 @@ to 121, or a few hundred fewer if they name players.
   match swing, and "–" comes last.
 - **A CSV file** may have the columns `home_player`, `away_player` and `match_games`, and each may be
   blank. A bad number, or two different ones in a season, refuses the file.
+- **Headings** that differ only in case, or in spaces for underscores, are one column, and a file that
+  has any column twice is refused. Other columns are ignored. Once the file has opened, a notice names
+  each of those until it's dismissed, unless its heading is blank. A download's headings are always in
+  lower case, with underscores.
 
 ## The rules it keeps
 
@@ -153,6 +157,9 @@ These are **proved** for every game and league, in the files named.
 - If each side's play in one deal would take it to the target, a sheet is accepted only with an answer
   to who pegged out first, and the side that it names is the winner (race.stet, sheet.stet). Where
   the answer comes from is only tested. A file that gives none is taken to name the non-dealer.
+- If a file's headings are accepted, no two are one column, and each that isn't blank is either one of
+  the page's columns or listed as ignored (league_file.stet). Which spellings are one column, reading
+  its cells and showing the notice are only tested.
 - A single game is entered or corrected only from a sheet that was accepted (app.stet).
 - A league is replaced only after a yes, or if the page finds no games to lose. Undo, Redo and recovery
   from a crash don't ask (app.stet, league_menu.stet).
@@ -186,7 +193,8 @@ These are **only tested**:
 - That the page hands the rules the right things: all the league's games for the records, the games in
   view for a comeback, the season for the tables, the cursors' places, and the game that's to be corrected or deleted.
 - That a good sheet is accepted, and which names are one team or one player.
-- CSV. Generated leagues with awkward names read back from their files.
+- CSV. Generated leagues with awkward names read back from their files, and so does a file with
+  generated headings.
 - Saving in the browser and Undo, with two tabs, a tab that missed another's save, a full store, and a
   league that can't be read.
 - That a change outlasts a crash, and the move of an older page's league. The scripts in test/ kill a
@@ -259,7 +267,8 @@ These are **only tested**:
 - **A CSV file** has a row for each deal. One bad row refuses the whole file, and says where it is.
   If both sides could peg out and `pegged_first` is blank, as in an old backup, the non-dealer wins.
   A notice counts those games and names the file's first five, until it's dismissed.
-  Dates with slashes are read day first, so 03/11/2026 is 3 November.
+  Dates with slashes are read day first, so 03/11/2026 is 3 November. Spaces round a heading don't
+  count, and a run of them within it is one.
 
 ## The code
 

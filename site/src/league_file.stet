@@ -1,10 +1,11 @@
 // A league as a CSV file, with a row for each deal. The rows of a game begin again from deal 1.
 import csv
 import time
+import unicode
 import ./fixture { read_match_games }
 import ./game { Game, Side }
 import ./league { League }
-import ./names { name_key, with_plain_marks }
+import ./names { name_key, tidy, with_plain_marks }
 import ./race { contested_deal }
 import ./sheet { Row, Sheet }
 
@@ -24,7 +25,7 @@ pub data BadFile { message: Text }
 
 // `unanswered` has the games that went to the non-dealer because `pegged_first` was blank, and
 // `ignored` has the headings of the columns that weren't read.
-pub data Contents { league: League, unanswered: List<Game>, ignored: List<Text> = [] }
+pub data Contents { league: League, unanswered: List<Game>, ignored: List<Text> }
 
 pub fn write(league: League) -> Text {
   var writer = csv.Writer.for_people(',')
@@ -73,7 +74,7 @@ fn Line.fault(self, message: Str) -> BadFile { BadFile { message: "Line {@number
 
 // The whole file is refused if any game in it couldn't have been entered on the page.
 pub fn read(text: Str) -> Contents {
-  lines = read_lines(text) catch csv.ParseError(error) {
+  (lines, ignored) = read_lines(text) catch csv.ParseError(error) {
     fail BadFile { message: "Line {error.line} isn’t CSV: {error.kind.message()}." }
   }
 
@@ -92,7 +93,7 @@ pub fn read(text: Str) -> Contents {
     start = end
   }
 
-  Contents { league, unanswered }
+  Contents { league, unanswered, ignored }
 }
 
 fn take_match_games(edit league: League, season: Str, lines: [Line]) {
@@ -112,20 +113,64 @@ fn take_match_games(edit league: League, season: Str, lines: [Line]) {
   }
 }
 
-fn read_lines(text: Str) -> List<Line> {
-  var reader = csv.named_reader(text, ','), lines = List<Line>()
-  if columns.first_where(column => not reader.names.has(column)) is some(missing) {
+// Two headings are one column if this is the same for both.
+fn column_named(heading: Str) -> Text { unicode.name_key(tidy(heading)).replace(" ", "_") }
+
+// `places` says where each column is in the file's rows.
+data Layout { places: Map<Text, Size> = Map(), ignored: List<Text> = [] }
+
+spec fn Layout.reads_or_names(self, heading: Str, place: Size) -> Bool {
+  column = column_named(heading)
+  @places.get(column) == some(place) and (all_columns.has(column) or @ignored.has(heading))
+}
+
+fn read_headings(headings: [Text]) -> Layout {
+  // No column that has a heading is dropped in silence, or hidden by another.
+  claim if succeeds {
+    every place, heading in headings { heading.is_blank() or result.reads_or_names(heading, place) }
+  }
+
+  var layout = Layout {}
+  for place, heading in headings {
+    if heading.is_blank() { continue }
+    column = column_named(heading)
+    if layout.places.get(column) is some(earlier) {
+      fail BadFile {
+        message: "That file has one column twice, as “{headings[earlier]}” and “{heading}”.",
+      }
+    }
+
+    layout.places[column] = place
+    if not all_columns.has(column) { layout.ignored.push(heading) }
+  }
+
+  if columns.first_where(column => not layout.places.has(column)) is some(missing) {
     fail BadFile {
       message: "That file has no “{missing}” column. Download a league to see the layout.",
     }
   }
 
+  layout
+}
+
+// Also returns the headings that were ignored. A named reader wouldn't say which heading is there
+// twice, and would take two that are just a space for one.
+fn read_lines(text: Str) -> (List<Line>, List<Text>) {
+  var reader = csv.reader(text, ','), lines = List<Line>()
+  headings: List<Text> = if reader.next() { copy reader.row } else { [] }
+  layout = read_headings(headings)
+  places = all_columns.map(column => layout.places.get(column))
   while reader.next() {
-    cells = all_columns.map(column => csv.unescape_formula((reader.get(column) else "").trim()))
+    if reader.row.size != headings.size {
+      fail csv.ParseError { line: reader.line, kind: :wrong_cell_count }
+    }
+
+    cells =
+      places.map(place => place.map(it => csv.unescape_formula(reader.row[it].trim())) else "")
     if cells.any(cell => cell != "") { lines.push(Line { number: reader.line, cells }) }
   }
 
-  lines
+  (lines, layout.ignored)
 }
 
 fn read_game(lines: [Line], earlier: [Game]) -> Game {

@@ -91,7 +91,7 @@ test "any league that can be typed in reads back from its file" (
     league.games.push(game)
   }
 
-  expect read(write(league)) == Contents { league, unanswered: [] }
+  expect read(write(league)) == Contents { league, unanswered: [], ignored: [] }
 }
 
 test "the columns may be in any order, and names take the file's first spelling" {
@@ -173,7 +173,7 @@ test "a download says who pegged out first, just where both could have" {
 test "a blank gives a contested game to the non-dealer, and only such a game is reported" {
   game = game_of([deal([2, 3, 24, 20, 6]), deal([2, 5])])
   expect read(close_finish("2,5,,,,"))
-    == Contents { league: League { name: "L", games: [game] }, unanswered: [game] }
+    == Contents { league: League { name: "L", games: [game] }, unanswered: [game], ignored: [] }
   expect read(close_finish(each("2,5,,,,non-dealer", "2,5,,,,dealer", "2,4,,,,"))).unanswered == []
 }
 
@@ -315,4 +315,14 @@ test "however a file's columns are headed, each is read or named, or else it's t
   } else {
     expect read(text) == Contents { league: match_night(), unanswered: [], ignored: named }
   }
+}
+
+test "spaces round a heading don't count, and any number of headings may be just spaces" {
+  text = "{columns.join(", ")},\u{a0}match\u{a0}games , , \n{heading},1,2,3,,,,,5,a,b"
+  expect read(text).league.games_in_a_match("Winter") == 5 and read(text).ignored == []
+}
+
+test "a row with more cells than the headings, or fewer, refuses the file" {
+  expect complaint(file_with(["{heading},1,2,3,12,8,4,", "{heading},2,2,3,2,8,4{each("", ",,")}"]))
+    == "Line 3 isn’t CSV: {csv.ErrorKind.wrong_cell_count.message()}."
 }

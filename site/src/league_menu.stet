@@ -146,6 +146,10 @@ view Opening() {
       if not contents.unanswered.is_empty() {
         toasts.show(words.given_to_non_dealer(contents.unanswered), kind: :warning, duration: 0s)
       }
+
+      if not contents.ignored.is_empty() {
+        toasts.show(words.ignored_columns(contents.ignored), kind: :warning, duration: 0s)
+      }
     }
 
     @current = none

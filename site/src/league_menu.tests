@@ -138,7 +138,10 @@ fn one_game(season: Str, home_player: Str, match_games: Str, extra: [Str] = []) 
     + "\nL,Winter,2026-11-03,Fleece,Crown,31,home,1,2,3,4,20,8,,Ann,Bob,5{",3".repeat(extra.size)}"
 }
 
-fn warnings(tab: BrowserTab) -> List<Text> { tab.texts(css(".toasts [data-kind=warning]")) }
+// Each is without the × that dismisses it.
+fn warnings(tab: BrowserTab) -> List<Text> {
+  tab.texts(css(".toasts [data-kind=warning]")).map(text => text.replace(" ×", ""))
+}
 
 test "a heading may have capitals, or spaces for underscores, and a download has neither" {
   tab = open_tab("/")

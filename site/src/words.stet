@@ -94,6 +94,11 @@ pub fn given_to_non_dealer(games: [Game]) -> Text {
     + "doesn’t say who pegged out first: {named.join("; ")}{rest}."
 }
 
+pub fn ignored_columns(headings: [Text]) -> Text {
+  count = headings.size.with_noun("column of the file was", "columns of the file were")
+  "{count} ignored: {headings.map(heading => "“{heading}”").join(", ")}."
+}
+
 pub fn outcome(story: Story) -> Text {
   verdict = story.verdict() else return "Not finished"
   "{story.game.name(verdict.winner)} won from {percent(verdict.lowest)}"
