@@ -1,4 +1,4 @@
-import test_tabs { BrowserTab, css, open_tab, wait }
+import test_tabs { BrowserTab, css, open_blank_tab, open_tab, wait }
 import ./examples { long_season, trace_of }
 import ./game { Kind }
 import ./pages { caption, go, open_league, x_of }
@@ -109,6 +109,46 @@ test "dates keep their years, and stay apart, as their nights move over the edge
     expect dates.size >= 3
     for later in 1..dates.size {
       expect dates[later - 1].x + dates[later - 1].width < dates[later].x
+    }
+  }
+}
+
+fn open_sample(width: Int) -> BrowserTab {
+  tab = open_blank_tab()
+  tab.add_touch_screen()
+  tab.set_reduced_motion(true)
+  tab.resize(width, 1000)
+  tab.visit("/")
+  wait(100ms)
+  tab
+}
+
+// A point in the picture that's just inside a date, and this share of the way across and down it.
+fn point_in(tab: BrowserTab, date: Size, across: F64, down: F64 = 0.5) -> (F64, F64) {
+  (box, origin) = (tab.bounding_boxes(css("text.date"))[date], tab.bounding_box(picture))
+  (
+    box.x - origin.x + 1.0 + across * (box.width - 2.0),
+    box.y - origin.y + 1.0 + down * (box.height - 2.0),
+  )
+}
+
+test "a click or a tap on either end of a date opens that night" {
+  (width, date) = each((375, "10 Dec"), (1000, "29 Oct"))
+  tab = open_sample(width)
+  for across in [0.0, 0.5, 1.0] {
+    for is_finger in [false, true] {
+      tab.click("League")
+      (x, y) = point_in(tab, try tab.texts(css("text.date")).find(date), across)
+      if is_finger {
+        tab.finger_down(picture, x, y)
+        tab.finger_up()
+      } else {
+        tab.point_at(picture, x, y)
+        tab.pointer_down()
+        tab.pointer_up()
+      }
+
+      expect tab.texts(css("text.date")) == ["{date} 2024"]
     }
   }
 }
