@@ -23,7 +23,7 @@ well as the points, since points past the target "never enter anyone's totals" (
 **Readers** click the trace to open a match, then a game, and then a deal. Drag to move, and pinch or
 Ctrl + scroll to zoom. With the trace in focus, the arrows, `+`, `-` and `0` do the same. The top is
 a home win, or a win for the team that you *Follow*. To find a night and its matches, choose it under
-*Night*, or click its date on the trace.
+*Night*, or click or tap anywhere on its date on the trace.
 
 *Match* draws the match chance, and *Game* and *Deal* the game's. *League* and *Season* draw each game
 if the trace has up to 40, and otherwise each match. Where matches are too narrow for lines, each night

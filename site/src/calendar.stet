@@ -1,6 +1,6 @@
 // From afar, each night has a band and a date, and each match its result once there's room.
 import ./frame { Scale, margin, picture_height, trace_bottom, trace_top }
-import ./labels { Room }
+import ./labels { Room, letter_pixels }
 import ./nights { Night }
 import ./plot { matches_in_picture }
 import ./reading
@@ -51,18 +51,43 @@ fn dated(nights: [Night], scale: Scale) -> List<Night> {
 
 fn fits_whole_date(room: Room, night: Night) -> Bool { room.fits(words.day(night.date) + "    ") }
 
-pub view Calendar(scale: Scale) {
-  live nights = dated(reading.nights, scale)
+// A night's date as it's drawn, with its middle at `x`.
+data Date { night: Night, text: Text, x: F64, has_year: Bool }
+
+fn dates_in_picture(scale: Scale) -> List<Date> {
+  nights = dated(reading.nights, scale)
 
   // The dates are all alike. This goes by each night's whole width, so that the years don't come
   // and go as one is dragged over the edge.
-  live has_years = @nights.all(night => {
+  has_year = nights.all(night => {
     fits_whole_date(Room { left: scale.x(night.start), right: scale.x(night.end) }, night)
   })
 
+  nights.filter_map(night => {
+    room = Room(scale, night.start, night.end)
+    middle = (scale.x(night.start) + scale.x(night.end)) / 2.0
+    x = if fits_whole_date(room, night) { room.middle() } else { middle }
+    if x < margin or x > scale.pixels - margin { return none }
+    text = if has_year { words.day(night.date) } else { words.day_and_month(night.date) }
+    some(Date { night, text, x, has_year })
+  })
+}
+
+// The night whose date is drawn across `x`, if any is.
+pub fn night_dated_at(scale: Scale, x: F64) -> Night? {
+  dates = dates_in_picture(scale)
+  nearest = try dates.min_by(date => (date.x - x).abs())
+  reach = F64(nearest.text.char_count()) * letter_pixels / 2.0
+  if (nearest.x - x).abs() <= reach { nearest.night } else { none }
+}
+
+pub view Calendar(scale: Scale) {
   <path class="bands" d={bands(reading.nights, scale)}/>
-  for night in @nights {
-    <Date night={night} has_year={@has_years} scale={scale}/>
+  for date in dates_in_picture(scale) key date.night.first {
+    if not date.has_year {
+      <path class="tick" d="M{date.x.to_fixed(1)} {dates_row - 17.0}v5"/>
+    }
+    <text class="date" x={date.x} y={dates_row}>{date.text}</text>
   }
   if not scale.is_by_night { <Results scale={scale}/> }
 }
@@ -78,20 +103,5 @@ view Results(scale: Scale) {
     } else if shown.story.size > 1 and room.fits(" {short} ") {
       <text class="result" x={room.middle()} y={trace_bottom + 37.0}>{short}</text>
     }
-  }
-}
-
-view Date(night: Night, has_year: Bool, scale: Scale) {
-  room = Room(scale, night.start, night.end)
-  middle = (scale.x(night.start) + scale.x(night.end)) / 2.0
-  x = if fits_whole_date(room, night) { room.middle() } else { middle }
-
-  if x < margin or x > scale.pixels - margin { return }
-
-  if has_year {
-    <text class="date" x={x} y={dates_row}>{words.day(night.date)}</text>
-  } else {
-    <path class="tick" d="M{x.to_fixed(1)} {dates_row - 17.0}v5"/>
-    <text class="date" x={x} y={dates_row}>{words.day_and_month(night.date)}</text>
   }
 }

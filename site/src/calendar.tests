@@ -1,8 +1,9 @@
 import random
 import test_tabs { BrowserTab, css, open_blank_tab, open_tab, wait }
-import ./examples { day, home_win, league_of, long_season, trace_of }
+import ./examples { day, league_of, long_season, trace_of }
 import ./game { Game, Kind }
 import ./pages { caption, go, open_league, x_of }
+import ./sample { sample_league }
 
 with test_tabs
 
@@ -157,7 +158,7 @@ test "a click or a tap on either end of a date opens that night" {
 // A game each day, few enough to be drawn as lines, and so with no tiles to click.
 fn open_short_nights() -> BrowserTab {
   open_league(league_of(List.filled_by(40, days => Game {
-    ..home_win(),
+    ..sample_league.games[days],
     date: day("2026-05-01").plus_days(days) else panic("that's within the calendar"),
   })))
 }
@@ -168,13 +169,15 @@ test "at any width, zoom and place, a click anywhere on any date opens the night
   tab = if each(false, true) { open_short_nights() } else { open_tab("/") }
   tab.set_reduced_motion(true)
   var rng = random.new(1), clicked = 0
-  for _ in 0..30 {
+  while clicked < 25 {
     tab.resize(320 + rng.below(1000), 1000)
     tab.click("League")
     for _ in 0..rng.below(6) { tab.press_in(picture, "+") }
     tab.scroll_by(picture, 600.0 * rng.float() - 300.0, 0.0)
     dates = tab.texts(css("text.date"))
-    if dates.is_empty() { continue }
+
+    // Close up, names and deals take the place of the dates.
+    if dates.is_empty() and tab.count(css("text.deal")) > 0 { continue }
     date = rng.below(dates.size)
     (x, y) = point_in(tab, date, [0.0, 1.0, rng.float()][rng.below(3)], down: rng.float())
     tab.point_at(picture, x, y)
@@ -188,6 +191,4 @@ test "at any width, zoom and place, a click anywhere on any date opens the night
     expect readout.all(line => not line.contains(" 202") or line.starts_with(opened))
     clicked += 1
   }
-
-  expect clicked >= 20
 }

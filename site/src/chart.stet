@@ -2,6 +2,7 @@
 import page
 import extra/gestures { Motion }
 import extra/zoomable/buttons
+import ./calendar { night_dated_at }
 import ./cursors { Cursors }
 import ./frame { Scale, picture_height, swings_middle, swings_reach }
 import ./chart_key { Key }
@@ -18,7 +19,7 @@ import ./toolbar
 const narrowest = 200.0
 
 var pixels = 1000.0
-var pointer_x: F64? = none
+var pointer: (F64, F64)? = none
 var pointers = gestures.Pointers.new()
 
 // The least width at which the usual match's line can be read.
@@ -33,10 +34,22 @@ live scale = {
 }
 
 // The position that a mouse is resting on.
-pub live pointed = @pointer_x.map(x => @scale.position_at(x))
+pub live pointed = @pointer.map(((x, y)) => position_under(x, y))
+
+fn is_among_dates(y: F64) -> Bool {
+  y > swings_middle + swings_reach and not labels.has_names(@scale)
+}
+
+// A date can be several nights wide, and all of it stands for its own night.
+fn position_under(x: F64, y: F64) -> F64 {
+  position = @scale.position_at(x)
+  if not is_among_dates(y) { return position }
+  night = night_dated_at(@scale, x) else return position
+  position.clamp(F64(night.start), F64(night.end))
+}
 
 fn follow_pointer(event: PointerEvent) {
-  @pointer_x = if event.touch or @pointers.count() > 0 { none } else { event.x }
+  @pointer = if event.touch or @pointers.count() > 0 { none } else { (event.x, event.y) }
   if @pointers.move(event) is some(motion) { move(motion) }
 }
 
@@ -70,10 +83,12 @@ fn press_key(event: KeyEvent) {
 }
 
 fn tap(x: F64, y: F64) {
-  position = @scale.position_at(x)
-  is_on_date = y > swings_middle + swings_reach and not labels.has_names(@scale)
+  position = position_under(x, y)
   night = Sight.of_night(night_at(reading.nights, position))
-  if is_on_date or (@scale.is_by_night and night != reading.sight) { return reading.go_to(night) }
+  if is_among_dates(y) or (@scale.is_by_night and night != reading.sight) {
+    return reading.go_to(night)
+  }
+
   reading.go_to(reading.sight.tapped(reading.trace, position))
 }
 
@@ -96,7 +111,7 @@ pub view Chart() {
       class.held={@pointers.count() > 0}
       on.pointerdown={@pointers.press(event)}
       on.pointermove={follow_pointer(event)}
-      on.pointerleave={@pointer_x = none}
+      on.pointerleave={@pointer = none}
       on.pointerup={if @pointers.lift(event) { tap(event.x, event.y) }}
       on.pointercancel={@pointers.cancel(event)}
       on.wheel={turn_wheel(event)}

@@ -11,7 +11,7 @@ import ./trace { Measure, Span }
 import ./words
 
 // A generous guess at a letter's width, since nothing is measured.
-const letter_pixels = 7.5
+pub const letter_pixels = 7.5
 
 // The room that's kept for the words at each end of the axis.
 const end_label_pixels = 200.0
