@@ -474,3 +474,33 @@ test "the sheet after a correction is a new game, and so is the one after that" 
   tab.click("Save game")
   expect caption(tab)[0] == "Fleece v Crown, game 3 of 3"
 }
+
+fn type_and_enter(tab: BrowserTab, text: Str) {
+  for letter in text.chars { tab.press("{letter}") }
+  tab.press("enter")
+}
+
+test "Enter goes from box to box at the top of the sheet, and on to the first deal" {
+  tab = open_league(League { name: "New" })
+  tab.click("Enter a game")
+  for name in ["Fleece", "Crown", "Ann", "Bob"] { type_and_enter(tab, name) }
+  expect top_of_sheet(tab)[..4] == ["Fleece", "Crown", "Ann", "Bob"]
+  expect tab.is_focused("First dealer")
+  for next in ["Date", "Season", "Target", "Deal 1, non-dealer’s play"] {
+    tab.press("enter")
+    expect tab.is_focused(next)
+  }
+
+  expect tab.count(role(:alert)) == 0 and tab.is_visible("No games yet")
+}
+
+test "Enter takes a suggested name only once it's been moved to" {
+  (is_moved_to, name) = each((false, "Fl"), (true, "Fleece"))
+  tab = open_tab("/")
+  tab.click("Enter a game")
+  tab.type("Home side", "Fl")
+  if is_moved_to { tab.press("down") }
+  tab.press("enter")
+  expect tab.value("Home side") == name and tab.is_focused("Away side")
+  expect tab.count(css("[role=option]")) == 0
+}
