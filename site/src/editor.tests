@@ -504,3 +504,25 @@ test "Enter takes a suggested name only once it's been moved to" {
   expect tab.value("Home side") == name and tab.is_focused("Away side")
   expect tab.count(css("[role=option]")) == 0
 }
+
+// The boxes are found on the page, so that one that's added later is tried too.
+test "from any box of a sheet that's ready to save, Enter goes to the next and does nothing else" {
+  tab = open_league(match_night())
+  tab.click("Edit scores")
+  top = List.filled_by(tab.count(css(".heading :is(input, select)")), index => {
+    tab.name_of(css(".heading > :nth-child({index + 1}) :is(input, select)"))
+  })
+
+  boxes = top + parts.map(part => "Deal 1, {part}")
+  before = boxes.map(box => tab.value(box))
+  for next in 1..boxes.size {
+    // Shift may still be down after a name such as "JJ".
+    for key in if next <= top.size { ["enter", "shift+enter"][..] } else { ["enter"] } {
+      tab.press_in(boxes[next - 1], key)
+      expect tab.is_visible("Correct a game") and tab.is_focused(boxes[next])
+    }
+  }
+
+  expect top.size == 8 and boxes.map(box => tab.value(box)) == before
+  expect tab.count(role(:alert)) == 0 and not tab.is_visible("Undo")
+}
