@@ -35,13 +35,15 @@ Drag the cursors **A** and **B** to total the swings between any two moments, by
 They keep to the edges of the view until one is moved, and then stay put through any zoom. The arrows
 move a cursor by a count, and Page Up and Page Down by a game.
 
-**The secretary** chooses *Start your own league*, and then *Enter a game*. Enter moves to the next
-box, and Shift + Tab also stops at the × that removes a deal. *Save and enter next* opens an empty
-sheet with the same sides, date, season and target. *Games in a match* is under *League file*. *Edit
-scores* corrects or deletes a game, and *Undo* goes back up to 30 changes, until the page is closed or
-another tab changes the league. The league is kept only in that browser, so use *League file* to
-download it as CSV, both as a backup and for readers to open. Chromium has room for about 5,000 games
-to 121, or a few hundred fewer if they name players.
+**The secretary** chooses *Start your own league*, and then *Enter a game*. Enter moves to the next box,
+from *Home side* through to *Target* and on along the deals, and doesn't save. It takes a suggested name
+only if the arrows have moved to it. At the top of the sheet it selects what the next box holds, as Tab
+does. Shift + Tab also stops at the × that removes a deal. *Save and enter next* opens an empty sheet
+with the same sides, date, season and target. *Games in a match* is under *League file*. *Edit scores*
+corrects or deletes a game, and *Undo* goes back up to 30 changes, until the page is closed or another
+tab changes the league. The league is kept only in that browser, so use *League file* to download it as
+CSV, both as a backup and for readers to open. Chromium has room for about 5,000 games to 121, or a few
+hundred fewer if they name players.
 
 ## Matches, players and the tables
 

@@ -1,4 +1,5 @@
 // The dialog in which the secretary enters a game, or corrects one.
+import browser
 import locale
 import router
 import text_search
@@ -146,53 +147,99 @@ view Heading(edit sheet: Sheet) {
   live home_players = known_players(@home, books.league)
   live away_players = known_players(@away, books.league)
 
-  // Enter would send the form, long before the sheet is ready.
-  <div class="heading" on.keydown.enter.prevent={}>
-    <NameField id="sheet-home" label="Home side" text={edit @sheet.home} known={books.teams}/>
-    <NameField id="sheet-away" label="Away side" text={edit @sheet.away} known={books.teams}/>
+  <div class="heading">
+    <NameField
+      id="sheet-home"
+      label="Home side"
+      text={edit @sheet.home}
+      known={books.teams}
+      next="sheet-away"
+    />
+    <NameField
+      id="sheet-away"
+      label="Away side"
+      text={edit @sheet.away}
+      known={books.teams}
+      next="sheet-home-player"
+    />
     <NameField
       id="sheet-home-player"
       label="Home player"
       text={edit @sheet.home_player}
       known={@home_players}
+      next="sheet-away-player"
     />
     <NameField
       id="sheet-away-player"
       label="Away player"
       text={edit @sheet.away_player}
       known={@away_players}
+      next="sheet-first-dealer"
     />
     <label>
       "First dealer"
-      <select value={edit @sheet.first_dealer}>
+      <select
+        id="sheet-first-dealer"
+        value={edit @sheet.first_dealer}
+        on.keydown={move_on_at_enter(event, "sheet-date")}
+      >
         for side in Side.all { <option value={side.name}>{@names.name(side)}</option> }
       </select>
     </label>
-    <label>"Date" <input id="sheet-date" type="date" value={edit @sheet.date}/></label>
-    <NameField id="sheet-season" label="Season" text={edit @sheet.season} known={books.seasons}/>
+    <label>
+      "Date"
+      <input
+        id="sheet-date"
+        type="date"
+        value={edit @sheet.date}
+        on.keydown={move_on_at_enter(event, "sheet-season")}
+      />
+    </label>
+    <NameField
+      id="sheet-season"
+      label="Season"
+      text={edit @sheet.season}
+      known={books.seasons}
+      next="sheet-target"
+    />
     <label>
       "Target"
       <input
         id="sheet-target"
         inputmode="numeric"
+        enterkeyhint="next"
         value={edit @sheet.target}
         on.change={@sheet = @sheet.with_room()}
+        on.keydown={move_on_at_enter(event, field_id(:cell(0, :pone_play)))}
       />
     </label>
   </div>
 }
 
-view NameField(id: HtmlName, label: Str, edit text: Text, known: [Text]) {
+// Enter would send the form, long before the sheet is ready. So would Shift + Enter, which
+// `on.keydown.enter` doesn't hear.
+fn move_on_at_enter(event: KeyEvent, next: Str) {
+  if event.key != "Enter" { return }
+  event.prevent_default()
+  Window.focus(next)
+
+  // As after Tab, what's typed next replaces the season or the target that was filled in.
+  if document.get_element_by_id(next)?.as<HTMLInputElement>() is some(box) { box.select() }
+}
+
+view NameField(id: HtmlName, label: Str, edit text: Text, known: [Text], next: Str) {
   live matches = known.filter(name => name != @text and text_search.contains(name, @text))
 
   <label>
     {label}
     <Combobox
       id={id}
+      enterkeyhint="next"
       text={@text}
       options={@matches}
       on.input={@text = value}
       on.pick={@text = value}
+      on.keydown={move_on_at_enter(event, next)}
     >
       view row(name) { "{name}" }
     </Combobox>

@@ -526,3 +526,11 @@ test "from any box of a sheet that's ready to save, Enter goes to the next and d
   expect top.size == 8 and boxes.map(box => tab.value(box)) == before
   expect tab.count(role(:alert)) == 0 and not tab.is_visible("Undo")
 }
+
+test "what's typed after Enter replaces the season and the target that were filled in" {
+  tab = open_small_league()
+  tab.click("Enter a game")
+  tab.press_in("Date", "enter")
+  for typed in ["Cup", "61"] { type_and_enter(tab, typed) }
+  expect top_of_sheet(tab)[5..] == ["Cup", "61"]
+}
