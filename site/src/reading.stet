@@ -67,23 +67,16 @@ pub fn start_over() {
   cursors.release()
 }
 
-fn sight_of(game: Game, twin: Size, level: Level) -> Sight? {
-  alike = @trace.spans.filter(span => span.story.game == game)
-  Sight.at(@trace, level, heart_of(try alike.get(twin)))
-}
-
 // Goes straight to a game, leaving the team that's followed if it didn't play.
 pub fn show(game: Game, twin: Size) {
   if @viewpoint.side_in(game) is none { @followed_team = "" }
-  if sight_of(game, twin, :game) is some(found) { jump_to(found) }
+  if @trace.span_of(game, twin) is some(span) { jump_to(Sight.at(@trace, :game, heart_of(span))) }
 }
 
-// An empty name follows the whole league. A game that's open stays open, if the team played in it.
+// An empty name follows the whole league.
 pub fn follow(name: Str) {
-  level = @sight.level
-  index = @sight.featured(@trace)
-  (game, twin) = (copy @trace.spans[index].story.game, @trace.twin_at(index))
+  bookmark = @sight.bookmark(@trace)
   @followed_team = name
   start_over()
-  if level != :league and sight_of(game, twin, level) is some(same) { jump_to(same) }
+  @chosen_sight = bookmark.sight_in(@trace)
 }

@@ -1,7 +1,7 @@
 // Finding one's way round the trace, from all the seasons down to a deal. Apart from
 // `Sight.whole`, these are for a trace that has at least one game.
 import ./frame { Frame, nearest_step }
-import ./game { counts_in_a_deal }
+import ./game { Game, counts_in_a_deal }
 import ./nights { Night }
 import ./trace { MatchSpan, Measure, Span, Trace }
 
@@ -190,4 +190,18 @@ pub fn Sight.beside(self, trace: Trace, direction: Direction) -> Sight? {
       )
     }
   }
+}
+
+// Where the reader is, in terms that can be found again on another team's trace.
+pub type Bookmark { sight: Sight, game: Game, twin: Size }
+
+pub fn Sight.bookmark(self, trace: Trace) -> Bookmark {
+  index = @featured(trace)
+  Bookmark { sight: self, game: trace.spans[index].story.game, twin: trace.twin_at(index) }
+}
+
+// Returns none for the whole trace. A game that's open stays open, if it's on this trace.
+pub fn Bookmark.sight_in(self, trace: Trace) -> Sight? {
+  if @sight.level == :league { return none }
+  Sight.at(trace, @sight.level, heart_of(try trace.span_of(@game, @twin)))
 }

@@ -200,6 +200,11 @@ pub fn Trace.twin_at(self, index: Size) -> Size {
   @spans[..index].count(span => span.story.game == @spans[index].story.game)
 }
 
+pub fn Trace.span_of(self, game: Game, twin: Size) -> Span? {
+  alike = @spans.filter(span => span.story.game == game)
+  alike.get(twin)
+}
+
 // The indexes of the games that have a count between two positions.
 pub fn Trace.indexes_between(self, from: Int, to: Int) -> List<Size> {
   claim every index in result { index < @spans.size }
