@@ -25,6 +25,12 @@ Ctrl + scroll to zoom. With the trace in focus, the arrows, `+`, `-` and `0` do 
 a home win, or a win for the team that you *Follow*. To find a night and its matches, choose it under
 *Night*, or click or tap anywhere on its date on the trace.
 
+At *Match*, *Game* or *Deal*, a change of *Follow* keeps the view if the team played in that game.
+Otherwise, and always at *Season*, it shows the whole of the season that the tables were covering, and
+goes to *League* only if the team didn't play in that season. Going back to the whole league works the
+same way, and *League* stays *League*. So below *League*, following a team never changes the tables'
+season, if the team played in it.
+
 *Match* draws the match chance, and *Game* and *Deal* the game's. *League* and *Season* draw each game
 if the trace has up to 40, and otherwise each match. Where matches are too narrow for lines, each night
 is a pile of tiles, with the top side's wins above the middle, and a click opens that night. However
@@ -194,6 +200,8 @@ These are **only tested**:
   page of the sample in each of the four orders.
 - That the page hands the rules the right things: all the league's games for the records, the games in
   view for a comeback, the season for the tables, the cursors' places, and the game that's to be corrected or deleted.
+- Where following a team leaves the view, from every level of generated leagues, and which night a
+  click on a date opens.
 - That a good sheet is accepted, and which names are one team or one player.
 - CSV. Generated leagues with awkward names read back from their files, and so does a file with
   generated headings.
@@ -216,6 +224,8 @@ These are **only tested**:
 - **The latest season in view** is the last one on the trace, where seasons come as they began. So a
   cup that began midway through a season is later than it. *Great comebacks* lists one season's while
   just that one is in view, at any level, and otherwise every season's.
+- **A game that's been dragged or zoomed** until a later season shows has that season's tables. If
+  following a team can't keep both the game and those tables, it keeps the tables, and goes to *Season*.
 - **Players are named** in "How it went", at the *Match* level and in their table. The lists, the
   cursors and the counts on the trace go by teams. A player's total includes any unfinished game's
   swing, and level players go by name.

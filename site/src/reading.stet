@@ -20,7 +20,7 @@ pub live nights = nights_of(@trace)
 pub live sight = @chosen_sight else Sight.whole(@trace)
 pub live measure = @sight.measure(@trace)
 pub live seasons: List<Text> = if @trace.spans.is_empty() { [] } else { @sight.seasons(@trace) }
-pub live latest_season: Text = @seasons.last() else ""
+pub live latest_season: Text = if @seasons.is_empty() { "" } else { @sight.latest_season(@trace) }
 
 // The picture glides to a new sight, while all the figures change at once.
 pub live drawn_frame = @gliding_frame else @sight.frame

@@ -108,6 +108,11 @@ pub fn Sight.seasons(self, trace: Trace) -> List<Text> {
   Set.of(indexes.map(index => trace.spans[index].story.game.season)).keys()
 }
 
+// The season that the tables cover.
+pub fn Sight.latest_season(self, trace: Trace) -> Text {
+  @seasons(trace).last() else panic("a season is always in view")
+}
+
 // The index of the game to tell of: the one that the reader went to, or else the best comeback.
 pub fn Sight.featured(self, trace: Trace) -> Size {
   if @chosen() is some(position) { return trace.index_at(F64(position)) }
@@ -192,16 +197,41 @@ pub fn Sight.beside(self, trace: Trace, direction: Direction) -> Sight? {
   }
 }
 
-// Where the reader is, in terms that can be found again on another team's trace.
-pub type Bookmark { sight: Sight, game: Game, twin: Size }
+// Where the reader is, in terms that can be found again on another team's trace. `position` is
+// within the featured game, which began at `start`.
+pub type Bookmark { sight: Sight, season: Text, game: Game, twin: Size, start: Int, position: Int }
 
 pub fn Sight.bookmark(self, trace: Trace) -> Bookmark {
   index = @featured(trace)
-  Bookmark { sight: self, game: trace.spans[index].story.game, twin: trace.twin_at(index) }
+  span = trace.spans[index]
+  Bookmark {
+    sight: self,
+    season: @latest_season(trace),
+    game: span.story.game,
+    twin: trace.twin_at(index),
+    start: span.start,
+    position: span.start + span.counted_at(@chosen() else heart_of(span)),
+  }
 }
 
-// Returns none for the whole trace. A game that's open stays open, if it's on this trace.
+// Keeps the game if this trace has it, and the tables' season above all. Returns none for the whole
+// trace.
 pub fn Bookmark.sight_in(self, trace: Trace) -> Sight? {
-  if @sight.level == :league { return none }
-  Sight.at(trace, @sight.level, heart_of(try trace.span_of(@game, @twin)))
+  level = @sight.level
+  if level == :league { return none }
+  first = trace.spans.find_where(span => span.story.game.season == @season)
+  if trace.span_of(@game, @twin) is some(span) {
+    shift = span.start - @start
+    centred = Sight.at(trace, level, @position + shift)
+    if centred.latest_season(trace) == @season { return centred }
+    if level != :season {
+      if first is none { return centred }
+
+      // The view had been dragged or zoomed past the game, as far as a later season.
+      dragged = @sight.panned(trace, F64(shift))
+      if dragged.level == level and dragged.latest_season(trace) == @season { return dragged }
+    }
+  }
+
+  Sight { ..Sight.at(trace, :season, trace.spans[try first].start), anchor: none }
 }

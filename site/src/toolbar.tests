@@ -1,7 +1,7 @@
 import test_tabs { BrowserTab, css, open_tab }
 import ./examples { between, day, home_win, league_of }
 import ./game { Game }
-import ./pages { caption, go, open_league }
+import ./pages { caption, go, open_league, open_small_league, x_of }
 
 with test_tabs
 
@@ -50,4 +50,27 @@ test "following a team that didn't play in the season goes to League" {
   tab.type("Night", "3 Nov 2026")
   tab.type("Follow", "Swan")
   expect in_view(tab) == "League | Spring | 1 game | Teams, Spring | Players, Spring"
+}
+
+test "a deal stays open, though its game turned in another" {
+  tab = open_small_league()
+  go(tab, "Deal")
+  go(tab, "Earlier")
+  tab.type("Follow", "Fleece")
+  expect in_view(tab)
+    == "Deal | Crown v Fleece, deal 1 | 5 Jan 2027 | Teams, Spring | Players, Spring"
+}
+
+// Winter's last game runs from 13 to 23, and Spring's first begins at 28.
+test "a game that's been dragged until the next season shows keeps that season's tables" {
+  (team, tables) = each(("Crown", "Spring"), ("Woolpack", "Winter"))
+  tab = open_small_league()
+  go(tab, "Game")
+  go(tab, "Earlier")
+  drag = x_of(tab, 19.0, 13.0, 23.0) - x_of(tab, 13.0, 13.0, 23.0)
+  tab.scroll_by(css("#chart > svg"), drag, 0.0)
+  game = "Game | Woolpack v Crown | 10 Nov 2026"
+  expect in_view(tab) == "{game} | Teams, Spring | Players, Spring"
+  tab.type("Follow", team)
+  expect in_view(tab) == "{game} | Teams, {tables} | Players, {tables}"
 }
