@@ -534,3 +534,27 @@ test "what's typed after Enter replaces the season and the target that were fill
   for typed in ["Cup", "61"] { type_and_enter(tab, typed) }
   expect top_of_sheet(tab)[5..] == ["Cup", "61"]
 }
+
+// A test's browser has the month first. A key goes to the box's first part as it takes the focus.
+fn key_in_date(tab: BrowserTab, keys: [Str]) {
+  tab.focus("Target")
+  tab.focus("Date")
+  for key in keys { tab.press(key) }
+}
+
+fn warns_of_loss(tab: BrowserTab) -> Bool { tab.screen().contains("may not have been saved") }
+
+test "a short year is asked for again, and stays in its box with no warning" {
+  tab = open_tab("/")
+  tab.click("Edit scores")
+  key_in_date(tab, ["1", "0", "2", "7", "2", "6"])
+  tab.click("Save and enter next")
+  expect tab.texts(css(".problem")) == ["Give the date of the game."]
+  expect tab.value("Date") == "0026-10-27" and not warns_of_loss(tab)
+  tab.click("Cancel")
+  tab.click("Keep typing")
+  expect tab.value("Date") == "0026-10-27" and not warns_of_loss(tab)
+  key_in_date(tab, ["right", "right", "2", "0", "2", "6"])
+  tab.click("Save game")
+  expect caption(tab)[1].starts_with("27 Oct 2026") and not warns_of_loss(tab)
+}
