@@ -558,3 +558,34 @@ test "a short year is asked for again, and stays in its box with no warning" {
   tab.click("Save game")
   expect caption(tab)[1].starts_with("27 Oct 2026") and not warns_of_loss(tab)
 }
+
+// A date with a part missing has no value, so each is mended to see that its other parts were kept.
+test "whatever is wrong in the sheet's boxes, no click that leaves it open loses any of it" {
+  set_time_limit(120s)
+  (slip, mend) = each(
+    (["right", "right", "7"][..], ["right", "right", "2", "0", "2", "7"][..]),
+    (["right", "right", "9", "9", "9"][..], ["right", "right", "2", "0", "2", "7"][..]),
+    (["right", "right", "2", "0", "2", "7", "7"][..], ["right", "right", "2", "0", "2", "7"][..]),
+    (["backspace"][..], ["1"][..]),
+  )
+
+  tab = open_small_league()
+  tab.click("Edit scores")
+  tab.type("Target", "3l")
+  tab.type("Deal 1, crib", "1x")
+  for clicks in [
+    ["Save game"][..],
+    ["Save and enter next"],
+    ["Cancel", "Keep typing"],
+    ["Deal 1, crib"],
+    ["Remove deal 2"],
+  ] {
+    key_in_date(tab, slip)
+    before = top_of_sheet(tab)
+    for label in clicks { tab.click(label) }
+    expect top_of_sheet(tab) == before and tab.value("Deal 1, crib") == "1x"
+    expect tab.texts(role(:alert)) == ["Give the date of the game."]
+    key_in_date(tab, mend)
+    expect tab.value("Date") == "2027-01-05"
+  }
+}
