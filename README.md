@@ -245,6 +245,8 @@ These are **only tested**:
   scores* shows a saved game's winner as its answer, and a download has it under `pegged_first`.
 - **A side has one hand in a deal,** as in singles, so scores that five cards can't make are refused:
   19, 25 to 27, and over 29. A play is at most 60, and a target is from 1 to 361.
+- **A year is typed in four figures,** so 26 isn't taken for 2026. The sheet asks for the date, and
+  keeps what was typed until it's mended.
 - **A game may be saved unfinished,** but not with a blank before points that would count.
 - **Names that differ only in case, spacing or the style of a mark** are one team, or one season, in
   the spelling that the league had first. Any run of spaces, tabs or no-break spaces counts as one

@@ -11,7 +11,7 @@ import ./game { Game, Side }
 import ./league_menu
 import ./reading
 import ./scoresheet { Scoresheet, field_id }
-import ./sheet { Sheet, known_players }
+import ./sheet { Sheet, known_players, typed_date }
 import ./words
 
 // `original` is none for a new game. `twin` says which it is, if the league has several alike.
@@ -188,10 +188,12 @@ view Heading(edit sheet: Sheet) {
     </label>
     <label>
       "Date"
+      // This has no `value`, since Stet would then empty it at a click while the date was wrong.
       <input
         id="sheet-date"
         type="date"
-        value={edit @sheet.date}
+        on.mount={if @sheet.date is some(date) { element.value = "{date}" }}
+        on.input={@sheet.date = typed_date(value)}
         on.keydown={move_on_at_enter(event, "sheet-season")}
       />
     </label>

@@ -589,3 +589,17 @@ test "whatever is wrong in the sheet's boxes, no click that leaves it open loses
     expect tab.value("Date") == "2027-01-05"
   }
 }
+
+test "however the sheet is closed after a date has been typed, there's no warning" {
+  (year, clicks) = each(
+    ("7", ["Cancel", "Discard"][..]),
+    ("7", ["Delete game"][..]),
+    ("2028", ["Save and enter next", "Cancel"][..]),
+  )
+
+  tab = open_small_league()
+  tab.click("Edit scores")
+  tab.type("Date", "{year.pad_start(4, fill: '0')}-01-05")
+  for label in clicks { tab.click(label) }
+  expect tab.count(css("dialog")) == 0 and tab.count(role(:alert)) == 0
+}

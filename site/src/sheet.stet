@@ -93,6 +93,12 @@ pub fn Row.answer(edit self, first_out: Side, dealer: Side) {
   @dealer_pegged_first = first_out == dealer
 }
 
+// A date box gives a year that was typed as 26 as 0026, which nobody means.
+pub fn typed_date(text: Str) -> time.Date? {
+  date = try time.Date.parse(text)
+  if date.year >= 1000 { date } else { none }
+}
+
 pub fn Sheet.without_room(self) -> Sheet {
   written = @rows.find_last_where(row => not row.is_blank()).map(last => last + 1) else 0
   Sheet { ..self, rows: @rows[..written] }

@@ -91,6 +91,11 @@ test "the top of the sheet has to be filled in" {
   }
 }
 
+test "a year is typed in four figures" {
+  expect typed_date(each("", "0026-10-27", "0999-12-31", "20266-10-27")) is none
+  for text in ["1000-01-01", "2026-10-27", "9999-12-31"] { expect typed_date(text) == day(text) }
+}
+
 test "names take the spelling that the league already has" {
   sheet = Sheet { ..Sheet.of(close_game()), home: " crown", away: " Red  Lion ", season: "WINTER" }
   game = sheet.finish([close_game()])
