@@ -27,6 +27,18 @@ test "scores that can't be made are refused" {
     == "Deal 1, non-dealer’s play: Nobody pegs more than 60 in one play."
 }
 
+test "a whole number of any length is told its limit, and anything else that it isn't one" {
+  nines = "9".repeat(each(2, 18, 19, 23, 400))
+  expect complaint(sheet_with(["1,2,{nines},4,5"]))
+    == "Deal 1, non-dealer’s hand: A hand or a crib can score up to 24, or else 28 or 29."
+  expect complaint(sheet_with(["{nines},2,3,4,5"]))
+    == "Deal 1, non-dealer’s play: Nobody pegs more than 60 in one play."
+  for typed in ["1x", "{nines}x", "-{nines}"] {
+    expect complaint(sheet_with(["1,2,{typed},4,5"]))
+      == "Deal 1, non-dealer’s hand: Write the points as a whole number."
+  }
+}
+
 test "a blank is fine at the end or after the finish, but not in the middle" {
   expect complaint(sheet_with(["1,2,3,,", ",,,,"])) == ""
   expect complaint(sheet_with(["1,2,3,29,", ",,,,", ",,8,,"])) == ""

@@ -1,5 +1,6 @@
 import test_tabs { BrowserTab, css }
-import ./pages { go, open_small_league, x_of }
+import ./examples { long_season }
+import ./pages { go, open_league, open_small_league, x_of }
 
 with test_tabs
 
@@ -123,4 +124,9 @@ test "while a team is followed, the table says that the others' rows are only ag
   expect not tab.has_text(css(".totals"), "count only their games")
   tab.type("Follow", "Fleece")
   expect tab.is_visible("The other teams’ rows count only their games against Fleece.")
+}
+
+test "a thousand games have their comma" {
+  expect net(open_league(long_season(50)))[1]
+    == "for the home sides over 1,000 games. A swing of 100 is worth one whole game."
 }
