@@ -139,7 +139,7 @@ pub fn Row.mistake(self, part: Part) -> Str? {
 
   if @cells[Int(part)].is_blank() or @points(part) is not none { return none }
   cell = @cells[Int(part)].trim()
-  if cell.parse_digits(10) is none { return "Write the points as a whole number." }
+  if cell.bytes.parse_size_clamped() is none { return "Write the points as a whole number." }
   if part.kind == :play { return "Nobody pegs more than 60 in one play." }
   if cell == "19" {
     return "No five cards score 19. For a hand with nothing in it, write 0."

@@ -53,7 +53,9 @@ view Net() {
       </span>
     } else {
       name = if reading.team.is_empty() { "the home sides" } else { reading.team }
-      <span>"for {name} over {@games.size} games. A swing of 100 is worth one whole game."</span>
+      <span>
+        "for {name} over {@games.size.with_commas()} games. A swing of 100 is worth one whole game."
+      </span>
     }
   </p>
 }
