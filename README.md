@@ -12,12 +12,6 @@ It's written in Stet, whose pages are experimental. It has been tried only in Ch
     stet prove
     stet release        # writes the site to site/dist
 
-## An open question
-
-Should the prize for the best hand go by the cards held, even where the game ended partway through the
-hand? The page takes a winning hand of 24 when 8 were needed as 8, in the average and the best hand as
-well as the points, since points past the target "never enter anyone's totals" (SPEC.md).
-
 ## Using it
 
 **Readers** click the trace to open a match, then a game, and then a deal. Drag to move, and pinch or
@@ -202,7 +196,8 @@ These are **only tested**:
   view for a comeback, the season for the tables, the cursors' places, and the game that's to be corrected or deleted.
 - Where following a team leaves the view, from every level of generated leagues, and which night a
   click on a date opens.
-- That a good sheet is accepted, and which names are one team or one player.
+- That a good sheet is accepted, and which names are one team or one player. Enter on the sheet, and
+  that its date box gives the date that was typed and keeps a wrong one.
 - CSV. Generated leagues with awkward names read back from their files, and so does a file with
   generated headings.
 - Saving in the browser and Undo, with two tabs, a tab that missed another's save, a full store, and a
@@ -237,6 +232,9 @@ These are **only tested**:
   players for one side of a game refuse it.
 - **The winning count is cut off at the target.** A hand of 10 when 8 were needed adds 8 to the totals,
   and is left out of the records.
+- **The best hand is as pegged,** and doesn't go by the cards held. A winning hand of 24 when 8 were
+  needed is 8, in the average and the best hand as well as the points, since points past the target
+  "never enter anyone's totals" (SPEC.md).
 - **The play is entered as two totals,** with his heels in the dealer's. The non-dealer's is counted
   first. When a game ends in a play in which both pegged, an optional box says that the dealer was
   first.
