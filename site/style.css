@@ -75,6 +75,9 @@ section.table-top {
 
 .sample-note { margin-block: -1rem -.25rem; color: var(--muted-foreground) }
 
+/* A notice may quote any number of a file's headings, of any length, and its × has to stay in reach. */
+.toasts [data-kind] { max-height: 40dvh; overflow-y: auto; overflow-wrap: anywhere; align-items: safe center }
+
 @media (max-width: 40rem) {
   .sample-note { margin-top: -.5rem }
   .panel :is(.teams, .deals, .figures, .games) :is(th, td) { min-width: 0; padding-inline: .2rem; font-size: 13px; white-space: normal }

@@ -172,3 +172,17 @@ test "a file that has a column twice changes nothing" {
     == ["That file has one column twice, as “match_games” and “Match games”."]
   expect tab.is_visible("Test League") and tab.stored(:local, "league") == before
 }
+
+test "on a phone, a notice of long and many headings names them all, and can be dismissed" {
+  tab = open_tab("/")
+  tab.resize(375, 667)
+  extra = List.filled_by(150, number => "{"note_".repeat(number % 20)}{number}")
+  open_file(tab, one_game("season", "home_player", "match_games", extra: extra.map(it => it[..])))
+  wait(1m)
+  [notice] = warnings(tab) else panic("there's one notice")
+  expect extra.all(heading => notice.contains("“{heading}”"))
+  expect not tab.overflows_horizontally(css(".toasts [data-kind]"))
+  expect tab.bounding_box(css(".toasts")).y > 0.0
+  tab.click("Dismiss")
+  expect warnings(tab) == []
+}
