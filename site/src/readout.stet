@@ -53,7 +53,9 @@ pub view Readout(position: F64, scale: Scale) {
       for index in night.first..night.first + min(night.size, most_results) {
         <span>{words.match_score(reading.trace.matches[index].story)}</span>
       }
-      if night.size > most_results { <span>"and {(night.size - most_results).with_commas()} more"</span> }
+      if night.size > most_results {
+        <span>"and {(night.size - most_results).with_commas()} more"</span>
+      }
     } else if pointed_count(span, position, scale) is some(place) {
       count = story.race.counts[place]
       <strong class="kind-{count.part.kind.name}">{words.count_title(story, place)}</strong>

@@ -204,13 +204,14 @@ pub type Bookmark { sight: Sight, season: Text, game: Game, twin: Size, start: I
 pub fn Sight.bookmark(self, trace: Trace) -> Bookmark {
   index = @featured(trace)
   span = trace.spans[index]
+  place = min(span.counted_at(@chosen() else heart_of(span)), max(span.story.size() - 1, 0))
   Bookmark {
     sight: self,
     season: @latest_season(trace),
     game: span.story.game,
     twin: trace.twin_at(index),
     start: span.start,
-    position: span.start + span.counted_at(@chosen() else heart_of(span)),
+    position: span.start + place,
   }
 }
 

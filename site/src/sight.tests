@@ -161,3 +161,11 @@ test "wherever the reader is, following keeps the tables' season, and any game t
     }
   }
 }
+
+// The match's games run from 0 to 8 and from 13 to 16.
+test "a match that's been dragged to just past its last game still tells of that game" {
+  trace = trace_of(league_of([close_game(), away_win()]))
+  dragged = Sight { frame: Frame.between(12, 21), level: :whole_match, anchor: 16 }
+  kept = try dragged.bookmark(trace).sight_in(trace)
+  expect dragged.featured(trace) == 1 and kept.featured(trace) == 1 and kept.edges() == (0, 16)
+}
