@@ -1,7 +1,7 @@
 import test_tabs { css, open_blank_tab, open_tab, wait }
 import ./examples { close_game, game_of, long_season }
 import ./league { League }
-import ./pages { caption, go, open_league, open_small_league }
+import ./pages { caption, go, open_league, open_small_league, picture, shapes }
 
 with test_tabs
 
@@ -10,8 +10,7 @@ test "the page opens on the sample league" {
   tab.resize(1300, 1000)
   wait(100ms)
   expect tab.is_visible("Calder Valley Crib League")
-  paths = [1, 2, 3, 4, 5].map(n => tab.attribute(css(".tiles path:nth-child({n})"), "d") else "")
-  expect paths.join("").bytes.count(c => c == 'M') == 90
+  expect [1, 2, 3, 4, 5].sum(n => shapes(tab, ".tiles path:nth-child({n})")) == 90
   expect tab.texts(css("text.season")) == ["2024–25", "2025–26", "2026–27"]
   go(tab, "Season")
   expect tab.has_text(css(".flag text"), " won the match from ")
@@ -48,7 +47,6 @@ test "two fingers zoom, and a touch that's taken away does nothing more" {
   tab.add_touch_screen()
   tab.resize(400, 900)
   tab.visit("/")
-  picture = css("#chart > svg")
   tab.finger_down(picture, 180.0, 200.0)
   tab.finger_down(picture, 200.0, 200.0, finger: 2)
   tab.finger_move(picture, 150.0, 200.0)

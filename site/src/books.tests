@@ -3,7 +3,7 @@ import test_tabs { BrowserTab, css, open_blank_tab, open_tab, wait }
 import ./examples { away_win, close_game, comeback_game, home_win, small_league, unfinished_game }
 import ./league_file
 import ./saved { revision_of }
-import ./pages { go, open_league, open_small_league, set_match_games }
+import ./pages { choose, go, open_file, open_league, open_small_league, rename_to, set_match_games }
 
 with test_tabs
 
@@ -18,17 +18,6 @@ fn save_elsewhere(tab: BrowserTab, league: League, is_heard: Bool = true) {
 
 // Another tab saves while this one is asleep, so this one isn't told.
 fn save_unheard(tab: BrowserTab, league: League) { save_elsewhere(tab, league, is_heard: false) }
-
-fn choose(tab: BrowserTab, item: Str) {
-  tab.click("League file")
-  tab.click(item)
-}
-
-fn rename_to(tab: BrowserTab, name: Str) {
-  choose(tab, "Rename the league…")
-  tab.type("League’s name", name)
-  tab.click("Rename")
-}
 
 // The game that the page opens on, with its first crib corrected.
 fn corrected() -> Game {
@@ -61,12 +50,7 @@ fn attempt(tab: BrowserTab, change: Change) {
       tab.type("League’s name", "Started")
       tab.click("Start")
     }
-    :open => {
-      choose(tab, "Open a CSV file…")
-      text = league_file.write(League { name: "Opened", games: [close_game()] })
-      tab.add_file("opened.csv", "text/csv", text)
-      tab.drop_files(css(".drop-zone"), ["opened.csv"])
-    }
+    :open => open_file(tab, league_file.write(League { name: "Opened", games: [close_game()] }))
     :sample => choose(tab, "Show the sample league")
     :undo => tab.click("Undo")
     :redo => tab.click("Redo")
@@ -176,8 +160,7 @@ test "a full store doesn't say that the game was deleted" {
 test "even a league of one game isn't replaced without asking, and Undo brings it back" {
   small = League { name: "Small", games: [close_game()] }
   tab = open_league(small)
-  tab.click("League file")
-  tab.click("Start a new league…")
+  choose(tab, "Start a new league…")
   tab.type("League’s name", "Ours")
   tab.click("Start")
   expect stored(tab) == small

@@ -2,16 +2,10 @@ import random
 import test_tabs { BrowserTab, css, open_blank_tab, open_tab, wait }
 import ./examples { day, league_of, long_season, trace_of }
 import ./game { Game, Kind }
-import ./pages { caption, go, open_league, x_of }
+import ./pages { caption, click_here, click_trace, go, open_league, picture, shapes, x_of }
 import ./sample { sample_league }
 
 with test_tabs
-
-const picture = css("#chart > svg")
-
-fn shapes(tab: BrowserTab, selector: Str) -> Int {
-  (tab.attribute(css(selector), "d") else "").bytes.count(c => c == 'M')
-}
 
 fn lines(tab: BrowserTab) -> Int { shapes(tab, "#chart .line") }
 
@@ -57,9 +51,7 @@ test "a season of 280 games is a pile of results for each night, which a click o
     "Ship 5–0 Star",
     "Bell 2–2 Plough (open)",
   ]
-  tab.pointer_down()
-  tab.pointer_up()
-  wait(600ms)
+  click_here(tab)
   expect caption(tab)[1] == "20 games · 10 Nov 2026" and tab.count(css(".tiles")) == 0
 }
 
@@ -145,9 +137,7 @@ test "a click or a tap on either end of a date opens that night" {
         tab.finger_down(picture, x, y)
         tab.finger_up()
       } else {
-        tab.point_at(picture, x, y)
-        tab.pointer_down()
-        tab.pointer_up()
+        click_trace(tab, x, y: y)
       }
 
       expect tab.texts(css("text.date")) == ["{date} 2024"]
@@ -182,8 +172,7 @@ test "at any width, zoom and place, a click anywhere on any date opens the night
     (x, y) = point_in(tab, date, [0.0, 1.0, rng.float()][rng.below(3)], down: rng.float())
     tab.point_at(picture, x, y)
     readout = tab.texts(css(".readout > *"))
-    tab.pointer_down()
-    tab.pointer_up()
+    click_here(tab)
     opened = caption(tab)[1].cut_text(" · ").1 else ""
     expect opened.starts_with(dates[date]) and not opened.contains(" to ")
 

@@ -1,37 +1,41 @@
 import test_tabs { BrowserTab, css, open_tab, wait }
 import ./examples { game_of, match_night, small_league, two_nights }
 import ./game { Game }
-import ./pages { caption, go, open_league, open_small_league, x_of }
+import ./pages {
+  caption, click_here, click_trace, go, open_league, open_small_league, path, picture, shapes, x_of,
+}
+import ./paths { chance_at, lines_in }
 
 with test_tabs
-
-const picture = css("#chart > svg")
-
-fn click_at(tab: BrowserTab, x: F64) {
-  tab.point_at(picture, x, 200.0)
-  tab.pointer_down()
-  tab.pointer_up()
-  wait(600ms)
-}
 
 // Reads a path back as positions on the axis and chances, for the corners that are in the frame.
 fn corners(tab: BrowserTab, selector: Str, from: F64, to: F64) -> List<(Int, Int)> {
   (left, right) = (x_of(tab, from, from, to), x_of(tab, to, from, to))
-  path = tab.attribute(css(selector), "d") else ""
-  path.replace("M", "L").split('L').list().filter_map(corner => {
-    (across, down) = corner.cut(' ')
-    (x, y) = (try across.to_float(), try (try down).to_float())
+  lines_in(path(tab, selector)).flat_map(line => copy line).filter_map(((x, y)) => {
     if x < left - 1.0 or x > right + 1.0 { return none }
     position = from + (x - left) / (right - left) * (to - from)
-    some((try position.round().to_int(), try ((288.0 - y) / 0.21).round().to_int()))
+    some((try position.round().to_int(), chance_at(y)))
   })
+}
+
+// The middle of each dot in the picture.
+fn dots(tab: BrowserTab) -> List<(F64, F64)> {
+  origin = tab.bounding_box(picture)
+  tab.bounding_boxes(css("circle.turn"))
+    .map(dot => (dot.x + dot.width / 2.0 - origin.x, dot.y + dot.height / 2.0 - origin.y))
+}
+
+// The heights at which the last two cribs' bars end.
+fn crib_tips(tab: BrowserTab) -> List<Text> {
+  bars = path(tab, ".bars.kind-crib").split('M').list().map(bar => "{bar.cut('V').1 else ""}")
+  bars[bars.size - 2..]
 }
 
 test "the line is drawn through each chance, in the colour of its points" {
   tab = open_small_league()
   go(tab, "Season")
   go(tab, "Earlier")
-  click_at(tab, x_of(tab, 3.0, 0.0, 23.0))
+  click_trace(tab, x_of(tab, 3.0, 0.0, 23.0))
   expect corners(tab, "#chart .line", 0.0, 8.0)
     == [(0, 567), (1, 559), (2, 544), (3, 363), (4, 266), (5, 202), (6, 314), (7, 270), (8, 1000)]
   expect corners(tab, ".stroke.kind-crib", 0.0, 8.0) == [(4, 266), (5, 202)]
@@ -56,9 +60,9 @@ test "the buttons zoom from the league to the deal where its best comeback turne
 
 test "a click opens a game, and another opens a deal" {
   tab = open_small_league()
-  click_at(tab, x_of(tab, 20.0, 0.0, 43.0))
+  click_trace(tab, x_of(tab, 20.0, 0.0, 43.0))
   expect caption(tab)[0] == "Woolpack v Crown"
-  click_at(tab, x_of(tab, 14.0, 13.0, 23.0))
+  click_trace(tab, x_of(tab, 14.0, 13.0, 23.0))
   expect caption(tab)[0] == "Woolpack v Crown, deal 1"
 }
 
@@ -96,9 +100,7 @@ test "following a team turns its away games over, and keeps the open game" {
 test "from afar, each finished game has a dot in the colour of the count that turned it" {
   tab = open_small_league()
   expect tab.count(css("circle.turn")) == 2 and tab.count(css("circle.turn.kind-hand")) == 2
-  dot = tab.bounding_boxes(css("circle.turn"))[1]
-  left = tab.bounding_box(picture).x
-  expect (dot.x + dot.width / 2.0 - left - x_of(tab, 36.5, 0.0, 43.0)).abs() < 1.0
+  expect (dots(tab)[1].0 - x_of(tab, 36.5, 0.0, 43.0)).abs() < 1.0
 }
 
 test "close up, each count is named, with its swing and the points that it pegged" {
@@ -118,8 +120,7 @@ test "a bar's length is its swing" {
   expect tab.texts(css(".swing-axis text")) == ["+40", "swing", "−40"]
 
   // This game's cribs swung it by +7.9 and −29.2, and a bar has a pixel for each point.
-  bars = (tab.attribute(css(".bars.kind-crib"), "d") else "").split('M').list()
-  expect bars[bars.size - 2..].map(bar => "{bar.cut('V').1 else ""}") == ["364.1", "401.2"]
+  expect crib_tips(tab) == ["364.1", "401.2"]
 }
 
 test "the pointer reads out the count that it's on, or the game between counts" {
@@ -142,8 +143,7 @@ test "a press on the overview moves the view there, and letting go stops it foll
   go(tab, "Game")
   width = tab.bounding_box(css(".overview")).width
   tab.point_at(css(".overview"), width * 18.0 / 43.0, 10.0)
-  tab.pointer_down()
-  tab.pointer_up()
+  click_here(tab)
   tab.point_at(css(".overview"), 5.0, 10.0)
   expect caption(tab)[0] == "Woolpack v Crown"
 }
@@ -154,8 +154,7 @@ test "when a team is followed away from home, all that's drawn is from its side"
   go(tab, "Game")
   expect tab.texts(css("text.name[y='48']")) == ["Fleece"]
   expect tab.texts(css(".pegged[y='66']")) == ["0", "2", "5", "16", "8"]
-  bars = (tab.attribute(css(".bars.kind-crib"), "d") else "").split('M').list()
-  expect bars[bars.size - 2..].map(bar => "{bar.cut('V').1 else ""}") == ["379.9", "342.8"]
+  expect crib_tips(tab) == ["379.9", "342.8"]
   expect tab.texts(css(".deals td:last-child")) == ["−35.8", "+92.5"]
   tab.point_at(picture, x_of(tab, 21.5, 13.0, 23.0), 200.0)
   expect tab.texts(css(".readout > *"))[2] == "Fleece 34.5% → 70.8% (+36.3)"
@@ -167,10 +166,7 @@ test "a followed team's wins are at the top of the labels, the dots and the over
   expect tab.attribute(css(".overview path"), "d") == "M142.9 14.0v-10.0M642.9 14.0v-12.5"
 
   // The games turned from 27.0% to 100%, and from 34.5% to 70.8%.
-  top = tab.bounding_box(picture).y
-  chances = tab.bounding_boxes(css("circle.turn"))
-    .map(dot => (288.0 - (dot.y + dot.height / 2.0 - top)) / 0.21)
-  expect chances.map(chance => chance.round()) == [635.0, 526.0]
+  expect dots(tab).map(((_, y)) => chance_at(y)) == [635, 526]
   go(tab, "Deal")
   expect tab.texts(css("text.swing")) == ["+4.3", "+3.1", "+19.6", "+36.3", "+29.2"]
 }
@@ -254,13 +250,12 @@ test "a match is one line through its games, for whoever is followed" {
   ends: List<Int> = [0, 3, 8, 13, 18, 23]
   expect corners(tab, "#chart .line", 0.0, 23.0).filter(it => ends.has(it.0)).map(it => it.1)
     == [573, 301, 301, 549, 549, 1000]
-  expect (try tab.attribute(css("#chart .line"), "d")).bytes.count(c => c == 'M') == 1
+  expect shapes(tab, "#chart .line") == 1
   expect tab.texts(css("text.game")) == ["Game 1", "Game 2", "Game 3"]
   expect tab.texts(css("text.winner")) == ["Dave", "Dave", "Ann"]
   expect tab.texts(css("text.swing"))[11] == "+33.9" and tab.is_visible("Where a match turned")
-  [dot] = tab.bounding_boxes(css("circle.turn")) else panic("a match turns once")
-  left = tab.bounding_box(picture).x
-  expect (dot.x + dot.width / 2.0 - left - x_of(tab, 21.5, 0.0, 23.0)).abs() < 1.0
+  [(x, _)] = dots(tab) else panic("a match turns once")
+  expect (x - x_of(tab, 21.5, 0.0, 23.0)).abs() < 1.0
   tab.type("Follow", "Crown")
   expect corners(tab, "#chart .line", 0.0, 23.0).filter(it => ends.has(it.0)).map(it => it.1)
     == [427, 699, 699, 451, 451, 0]
@@ -268,7 +263,7 @@ test "a match is one line through its games, for whoever is followed" {
 
 test "in a match, the pointer reads out the match chance, and a click opens a game's own" {
   tab = open_league(match_night())
-  click_at(tab, x_of(tab, 1.0, 0.0, 28.0))
+  click_trace(tab, x_of(tab, 1.0, 0.0, 28.0))
   tab.point_at(picture, x_of(tab, 21.5, 0.0, 23.0), 200.0)
   expect tab.texts(css(".readout > *"))[2] == "Fleece’s match chance 63.5% → 97.4% (+33.9)"
   tab.point_at(picture, x_of(tab, 4.0, 0.0, 23.0), 200.0)
@@ -277,7 +272,7 @@ test "in a match, the pointer reads out the match chance, and a click opens a ga
     "3 Nov 2026 · game 1 of 3",
     "Fleece’s match chance 57.3% → 30.1% (−27.2)",
   ]
-  click_at(tab, x_of(tab, 10.0, 0.0, 23.0))
+  click_trace(tab, x_of(tab, 10.0, 0.0, 23.0))
   expect caption(tab)[0] == "Fleece v Crown, game 2 of 3"
   expect corners(tab, "#chart .line", 8.0, 13.0)[0] == (8, 549)
   go(tab, "Earlier")
@@ -287,19 +282,13 @@ test "in a match, the pointer reads out the match chance, and a click opens a ga
 // How far each dot is from the nearest point of the line, in pixels.
 fn dots_off_the_line(tab: BrowserTab) -> List<F64> {
   var pieces = List<((F64, F64), (F64, F64))>()
-  for line in (tab.attribute(css("#chart .line"), "d") else "").split('M') {
-    ends = line.split('L').list().filter_map(corner => {
-      (across, down) = corner.cut(' ')
-      some((try across.to_float(), try (try down).to_float()))
-    })
-
+  for ends in lines_in(path(tab, "#chart .line")) {
     for later in 1..ends.size { pieces.push((ends[later - 1], ends[later])) }
   }
 
-  box = tab.bounding_box(picture)
-  tab.bounding_boxes(css("circle.turn")).map(dot => {
-    (x, y) = (dot.x + dot.width / 2.0 - box.x, dot.y + dot.height / 2.0 - box.y)
-    var least = box.height
+  height = tab.bounding_box(picture).height
+  dots(tab).map(((x, y)) => {
+    var least = height
     for ((x1, y1), (x2, y2)) in pieces {
       (across, down) = (x2 - x1, y2 - y1)
       if across == 0.0 and down == 0.0 { continue }

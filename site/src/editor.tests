@@ -1,7 +1,7 @@
 import test_tabs { BrowserTab, css, open_tab, role, wait }
 import ./examples { close_game, deal, game_of, league_of, match_night, unfinished_game }
 import ./league { League }
-import ./pages { caption, go, open_league, open_small_league }
+import ./pages { caption, go, open_league, open_small_league, players, teams }
 
 with test_tabs
 
@@ -23,8 +23,6 @@ fn type_deal(tab: BrowserTab, number: Int, points: [Int]) {
 }
 
 fn standing(tab: BrowserTab) -> Text { tab.texts(css(".standing")).join("") }
-
-fn players(tab: BrowserTab) -> Text { tab.texts(css(".player > :not(i)")).join(" ") }
 
 fn game_count(tab: BrowserTab) -> Text {
   go(tab, "League")
@@ -132,8 +130,6 @@ test "a correction changes the winner, and can be undone and redone" {
   go(tab, "Game")
   expect not players(tab).starts_with("Crown 26")
 }
-
-fn teams(tab: BrowserTab) -> List<Text> { tab.texts(css(".follow option"))[1..] }
 
 fn respell_home_side(tab: BrowserTab, name: Str) {
   tab.click("Edit scores")

@@ -34,6 +34,11 @@ pub fn game_of(take deals: List<Deal>, target: Target = 31, first_dealer: Side =
 // Fleece deal first, and count out in the second deal before Crown can take two big hands.
 pub fn close_game() -> Game { game_of([deal([2, 3, 12, 8, 4]), deal([4, 5, 16, 24, 20])]) }
 
+// That game, in another season or on another date.
+pub fn played_on(season: Str, date: Str) -> Game {
+  Game { ..close_game(), season, date: day(date) }
+}
+
 // Crown deal first and run away with it, until a poor second deal leaves the game unfinished.
 pub fn unfinished_game() -> Game {
   Game {

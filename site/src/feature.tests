@@ -1,16 +1,12 @@
 import test_tabs { BrowserTab, css }
 import ./examples { deal, game_of, played_by, small_league }
 import ./league { League }
-import ./pages { caption, go, open_league, open_small_league, x_of }
+import ./pages { caption, go, open_league, open_small_league, picture, players, shapes, x_of }
 
 with test_tabs
 
-fn players(tab: BrowserTab) -> Text { tab.texts(css(".player > :not(i)")).join(" ") }
-
 fn holes(tab: BrowserTab, side: Str) -> List<Int> {
-  ["play", "hand", "crib"].map(kind => {
-    (tab.attribute(css(".passed.{side}.kind-{kind}"), "d") else "").bytes.count(c => c == 'M')
-  })
+  ["play", "hand", "crib"].map(kind => shapes(tab, ".passed.{side}.kind-{kind}"))
 }
 
 test "the league's greatest comeback is told first" {
@@ -65,7 +61,7 @@ test "an unfinished game has no certain winner" {
 
 test "the pegs follow the pointer, and the deal that's open" {
   tab = open_small_league()
-  tab.point_at(css("#chart > svg"), x_of(tab, 31.5, 0.0, 43.0), 200.0)
+  tab.point_at(picture, x_of(tab, 31.5, 0.0, 43.0), 200.0)
   expect players(tab) == "Crown 16 84.6% Fleece 2 15.4%"
   expect holes(tab, "home") == [4, 12, 0]
   expect tab.attribute(css(".peg.home"), "cx") == "165"

@@ -1,13 +1,14 @@
-import ./examples { away_win, close_game, day, home_win, trace_of }
+import ./examples { away_win, close_game, home_win, played_on, trace_of }
 import ./sample { sample_league }
-
-fn played(season: Str, date: Str) -> Game { Game { ..close_game(), season, date: day(date) } }
 
 fn told(league: League) -> List<List<Game>> { league.in_order().map(it => copy it.games) }
 
 test "games are ordered by date within seasons that overlap" {
-  (late, cup, early) =
-    (played("Winter", "2026-12-01"), played("Cup", "2026-11-10"), played("Winter", "2026-11-03"))
+  (late, cup, early) = (
+    played_on("Winter", "2026-12-01"),
+    played_on("Cup", "2026-11-10"),
+    played_on("Winter", "2026-11-03"),
+  )
   league = League { name: "Test", games: [late, cup, early] }
   expect told(league) == [[early], [late], [cup]]
   expect league.seasons() == ["Winter", "Cup"]
@@ -51,7 +52,7 @@ test "scorecards that come in any order are told as a plain model tells them" (c
   for (season, night, home, away, run) in cards {
     // Each game has its own target, so that no two are alike.
     for _ in 0..run {
-      game = played(season.name, "2026-11-0{night}")
+      game = played_on(season.name, "2026-11-0{night}")
       games.push(Game { ..game, home: home.name, away: away.name, target: games.size + 1 })
     }
   }
@@ -75,8 +76,8 @@ test "a season's spellings share their games in a match" {
 }
 
 test "a correction replaces its game, unless that has changed meanwhile" {
-  (first, second) = (played("Winter", "2026-11-03"), played("Winter", "2026-11-10"))
-  third = played("Winter", "2026-11-17")
+  (first, second) = (played_on("Winter", "2026-11-03"), played_on("Winter", "2026-11-10"))
+  third = played_on("Winter", "2026-11-17")
   var league = League { name: "Test", games: [first] }
   expect league.put(second, first) and league.games == [second]
   expect not league.put(third, first) and league.games == [second, third]
@@ -85,8 +86,8 @@ test "a correction replaces its game, unless that has changed meanwhile" {
 }
 
 test "of two games that are alike, just one is corrected or deleted" {
-  (twice, other) = (played("Winter", "2026-11-03"), played("Winter", "2026-11-10"))
-  mended = played("Winter", "2026-11-17")
+  (twice, other) = (played_on("Winter", "2026-11-03"), played_on("Winter", "2026-11-10"))
+  mended = played_on("Winter", "2026-11-17")
   entered = League { name: "Test", games: [other, twice, twice, other] }
   var corrected = copy entered, thinned = copy entered
   expect corrected.put(mended, twice) and corrected.games == [other, mended, twice, other]
@@ -94,7 +95,7 @@ test "of two games that are alike, just one is corrected or deleted" {
 }
 
 test "the twin that's meant is the one that's changed, or the last if there are too few" {
-  (twice, other) = (played("Winter", "2026-11-03"), played("Winter", "2026-11-10"))
+  (twice, other) = (played_on("Winter", "2026-11-03"), played_on("Winter", "2026-11-10"))
   entered = League { name: "Test", games: [twice, other, twice] }
   twin = each(1, 2)
   var corrected = copy entered, thinned = copy entered

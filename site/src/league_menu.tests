@@ -1,20 +1,9 @@
 import test_tabs { BrowserTab, css, open_tab, role, wait }
 import ./examples { day, deal, game_of, small_league }
 import ./game { Game }
-import ./pages { caption, open_small_league, rows }
+import ./pages { caption, choose, drop_file, open_file, open_small_league, rename_to, rows }
 
 with test_tabs
-
-fn choose(tab: BrowserTab, item: Str) {
-  tab.click("League file")
-  tab.click(item)
-}
-
-fn drop(tab: BrowserTab, name: Str, contents: [u8]) {
-  tab.add_file(name, "text/csv", contents)
-  tab.drop_files(css(".drop-zone"), [name])
-  wait(100ms)
-}
 
 test "a league of one's own starts empty, with none of the sample in it" {
   tab = open_tab("/")
@@ -29,9 +18,7 @@ test "a league of one's own starts empty, with none of the sample in it" {
 
 test "the sample is still called made up once it's been changed" {
   tab = open_tab("/")
-  choose(tab, "Rename the league…")
-  tab.type("League’s name", "Ours")
-  tab.click("Rename")
+  rename_to(tab, "Ours")
   expect tab.is_visible("Ours") and tab.is_visible("Start your own league")
   expect caption(tab)[1].starts_with("358 games")
   choose(tab, "Show the sample league")
@@ -57,7 +44,7 @@ test "the secretary's download opens in a reader's browser" {
   expect file.name == "Test League.csv"
   reader = open_tab("/", browser: "reader")
   choose(reader, "Open a CSV file…")
-  drop(reader, file.name, file.body)
+  drop_file(reader, file.name, file.body)
   expect reader.is_visible("Test League") and caption(reader) == caption(secretary)
   expect reader.texts(css(".teams td")) == secretary.texts(css(".teams td"))
 }
@@ -65,12 +52,12 @@ test "the secretary's download opens in a reader's browser" {
 test "a bad file changes nothing, and a good one asks first" {
   tab = open_small_league()
   choose(tab, "Open a CSV file…")
-  drop(tab, "photo.csv", [0xff, 0xd8, 0xff])
+  drop_file(tab, "photo.csv", [0xff, 0xd8, 0xff])
   expect tab.has_text(role(:alert), "That isn’t a text file.")
   text = league_file.write(League { ..small_league(), name: "Other" })
-  drop(tab, "bad.csv", text.replace(",16,", ",19,"))
+  drop_file(tab, "bad.csv", text.replace(",16,", ",19,"))
   expect tab.has_text(role(:alert), "Line 3: Deal 2")
-  drop(tab, "good.csv", text)
+  drop_file(tab, "good.csv", text)
   expect tab.is_visible("Replace Test League?")
   tab.click("Replace it")
   expect tab.is_visible("Other") and tab.count(css("dialog")) == 0
@@ -84,11 +71,6 @@ test "a saved league that can't be read is reported" {
   tab.reload()
   wait(100ms)
   expect tab.has_text(role(:alert), "can’t be read")
-}
-
-fn open_file(tab: BrowserTab, text: Str) {
-  choose(tab, "Open a CSV file…")
-  drop(tab, "league.csv", text)
 }
 
 fn notices(tab: BrowserTab) -> List<Text> {

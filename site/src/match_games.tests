@@ -1,13 +1,12 @@
 import test_tabs { BrowserTab, css, role }
 import ./league { League }
-import ./pages { caption, go, open_league, open_small_league, set_match_games }
+import ./pages { caption, choose, go, open_league, open_small_league, set_match_games }
 
 with test_tabs
 
 // What the dialog shows for Winter and for Spring.
 fn numbers(tab: BrowserTab) -> List<Text> {
-  tab.click("League file")
-  tab.click("Games in a match…")
+  choose(tab, "Games in a match…")
   var shown = List<Text>()
   for season in ["Winter", "Spring"] {
     tab.type(role(:field, "Season"), season)

@@ -1,6 +1,6 @@
-import test_tabs { BrowserTab, css, wait }
+import test_tabs { BrowserTab, css }
 import ./examples { long_season, two_nights }
-import ./pages { caption, go, open_league, x_of }
+import ./pages { caption, click_trace, go, open_league, x_of }
 
 with test_tabs
 
@@ -24,10 +24,7 @@ test "a night is found by its date, and its matches open from their results" {
 
 test "a click on a date opens its night" {
   tab = open_league(long_season(14))
-  tab.point_at(css("#chart > svg"), x_of(tab, 2.5, 0.0, 14.0), 424.0)
-  tab.pointer_down()
-  tab.pointer_up()
-  wait(600ms)
+  click_trace(tab, x_of(tab, 2.5, 0.0, 14.0), y: 424.0)
   expect caption(tab)[1] == "20 games · 17 Nov 2026"
   expect tab.texts(css("text.date")) == ["17 Nov 2026"]
   expect tab.texts(css("text.result")) == listed(tab)

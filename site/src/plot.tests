@@ -1,13 +1,11 @@
 import ./examples { match_night, small_trace, trace_of }
 import ./frame { Frame }
+import ./paths { chance_at, lines_in }
 
 // Reads the line back as each game's chances, from so far off that only main points are drawn.
 fn outlines(trace: Trace, measure: Measure) -> List<List<Int>> {
   line = Plot(trace, Scale { frame: Frame.between(0, 10_000), pixels: 1000.0, measure }).line
-  line.split('M').list()[1..].map(game => game.split('L').list().map(corner => {
-    y = (corner.cut(' ').1 else "").to_float() else panic("that isn't a corner")
-    ((288.0 - y) / 0.21).round().to_int() else panic("that isn't a height")
-  }))
+  lines_in(line).map(corners => corners.map(((_, y)) => chance_at(y)))
 }
 
 test "from afar, a finished game still goes by its low point and its turn to a certain win" {

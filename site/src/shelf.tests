@@ -2,13 +2,11 @@ import test_tabs { BrowserTab, css }
 import ./examples { deal, game_of }
 import ./game { Deal }
 import ./league { League }
-import ./pages { caption, go, open_league, open_small_league }
+import ./pages { caption, cells, go, open_league, open_small_league }
 
 with test_tabs
 
-fn results(tab: BrowserTab) -> List<Text> {
-  tab.texts(css(".results tbody td")).chunks(7).map(row => row.join(" | "))
-}
+fn results(tab: BrowserTab) -> List<Text> { cells(tab, ".results").map(row => row.join(" | ")) }
 
 test "the comebacks are ranked, and each opens its game" {
   tab = open_small_league()
@@ -85,7 +83,7 @@ test "the records that the chances come from leave out each winning count and al
 
 fn record_rows(tab: BrowserTab) -> List<List<Text>> {
   tab.press_in("The records in figures", "enter")
-  tab.texts(css(".figures tbody td")).chunks(6).map(row => copy row)
+  cells(tab, ".figures")
 }
 
 test "the keyboard can find out how often each score was made" {

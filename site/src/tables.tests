@@ -4,7 +4,7 @@ import ./examples {
   unfinished,
 }
 import ./game { Game }
-import ./pages { go, open_league, rows, set_match_games }
+import ./pages { cells, go, open_league, rows, set_match_games }
 
 with test_tabs
 
@@ -68,7 +68,7 @@ fn open_ann_v_bob(games: [Game]) -> BrowserTab {
 
 // Each player's name, points, average hand and best hand.
 fn figures(tab: BrowserTab) -> List<Text> {
-  tab.texts(css(".player-table tbody td")).chunks(8).map(row => "{row[0]} {row[5..].join(" ")}")
+  cells(tab, ".player-table").map(row => "{row[0]} {row[5..].join(" ")}")
 }
 
 test "a player's points and hands follow a correction, and its undoing" {
@@ -197,13 +197,13 @@ test "averages that are shown alike are level, though one is really greater" {
 
 // Reads the sample's thirty players, from the page that's open to the third.
 fn three_pages(tab: BrowserTab) -> List<List<Text>> {
-  var cells = tab.texts(css(".player-table tbody td"))
+  var seen = cells(tab, ".player-table")
   for page in [2, 3] {
     tab.click("Page {page}")
-    cells += tab.texts(css(".player-table tbody td"))
+    seen += cells(tab, ".player-table")
   }
 
-  cells.chunks(8).map(row => copy row)
+  seen
 }
 
 fn number_in(cell: Str) -> F64 {

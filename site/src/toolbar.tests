@@ -1,7 +1,7 @@
 import test_tabs { BrowserTab, css, open_tab }
 import ./examples { between, day, home_win, league_of }
 import ./game { Game }
-import ./pages { caption, go, open_league, open_small_league, x_of }
+import ./pages { caption, go, open_league, open_small_league, picture, teams, x_of }
 
 with test_tabs
 
@@ -18,9 +18,8 @@ test "at Season, following any team keeps that season, and so does going back to
   tab = open_tab("/")
   tab.type("Night", "8 Oct 2024")
   go(tab, "Season")
-  teams = tab.texts(css(".follow option"))[1..]
-  expect teams.size == 6
-  for team in teams {
+  expect teams(tab).size == 6
+  for team in teams(tab) {
     tab.type("Follow", team)
     expect in_view(tab) == "Season | 2024–25 | 30 games | {first_tables}"
   }
@@ -68,7 +67,7 @@ test "a game that's been dragged until the next season shows keeps that season's
   go(tab, "Game")
   go(tab, "Earlier")
   drag = x_of(tab, 19.0, 13.0, 23.0) - x_of(tab, 13.0, 13.0, 23.0)
-  tab.scroll_by(css("#chart > svg"), drag, 0.0)
+  tab.scroll_by(picture, drag, 0.0)
   game = "Game | Woolpack v Crown | 10 Nov 2026"
   expect in_view(tab) == "{game} | Teams, Spring | Players, Spring"
   tab.type("Follow", team)

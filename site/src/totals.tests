@@ -1,10 +1,8 @@
 import test_tabs { BrowserTab, css }
 import ./examples { long_season }
-import ./pages { go, open_league, open_small_league, x_of }
+import ./pages { go, open_league, open_small_league, picture, rows, x_of }
 
 with test_tabs
-
-const picture = css("#chart > svg")
 
 fn net(tab: BrowserTab) -> List<Text> { tab.texts(css(".net > *")) }
 
@@ -24,7 +22,7 @@ test "at first the cursors take in the whole league" {
   expect tab.attribute(css(".kind-play .track i"), "style") == "width: 35%;"
   expect tab.attribute(css(".kind-crib .track .loss"), "style") == "width: 50%;"
   expect tab.texts(css(".teams tbody tr")).size == 3
-  expect tab.texts(css(".teams tbody td")).chunks(6).map(row => row.join(" ")) == [
+  expect rows(tab, ".teams") == [
     "Fleece 62 +4.7 +80.4 +14.9 +100.0",
     "Woolpack 24 +1.1 −9.8 +20.1 +11.4",
     "Crown 69 −5.8 −70.6 −35.0 −111.4",
@@ -59,7 +57,7 @@ test "a followed team's away game goes from its own chance, and not its opponent
   press(tab, "B", "left")
   expect net(tab) == ["+34.7", "for Fleece, whose chance went from 36.1% to 70.8%"]
   expect tab.texts(css(".totals .bars b")) == ["+7.4", "+35.2", "−7.9"]
-  expect tab.texts(css(".teams tbody td")).chunks(6).map(row => row.join(" "))
+  expect rows(tab, ".teams")
     == ["Fleece 23 +7.4 +35.2 −7.9 +34.7", "Crown 22 −7.4 −35.2 +7.9 −34.7"]
 }
 
@@ -67,7 +65,7 @@ test "a followed team's totals name it, and leave out the games that it didn't p
   tab = open_small_league()
   tab.type("Follow", "Fleece")
   expect net(tab) == ["+100.0", "for Fleece over 2 games. A swing of 100 is worth one whole game."]
-  expect tab.texts(css(".teams tbody td")).chunks(6).map(row => row.join(" "))
+  expect rows(tab, ".teams")
     == ["Fleece 62 +4.7 +80.4 +14.9 +100.0", "Crown 45 −4.7 −80.4 −14.9 −100.0"]
 }
 

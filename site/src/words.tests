@@ -1,21 +1,11 @@
-import ./examples { close_game, deal }
+import ./examples { deal, league_of, played_on, trace_of }
 import ./frame { Frame }
-import ./league { League }
-import ./records { Records }
-import ./trace { stories_of }
-
-fn played(season: Str, date: Str) -> Game {
-  Game { ..close_game(), season, date: examples.day(date) }
-}
-
-fn trace_of(games: [Game]) -> Trace {
-  Trace(stories_of(League { name: "Test", games }, Records(games)), :home_sides)
-}
 
 test "the league's dates run on past a cup that was played in the middle of a season" {
-  trace = trace_of([
-    played("Winter", "2026-11-03"), played("Cup", "2026-12-01"), played("Winter", "2027-03-02"),
-  ])
+  trace = trace_of(league_of([
+    played_on("Winter", "2026-11-03"), played_on("Cup", "2026-12-01"),
+    played_on("Winter", "2027-03-02"),
+  ]))
   expect caption(trace, Sight.whole(trace)).1 == "3 games · 3 Nov 2026 to 2 Mar 2027"
 }
 
@@ -25,11 +15,11 @@ data Card { season: Season, night: Few, counts: Few }
 type Cards = List<Card> where 1 <= it.size <= 4
 
 test "any frame's heading counts the games in it, from the earliest to the latest" (cards: Cards) {
-  trace = trace_of(cards.map(card => Game {
-    ..played(card.season.name, "2026-11-0{card.night}"),
+  trace = trace_of(league_of(cards.map(card => Game {
+    ..played_on(card.season.name, "2026-11-0{card.night}"),
     target: 6,
     deals: [deal(List.filled(card.counts, 1))],
-  }))
+  })))
 
   for from in 0..trace.length() {
     for to in from + 5..=trace.length() {
