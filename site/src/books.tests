@@ -1,9 +1,11 @@
 import json
-import test_tabs { BrowserTab, css, open_blank_tab, open_tab, wait }
+import test_tabs { BrowserTab, css, open_tab, wait }
 import ./examples { away_win, close_game, comeback_game, home_win, small_league, unfinished_game }
 import ./league_file
 import ./saved { revision_of }
-import ./pages { choose, go, open_file, open_league, open_small_league, rename_to, set_match_games }
+import ./pages {
+  choose, go, open_file, open_league, open_saved, open_small_league, rename_to, set_match_games,
+}
 
 with test_tabs
 
@@ -362,6 +364,9 @@ test "every change outlasts a crash, however far back the browser's text goes" {
   }
 }
 
+// An older page gave its text no revision number, and kept no file.
+fn as_older_page_saved(league: League) -> Text { "\{\"league\":{json.encode(league)}}" }
+
 fn filed(tab: BrowserTab) -> League? {
   (try json.try_decode<Saved>((try tab.stored_file("league")).text())).league
 }
@@ -370,24 +375,15 @@ fn warns_of_move(tab: BrowserTab) -> Bool {
   tab.screen().contains("couldn’t be moved to safer storage")
 }
 
-fn open_saved(text: Str, is_full: Bool = false) -> BrowserTab {
-  tab = open_blank_tab()
-  tab.store(:local, "league", text)
-  tab.set_storage_full(is_full)
-  tab.visit("/")
-  wait(100ms)
-  tab
-}
-
 test "the old page's league is moved by itself, and an earlier one doesn't come back" {
-  tab = open_small_league()
+  tab = open_saved(as_older_page_saved(small_league()))
   expect filed(tab) == small_league() and not warns_of_move(tab)
   crash(tab, json.encode(Saved { league: League { name: "Earlier" } }))
   expect stored(tab) == small_league() and tab.is_visible("Test League")
 }
 
 test "the old copy doesn't come back while the page is open, whether or not it's heard" {
-  tab = open_small_league()
+  tab = open_saved(as_older_page_saved(small_league()))
   correct_crib(tab)
   wait(100ms)
   old_copy = json.encode(Saved { league: small_league() })
@@ -438,10 +434,10 @@ test "two tabs that take turns lose nothing to a crash, and each can undo its ow
 }
 
 test "a game that an older version of the page adds to the newest league is kept" {
-  tab = open_small_league()
+  tab = open_saved(as_older_page_saved(small_league()))
   theirs = League { ..small_league(), games: small_league().games + [close_game()] }
   tab.store(:local, "league.replaced", tab.stored(:local, "league"))
-  tab.store(:local, "league", "\{\"league\":{json.encode(theirs)}}")
+  tab.store(:local, "league", as_older_page_saved(theirs))
   wait(100ms)
   expect filed(tab) == theirs
   crash(tab, json.encode(Saved { league: small_league() }))

@@ -4,16 +4,24 @@ import test_tabs { BrowserTab, css, open_blank_tab, wait }
 import ./examples { small_league }
 import ./league { League }
 import ./paths { shapes_in }
+import ./saved { Saved }
 
 pub const picture = css("#chart > svg")
 
-pub fn open_league(league: League) -> BrowserTab {
+// Opens the page in a browser that has this text where the league is saved.
+pub fn open_saved(text: Str, is_full: Bool = false) -> BrowserTab {
   tab = open_blank_tab()
   tab.resize(1300, 1000)
-  tab.store(:local, "league", "\{\"league\":{json.encode(league)}}")
+  tab.store(:local, "league", text)
+  tab.set_storage_full(is_full)
   tab.visit("/")
   wait(100ms)
   tab
+}
+
+// The league is as today's page saves it. books.tests has the tests of what an older page saved.
+pub fn open_league(league: League) -> BrowserTab {
+  open_saved(json.encode(Saved { league, revision: 1 }))
 }
 
 // Its games run from 0 to 8, from 13 to 23 and from 28 to 38, on an axis that's 43 long. Their
