@@ -1,6 +1,6 @@
 import random
 import test_tabs { BrowserTab, css, open_blank_tab, open_tab, wait }
-import ./examples { day, league_of, long_season, trace_of }
+import ./examples { ann_v_bob, between, day, home_win, league_of, long_season, trace_of }
 import ./game { Game, Kind }
 import ./pages { caption, click_here, click_trace, go, open_league, picture, shapes, x_of }
 import ./sample { sample_league }
@@ -53,6 +53,26 @@ test "a season of 280 games is a pile of results for each night, which a click o
   ]
   click_here(tab)
   expect caption(tab)[1] == "20 games · 10 Nov 2026" and tab.count(css(".tiles")) == 0
+}
+
+// Each night from 1 to 10 November has ten matches of one game.
+fn open_ten_nights() -> BrowserTab {
+  open_league(ann_v_bob(List.filled_by(100, index => {
+    (night, board) = (index / 10 + 1, index % 10 + 1)
+    game = between("Home {board}", "Away {board}", home_win())
+    Game { ..game, date: day("2026-11-{night.zero_pad(2)}") }
+  })))
+}
+
+test "piles have their own key, and a tall one reads out eight results and opens to list them all" {
+  tab = open_ten_nights()
+  expect tab.texts(css(".key li:not(.hint)"))
+    == ["A match that turned on", "Play", "Hands", "Crib", "Drawn", "Open"]
+  results = List.filled_by(10, board => "Home {board + 1} 1–0 Away {board + 1}")
+  tab.point_at(picture, x_of(tab, 2.5, 0.0, 10.0), 200.0)
+  expect tab.texts(css(".readout > *")) == ["3 Nov 2026"] + results[..8] + ["and 2 more"]
+  click_here(tab)
+  expect caption(tab)[1] == "10 games · 3 Nov 2026" and tab.texts(css(".nights button")) == results
 }
 
 test "on a phone, dates are left out so that none overlap, and a followed team's wins are on top" {

@@ -261,6 +261,16 @@ test "a match is one line through its games, for whoever is followed" {
     == [427, 699, 699, 451, 451, 0]
 }
 
+test "a match's ends say who wins there, with a followed team at the top" {
+  tab = open_tab("/")
+  tab.resize(1300, 1000)
+  tab.type("Night", "8 Oct 2024")
+  go(tab, "Woolpack 2–1 Black Bull")
+  expect tab.texts(css("text.end")) == ["▲ Woolpack win the match", "▼ Black Bull win the match"]
+  tab.type("Follow", "Black Bull")
+  expect tab.texts(css("text.end")) == ["▲ Black Bull win the match", "▼ Woolpack win the match"]
+}
+
 test "in a match, the pointer reads out the match chance, and a click opens a game's own" {
   tab = open_league(match_night())
   click_trace(tab, x_of(tab, 1.0, 0.0, 28.0))

@@ -1,8 +1,10 @@
 // The sheet on which a game is entered. The helpers come first, and then the tests by subject.
 import test_tabs { BrowserTab, css, open_tab, role, wait }
-import ./examples { close_game, deal, game_of, league_of, match_night, unfinished_game }
+import ./examples {
+  ann_v_bob, away_win, close_game, deal, game_of, home_win, league_of, match_night, unfinished_game,
+}
 import ./league { League }
-import ./pages { caption, go, open_league, open_small_league, players, teams }
+import ./pages { caption, go, level, open_league, open_small_league, players, rows, teams }
 
 with test_tabs
 
@@ -148,6 +150,26 @@ test "a mistake is explained, and the game is saved once it's mended" {
   expect tab.has_text(css(".report"), "isn’t finished")
 }
 
+test "each mistake at the top of the sheet is explained, and its box gets the focus" {
+  (box, typed, message) = each(
+    ("Home side", "", "Name the home side."),
+    ("Away side", "", "Name the away side."),
+    ("Away side", "FLEECE", "A side can’t play itself."),
+    ("Date", "", "Give the date of the game."),
+    ("Season", "", "Name the season."),
+    ("Target", "362", "The target has to be from 1 to 361. It’s usually 121."),
+  )
+
+  tab = open_league(ann_v_bob([home_win()]))
+  tab.click("Edit scores")
+  tab.type(box, typed)
+
+  // Leaving Target adds a blank deal here, which would move the button in the middle of a click.
+  if box == "Target" { tab.press("tab") }
+  tab.click("Save game")
+  expect tab.texts(css(".problem")) == [message] and tab.is_focused(box)
+}
+
 test "a deal that was entered twice can be removed" {
   tab = open_small_league()
   begin_game(tab, target: "121")
@@ -250,6 +272,22 @@ test "a correction changes the winner, and can be undone and redone" {
   tab.click("Redo")
   go(tab, "Game")
   expect not players(tab).starts_with("Crown 26")
+}
+
+test "a game that's moved to another night leaves its match, and its twin stays behind" {
+  tab = open_league(ann_v_bob([home_win(), away_win(), home_win()]))
+  tab.click("Every game")
+  go(tab, "Zoom to Fleece v Crown, game 3 of 3, 3 Nov 2026")
+  tab.click("Edit scores")
+  tab.type("Date", "2026-11-10")
+  tab.click("Save game")
+  expect level(tab) == "Game"
+    and caption(tab) == ["Fleece v Crown", "10 Nov 2026 · Winter · first to 31"]
+  expect rows(tab, ".team-table") == ["Fleece 2 1 1 0 2 1 3", "Crown 2 0 1 1 1 2 1"]
+  expect tab.is_visible("Zoom to Fleece v Crown, game 1 of 2, 3 Nov 2026")
+    and tab.texts(css(".results tbody td:nth-child(5)")) == ["31–6", "31–6", "1–31"]
+  tab.click("Undo")
+  expect rows(tab, ".team-table") == ["Fleece 1 1 0 0 2 1 2", "Crown 1 0 0 1 1 2 0"]
 }
 
 test "deleting the last game leaves an empty league, and Undo brings it back" {

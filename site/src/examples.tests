@@ -108,6 +108,11 @@ pub fn played_by(home: Str, away: Str, game: Game) -> Game {
   Game { ..game, home_player: "{home}", away_player: "{away}" }
 }
 
+// A league in which Ann plays each game at home, and Bob away.
+pub fn ann_v_bob(games: [Game]) -> League {
+  league_of(games.map(game => played_by("Ann", "Bob", game)))
+}
+
 // A match is three games, and Fleece win it from a game down. Each team has a Dave.
 pub fn match_night() -> League {
   games = [

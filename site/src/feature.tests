@@ -1,5 +1,5 @@
 import test_tabs { BrowserTab, css }
-import ./examples { deal, game_of, played_by, small_league }
+import ./examples { between, deal, game_of, home_win, league_of, played_by, small_league }
 import ./league { League }
 import ./pages { caption, go, open_league, open_small_league, picture, players, shapes, x_of }
 
@@ -99,4 +99,15 @@ test "a game's players are named in its report, on its board and over its deals"
   expect tab.texts(css(".deals th"))[1..3] == ["Bob", "Ann"]
   go(tab, "Zoom to deal 1")
   expect tab.has_text(css(".feature figcaption"), "After Bob’s crib in deal 1 of Crown v Fleece")
+}
+
+test "a name that ends in s takes just an apostrophe" {
+  game = played_by("Chris", "Bob", between("Hare & Hounds", "Crown", home_win()))
+  tab = open_league(league_of([game]))
+  go(tab, "Deal")
+  expect caption(tab)[1] == "3 Nov 2026 · Hare & Hounds’ deal and crib"
+  expect tab.has_text(
+    css(".report"),
+    "It turned on Chris’ hand of 20 in deal 1, a swing of 34.9 to Chris.",
+  )
 }

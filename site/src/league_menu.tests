@@ -1,7 +1,9 @@
 import test_tabs { BrowserTab, css, open_tab, role, wait }
-import ./examples { day, deal, game_of, small_league }
+import ./examples { ann_v_bob, day, deal, game_of, home_win, small_league }
 import ./game { Game }
-import ./pages { caption, choose, drop_file, open_file, open_small_league, rename_to, rows }
+import ./pages {
+  caption, choose, drop_file, open_file, open_league, open_small_league, rename_to, rows,
+}
 
 with test_tabs
 
@@ -47,6 +49,16 @@ test "the secretary's download opens in a reader's browser" {
   drop_file(reader, file.name, file.body)
   expect reader.is_visible("Test League") and caption(reader) == caption(secretary)
   expect reader.texts(css(".teams td")) == secretary.texts(css(".teams td"))
+}
+
+test "a league's name loses the spaces round it, and names its download" {
+  tab = open_league(ann_v_bob([home_win()]))
+  rename_to(tab, "  Otley Crib  ")
+  choose(tab, "Download as CSV")
+  file = tab.downloads()[0]
+  expect file.name == "Otley Crib.csv"
+  expect file.text().lines()[1..]
+    == ["Otley Crib,Winter,2026-11-03,Fleece,Crown,31,home,1,2,3,4,20,8,,Ann,Bob,"]
 }
 
 test "a bad file changes nothing, and a good one asks first" {
@@ -134,6 +146,22 @@ test "a heading may have capitals, or spaces for underscores, and a download has
   choose(tab, "Download as CSV")
   expect tab.downloads()[0].text().replace("\u{feff}", "").lines()
     == one_game("season", "home_player", "match_games").lines()
+}
+
+test "a byte order mark, capitals, CR LF and empty lines bring no notice" {
+  lines = [
+    "LEAGUE,SEASON,DATE,HOME,AWAY,TARGET,FIRST_DEALER,DEAL,NON_DEALER_PLAY,DEALER_PLAY,"
+      + "NON_DEALER_HAND,DEALER_HAND,CRIB,PEGGED_FIRST,HOME_PLAYER,AWAY_PLAYER,MATCH_GAMES",
+    "L,Winter,2026-11-03,Fleece,Crown,31,home,1,2,3,4,20,8,,Ann,Bob,",
+    "",
+    "L,Winter,2026-11-03,Fleece,Crown,31,home,1,7,1,24,,,,Ann,Bob,",
+    "",
+  ]
+  tab = open_tab("/")
+  tab.resize(1300, 1000)
+  open_file(tab, "\u{feff}{lines.join("\r\n")}\r\n")
+  expect tab.texts(css(".toasts [data-kind]")) == ["Opened 2 games. ×"]
+  expect rows(tab, ".team-table") == ["Crown 1 0 1 0 1 1 1", "Fleece 1 0 1 0 1 1 1"]
 }
 
 test "a column that isn't read is named until the notice is dismissed, unless it has no heading" {

@@ -87,6 +87,11 @@ pub fn open_file(tab: BrowserTab, text: Str) {
   drop_file(tab, "league.csv", text)
 }
 
+// The level that's chosen, such as "Game".
+pub fn level(tab: BrowserTab) -> Text {
+  tab.texts(css("[aria-label=Zoom] [aria-pressed=true]")).join("")
+}
+
 pub fn caption(tab: BrowserTab) -> List<Text> { tab.texts(css(".table-top hgroup > *")) }
 
 // The teams that can be followed.

@@ -1,7 +1,7 @@
 import test_tabs { BrowserTab, css, open_tab }
 import ./examples {
-  away_win, between, day, deal, game_of, home_win, league_of, match_night, played_by, two_nights,
-  unfinished,
+  ann_v_bob, away_win, between, day, deal, game_of, home_win, league_of, match_night, played_by,
+  two_nights, unfinished,
 }
 import ./game { Game }
 import ./pages { cells, go, open_league, rows, set_match_games }
@@ -62,9 +62,7 @@ test "the tables are for the latest season in view" {
   expect tab.is_visible("Teams, Winter")
 }
 
-fn open_ann_v_bob(games: [Game]) -> BrowserTab {
-  open_league(league_of(games.map(game => played_by("Ann", "Bob", game))))
-}
+fn open_ann_v_bob(games: [Game]) -> BrowserTab { open_league(ann_v_bob(games)) }
 
 // Each player's name, points, average hand and best hand.
 fn figures(tab: BrowserTab) -> List<Text> {

@@ -1,15 +1,14 @@
 import test_tabs { BrowserTab, css, open_tab }
 import ./examples { between, day, home_win, league_of }
 import ./game { Game }
-import ./pages { caption, go, open_league, open_small_league, picture, teams, x_of }
+import ./pages { caption, go, level, open_league, open_small_league, picture, teams, x_of }
 
 with test_tabs
 
 // The level, the title, how many games or which date, and the two tables' titles.
 fn in_view(tab: BrowserTab) -> Text {
-  level = tab.texts(css("[aria-label=Zoom] [aria-pressed=true]"))
   tables = tab.texts(css("#team-table, #player-table"))
-  (level + [caption(tab)[0], caption(tab)[1].cut_text(" · ").0] + tables).join(" | ")
+  ([level(tab), caption(tab)[0], caption(tab)[1].cut_text(" · ").0] + tables).join(" | ")
 }
 
 const first_tables = "Teams, 2024–25 | Players, 2024–25"
