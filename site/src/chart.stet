@@ -29,7 +29,7 @@ live scale = {
   plain = Scale { frame: reading.drawn_frame, pixels: @pixels, measure: reading.measure }
   is_cramped =
     plain.step() * F64(reading.trace.length()) < match_pixels * F64(reading.trace.matches.size)
-  is_wide = reading.sight.level is :league | :season
+  is_wide = reading.sight.level.is_wide
   Scale { ..plain, is_by_night: is_cramped and is_wide and reading.measure == :of_match }
 }
 

@@ -75,7 +75,7 @@ pub view Labels(scale: Scale) {
     <text class="end" x={margin + 8.0} y={trace_bottom + 20.0}>"▼ {bottom}"</text>
     if not scale.is_by_night { <Flag scale={scale}/> }
   } else if @is_match {
-    span = reading.trace.spans[reading.trace.index_at(reading.sight.frame.middle())]
+    span = reading.sight.middle_game(reading.trace)
     (top, bottom) = (span.story.game.name(span.top), span.story.game.name(span.top.other()))
     <text class="end" x={margin + 8.0} y={trace_top - 32.0}>"▲ {top} win the match"</text>
     <text class="end" x={margin + 8.0} y={trace_bottom + 38.0}>"▼ {bottom} win the match"</text>

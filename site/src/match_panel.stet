@@ -9,7 +9,7 @@ import ./trace { MatchSpan }
 import ./words
 
 pub view MatchPanel() {
-  live shown = reading.trace.match_at(reading.sight.frame.middle())
+  live shown = reading.sight.middle_match(reading.trace)
 
   (story, top) = (@shown.story, @shown.top)
   (opening, last) = (story.chance(top, 0, 0), story.last_chance(top))

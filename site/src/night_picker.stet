@@ -20,9 +20,7 @@ fn choose(first: Str) {
 }
 
 fn is_open(index: Size) -> Bool {
-  trace = reading.trace
-  reading.sight.level is not :league | :season
-    and trace.spans[trace.index_at(reading.sight.frame.middle())].match_index == index
+  not reading.sight.level.is_wide and reading.sight.middle_game(reading.trace).match_index == index
 }
 
 pub view NightPicker() {

@@ -5,12 +5,13 @@ import ./game { Game, counts_in_a_deal }
 import ./nights { Night }
 import ./trace { MatchSpan, Measure, Span, Trace }
 
-pub table Level | title: Str {
-  league        | "League"
-  season        | "Season"
-  whole_match   | "Match"
-  game          | "Game"
-  deal          | "Deal"
+// A wide level takes in many matches, and each of the others is about the one in the middle.
+pub table Level | title: Str | is_wide: Bool {
+  league        | "League"   | true
+  season        | "Season"   | true
+  whole_match   | "Match"    | false
+  game          | "Game"     | false
+  deal          | "Deal"     | false
 }
 
 // `anchor` is the position that the reader last went to, so that zooming out and in returns there.
@@ -37,7 +38,7 @@ pub fn Sight.at(trace: Trace, level: Level, position: Int) -> Sight {
 }
 
 // The number of the deal that's nearest to a position.
-pub fn deal_at(span: Span, position: Int) -> Int {
+fn deal_at(span: Span, position: Int) -> Int {
   min(span.counted_at(position), max(span.story.size() - 1, 0)) / counts_in_a_deal
 }
 
@@ -57,7 +58,7 @@ pub fn Sight.reframed(self, trace: Trace, wanted: Frame) -> Sight {
   from = (wanted.middle() - width / 2.0).clamp(0.0, length - width)
   frame = Frame { from, to: from + width }
   level = if (width - @frame.width()).abs() < 1e-6 { @level } else { level_like(trace, frame) }
-  anchor = if level is :league | :season { @anchor } else { nearest_step(frame.middle() - 0.5) }
+  anchor = if level.is_wide { @anchor } else { nearest_step(frame.middle() - 0.5) }
   Sight { frame, level, anchor }
 }
 
@@ -66,7 +67,7 @@ fn level_like(trace: Trace, frame: Frame) -> Level {
   if frame.width() <= F64(2 * counts_in_a_deal) { return :deal }
   index = trace.index_at(frame.middle())
   if frame.width() <= 1.5 * F64(trace.spans[index].story.size()) { return :game }
-  nearest = trace.match_at(frame.middle())
+  nearest = trace.match_of(trace.spans[index])
   if frame.width() <= 1.5 * F64(nearest.end - nearest.start) { return :whole_match }
   (from, to) = season_bounds(trace, index)
   if frame.width() <= 1.2 * F64(to - from) { :season } else { :league }
@@ -86,12 +87,26 @@ pub fn Sight.panned(self, trace: Trace, steps: F64) -> Sight {
 }
 
 pub fn Sight.measure(self, trace: Trace) -> Measure {
-  is_crowded = @level is :league | :season and trace.is_long()
+  is_crowded = @level.is_wide and trace.is_long()
   if @level == :whole_match or is_crowded { :of_match } else { :of_game }
 }
 
 // The positions at the frame's two edges.
 pub fn Sight.edges(self) -> (Int, Int) { (nearest_step(@frame.from), nearest_step(@frame.to)) }
+
+// The index of the game that's nearest to the middle of the frame.
+fn Sight.middle_index(self, trace: Trace) -> Size { trace.index_at(@frame.middle()) }
+
+pub fn Sight.middle_game(self, trace: Trace) -> read Span { trace.spans[@middle_index(trace)] }
+
+pub fn Sight.middle_match(self, trace: Trace) -> read MatchSpan {
+  trace.match_of(@middle_game(trace))
+}
+
+// The number of the middle game's deal that's nearest to the middle of the frame.
+pub fn Sight.middle_deal(self, trace: Trace) -> Int {
+  deal_at(@middle_game(trace), nearest_step(@frame.middle() - 0.5))
+}
 
 // The position that the reader went to, while that's still in the frame.
 pub fn Sight.chosen(self) -> Int? {
@@ -104,7 +119,7 @@ pub fn Sight.chosen(self) -> Int? {
 pub fn Sight.seasons(self, trace: Trace) -> List<Text> {
   (from, to) = @edges()
   var indexes = trace.indexes_between(from, to)
-  if indexes.is_empty() { indexes.push(trace.index_at(@frame.middle())) }
+  if indexes.is_empty() { indexes.push(@middle_index(trace)) }
   Set.of(indexes.map(index => trace.spans[index].story.game.season)).keys()
 }
 
@@ -118,7 +133,7 @@ pub fn Sight.featured(self, trace: Trace) -> Size {
   if @chosen() is some(position) { return trace.index_at(F64(position)) }
   (from, to) = @edges()
   best = trace.comebacks(trace.indexes_between(from, to)).first()
-  best?.index else trace.index_at(@frame.middle())
+  best?.index else @middle_index(trace)
 }
 
 // Where a game turned, or its latest count if it isn't over.
@@ -153,14 +168,13 @@ pub fn Sight.tapped(self, trace: Trace, position: F64) -> Sight {
   index = trace.index_at(position)
   span = trace.spans[index]
   under = trace.match_of(span)
-  is_open = @level == :whole_match and under.first == trace.match_at(@frame.middle()).first
-  if @level is not :game | :deal and not is_open and under.story.size > 1 {
+  is_in_a_game = @level is :game | :deal
+  is_open = @level == :whole_match and under.first == @middle_match(trace).first
+  if not is_in_a_game and not is_open and under.story.size > 1 {
     return Sight.of_match(trace, under)
   }
 
-  if @level is not :game | :deal or index != @featured(trace) {
-    return Sight.at(trace, :game, heart_of(span))
-  }
+  if not is_in_a_game or index != @featured(trace) { return Sight.at(trace, :game, heart_of(span)) }
 
   deal = deal_at(span, nearest_step(position - 0.5))
   Sight.at(trace, :deal, span.start + deal * counts_in_a_deal)
@@ -170,7 +184,7 @@ pub type Direction = earlier | later
 
 // Returns the season, match, game or deal before or after this one, if there is one.
 pub fn Sight.beside(self, trace: Trace, direction: Direction) -> Sight? {
-  index = trace.index_at(@frame.middle())
+  index = @middle_index(trace)
   span = trace.spans[index]
   way = if direction == :later { 1 } else { -1 }
   match @level {
@@ -184,8 +198,7 @@ pub fn Sight.beside(self, trace: Trace, direction: Direction) -> Sight? {
     :whole_match => Sight.of_match(trace, try trace.matches.get(span.match_index + way))
     :game => Sight.at(trace, :game, heart_of(try trace.spans.get(index + way)))
     :deal => {
-      start =
-        span.start + (deal_at(span, nearest_step(@frame.middle() - 0.5)) + way) * counts_in_a_deal
+      start = span.start + (@middle_deal(trace) + way) * counts_in_a_deal
       if span.start <= start < span.end() { return Sight.at(trace, :deal, start) }
       other = try trace.spans.get(index + way)
       Sight.at(

@@ -158,11 +158,6 @@ pub fn Trace.new(stories: [MatchStory], viewpoint: Viewpoint) -> Trace {
 
 pub fn Trace.match_of(self, span: Span) -> read MatchSpan { @matches[span.match_index] }
 
-// The match that's nearest to a position. The trace mustn't be empty.
-pub fn Trace.match_at(self, position: F64) -> read MatchSpan {
-  @match_of(@spans[@index_at(position)])
-}
-
 // Which chance is drawn: that of winning each game, or each match.
 pub type Measure = of_game | of_match
 

@@ -1,9 +1,8 @@
 // How the page words its figures.
 import time
 import ./game { Game, Kind, Part, Side, dealer_of }
-import ./frame { nearest_step }
 import ./match_story { MatchStory }
-import ./sight { Sight, deal_at }
+import ./sight { Sight }
 import ./race { Score }
 import ./story { Story }
 import ./trace { Measure, Span, Trace, Viewpoint }
@@ -153,8 +152,8 @@ pub fn ends(viewpoint: Viewpoint) -> (Text, Text) {
 
 // A title for what's in view, and a line to go under it.
 pub fn caption(trace: Trace, sight: Sight) -> (Text, Text) {
-  if sight.level is :league | :season { return wide_caption(trace, sight) }
-  span = trace.spans[trace.index_at(sight.frame.middle())]
+  if sight.level.is_wide { return wide_caption(trace, sight) }
+  span = sight.middle_game(trace)
   game = span.story.game
   if sight.level == :whole_match {
     about = "{owned_by(game.name(span.top))} chance of winning the match"
@@ -165,7 +164,7 @@ pub fn caption(trace: Trace, sight: Sight) -> (Text, Text) {
     return (game_title(trace, span), "{day(game.date)} · {game.season} · first to {game.target}")
   }
 
-  deal = deal_at(span, nearest_step(sight.frame.middle() - 0.5))
+  deal = sight.middle_deal(trace)
   dealer = game.name(dealer_of(deal, game.first_dealer))
   (
     "{game_title(trace, span)}, deal {deal + 1}",
