@@ -1,9 +1,9 @@
 // From afar, each night has a band and a date, and each match its result once there's room.
-import ./frame { Scale, margin, picture_height, trace_bottom, trace_top }
 import ./labels { Room, letter_pixels }
 import ./nights { Night }
 import ./plot { matches_in_picture }
 import ./reading
+import ./scale { Scale, margin, picture_height, trace_bottom, trace_top }
 import ./trace { gap }
 import ./words
 
@@ -89,7 +89,7 @@ pub view Calendar(scale: Scale) {
     }
     <text class="date" x={date.x} y={dates_row}>{date.text}</text>
   }
-  if not scale.is_by_night { <Results scale={scale}/> }
+  if scale.drawing != :piles { <Results scale={scale}/> }
 }
 
 view Results(scale: Scale) {

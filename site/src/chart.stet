@@ -4,7 +4,6 @@ import extra/gestures { Motion }
 import extra/zoomable/buttons
 import ./calendar { night_dated_at }
 import ./cursors { Cursors }
-import ./frame { Scale, picture_height, swings_middle, swings_reach }
 import ./chart_key { Key }
 import ./labels { Labels }
 import ./layers { Axis, Shapes }
@@ -12,6 +11,7 @@ import ./nights { night_at }
 import ./overview { Overview }
 import ./reading
 import ./readout { Highlight, Readout }
+import ./scale { Scale, picture_height, step_across, swings_middle, swings_reach }
 import ./sight { Sight }
 import ./tiles { Tiles }
 import ./toolbar
@@ -22,22 +22,13 @@ var pixels = 1000.0
 var pointer: (F64, F64)? = none
 var pointers = gestures.Pointers.new()
 
-// The least width at which the usual match's line can be read.
-const match_pixels = 28.0
-
-live scale = {
-  plain = Scale { frame: reading.drawn_frame, pixels: @pixels, measure: reading.measure }
-  is_cramped =
-    plain.step() * F64(reading.trace.length()) < match_pixels * F64(reading.trace.matches.size)
-  is_wide = reading.sight.level.is_wide
-  Scale { ..plain, is_by_night: is_cramped and is_wide and reading.measure == :of_match }
-}
+live scale = Scale(reading.trace, reading.sight.level, reading.drawn_frame, @pixels)
 
 // The position that a mouse is resting on.
 pub live pointed = @pointer.map(((x, y)) => position_under(x, y))
 
 fn is_among_dates(y: F64) -> Bool {
-  y > swings_middle + swings_reach and not labels.has_names(@scale)
+  y > swings_middle + swings_reach and not @scale.drawing.has_names
 }
 
 // A date can be several nights wide, and all of it stands for its own night.
@@ -59,7 +50,7 @@ fn move(motion: Motion) {
   // A gesture that interrupts a glide takes over from what's drawn.
   start = reading.sight.reframed(reading.trace, reading.drawn_frame)
   zoomed = start.zoomed(reading.trace, motion.scale, @scale.position_at(motion.x - motion.dx))
-  step = Scale { ..@scale, frame: zoomed.frame }.step()
+  step = step_across(zoomed.frame, @pixels)
   reading.jump_to(zoomed.panned(reading.trace, -motion.dx / step))
 }
 
@@ -85,7 +76,7 @@ fn press_key(event: KeyEvent) {
 fn tap(x: F64, y: F64) {
   position = position_under(x, y)
   night = Sight.of_night(night_at(reading.nights, position))
-  if is_among_dates(y) or (@scale.is_by_night and night != reading.sight) {
+  if is_among_dates(y) or (@scale.drawing == :piles and night != reading.sight) {
     return reading.go_to(night)
   }
 
@@ -120,14 +111,14 @@ pub view Chart() {
       <Shapes scale={@scale}/>
       if @pointed is some(position) { <Highlight position={position} scale={@scale}/> }
       <Labels scale={@scale}/>
-      if @scale.is_by_night { <Tiles scale={@scale}/> } else { <Axis/> }
+      if @scale.drawing == :piles { <Tiles scale={@scale}/> } else { <Axis/> }
     </svg>
     <Cursors scale={@scale}/>
     if @pointed is some(position) { <Readout position={position} scale={@scale}/> }
   </div>
   <Overview/>
   <div class="zoom">
-    <Key is_by_night={@scale.is_by_night}/>
+    <Key drawing={@scale.drawing}/>
     <buttons.Buttons
       can_zoom_in={reading.sight.can_zoom_in()}
       can_zoom_out={reading.sight.frame.width() < F64(reading.trace.length())}

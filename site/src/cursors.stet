@@ -1,6 +1,7 @@
 // The two cursors. They keep to the edges of the view until one is moved, and then stay put.
-import ./frame { Scale, margin, nearest_step }
+import ./frame { nearest_step }
 import ./reading
+import ./scale { Scale, margin }
 import ./words
 
 pub type Cursor = a | b

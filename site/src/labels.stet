@@ -1,10 +1,10 @@
 // The words and marks on the trace. Each appears once there's room for it.
 import ./calendar { Calendar }
-import ./frame { Scale, margin, picture_height, trace_bottom, trace_top, y_of }
 import ./game { Side, counts_in_a_deal }
 import ./match_story { Spot }
 import ./plot { in_picture, matches_in_picture }
 import ./reading
+import ./scale { Scale, margin, picture_height, trace_bottom, trace_top, y_of }
 import ./sight { season_bounds }
 import ./story { certain }
 import ./trace { Measure, Span }
@@ -32,26 +32,21 @@ pub fn Room.fits(self, text: Str) -> Bool {
   F64(text.char_count()) * letter_pixels <= @right - @left
 }
 
-// Close up, games are named and their deals or numbers are shown, in place of seasons and dates.
-pub fn has_names(scale: Scale) -> Bool {
-  if scale.measure == :of_match { reading.sight.level == :whole_match } else { scale.step() >= 4.0 }
-}
-
 pub view Labels(scale: Scale) {
   live shown = in_picture(reading.trace, scale)
-  live lines = if scale.measure == :of_game {
+  live lines = if scale.measure() == :of_game {
     @shown.size
   } else {
     matches_in_picture(reading.trace, scale).size
   }
 
-  live is_match = reading.sight.level == :whole_match
+  live is_match = scale.drawing == :named_match
 
-  if not has_names(scale) { <Calendar scale={scale}/> }
+  if not scale.drawing.has_names { <Calendar scale={scale}/> }
   for index in @shown {
     span = reading.trace.spans[index]
     season = span.story.game.season
-    if has_names(scale) {
+    if scale.drawing.has_names {
       <Names span={span} scale={scale} by_player={@is_match}/>
       if @is_match {
         <Number span={span} scale={scale}/>
@@ -63,17 +58,17 @@ pub view Labels(scale: Scale) {
     }
 
     if scale.step() >= step_for_points { <Counts span={span} scale={scale}/> }
-    if @lines <= 400 and not scale.is_by_night { <TurningPoint span={span} scale={scale}/> }
+    if @lines <= 400 and scale.drawing != :piles { <TurningPoint span={span} scale={scale}/> }
   }
 
   if scale.step() >= step_for_points {
     <text class="end" x="6" y={trace_top - 12.0}>"pts"</text>
     <text class="end" x="6" y={trace_bottom + 20.0}>"pts"</text>
-  } else if not has_names(scale) {
+  } else if not scale.drawing.has_names {
     (top, bottom) = words.ends(reading.viewpoint)
     <text class="end" x={margin + 8.0} y={trace_top - 10.0}>"▲ {top}"</text>
     <text class="end" x={margin + 8.0} y={trace_bottom + 20.0}>"▼ {bottom}"</text>
-    if not scale.is_by_night { <Flag scale={scale}/> }
+    if scale.drawing != :piles { <Flag scale={scale}/> }
   } else if @is_match {
     span = reading.sight.middle_game(reading.trace)
     (top, bottom) = (span.story.game.name(span.top), span.story.game.name(span.top.other()))
@@ -116,7 +111,7 @@ fn greatest_match_comeback(from: Int, to: Int) -> Ebb? {
 
 // From afar, the greatest comeback in view is flagged at its lowest ebb.
 view Flag(scale: Scale) {
-  ebb = greatest_comeback(scale.measure) else return
+  ebb = greatest_comeback(scale.measure()) else return
   x = scale.x(ebb.position)
 
   if x < margin or x > scale.pixels - margin { return }
@@ -213,8 +208,8 @@ view Counts(span: Span, scale: Scale) {
 }
 
 fn chances_around(span: Span, place: Size, scale: Scale) -> (Int, Int) {
-  before = reading.trace.chance(scale.measure, span, place)
-  (before, reading.trace.chance(scale.measure, span, place + 1))
+  before = reading.trace.chance(scale.measure(), span, place)
+  (before, reading.trace.chance(scale.measure(), span, place + 1))
 }
 
 view Description(span: Span, place: Size, x: F64, scale: Scale) {
@@ -231,7 +226,7 @@ view Description(span: Span, place: Size, x: F64, scale: Scale) {
 }
 
 view TurningPoint(span: Span, scale: Scale) {
-  place = reading.trace.turning_point(scale.measure, span) else return
+  place = reading.trace.turning_point(scale.measure(), span) else return
   kind = span.story.race.counts[place].part.kind
   x = scale.x(span.start + place) + scale.step() / 2.0
 

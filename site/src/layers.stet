@@ -1,15 +1,15 @@
 // The trace's line, its bars and its axis.
-import ./frame { Scale, margin, picture_height, swings_middle, swings_reach, y_of }
 import ./game { Kind }
 import ./plot { Plot }
 import ./reading
+import ./scale { Scale, margin, picture_height, swings_middle, swings_reach, y_of }
 
 pub view Shapes(scale: Scale) {
   live plot = Plot(reading.trace, scale)
 
   <g class="grid">
     for chance in [0, 250, 500, 750, 1000] {
-      if scale.is_by_night and chance != 500 { continue }
+      if scale.drawing == :piles and chance != 500 { continue }
       <line
         class.even={chance == 500}
         x1="0"

@@ -1,6 +1,7 @@
 // The whole trace in miniature, with a tick for each win. Dragging along it moves the view.
 import ./plot { point }
 import ./reading
+import ./scale { measure_from_afar }
 import ./story { certain }
 import ./trace { Trace }
 
@@ -19,7 +20,7 @@ fn tick(trace: Trace, start: Int, end: Int, lowest: Int, is_top_winner: Bool) ->
 
 fn ticks(trace: Trace) -> Text {
   var path = ""
-  if trace.is_long() {
+  if measure_from_afar(trace) == :of_match {
     for it in trace.matches {
       verdict = it.verdict else continue
       path.add(tick(trace, it.start, it.end, verdict.lowest, verdict.winner == it.top))

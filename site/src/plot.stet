@@ -1,5 +1,6 @@
 // The trace's shapes, as SVG paths.
-import ./frame { Scale, nearest_step, swings_middle, swings_reach, y_of }
+import ./frame { nearest_step }
+import ./scale { Scale, swings_middle, swings_reach, y_of }
 import ./story { certain }
 import ./trace { Measure, Span, Trace }
 
@@ -24,20 +25,24 @@ pub data Plot {
 pub fn Plot.new(trace: Trace, scale: Scale) -> Plot {
   var plot = Plot { fullest_swing: fullest_swing(trace, scale) }
   shown = in_picture(trace, scale)
-  if scale.measure == :of_game {
-    for index in shown { plot.add_line(trace, trace.spans[index..index + 1], scale) }
-  } else if not scale.is_by_night {
-    for index in matches_in_picture(trace, scale) {
-      (first, games) = (trace.matches[index].first, trace.matches[index].story.games.size)
-      plot.add_line(trace, trace.spans[first..first + games], scale)
+  match scale.drawing {
+    :games | :named_games => {
+      for index in shown { plot.add_line(trace, trace.spans[index..index + 1], scale) }
     }
+    :matches | :named_match => {
+      for index in matches_in_picture(trace, scale) {
+        (first, games) = (trace.matches[index].first, trace.matches[index].story.games.size)
+        plot.add_line(trace, trace.spans[first..first + games], scale)
+      }
+    }
+    :piles => {}
   }
 
   for index in shown {
     span = trace.spans[index]
     if has_room_for_counts(scale) {
       for place in 0..span.story.size() { plot.add_count(trace, span, place, scale) }
-    } else if trace.turning_point(scale.measure, span) is some(place) {
+    } else if trace.turning_point(scale.measure(), span) is some(place) {
       plot.add_count(trace, span, place, scale)
     }
   }
@@ -70,7 +75,7 @@ fn fullest_swing(trace: Trace, scale: Scale) -> Int {
   for index in trace.indexes_between(nearest_step(scale.frame.from), nearest_step(scale.frame.to)) {
     span = trace.spans[index]
     for place in 0..span.story.size() {
-      largest = max(largest, trace.swing(scale.measure, span, place).abs())
+      largest = max(largest, trace.swing(scale.measure(), span, place).abs())
     }
   }
 
@@ -80,11 +85,12 @@ fn fullest_swing(trace: Trace, scale: Scale) -> Int {
 pub fn point(x: F64, y: F64) -> Text { "{x.to_fixed(1)} {y.to_fixed(1)}" }
 
 fn corner(trace: Trace, span: Span, counted: Size, scale: Scale) -> Text {
-  point(scale.x(span.start + counted), y_of(trace.chance(scale.measure, span, counted)))
+  point(scale.x(span.start + counted), y_of(trace.chance(scale.measure(), span, counted)))
 }
 
 fn has_room_for_counts(scale: Scale) -> Bool {
-  scale.step() >= (if scale.measure == :of_game { step_for_counts } else { step_for_match_counts })
+  scale.step()
+    >= (if scale.measure() == :of_game { step_for_counts } else { step_for_match_counts })
 }
 
 // From afar, a line goes through just its opening, its winner's low point, each game's end, and
@@ -111,7 +117,7 @@ fn Plot.add_line(edit self, trace: Trace, spans: [Span], scale: Scale) {
       counts: List<Size> = if has_room_for_counts(scale) {
         List.filled_by(span.story.size() + 1, counted => counted)
       } else {
-        main_points(trace, span, scale.measure)
+        main_points(trace, span, scale.measure())
       }
 
       counts.map(counted => corner(trace, span, counted, scale))
@@ -133,7 +139,7 @@ fn Plot.add_count(edit self, trace: Trace, span: Span, place: Size, scale: Scale
   }
 
   // Only a game in the margin can have a swing that's too large for its bar.
-  swing = trace.swing(scale.measure, span, place)
+  swing = trace.swing(scale.measure(), span, place)
   share = (F64(swing) / F64(@fullest_swing)).clamp(-1.0, 1.0)
   middle = scale.x(span.start + place) + scale.step() / 2.0
   tip = swings_middle - swings_reach * share

@@ -18,7 +18,6 @@ pub live viewpoint: Viewpoint = if @team.is_empty() { :home_sides } else { :team
 pub live trace = Trace(books.stories, @viewpoint)
 pub live nights = nights_of(@trace)
 pub live sight = @chosen_sight else Sight.whole(@trace)
-pub live measure = @sight.measure(@trace)
 pub live seasons: List<Text> = if @trace.spans.is_empty() { [] } else { @sight.seasons(@trace) }
 pub live latest_season: Text = if @seasons.is_empty() { "" } else { @sight.latest_season(@trace) }
 

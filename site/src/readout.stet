@@ -1,7 +1,7 @@
 // What's under the pointer.
-import ./frame { Scale, trace_bottom, trace_top }
 import ./nights { night_at }
 import ./reading
+import ./scale { Scale, trace_bottom, trace_top }
 import ./trace { Span }
 import ./words
 
@@ -13,12 +13,12 @@ const most_results = 8
 
 pub view Highlight(position: F64, scale: Scale) {
   span = reading.trace.spans[reading.trace.index_at(position)]
-  (from, to) = if scale.is_by_night {
+  (from, to) = if scale.drawing == :piles {
     night = night_at(reading.nights, position)
     (night.start, night.end)
   } else if pointed_count(span, position, scale) is some(place) {
     (span.start + place, span.start + place + 1)
-  } else if points_at_matches(scale) {
+  } else if scale.drawing == :matches {
     (reading.trace.match_of(span).start, reading.trace.match_of(span).end)
   } else {
     (span.start, span.end())
@@ -32,10 +32,6 @@ pub view Highlight(position: F64, scale: Scale) {
   />
 }
 
-fn points_at_matches(scale: Scale) -> Bool {
-  scale.measure == :of_match and reading.sight.level != :whole_match
-}
-
 fn pointed_count(span: Span, position: F64, scale: Scale) -> Size? {
   if scale.step() < step_for_counts { return none }
   span.place_at(position)
@@ -47,7 +43,7 @@ pub view Readout(position: F64, scale: Scale) {
   x = scale.x(0) + position * scale.step()
 
   <div class="readout" class.flipped={x > scale.pixels / 2.0} style.left="{x}px">
-    if scale.is_by_night {
+    if scale.drawing == :piles {
       night = night_at(reading.nights, position)
       <strong>{words.day(night.date)}</strong>
       for index in night.first..night.first + min(night.size, most_results) {
@@ -60,8 +56,8 @@ pub view Readout(position: F64, scale: Scale) {
       count = story.race.counts[place]
       <strong class="kind-{count.part.kind.name}">{words.count_title(story, place)}</strong>
       <span>"Deal {count.deal + 1} · {words.score(story.game, story.race.scores[place + 1])}"</span>
-      <span>{words.shift(reading.trace, scale.measure, span, place, place + 1)}</span>
-    } else if points_at_matches(scale) {
+      <span>{words.shift(reading.trace, scale.measure(), span, place, place + 1)}</span>
+    } else if scale.drawing == :matches {
       whole = reading.trace.match_of(span).story
       <strong>{words.match_score(whole)}</strong>
       <span>{words.day(story.game.date)}</span>
@@ -69,7 +65,7 @@ pub view Readout(position: F64, scale: Scale) {
     } else {
       <strong>{words.score(story.game, story.race.final_score())}</strong>
       <span>{words.occasion(reading.trace, span)}</span>
-      if scale.measure == :of_game {
+      if scale.measure() == :of_game {
         <span>{words.outcome(story)}</span>
       } else {
         <span>{words.shift(reading.trace, :of_match, span, 0, story.size())}</span>

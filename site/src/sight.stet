@@ -3,7 +3,7 @@
 import ./frame { Frame, nearest_step }
 import ./game { Game, counts_in_a_deal }
 import ./nights { Night }
-import ./trace { MatchSpan, Measure, Span, Trace }
+import ./trace { MatchSpan, Span, Trace }
 
 // A wide level takes in many matches, and each of the others is about the one in the middle.
 pub table Level | title: Str | is_wide: Bool {
@@ -84,11 +84,6 @@ pub fn Sight.can_zoom_in(self) -> Bool { @frame.width() > F64(counts_in_a_deal) 
 
 pub fn Sight.panned(self, trace: Trace, steps: F64) -> Sight {
   @reframed(trace, Frame { from: @frame.from + steps, to: @frame.to + steps })
-}
-
-pub fn Sight.measure(self, trace: Trace) -> Measure {
-  is_crowded = @level.is_wide and trace.is_long()
-  if @level == :whole_match or is_crowded { :of_match } else { :of_game }
 }
 
 // The positions at the frame's two edges.

@@ -1,10 +1,10 @@
 // From so far off that lines would be a barcode, each night is a pile of tiles, one for each match.
 // The top side's wins stand above the middle, its losses below, and the rest across it.
-import ./frame { Scale, trace_bottom, trace_top }
 import ./game { Kind }
 import ./nights { Night }
 import ./plot { point }
 import ./reading
+import ./scale { Scale, trace_bottom, trace_top }
 import ./trace { MatchSpan, Trace }
 import ./words
 

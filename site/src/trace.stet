@@ -180,9 +180,6 @@ pub fn Trace.turning_point(self, measure: Measure, span: Span) -> Size? {
   if spot.game == span.number { spot.place } else { none }
 }
 
-// From afar, a long trace is drawn by its matches, since its games couldn't be told apart.
-pub fn Trace.is_long(self) -> Bool { @spans.size > 40 }
-
 pub fn Trace.length(self) -> Int { (@spans.last()?.end() else 0) + gap }
 
 // Returns the index of the game that's nearest to a position. The trace mustn't be empty.
