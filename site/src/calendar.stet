@@ -1,8 +1,8 @@
 // From afar, each night has a band and a date, and each match its result once there's room.
-import ./labels { Room, letter_pixels }
 import ./nights { Night }
 import ./plot { matches_in_picture }
 import ./reading
+import ./room { Room, text_pixels }
 import ./scale { Scale, margin, picture_height, trace_bottom, trace_top }
 import ./trace { gap }
 import ./words
@@ -77,7 +77,7 @@ fn dates_in_picture(scale: Scale) -> List<Date> {
 pub fn night_dated_at(scale: Scale, x: F64) -> Night? {
   dates = dates_in_picture(scale)
   nearest = try dates.min_by(date => (date.x - x).abs())
-  reach = F64(nearest.text.char_count()) * letter_pixels / 2.0
+  reach = text_pixels(nearest.text) / 2.0
   if (nearest.x - x).abs() <= reach { nearest.night } else { none }
 }
 

@@ -4,14 +4,12 @@ import ./game { Side, counts_in_a_deal }
 import ./match_story { Spot }
 import ./plot { in_picture, matches_in_picture }
 import ./reading
+import ./room { Room, text_pixels }
 import ./scale { Scale, margin, picture_height, trace_bottom, trace_top, y_of }
 import ./sight { season_bounds }
 import ./story { certain }
 import ./trace { Measure, Span }
 import ./words
-
-// A generous guess at a letter's width, since nothing is measured.
-pub const letter_pixels = 7.5
 
 // The room that's kept for the words at each end of the axis.
 const end_label_pixels = 200.0
@@ -19,62 +17,80 @@ const end_label_pixels = 200.0
 // With this many pixels for a count, there's room for its points.
 const step_for_points = 16.0
 
-// A stretch of the axis, cut down to the part that's inside the picture's margins.
-pub data Room { left: F64, right: F64 }
+// With more lines than this in the picture, none has a dot where it turned.
+const most_dots = 400
 
-pub fn Room.new(scale: Scale, from: Int, to: Int) -> Room {
-  Room { left: max(scale.x(from), margin), right: min(scale.x(to), scale.pixels - margin) }
+fn has_room_for_points(scale: Scale) -> Bool { scale.step() >= step_for_points }
+
+fn has_room_for_dots(scale: Scale, games_shown: Size) -> Bool {
+  match scale.drawing {
+    :piles => false
+    :matches | :named_match => matches_in_picture(reading.trace, scale).size <= most_dots
+    :games | :named_games => games_shown <= most_dots
+  }
 }
 
-pub fn Room.middle(self) -> F64 { (@left + @right) / 2.0 }
-
-pub fn Room.fits(self, text: Str) -> Bool {
-  F64(text.char_count()) * letter_pixels <= @right - @left
+fn begins_season(index: Size) -> Bool {
+  spans = reading.trace.spans
+  spans[index - 1].story.game.season != spans[index].story.game.season
 }
 
 pub view Labels(scale: Scale) {
   live shown = in_picture(reading.trace, scale)
-  live lines = if scale.measure() == :of_game {
-    @shown.size
-  } else {
-    matches_in_picture(reading.trace, scale).size
-  }
-
-  live is_match = scale.drawing == :named_match
+  live has_dots = has_room_for_dots(scale, @shown.size)
 
   if not scale.drawing.has_names { <Calendar scale={scale}/> }
   for index in @shown {
     span = reading.trace.spans[index]
-    season = span.story.game.season
-    if scale.drawing.has_names {
-      <Names span={span} scale={scale} by_player={@is_match}/>
-      if @is_match {
+    match scale.drawing {
+      :piles | :matches | :games => {
+        if index == @shown[0] or begins_season(index) { <Season index={index} scale={scale}/> }
+      }
+      :named_match => {
+        <Names span={span} scale={scale} by_player={true}/>
         <Number span={span} scale={scale}/>
-      } else {
+      }
+      :named_games => {
+        <Names span={span} scale={scale} by_player={false}/>
         <Deals span={span} scale={scale}/>
       }
-    } else if @shown[0] == index or reading.trace.spans[index - 1].story.game.season != season {
-      <Season index={index} scale={scale}/>
     }
 
-    if scale.step() >= step_for_points { <Counts span={span} scale={scale}/> }
-    if @lines <= 400 and scale.drawing != :piles { <TurningPoint span={span} scale={scale}/> }
+    if has_room_for_points(scale) { <Counts span={span} scale={scale}/> }
+    if @has_dots { <TurningPoint span={span} scale={scale}/> }
   }
 
-  if scale.step() >= step_for_points {
+  if has_room_for_points(scale) {
     <text class="end" x="6" y={trace_top - 12.0}>"pts"</text>
     <text class="end" x="6" y={trace_bottom + 20.0}>"pts"</text>
-  } else if not scale.drawing.has_names {
-    (top, bottom) = words.ends(reading.viewpoint)
-    <text class="end" x={margin + 8.0} y={trace_top - 10.0}>"▲ {top}"</text>
-    <text class="end" x={margin + 8.0} y={trace_bottom + 20.0}>"▼ {bottom}"</text>
-    if scale.drawing != :piles { <Flag scale={scale}/> }
-  } else if @is_match {
-    span = reading.sight.middle_game(reading.trace)
-    (top, bottom) = (span.story.game.name(span.top), span.story.game.name(span.top.other()))
-    <text class="end" x={margin + 8.0} y={trace_top - 32.0}>"▲ {top} win the match"</text>
-    <text class="end" x={margin + 8.0} y={trace_bottom + 38.0}>"▼ {bottom} win the match"</text>
+  } else {
+    match scale.drawing {
+      :piles => <Ends/>
+      :matches | :games => {
+        <Ends/>
+        <Flag scale={scale}/>
+      }
+      :named_match => <MatchEnds/>
+      :named_games => {}
+    }
   }
+}
+
+// What the top and the bottom of the axis stand for.
+view Ends() {
+  (top, bottom) = words.ends(reading.viewpoint)
+
+  <text class="end" x={margin + 8.0} y={trace_top - 10.0}>"▲ {top}"</text>
+  <text class="end" x={margin + 8.0} y={trace_bottom + 20.0}>"▼ {bottom}"</text>
+}
+
+// These go beyond the players' names.
+view MatchEnds() {
+  span = reading.sight.middle_game(reading.trace)
+  (top, bottom) = (span.story.game.name(span.top), span.story.game.name(span.top.other()))
+
+  <text class="end" x={margin + 8.0} y={trace_top - 32.0}>"▲ {top} win the match"</text>
+  <text class="end" x={margin + 8.0} y={trace_bottom + 38.0}>"▼ {bottom} win the match"</text>
 }
 
 // The lowest ebb of a game's or a match's winner.
@@ -117,7 +133,7 @@ view Flag(scale: Scale) {
   if x < margin or x > scale.pixels - margin { return }
 
   row = if ebb.is_top_winner { trace_bottom + 20.0 } else { trace_top - 12.0 }
-  half = F64(ebb.label.char_count()) * letter_pixels / 2.0
+  half = text_pixels(ebb.label) / 2.0
   (leftmost, rightmost) = (end_label_pixels + half, scale.pixels - margin - half)
 
   <g class="flag">
@@ -152,7 +168,7 @@ view Names(span: Span, scale: Scale, by_player: Bool) {
   room = Room(scale, span.start, span.end())
 
   for side in Side.all {
-    y = row_of(side, span, beyond: if scale.step() >= step_for_points { 18.0 } else { 0.0 })
+    y = row_of(side, span, beyond: if has_room_for_points(scale) { 18.0 } else { 0.0 })
     name = if by_player and game.player(side) is some(player) { player } else { game.name(side) }
     if room.fits(name) {
       <text class="name" class.winner={span.story.race.winner() == side} x={room.middle()} y={y}>
