@@ -5,10 +5,10 @@ import ./story { certain }
 import ./trace { Measure, Span, Trace }
 
 // With fewer pixels than this for a count, a game is drawn by its main points alone.
-const step_for_counts = 0.12
+const step_to_draw_game_counts = 0.12
 
 // A match has several games' counts, so it needs more room before they can be told apart.
-const step_for_match_counts = 0.7
+const step_to_draw_match_counts = 0.7
 
 // With fewer than this, the line is all one colour.
 const step_for_colours = 2.0
@@ -89,8 +89,10 @@ fn corner(trace: Trace, span: Span, counted: Size, scale: Scale) -> Text {
 }
 
 fn has_room_for_counts(scale: Scale) -> Bool {
-  scale.step()
-    >= (if scale.measure() == :of_game { step_for_counts } else { step_for_match_counts })
+  match scale.measure() {
+    :of_game => scale.step() >= step_to_draw_game_counts
+    :of_match => scale.step() >= step_to_draw_match_counts
+  }
 }
 
 // From afar, a line goes through just its opening, its winner's low point, each game's end, and

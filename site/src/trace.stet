@@ -187,6 +187,8 @@ pub fn Trace.index_at(self, position: F64) -> Size {
   max(@spans.partition_point(span => F64(span.start) - F64(gap) / 2.0 < position) - 1, 0)
 }
 
+pub fn Trace.span_at(self, position: F64) -> read Span { @spans[@index_at(position)] }
+
 // How many games that are just like this one come before it. They're in the order of entry.
 pub fn Trace.twin_at(self, index: Size) -> Size {
   @spans[..index].count(span => span.story.game == @spans[index].story.game)

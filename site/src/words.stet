@@ -133,7 +133,7 @@ pub fn shift(trace: Trace, measure: Measure, span: Span, from: Size, to: Size) -
 
 // Says where a cursor is.
 pub fn moment(trace: Trace, position: Int, by_player: Bool = false) -> Text {
-  span = trace.spans[trace.index_at(F64(position))]
+  span = trace.span_at(F64(position))
   (story, counted) = (span.story, span.counted_at(position))
   game = "{game_title(trace, span)}, {day(story.game.date)}"
   if counted == 0 { return "The start of {game}" }
