@@ -22,11 +22,11 @@ import ./totals { Totals }
 // its sheet has been checked.
 claim before books.replace_league(_) { league_menu.may_replace() returned true }
 claim before books.use_sample() { league_menu.may_replace() returned true }
-claim before books.put(game, _, _) { Sheet.finish returned game }
+claim before books.put(game, _) { Sheet.finish returned game }
 
 // Any of these could write over a league that can't be read.
-claim before books.put(_, _, _) { league_menu.may_change() returned true }
-claim before books.remove(_, _) { league_menu.may_change() returned true }
+claim before books.put(_, _) { league_menu.may_change() returned true }
+claim before books.remove(_) { league_menu.may_change() returned true }
 claim before books.rename(_) { league_menu.may_change() returned true }
 claim before books.set_games_in_a_match(_, _) { league_menu.may_change() returned true }
 

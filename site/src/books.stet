@@ -5,7 +5,7 @@ import extra/undo
 import ./fixture { MatchGames }
 import ./game { Game }
 import ./keeper
-import ./league { League }
+import ./league { Entry, League }
 import ./reading
 import ./records { Records }
 import ./sample { sample_league }
@@ -76,15 +76,15 @@ fn hear_outside_change() {
 }
 
 // Returns whether the game took the place of `original`.
-pub fn put(game: Game, original: Game?, twin: Size) -> Bool {
+pub fn put(game: Game, original: Entry?) -> Bool {
   remember()
-  save(it => it.put(game, original, twin))
+  save(it => it.put(game, original))
 }
 
 // Returns whether the game was still there.
-pub fn remove(game: Game, twin: Size) -> Bool {
+pub fn remove(entry: Entry) -> Bool {
   remember()
-  save(it => it.remove(game, twin))
+  save(it => it.remove(entry))
 }
 
 pub fn rename(name: Str) {

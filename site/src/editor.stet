@@ -8,14 +8,15 @@ import widgets/dialog
 import widgets/toasts
 import ./books
 import ./game { Game, Side }
+import ./league { Entry }
 import ./league_menu
 import ./reading
 import ./scoresheet { Scoresheet, field_id }
 import ./sheet { Sheet, known_players, typed_date }
 import ./words
 
-// `original` is none for a new game. `twin` says which it is, if the league has several alike.
-data Job { original: Game?, twin: Size = 0, sheet: Sheet }
+// `original` is none for a new game.
+data Job { original: Entry?, sheet: Sheet }
 
 var job: Job? = none
 
@@ -27,9 +28,7 @@ pub fn enter_game() {
   @job = Job { original: none, sheet: Sheet.blank(books.league, today) }
 }
 
-pub fn correct(game: Game, twin: Size) {
-  @job = Job { original: game, twin, sheet: Sheet.of(game) }
-}
+pub fn correct(original: Entry) { @job = Job { original, sheet: Sheet.of(original.game) } }
 
 fn enter_next(game: Game) {
   @job = Job { original: none, sheet: Sheet.after(game) }
@@ -45,11 +44,11 @@ action announce(news: Text, kind: toasts.Kind) {
 
 pub view Editor() {
   if @job is some(open) {
-    <Form key={@sheet_number} original={open.original} twin={open.twin} start={open.sheet}/>
+    <Form key={@sheet_number} original={open.original} start={open.sheet}/>
   }
 }
 
-view Form(original: Game?, twin: Size, start: Sheet) {
+view Form(original: Entry?, start: Sheet) {
   var sheet = start.with_room()
   var was_refused = false
 
@@ -75,9 +74,9 @@ view Form(original: Game?, twin: Size, start: Sheet) {
 
     @job = none
     if enters_next { enter_next(game) }
-    new_twin = books.league.twin_if_put(game, original, twin)
-    was_replaced = books.put(game, original, twin)
-    reading.show(game, new_twin)
+    entry = books.league.entry_if_put(game, original)
+    was_replaced = books.put(game, original)
+    reading.show(entry)
     if original is not none and not was_replaced {
       toasts.show(
         "Another tab had changed that game, so this was added beside it.",
@@ -89,13 +88,13 @@ view Form(original: Game?, twin: Size, start: Sheet) {
     }
   }
 
-  fn delete(game: Game) {
+  fn delete(entry: Entry) {
     if not await league_menu.may_change() { return }
     @job = none
-    if not books.remove(game, twin) {
+    if not books.remove(entry) {
       toasts.show("Another tab had changed that game, so it wasn’t deleted.", kind: :warning)
     } else {
-      announce("Deleted {words.fixture(game)}. Undo brings it back.", :info)
+      announce("Deleted {words.fixture(entry.game)}. Undo brings it back.", :info)
     }
   }
 
@@ -125,8 +124,8 @@ view Form(original: Game?, twin: Size, start: Sheet) {
       <Scoresheet sheet={edit @sheet}/>
       <footer>
         if @problem is some(found) { <p class="problem danger" role="alert">{found.message}</p> }
-        if original is some(game) {
-          <button type="button" class="ghost danger delete" on.click={await delete(game)}>
+        if original is some(entry) {
+          <button type="button" class="ghost danger delete" on.click={await delete(entry)}>
             "Delete game"
           </button>
         }

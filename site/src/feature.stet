@@ -38,7 +38,7 @@ pub view Feature() {
         if reading.sight.level != :game {
           <button class="small" on.click={reading.open_game(@index)}>"Zoom to this game"</button>
         }
-        <button class="small" on.click={editor.correct(story.game, reading.trace.twin_at(@index))}>
+        <button class="small" on.click={editor.correct(reading.trace.entry_at(@index))}>
           "Edit scores"
         </button>
       </div>

@@ -39,51 +39,54 @@ pub fn League.set_games_in_a_match(edit self, season: Str, games: MatchGames?) {
   if games is some(number) { @match_games[season] = number }
 }
 
-// Games that are alike are told apart by `twin`, which is how many of them were entered before this
-// one. If another tab has left too few, the last is meant.
-pub fn League.place_of(self, game: Game, twin: Size) -> Size? {
-  claim (result is none) == not @games.has(game)
-  claim if result is some(place) { @is_twin_at(place, game, twin) }
+// Which of a league's games is meant. Games that are alike are told apart by `twin`, which is how
+// many of them were entered before this one.
+pub data Entry { game: Game, twin: Size }
+
+// If another tab has left too few of the entry's twins, the last is meant.
+pub fn League.place_of(self, entry: Entry) -> Size? {
+  claim (result is none) == not @games.has(entry.game)
+  claim if result is some(place) { @has_entry_at(place, entry) }
 
   var found: Size? = none, seen = 0
   for place, other in @games {
-    if other != game { continue }
-    if seen == twin { return place }
+    if other != entry.game { continue }
+    if seen == entry.twin { return place }
     (found, seen) = (place, seen + 1)
   }
 
   found
 }
 
-spec fn League.is_twin_at(self, place: Int, game: Game, twin: Size) -> Bool {
+spec fn League.has_entry_at(self, place: Int, entry: Entry) -> Bool {
   0 <= place < @games.size
-    and @games[place] == game
-    and @games[..place].count(it => it == game) == min(twin, @games.count(it => it == game) - 1)
+    and @games[place] == entry.game
+    and @games[..place].count(it => it == entry.game)
+      == min(entry.twin, @games.count(it => it == entry.game) - 1)
 }
 
-// Which twin a game would be, once it had been put in the place of `original`.
-pub fn League.twin_if_put(self, game: Game, original: Game?, twin: Size) -> Size {
-  place = if original is some(wanted) { @place_of(wanted, twin) } else { none }
-  @games[..place else @games.size].count(other => other == game)
+// The entry that a game would be, once it had been put in the place of `original`.
+pub fn League.entry_if_put(self, game: Game, original: Entry?) -> Entry {
+  place = if original is some(wanted) { @place_of(wanted) } else { none }
+  Entry { game, twin: @games[..place else @games.size].count(other => other == game) }
 }
 
 // Puts a game in the place of `original`, and returns whether that was there. If it's a new game,
 // or another tab has since changed the original, it's added and nothing is overwritten.
-pub fn League.put(edit self, take game: Game, original: Game?, twin: Size = 0) -> Bool {
+pub fn League.put(edit self, take game: Game, original: Entry?) -> Bool {
   claim @games.has(old game) and @name == old @name and @match_games == old @match_games
   claim @games.size == old @games.size + (if result { 0 } else { 1 })
-  claim every place, other in old @games { @games[place] == other or original == some(other) }
-  claim result == (original is some(wanted) and (old @games).has(wanted))
+  claim every place, other in old @games { @games[place] == other or original?.game == some(other) }
+  claim result == (original is some(wanted) and (old @games).has(wanted.game))
   claim if not result { @games == old @games + [old game] }
   claim if result {
-    any place, replaced in old @games {
-      original == some(replaced)
-        and (old self).is_twin_at(place, replaced, twin)
+    original is some(wanted) and any place, _ in old @games {
+      (old self).has_entry_at(place, wanted)
         and @games == (old @games)[..place] + [old game] + (old @games)[place + 1..]
     }
   }
 
-  if original is some(wanted) and @place_of(wanted, twin) is some(place) {
+  if original is some(wanted) and @place_of(wanted) is some(place) {
     @games[place] = game
     return true
   }
@@ -93,27 +96,27 @@ pub fn League.put(edit self, take game: Game, original: Game?, twin: Size = 0) -
 }
 
 // Returns whether the game was there. If it was entered twice, one of the two stays.
-pub fn League.remove(edit self, game: Game, twin: Size = 0) -> Bool {
-  claim result == (old @games).has(game)
-  claim every other in old @games { other == game or @games.has(other) }
+pub fn League.remove(edit self, entry: Entry) -> Bool {
+  claim result == (old @games).has(entry.game)
+  claim every other in old @games { other == entry.game or @games.has(other) }
   claim @games.size == old @games.size - (if result { 1 } else { 0 })
   claim @name == old @name and @match_games == old @match_games
   claim if not result { @games == old @games }
   claim if result {
     any place, _ in old @games {
-      (old self).is_twin_at(place, game, twin)
+      (old self).has_entry_at(place, entry)
         and @games == (old @games)[..place] + (old @games)[place + 1..]
     }
   }
 
-  _ = @games.remove(@place_of(game, twin) else return false)
+  _ = @games.remove(@place_of(entry) else return false)
   true
 }
 
 // The games that stay as they are while `original` is corrected. That includes a twin of it.
-pub fn League.others(self, original: Game?) -> List<Game> {
+pub fn League.others(self, original: Entry?) -> List<Game> {
   var rest = copy self
-  if original is some(game) { _ = rest.remove(game) }
+  if original is some(entry) { _ = rest.remove(entry) }
   rest.games
 }
 

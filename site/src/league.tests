@@ -1,6 +1,8 @@
 import ./examples { away_win, close_game, home_win, played_on, trace_of }
 import ./sample { sample_league }
 
+fn first_of(game: Game) -> Entry { Entry { game, twin: 0 } }
+
 fn told(league: League) -> List<List<Game>> { league.in_order().map(it => copy it.games) }
 
 test "games are ordered by date within seasons that overlap" {
@@ -79,9 +81,9 @@ test "a correction replaces its game, unless that has changed meanwhile" {
   (first, second) = (played_on("Winter", "2026-11-03"), played_on("Winter", "2026-11-10"))
   third = played_on("Winter", "2026-11-17")
   var league = League { name: "Test", games: [first] }
-  expect league.put(second, first) and league.games == [second]
-  expect not league.put(third, first) and league.games == [second, third]
-  expect not league.remove(first) and league.remove(second)
+  expect league.put(second, first_of(first)) and league.games == [second]
+  expect not league.put(third, first_of(first)) and league.games == [second, third]
+  expect not league.remove(first_of(first)) and league.remove(first_of(second))
   expect league.games == [third]
 }
 
@@ -90,22 +92,22 @@ test "of two games that are alike, just one is corrected or deleted" {
   mended = played_on("Winter", "2026-11-17")
   entered = League { name: "Test", games: [other, twice, twice, other] }
   var corrected = copy entered, thinned = copy entered
-  expect corrected.put(mended, twice) and corrected.games == [other, mended, twice, other]
-  expect thinned.remove(twice) and thinned.games == [other, twice, other]
+  expect corrected.put(mended, first_of(twice)) and corrected.games == [other, mended, twice, other]
+  expect thinned.remove(first_of(twice)) and thinned.games == [other, twice, other]
 }
 
 test "the twin that's meant is the one that's changed, or the last if there are too few" {
   (twice, other) = (played_on("Winter", "2026-11-03"), played_on("Winter", "2026-11-10"))
   entered = League { name: "Test", games: [twice, other, twice] }
-  twin = each(1, 2)
+  meant = Entry { game: twice, twin: each(1, 2) }
   var corrected = copy entered, thinned = copy entered
-  expect corrected.put(other, twice, twin: twin) and corrected.games == [twice, other, other]
-  expect thinned.remove(twice, twin: twin) and thinned.games == [twice, other]
+  expect corrected.put(other, meant) and corrected.games == [twice, other, other]
+  expect thinned.remove(meant) and thinned.games == [twice, other]
 }
 
 test "a game that's saved unchanged isn't added again, unless it's entered as new" {
   var league = League { name: "Test", games: [close_game()] }
-  expect league.put(close_game(), close_game()) and league.games.size == 1
+  expect league.put(close_game(), first_of(close_game())) and league.games.size == 1
   expect not league.put(close_game(), none) and league.games.size == 2
 }
 

@@ -51,7 +51,7 @@ type Name = List<Piece> where 1 <= it.size <= 4
 
 fn text_of(name: Name) -> Text { name.map(piece => piece.text).join("") }
 
-data Entry {
+data Card {
   home: Name,
   away: Name,
   home_player: Name?,
@@ -64,30 +64,27 @@ data Entry {
   dealer_pegged_first: Bool,
 }
 
-test "any league that can be typed in reads back from its file" (
-  title: Name,
-  entries: List<Entry>,
-) {
+test "any league that can be typed in reads back from its file" (title: Name, cards: List<Card>) {
   var league = League { name: text_of(title).trim(), games: [close_game()] }
   if league.name.is_blank() { return }
-  for entry in entries {
+  for card in cards {
     var sheet = Sheet {
-      season: text_of(entry.season),
-      date: entry.date,
-      home: text_of(entry.home),
-      away: text_of(entry.away),
-      home_player: entry.home_player.map(name => text_of(name)) else "",
-      away_player: entry.away_player.map(name => text_of(name)) else "",
-      target: "{entry.target}",
-      first_dealer: entry.first_dealer,
+      season: text_of(card.season),
+      date: card.date,
+      home: text_of(card.home),
+      away: text_of(card.away),
+      home_player: card.home_player.map(name => text_of(name)) else "",
+      away_player: card.away_player.map(name => text_of(name)) else "",
+      target: "{card.target}",
+      first_dealer: card.first_dealer,
       rows: Sheet.of(close_game()).rows,
     }
 
-    sheet.rows[1].dealer_pegged_first = entry.dealer_pegged_first
+    sheet.rows[1].dealer_pegged_first = card.dealer_pegged_first
     sheet = sheet.answered_as_written()
     if sheet.problem() is not none { continue }
     game = sheet.finish(league.games)
-    league.set_games_in_a_match(game.season, entry.match_games)
+    league.set_games_in_a_match(game.season, card.match_games)
     league.games.push(game)
   }
 

@@ -2,7 +2,7 @@
 import ./books
 import ./cursors
 import ./frame { Frame }
-import ./game { Game }
+import ./league { Entry }
 import ./nights { nights_of }
 import ./sight { Level, Sight, heart_of }
 import ./trace { Trace, Viewpoint }
@@ -67,9 +67,9 @@ pub fn start_over() {
 }
 
 // Goes straight to a game, leaving the team that's followed if it didn't play.
-pub fn show(game: Game, twin: Size) {
-  if @viewpoint.side_in(game) is none { @followed_team = "" }
-  if @trace.span_of(game, twin) is some(span) { jump_to(Sight.at(@trace, :game, heart_of(span))) }
+pub fn show(entry: Entry) {
+  if @viewpoint.side_in(entry.game) is none { @followed_team = "" }
+  if @trace.span_of(entry) is some(span) { jump_to(Sight.at(@trace, :game, heart_of(span))) }
 }
 
 // An empty name follows the whole league.

@@ -2,7 +2,7 @@
 import json { Json }
 import ./fixture { MatchGames }
 import ./game { Game }
-import ./league { League }
+import ./league { Entry, League }
 import ./sample { sample_league }
 
 // The sample stands in until a league has been saved. It's still the sample after it's been edited.
@@ -28,22 +28,24 @@ pub fn Saved.revise<R>(edit self, latest: Int?, make_change: pure fn(edit Saved)
 }
 
 // Returns whether the game took the place of `original`.
-pub fn Saved.put(edit self, game: Game, original: Game?, twin: Size) -> Bool {
+pub fn Saved.put(edit self, game: Game, original: Entry?) -> Bool {
   claim @league is some(now) and now.games.has(game)
-  claim if old @league is some(was) and @league is some(now) { keeps_games(was, now, original) }
+  claim if old @league is some(was) and @league is some(now) {
+    keeps_games(was, now, original?.game)
+  }
 
-  @change(league => league.put(game, original, twin: twin))
+  @change(league => league.put(game, original))
 }
 
 // Returns whether the game was there.
-pub fn Saved.remove(edit self, game: Game, twin: Size) -> Bool {
-  claim if old @league is some(was) { @league is some(now) and keeps_games(was, now, game) }
+pub fn Saved.remove(edit self, entry: Entry) -> Bool {
+  claim if old @league is some(was) { @league is some(now) and keeps_games(was, now, entry.game) }
   claim if old @league is some(was) and @league is some(now) {
-    result == was.games.has(game)
+    result == was.games.has(entry.game)
       and now.games.size == was.games.size - (if result { 1 } else { 0 })
   }
 
-  @change(league => league.remove(game, twin: twin))
+  @change(league => league.remove(entry))
 }
 
 pub fn Saved.rename(edit self, name: Str) {

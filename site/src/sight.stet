@@ -1,7 +1,8 @@
 // Finding one's way round the trace, from all the seasons down to a deal. Apart from
 // `Sight.whole`, these are for a trace that has at least one game.
 import ./frame { Frame, nearest_step }
-import ./game { Game, counts_in_a_deal }
+import ./game { counts_in_a_deal }
+import ./league { Entry }
 import ./nights { Night }
 import ./trace { MatchSpan, Span, Trace }
 
@@ -207,7 +208,7 @@ pub fn Sight.beside(self, trace: Trace, direction: Direction) -> Sight? {
 
 // Where the reader is, in terms that can be found again on another team's trace. `position` is
 // within the featured game, which began at `start`.
-pub type Bookmark { sight: Sight, season: Text, game: Game, twin: Size, start: Int, position: Int }
+pub type Bookmark { sight: Sight, season: Text, entry: Entry, start: Int, position: Int }
 
 pub fn Sight.bookmark(self, trace: Trace) -> Bookmark {
   index = @featured(trace)
@@ -216,8 +217,7 @@ pub fn Sight.bookmark(self, trace: Trace) -> Bookmark {
   Bookmark {
     sight: self,
     season: @latest_season(trace),
-    game: span.story.game,
-    twin: trace.twin_at(index),
+    entry: trace.entry_at(index),
     start: span.start,
     position: span.start + place,
   }
@@ -229,7 +229,7 @@ pub fn Bookmark.sight_in(self, trace: Trace) -> Sight? {
   level = @sight.level
   if level == :league { return none }
   first = trace.spans.find_where(span => span.story.game.season == @season)
-  if trace.span_of(@game, @twin) is some(span) {
+  if trace.span_of(@entry) is some(span) {
     shift = span.start - @start
     centred = Sight.at(trace, level, @position + shift)
     if centred.latest_season(trace) == @season { return centred }

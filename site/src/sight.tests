@@ -1,6 +1,7 @@
 import ./examples {
   away_win, between, close_game, home_win, league_of, small_trace, trace_of, two_nights,
 }
+import ./game { Game }
 import ./records { Records }
 import ./trace { Viewpoint, stories_of }
 import ./words

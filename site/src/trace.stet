@@ -2,7 +2,7 @@
 import ./account { Account, account_of, holes, swings }
 import ./fixture { Match, MatchGames }
 import ./game { Game, Kind, Side }
-import ./league { League }
+import ./league { Entry, League }
 import ./match_story { MatchStory, MatchVerdict }
 import ./odds { Odds }
 import ./race { Race }
@@ -189,14 +189,15 @@ pub fn Trace.index_at(self, position: F64) -> Size {
 
 pub fn Trace.span_at(self, position: F64) -> read Span { @spans[@index_at(position)] }
 
-// How many games that are just like this one come before it. They're in the order of entry.
-pub fn Trace.twin_at(self, index: Size) -> Size {
-  @spans[..index].count(span => span.story.game == @spans[index].story.game)
+// Games that are alike stand on the trace in the order of entry, as they do in the league.
+pub fn Trace.entry_at(self, index: Size) -> Entry {
+  game = @spans[index].story.game
+  Entry { game, twin: @spans[..index].count(span => span.story.game == game) }
 }
 
-pub fn Trace.span_of(self, game: Game, twin: Size) -> Span? {
-  alike = @spans.filter(span => span.story.game == game)
-  alike.get(twin)
+pub fn Trace.span_of(self, entry: Entry) -> Span? {
+  alike = @spans.filter(span => span.story.game == entry.game)
+  alike.get(entry.twin)
 }
 
 // The indexes of the games that have a count between two positions.
