@@ -1,4 +1,5 @@
 // Where the reader is in the trace.
+import ./bookmark { Bookmark }
 import ./books
 import ./cursors
 import ./frame { Frame }
@@ -74,7 +75,7 @@ pub fn show(entry: Entry) {
 
 // An empty name follows the whole league.
 pub fn follow(name: Str) {
-  bookmark = @sight.bookmark(@trace)
+  bookmark = Bookmark(@sight, @trace)
   @followed_team = name
   start_over()
   @chosen_sight = bookmark.sight_in(@trace)

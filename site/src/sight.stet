@@ -2,7 +2,6 @@
 // `Sight.whole`, these are for a trace that has at least one game.
 import ./frame { Frame, nearest_step }
 import ./game { counts_in_a_deal }
-import ./league { Entry }
 import ./nights { Night }
 import ./trace { MatchSpan, Span, Trace }
 
@@ -148,6 +147,11 @@ pub fn Sight.of_match(trace: Trace, shown: MatchSpan) -> Sight {
   Sight.at(trace, :whole_match, heart)
 }
 
+// Shows the whole of the season that has this game, and picks out none of its games.
+pub fn Sight.of_season(trace: Trace, span: Span) -> Sight {
+  Sight { ..Sight.at(trace, :season, span.start), anchor: none }
+}
+
 // A night is seen as a short stretch of its season.
 pub fn Sight.of_night(night: Night) -> Sight {
   to = max(night.end, night.start + counts_in_a_deal)
@@ -189,7 +193,7 @@ pub fn Sight.beside(self, trace: Trace, direction: Direction) -> Sight? {
       season = span.story.game.season
       var other: Int = index
       while (try trace.spans.get(other)).story.game.season == season { other += way }
-      Sight { ..Sight.at(trace, :season, trace.spans[other].start), anchor: none }
+      Sight.of_season(trace, trace.spans[other])
     }
     :whole_match => Sight.of_match(trace, try trace.matches.get(span.match_index + way))
     :game => Sight.at(trace, :game, heart_of(try trace.spans.get(index + way)))
@@ -204,43 +208,4 @@ pub fn Sight.beside(self, trace: Trace, direction: Direction) -> Sight? {
       )
     }
   }
-}
-
-// Where the reader is, in terms that can be found again on another team's trace. `position` is
-// within the featured game, which began at `start`.
-pub type Bookmark { sight: Sight, season: Text, entry: Entry, start: Int, position: Int }
-
-pub fn Sight.bookmark(self, trace: Trace) -> Bookmark {
-  index = @featured(trace)
-  span = trace.spans[index]
-  place = min(span.counted_at(@chosen() else heart_of(span)), max(span.story.size() - 1, 0))
-  Bookmark {
-    sight: self,
-    season: @latest_season(trace),
-    entry: trace.entry_at(index),
-    start: span.start,
-    position: span.start + place,
-  }
-}
-
-// Keeps the game if this trace has it, and the tables' season above all. Returns none for the whole
-// trace.
-pub fn Bookmark.sight_in(self, trace: Trace) -> Sight? {
-  level = @sight.level
-  if level == :league { return none }
-  first = trace.spans.find_where(span => span.story.game.season == @season)
-  if trace.span_of(@entry) is some(span) {
-    shift = span.start - @start
-    centred = Sight.at(trace, level, @position + shift)
-    if centred.latest_season(trace) == @season { return centred }
-    if level != :season {
-      if first is none { return centred }
-
-      // The view had been dragged or zoomed past the game, as far as a later season.
-      dragged = @sight.panned(trace, F64(shift))
-      if dragged.level == level and dragged.latest_season(trace) == @season { return dragged }
-    }
-  }
-
-  Sight { ..Sight.at(trace, :season, trace.spans[try first].start), anchor: none }
 }
