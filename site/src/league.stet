@@ -74,9 +74,7 @@ pub fn League.entry_if_put(self, game: Game, original: Entry?) -> Entry {
 // Puts a game in the place of `original`, and returns whether that was there. If it's a new game,
 // or another tab has since changed the original, it's added and nothing is overwritten.
 pub fn League.put(edit self, take game: Game, original: Entry?) -> Bool {
-  claim @games.has(old game) and @name == old @name and @match_games == old @match_games
-  claim @games.size == old @games.size + (if result { 0 } else { 1 })
-  claim every place, other in old @games { @games[place] == other or original?.game == some(other) }
+  claim @name == old @name and @match_games == old @match_games
   claim result == (original is some(wanted) and (old @games).has(wanted.game))
   claim if not result { @games == old @games + [old game] }
   claim if result {
@@ -97,10 +95,8 @@ pub fn League.put(edit self, take game: Game, original: Entry?) -> Bool {
 
 // Returns whether the game was there. If it was entered twice, one of the two stays.
 pub fn League.remove(edit self, entry: Entry) -> Bool {
-  claim result == (old @games).has(entry.game)
-  claim every other in old @games { other == entry.game or @games.has(other) }
-  claim @games.size == old @games.size - (if result { 1 } else { 0 })
   claim @name == old @name and @match_games == old @match_games
+  claim result == (old @games).has(entry.game)
   claim if not result { @games == old @games }
   claim if result {
     any place, _ in old @games {

@@ -286,7 +286,6 @@ pub fn Trace.account(self, viewpoint: Viewpoint, one: Int, other: Int) -> Accoun
 // Returns the finished games among these, beginning with the win from the least chance.
 pub fn Trace.comebacks(self, indexes: [Size]) -> List<Comeback> {
   claim every later in 1..result.size { result[later - 1].lowest <= result[later].lowest }
-  claim result.size == indexes.count(index => @spans[index].story.race.winner() is not none)
   claim is_permutation(
     result.map(comeback => comeback.index),
     indexes.filter(index => @spans[index].story.race.winner() is not none),
