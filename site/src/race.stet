@@ -70,6 +70,8 @@ pub fn Race.new(counts: [Count], target: Target) -> Race {
   Race { target, counts: counts[..scores.size - 1], scores }
 }
 
+pub fn Race.of(game: Game) -> Race { Race(game.counts(), game.target) }
+
 pub fn Race.final_score(self) -> Score { @scores[@counts.size] }
 
 pub fn Race.winner(self) -> Side? {

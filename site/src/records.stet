@@ -57,7 +57,7 @@ pub fn Records.new(games: [Game]) -> Records {
   for game in games {
     invariant by_part.size == 5 and every record in by_part { record.times.size == 61 }
 
-    race = Race(game.counts(), game.target)
+    race = Race.of(game)
     counts = race.whole_counts()
     spec before = by_part
     for place, count in counts {

@@ -62,9 +62,7 @@ fn make_up_match(edit rng: Rng, fixture: Fixture, size: MatchGames) -> List<Game
       away_player: visitors[number],
     }
 
-    while Race(game.counts(), game.target).winner() is none {
-      game.deals.push(make_up_deal(edit rng))
-    }
+    while Race.of(game).winner() is none { game.deals.push(make_up_deal(edit rng)) }
 
     game
   })

@@ -19,7 +19,7 @@ pub fn field_id(field: Field) -> Text {
 
 pub view Scoresheet(edit sheet: Sheet) {
   live game = @sheet.so_far()
-  live race = Race(@game.counts(), @game.target)
+  live race = Race.of(@game)
   live unanswered = @sheet.unanswered_deal()
 
   fn remove(deal: Size) {

@@ -73,9 +73,7 @@ pub fn Sheet.of(game: Game) -> Sheet {
 pub fn Sheet.answered_as_written(self) -> Sheet {
   var sheet = copy self
   game = @so_far()
-  if contested_deal(game) is some(deal) {
-    sheet.rows[deal].first_out = Race(game.counts(), game.target).winner()
-  }
+  if contested_deal(game) is some(deal) { sheet.rows[deal].first_out = Race.of(game).winner() }
 
   sheet
 }
@@ -85,7 +83,7 @@ pub fn Sheet.answered_as_written(self) -> Sheet {
 pub fn Sheet.unanswered_deal(self) -> Size? {
   game = @so_far()
   deal = try contested_deal(game)
-  if @rows[deal].first_out == Race(game.counts(), game.target).winner() { none } else { deal }
+  if @rows[deal].first_out == Race.of(game).winner() { none } else { deal }
 }
 
 pub fn Row.answer(edit self, first_out: Side, dealer: Side) {
@@ -106,8 +104,7 @@ pub fn Sheet.without_room(self) -> Sheet {
 
 // Adds a blank row to type in, if the last one has been begun and the game isn't over.
 pub fn Sheet.with_room(self) -> Sheet {
-  game = @so_far()
-  is_over = Race(game.counts(), game.target).winner() is not none
+  is_over = Race.of(@so_far()).winner() is not none
   has_room = @rows.last()?.is_blank() else false
   if is_over or has_room { self } else { Sheet { ..self, rows: @rows + [Row {}] } }
 }
@@ -321,7 +318,7 @@ fn Sheet.check_cells(self) {
 fn check_blanks(game: Game) {
   claim succeeds == (hides_no_points(game) and game.count_at(0) is not none)
 
-  race = Race(game.counts(), game.target)
+  race = Race.of(game)
   counted = race.counts.size
   written = List.filled_by(game.deals.size * counts_in_a_deal, place => game.count_at(place))
   has_more = written[counted..].any(count => count is not none)

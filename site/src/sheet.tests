@@ -152,13 +152,12 @@ test "a new sheet carries on from the last game" {
 
 fn asks(points: [Points]) -> Bool {
   game = game_of([deal(points)], target: 5)
-  order_matters(Race(game.counts(), 5), game, 0)
+  order_matters(Race.of(game), game, 0)
 }
 
 test "the order isn't asked of a deal before the last, or of one after the finish" {
   game = game_of([deal([1, 1, 0, 0, 0]), deal([5, 6, 0, 0, 0]), deal([5, 6])], target: 5)
-  expect [0, 1, 2].map(number => order_matters(Race(game.counts(), 5), game, number))
-    == [false, true, false]
+  expect [0, 1, 2].map(number => order_matters(Race.of(game), game, number)) == [false, true, false]
 }
 
 test "the order of pegging is asked only when both peg and the play ends the game" {
@@ -166,7 +165,7 @@ test "the order of pegging is asked only when both peg and the play ends the gam
   expect not (asks([5, 0]) or asks([0, 5]) or asks([5]) or asks([4, 4]) or asks([4, 4, 2]))
 }
 
-fn winner_of(game: Game) -> Side? { Race(game.counts(), game.target).winner() }
+fn winner_of(game: Game) -> Side? { Race.of(game).winner() }
 
 test "with nothing answered, a sheet is accepted just if the order of play can't pick its winner" {
   (first_dealer, is_ticked) = (each(Side.all), each(false, true))

@@ -21,7 +21,7 @@ pub fn Story.new(take game: Game, odds: Odds) -> Story {
   require game.target <= odds.longest
   claim result.game == game and result.race == Race(game.counts(), game.target)
 
-  race = Race(game.counts(), game.target)
+  race = Race.of(game)
   chances = List.filled_by(race.scores.size, n => home_chance(race, n, game.first_dealer, odds))
   Story { game, race, chances }
 }
