@@ -10,9 +10,10 @@ import ./books
 import ./game { Game, Side }
 import ./league { Entry }
 import ./league_menu
+import ./names { known_players }
 import ./reading
 import ./scoresheet { Scoresheet, field_id }
-import ./sheet { Sheet, known_players, typed_date }
+import ./sheet { Sheet, typed_date }
 import ./words
 
 // `original` is none for a new game.
@@ -54,7 +55,6 @@ view Form(original: Entry?, start: Sheet) {
 
   live title = if original is none { "Enter a game" } else { "Correct a game" }
   live is_changed = @sheet.without_room() != start.without_room()
-  live others = books.league.others(original)
   live problem = if @was_refused { @sheet.problem() } else { none }
 
   task guard_unsaved_work {
@@ -67,7 +67,7 @@ view Form(original: Entry?, start: Sheet) {
     skip if running
 
     if not await league_menu.may_change() { return }
-    game = @sheet.finish(@others, whole_league: books.league.games) catch refusal {
+    game = @sheet.finish(books.league.games, original: original?.game) catch refusal {
       @was_refused = true
       return Window.focus(field_id(refusal.field))
     }
@@ -143,8 +143,8 @@ view Heading(edit sheet: Sheet) {
   // These two keep the league from being searched again for each point that's typed.
   live home = copy @sheet.home
   live away = copy @sheet.away
-  live home_players = known_players(@home, books.league)
-  live away_players = known_players(@away, books.league)
+  live home_players = known_players(@home, books.league.games)
+  live away_players = known_players(@away, books.league.games)
 
   <div class="heading">
     <NameField

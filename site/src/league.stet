@@ -1,7 +1,7 @@
 // A league's games, as they're saved.
 import json { Json }
 import ./fixture { Match, MatchGames, have_the_same_games, matches_of }
-import ./game { Game, Side }
+import ./game { Game }
 import ./names { name_key }
 
 // `match_games` has the games in a match, for each season where that isn't blank.
@@ -107,13 +107,6 @@ pub fn League.remove(edit self, entry: Entry) -> Bool {
 
   _ = @games.remove(@place_of(entry) else return false)
   true
-}
-
-// The games that stay as they are while `original` is corrected. That includes a twin of it.
-pub fn League.others(self, original: Entry?) -> List<Game> {
-  var rest = copy self
-  if original is some(entry) { _ = rest.remove(entry) }
-  rest.games
 }
 
 // No other season's match comes between two matches of a season.
@@ -232,18 +225,6 @@ pub fn League.teams(self) -> List<Text> {
   claim result.all_distinct(team => team)
 
   distinct(@games.map(game => game.home) + @games.map(game => game.away)).sorted()
-}
-
-// Returns those who have played for a team in these games, as they first come.
-pub fn players_of(team: Str, games: [Game]) -> List<Text> {
-  var players = Set<Text>()
-  for game in games {
-    for side in Side.all {
-      if game.name(side) == team and game.player(side) is some(player) { _ = players.add(player) }
-    }
-  }
-
-  players.keys()
 }
 
 // Returns each name once, in the order in which they first come.

@@ -1,4 +1,5 @@
 import ./examples { away_win, close_game, home_win, played_on, trace_of }
+import ./game { Side }
 import ./sample { sample_league }
 
 fn first_of(game: Game) -> Entry { Entry { game, twin: 0 } }

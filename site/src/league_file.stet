@@ -5,7 +5,7 @@ import unicode
 import ./fixture { read_match_games }
 import ./game { Game, Side }
 import ./league { League }
-import ./names { name_key, tidy, with_plain_marks }
+import ./names { Spellings, differ_just_in_marks, name_key, tidy, with_plain_marks }
 import ./race { contested_deal }
 import ./sheet { Row, Sheet }
 
@@ -198,10 +198,17 @@ fn read_game(lines: [Line], earlier: [Game]) -> Game {
     sheet.rows.push(read_row(line))
   }
 
-  sheet.answered_as_written().finish(earlier, is_from_file: true) catch problem {
+  finish(sheet.answered_as_written(), earlier) catch problem {
     line = if problem.field is :cell(deal, _) { lines.get(deal) else top } else { top }
     fail line.fault(problem.message)
   }
+}
+
+// An older page took sides such as King's Arms and King’s Arms for two teams, and its file still
+// has to open. So a game between them keeps both spellings.
+fn finish(sheet: Sheet, earlier: [Game]) -> Game {
+  if not differ_just_in_marks(sheet.home, sheet.away) { return sheet.finish(earlier) }
+  sheet.finish_between(tidy(sheet.home), tidy(sheet.away), Spellings { games: earlier })
 }
 
 // It's enough to name a player in one of a game's rows.

@@ -1,8 +1,8 @@
 // A game's scoresheet as it's being typed, and the checks that make it a game.
 import time
 import ./game { Deal, Game, Part, Points, Side, Target, counts_in_a_deal, part_at }
-import ./league { League, players_of }
-import ./names { differ_just_in_marks, name_key, tidy }
+import ./league { League }
+import ./names { Spellings, name_key, tidy }
 import ./race { Race, contested_deal, could_both_peg_out }
 import ./words
 
@@ -180,6 +180,42 @@ spec fn is_player(saved: Text?, typed: Str) -> Bool {
   not typed.is_blank() and is_spelling(name, typed)
 }
 
+// The game goes to the sides, the season and the players that were named, each in its own place.
+spec fn Sheet.has_names_of(self, game: Game) -> Bool {
+  is_spelling(game.home, @home)
+    and is_spelling(game.away, @away)
+    and is_spelling(game.season, @season)
+    and is_player(game.home_player, @home_player)
+    and is_player(game.away_player, @away_player)
+    and game.home != game.away
+    and game.home != ""
+    and game.away != ""
+    and game.season != ""
+}
+
+spec fn Sheet.has_details_of(self, game: Game) -> Bool {
+  @date == some(game.date)
+    and game.first_dealer == @first_dealer
+    and @target.trim().parse_digits(10) == some(Int(game.target))
+}
+
+// Each count is saved as it was typed, and none that was typed is dropped.
+spec fn Sheet.has_points_of(self, game: Game) -> Bool {
+  keeps_all = every number, row in @rows {
+    every part: Part {
+      row.cells[Int(part)].is_blank()
+        or (number < game.deals.size
+          and row.points(part) is not none
+          and game.deals[number].points(part) == row.points(part))
+    }
+  }
+
+  keeps_all and game.deals.size <= @rows.size and every number, deal in game.deals {
+    deal.dealer_pegged_first == @rows[number].dealer_pegged_first
+      and every part: Part { deal.points(part) == @rows[number].points(part) }
+  }
+}
+
 // Every count that's written is taken, unless someone has won.
 spec fn hides_no_points(game: Game) -> Bool {
   race = Race(game.counts(), game.target)
@@ -187,117 +223,65 @@ spec fn hides_no_points(game: Game) -> Bool {
     or every place: Size { place < race.counts.size or game.count_at(place) is none }
 }
 
-// Checks the sheet. A team, a season or a team's player that's in `others` takes its first spelling
-// there. For a correction, `whole_league` has the original too, which may have had the name first.
-pub fn Sheet.finish(
-  self,
-  others: [Game],
-  whole_league: [Game] = [],
-  is_from_file: Bool = false,
-) -> Game {
-  claim if succeeds {
-    result.home != result.away and result.home != "" and result.away != "" and result.season != ""
-  }
-
-  claim if succeeds {
-    @date == some(result.date)
-      and result.first_dealer == @first_dealer
-      and @target.trim().parse_digits(10) == some(Int(result.target))
-  }
-
-  // The game goes to the sides and the season that were named, each in its own place.
-  claim if succeeds {
-    is_spelling(result.home, @home)
-      and is_spelling(result.away, @away)
-      and is_spelling(result.season, @season)
-  }
-
-  claim if succeeds {
-    is_player(result.home_player, @home_player) and is_player(result.away_player, @away_player)
-  }
-
-  claim if succeeds { hides_no_points(result) }
-
-  // If both sides could have pegged out, the winner is the side that someone named.
-  claim if succeeds {
-    every number, row in @rows {
-      if could_both_peg_out(result, number) {
-        row.first_out is some(named)
-          and Race(result.counts(), result.target).winner() == some(named)
-      }
+// If both sides could have pegged out, the winner is the side that someone named.
+spec fn Sheet.names_winner_of(self, game: Game) -> Bool {
+  every number, row in @rows {
+    if could_both_peg_out(game, number) {
+      row.first_out is some(named) and Race(game.counts(), game.target).winner() == some(named)
     }
   }
+}
 
-  // Each count is saved as it was typed, and none that was typed is dropped.
-  claim if succeeds {
-    every number, row in @rows {
-      every part: Part {
-        row.cells[Int(part)].is_blank()
-          or (number < result.deals.size
-            and row.points(part) is not none
-            and result.deals[number].points(part) == row.points(part))
-      }
-    }
-  }
+// Returns the sheet's game, with its names spelled as they are in `games`, or fails with a Problem.
+// For a correction, `original` is the one of those that it will replace.
+pub fn Sheet.finish(self, games: [Game], original: Game? = none) -> Game {
+  claim if succeeds { @has_names_of(result) and @has_details_of(result) }
+  claim if succeeds { @has_points_of(result) and hides_no_points(result) }
+  claim if succeeds { @names_winner_of(result) }
 
-  claim if succeeds {
-    result.deals.size <= @rows.size and every number, deal in result.deals {
-      deal.dealer_pegged_first == @rows[number].dealer_pegged_first
-        and every part: Part { deal.points(part) == @rows[number].points(part) }
-    }
-  }
+  spellings = Spellings { games, original }
+  (home, away) = spellings.sides(@home, @away)
+  @finish_between(home, away, spellings)
+}
 
-  // An older page took such sides for two teams, and its file still has to open.
-  keeps_both = is_from_file and differ_just_in_marks(@home, @away)
-  (teams, all_teams) = (sides_in(others), sides_in(whole_league))
-  home = if keeps_both { tidy(@home) } else { spelled(@home, teams, all_teams) }
-  away = if keeps_both { tidy(@away) } else { spelled(@away, teams, all_teams) }
-  season = spelled(@season, others.map(game => game.season), whole_league.map(game => game.season))
-  if home.is_empty() {
-    fail Problem { field: :home, message: "Name the home side." }
-  }
+// Does the same for a caller that has settled how the two sides are spelled.
+pub fn Sheet.finish_between(self, home: Str, away: Str, spellings: Spellings) -> Game {
+  proved require is_spelling(home, @home) and is_spelling(away, @away)
+  claim if succeeds { @has_names_of(result) and @has_details_of(result) }
+  claim if succeeds { @has_points_of(result) and hides_no_points(result) }
+  claim if succeeds { @names_winner_of(result) }
 
-  if away.is_empty() {
-    fail Problem { field: :away, message: "Name the away side." }
-  }
-
-  if name_key(home) == name_key(away) and not keeps_both {
-    fail Problem { field: :away, message: "A side can’t play itself." }
-  }
-
-  if @date is none {
-    fail Problem { field: :date, message: "Give the date of the game." }
-  }
-
-  if season.is_empty() { fail Problem { field: :season, message: "Name the season." } }
-  if @goal() is none {
-    fail Problem {
-      field: :target,
-      message: "The target has to be from 1 to 361. It’s usually 121.",
-    }
-  }
-
-  @check_cells()
   game = Game {
     ..@so_far(),
-    season,
+    season: spellings.season(@season),
     home,
     away,
-    home_player: player_spelled(@home_player, home, others, whole_league),
-    away_player: player_spelled(@away_player, away, others, whole_league),
+    home_player: spellings.player(@home_player, home),
+    away_player: spellings.player(@away_player, away),
   }
 
+  @check_top(game)
+  @check_cells()
   check_blanks(game)
-  if @unanswered_deal() is some(deal) {
-    fail Problem { field: :first_out, message: "Deal {deal + 1}: Say who pegged out first." }
-  }
-
+  @check_answer()
   game
 }
 
 pub fn Sheet.problem(self) -> Problem? {
   _ = @finish([]) catch found { return found }
   none
+}
+
+// The names are checked as `game` spells them.
+fn Sheet.check_top(self, game: Game) {
+  if game.home.is_empty() { fail top_problem(:home, "Name the home side.") }
+  if game.away.is_empty() { fail top_problem(:away, "Name the away side.") }
+  if game.home == game.away { fail top_problem(:away, "A side can’t play itself.") }
+  if @date is none { fail top_problem(:date, "Give the date of the game.") }
+  if game.season.is_empty() { fail top_problem(:season, "Name the season.") }
+  if @goal() is none {
+    fail top_problem(:target, "The target has to be from 1 to 361. It’s usually 121.")
+  }
 }
 
 fn Sheet.check_cells(self) {
@@ -329,34 +313,19 @@ fn check_blanks(game: Game) {
   }
 }
 
+fn Sheet.check_answer(self) {
+  if @unanswered_deal() is some(deal) {
+    fail Problem { field: :first_out, message: "Deal {deal + 1}: Say who pegged out first." }
+  }
+}
+
+fn top_problem(field: Field, message: Str) -> Problem { Problem { field, message } }
+
 fn cell_problem(deal: Int, part: Part, advice: Str) -> Problem {
   Problem {
     field: :cell(deal, part),
     message: "Deal {deal + 1}, {words.part_title(part).lower_ascii()}: {advice}",
   }
-}
-
-fn sides_in(games: [Game]) -> List<Text> { games.flat_map(game => [game.home, game.away]) }
-
-fn spelled(typed: Str, in_others: [Text], in_league: [Text]) -> Text {
-  known = first_alike(typed, in_others) else return tidy(typed)
-  first_alike(typed, in_league) else known
-}
-
-fn player_spelled(typed: Str, team: Str, others: [Game], whole_league: [Game]) -> Text? {
-  if typed.is_blank() { return none }
-  spelled(typed, players_of(team, others), players_of(team, whole_league))
-}
-
-// The players to suggest for a side, however its name has been typed.
-pub fn known_players(typed_team: Str, league: League) -> List<Text> {
-  team = first_alike(typed_team, sides_in(league.games)) else return []
-  players_of(team, league.games).sorted_by(player => name_key(player))
-}
-
-fn first_alike(typed: Str, names: [Text]) -> Text? {
-  key = name_key(typed)
-  Set.of(names).keys().first_where(name => name_key(name) == key)
 }
 
 // Whether the game ends in this deal's play with both sides pegging, so that the order matters.
