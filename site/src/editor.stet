@@ -13,7 +13,7 @@ import ./league_menu
 import ./names { known_players }
 import ./reading
 import ./scoresheet { Scoresheet, field_id }
-import ./sheet { Sheet, typed_date }
+import ./sheet { Sheet, TopBox, typed_date }
 import ./words
 
 // `original` is none for a new game.
@@ -34,7 +34,7 @@ pub fn correct(original: Entry) { @job = Job { original, sheet: Sheet.of(origina
 fn enter_next(game: Game) {
   @job = Job { original: none, sheet: Sheet.after(game) }
   @sheet_number += 1
-  Window.focus("sheet-home-player")
+  Window.focus(field_id(:top(:home_player)))
 }
 
 action announce(news: Text, kind: toasts.Kind) {
@@ -137,6 +137,17 @@ view Form(original: Entry?, start: Sheet) {
   </dialog.AlertDialog>
 }
 
+table label_of(box: TopBox) -> Str {
+  :home         => "Home side"
+  :away         => "Away side"
+  :home_player  => "Home player"
+  :away_player  => "Away player"
+  :first_dealer => "First dealer"
+  :date         => "Date"
+  :season       => "Season"
+  :target       => "Target"
+}
+
 view Heading(edit sheet: Sheet) {
   live names = @sheet.so_far()
 
@@ -147,102 +158,68 @@ view Heading(edit sheet: Sheet) {
   live away_players = known_players(@away, books.league.games)
 
   <div class="heading">
-    <NameField
-      id="sheet-home"
-      label="Home side"
-      text={edit @sheet.home}
-      known={books.teams}
-      next="sheet-away"
-    />
-    <NameField
-      id="sheet-away"
-      label="Away side"
-      text={edit @sheet.away}
-      known={books.teams}
-      next="sheet-home-player"
-    />
-    <NameField
-      id="sheet-home-player"
-      label="Home player"
-      text={edit @sheet.home_player}
-      known={@home_players}
-      next="sheet-away-player"
-    />
-    <NameField
-      id="sheet-away-player"
-      label="Away player"
-      text={edit @sheet.away_player}
-      known={@away_players}
-      next="sheet-first-dealer"
-    />
-    <label>
-      "First dealer"
-      <select
-        id="sheet-first-dealer"
-        value={edit @sheet.first_dealer}
-        on.keydown={move_on_at_enter(event, "sheet-date")}
-      >
-        for side in Side.all { <option value={side.name}>{@names.name(side)}</option> }
-      </select>
-    </label>
-    <label>
-      "Date"
-      // This has no `value`, since Stet would then empty it at a click while the date was wrong.
-      <input
-        id="sheet-date"
-        type="date"
-        on.mount={if @sheet.date is some(date) { element.value = "{date}" }}
-        on.input={@sheet.date = typed_date(value)}
-        on.keydown={move_on_at_enter(event, "sheet-season")}
-      />
-    </label>
-    <NameField
-      id="sheet-season"
-      label="Season"
-      text={edit @sheet.season}
-      known={books.seasons}
-      next="sheet-target"
-    />
-    <label>
-      "Target"
-      <input
-        id="sheet-target"
-        inputmode="numeric"
-        enterkeyhint="next"
-        value={edit @sheet.target}
-        on.change={@sheet = @sheet.with_room()}
-        on.keydown={move_on_at_enter(event, field_id(:cell(0, :pone_play)))}
-      />
-    </label>
+    for box in TopBox.all {
+      <label>
+        {label_of(box)}
+        match box {
+          :home => <NameBox box={box} text={edit @sheet.home} known={books.teams}/>
+          :away => <NameBox box={box} text={edit @sheet.away} known={books.teams}/>
+          :home_player => <NameBox box={box} text={edit @sheet.home_player} known={@home_players}/>
+          :away_player => <NameBox box={box} text={edit @sheet.away_player} known={@away_players}/>
+          :first_dealer => <select
+            id={field_id(:top(box))}
+            value={edit @sheet.first_dealer}
+            on.keydown={move_on_at_enter(event, box)}
+          >
+            for side in Side.all { <option value={side.name}>{@names.name(side)}</option> }
+          </select>
+          // This has no `value`, since Stet would then empty it at a click while it was wrong.
+          :date => <input
+            id={field_id(:top(box))}
+            type="date"
+            on.mount={if @sheet.date is some(date) { element.value = "{date}" }}
+            on.input={@sheet.date = typed_date(value)}
+            on.keydown={move_on_at_enter(event, box)}
+          />
+          :season => <NameBox box={box} text={edit @sheet.season} known={books.seasons}/>
+          :target => <input
+            id={field_id(:top(box))}
+            inputmode="numeric"
+            enterkeyhint="next"
+            value={edit @sheet.target}
+            on.change={@sheet = @sheet.with_room()}
+            on.keydown={move_on_at_enter(event, box)}
+          />
+        }
+      </label>
+    }
   </div>
 }
 
 // Enter would send the form, long before the sheet is ready. So would Shift + Enter, which
 // `on.keydown.enter` doesn't hear.
-fn move_on_at_enter(event: KeyEvent, next: Str) {
+fn move_on_at_enter(event: KeyEvent, from: TopBox) {
   if event.key != "Enter" { return }
   event.prevent_default()
+  next = field_id(from.next())
   Window.focus(next)
 
   // As after Tab, what's typed next replaces the season or the target that was filled in.
   if document.get_element_by_id(next)?.as<HTMLInputElement>() is some(box) { box.select() }
 }
 
-view NameField(id: HtmlName, label: Str, edit text: Text, known: [Text], next: Str) {
+view NameBox(box: TopBox, edit text: Text, known: [Text]) {
   live matches = known.filter(name => name != @text and text_search.contains(name, @text))
 
-  <label>
-    {label}
-    <Combobox
-      id={id}
-      enterkeyhint="next"
-      text={@text}
-      options={@matches}
-      on.input={@text = value}
-      on.pick={@text = value}
-      on.keydown={move_on_at_enter(event, next)}
-    >
-      view row(name) { "{name}" }
-    </Combobox>
-  </label>
+  <Combobox
+    id={field_id(:top(box))}
+    enterkeyhint="next"
+    text={@text}
+    options={@matches}
+    on.input={@text = value}
+    on.pick={@text = value}
+    on.keydown={move_on_at_enter(event, box)}
+  >
+    view row(name) { "{name}" }
+  </Combobox>
 }

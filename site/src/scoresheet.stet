@@ -5,13 +5,9 @@ import ./race { Race, contested_deal }
 import ./sheet { Field, Row, Sheet, order_matters }
 import ./words
 
-pub fn field_id(field: Field) -> Text {
+pub fn field_id(field: Field) -> HtmlName {
   match field {
-    :season => "sheet-season"
-    :date => "sheet-date"
-    :home => "sheet-home"
-    :away => "sheet-away"
-    :target => "sheet-target"
+    :top(box) => "sheet-{box.name.replace("_", "-")}"
     :cell(deal, part) => "cell-{deal}-{Int(part)}"
     :first_out => "first-out-home"
   }
@@ -87,7 +83,7 @@ view Line(edit row: Row, deal: Size, game: Game, race: Race, is_unanswered: Bool
           {game.name(if part.is_dealers { @dealer } else { @dealer.other() })}
         </small>
         <input
-          id="cell-{deal}-{Int(part)}"
+          id={field_id(:cell(deal, part))}
           aria-label="Deal {deal + 1}, {words.part_title(part).lower_ascii()}"
           aria-invalid={@row.mistake(part) is not none}
           inputmode="numeric"

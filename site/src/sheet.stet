@@ -28,8 +28,16 @@ pub data Sheet {
   rows: List<Row> = [],
 }
 
-pub type Field = season | date | home | away | target | cell(deal: Int, part: Part) | first_out
+// The boxes at the top of the sheet, in the order in which they're drawn and Enter goes to them.
+pub type TopBox = home | away | home_player | away_player | first_dealer | date | season | target
+
+pub type Field = top(TopBox) | cell(deal: Int, part: Part) | first_out
 pub data Problem { field: Field, message: Text }
+
+pub fn TopBox.next(self) -> Field {
+  following = TopBox.all.get(Int(self) + 1) else return :cell(0, :pone_play)
+  :top(following)
+}
 
 // A new sheet carries on with the season and the target of the game that was last added.
 pub fn Sheet.blank(league: League, today: time.Date?) -> Sheet {
@@ -319,7 +327,7 @@ fn Sheet.check_answer(self) {
   }
 }
 
-fn top_problem(field: Field, message: Str) -> Problem { Problem { field, message } }
+fn top_problem(box: TopBox, message: Str) -> Problem { Problem { field: :top(box), message } }
 
 fn cell_problem(deal: Int, part: Part, advice: Str) -> Problem {
   Problem {

@@ -98,7 +98,7 @@ test "the top of the sheet has to be filled in" {
   expect complaint(Sheet { ..sheet, date: none }) == "Give the date of the game."
   expect complaint(Sheet { ..sheet, season: "" }) == "Name the season."
   expect Sheet { ..sheet, target: each("0", "362", "") }.finish([]) fails Problem {
-    field: :target,
+    field: :top(:target),
     ..,
   }
 }
@@ -126,7 +126,7 @@ test "a name that was saved with such a space is still the same team" {
   known = Game { ..close_game(), home: "Red\u{a0}Lion" }
   expect Sheet { ..Sheet.of(known), home: "Red Lion" }.finish([known]) == known
   expect Sheet { ..Sheet.of(known), away: "Red Lion" }.finish([known]) fails Problem {
-    field: :away,
+    field: :top(:away),
     ..,
   }
 }
