@@ -3,23 +3,44 @@ import csv
 import time
 import unicode
 import ./fixture { read_match_games }
-import ./game { Game, Side }
+import ./game { Game, Part, Side }
 import ./league { League }
 import ./names { Spellings, differ_just_in_marks, name_key, tidy, with_plain_marks }
 import ./race { contested_deal }
 import ./sheet { Row, Sheet }
 
-const columns: List<Text> = [
-  "league", "season", "date", "home", "away", "target", "first_dealer", "deal",
-  "non_dealer_play", "dealer_play", "non_dealer_hand", "dealer_hand", "crib", "pegged_first",
-]
+// A detail of the game is the same in each of its rows. Older files don't have the optional
+// columns, and any of their cells may be blank.
+type Role = detail | of_deal | optional
 
-// Older files don't have these, and any of their cells may be blank.
-const optional_columns: List<Text> = ["home_player", "away_player", "match_games"]
-const all_columns: List<Text> = columns + optional_columns
+// A column's name is its heading, and a download has them in this order.
+table Column      | role: Role {
+  league          | :detail
+  season          | :detail
+  date            | :detail
+  home            | :detail
+  away            | :detail
+  target          | :detail
+  first_dealer    | :detail
+  deal            | :of_deal
+  non_dealer_play | :of_deal
+  dealer_play     | :of_deal
+  non_dealer_hand | :of_deal
+  dealer_hand     | :of_deal
+  crib            | :of_deal
+  pegged_first    | :of_deal
+  home_player     | :optional
+  away_player     | :optional
+  match_games     | :optional
+}
 
-// The columns before `deal` describe the game, and the five after it have the points.
-const deal_column = 7
+table column_of(part: Part) -> Column {
+  :pone_play   => :non_dealer_play
+  :dealer_play => :dealer_play
+  :pone_hand   => :non_dealer_hand
+  :dealer_hand => :dealer_hand
+  :crib        => :crib
+}
 
 pub data BadFile { message: Text }
 
@@ -29,31 +50,32 @@ pub data Contents { league: League, unanswered: List<Game>, ignored: List<Text> 
 
 pub fn write(league: League) -> Text {
   var writer = csv.Writer.for_people(',')
-  writer.write_row(all_columns)
+  writer.write_row(Column.all.map(column => "{column.name}"))
   for game in league.games {
-    heading: List<Text> = [
-      league.name,
-      game.season,
-      "{game.date}",
-      game.home,
-      game.away,
-      "{game.target}",
-      game.first_dealer.name,
-    ]
-
-    sheet = Sheet.of(game)
+    (sheet, date) = (Sheet.of(game), "{game.date}")
     match_games = league.games_in_a_match(game.season).map(games => "{games}") else ""
-    ending: List<Text> = [sheet.home_player, sheet.away_player, match_games]
     for deal, row in sheet.rows {
-      pegged_first = if row.dealer_pegged_first {
-        "dealer"
-      } else if row.first_out is not none {
-        "non-dealer"
-      } else {
-        ""
-      }
+      cells: List<Text> = Column.all.map(column => match column {
+        :league => league.name
+        :season => game.season
+        :date => date
+        :home => game.home
+        :away => game.away
+        :target => sheet.target
+        :first_dealer => game.first_dealer.name
+        :deal => "{deal + 1}"
+        :non_dealer_play => row.cell(:pone_play)
+        :dealer_play => row.cell(:dealer_play)
+        :non_dealer_hand => row.cell(:pone_hand)
+        :dealer_hand => row.cell(:dealer_hand)
+        :crib => row.cell(:crib)
+        :pegged_first => pegged_first(row)
+        :home_player => sheet.home_player
+        :away_player => sheet.away_player
+        :match_games => match_games
+      })
 
-      writer.write_row(copy heading + ["{deal + 1}"] + row.cells + [pegged_first] + copy ending)
+      writer.write_row(cells)
     }
   }
 
@@ -61,31 +83,39 @@ pub fn write(league: League) -> Text {
   "\u{feff}{writer.take_text()}"
 }
 
-// A row's cells are in the order of `all_columns`, whatever their order in the file.
-data Line { number: Int, cells: List<Text> }
-
-fn Line.cell(self, column: Str) -> Str {
-  @cells[all_columns.find(column) else panic("there's no such column")]
+fn pegged_first(row: Row) -> Str {
+  if row.dealer_pegged_first { return "dealer" }
+  if row.first_out is none { "" } else { "non-dealer" }
 }
 
-fn Line.details(self) -> List<Text> { @cells[..deal_column].map(cell => with_plain_marks(cell)) }
+// `cells` has a text for each Column, whatever their order in the file.
+data Line { number: Int, cells: List<Text> }
+
+fn Line.cell(self, column: Column) -> Str { @cells[Int(column)] }
+
+fn Line.has_details_of(self, other: Line) -> Bool {
+  Column.all.all(column => {
+    (one, another) = (@cell(column), other.cell(column))
+    column.role != :detail or one == another or with_plain_marks(one) == with_plain_marks(another)
+  })
+}
 
 fn Line.fault(self, message: Str) -> BadFile { BadFile { message: "Line {@number}: {message}" } }
 
 // The whole file is refused if any game in it couldn't have been entered on the page.
 pub fn read(text: Str) -> Contents {
-  (lines, ignored) = read_lines(text) catch csv.ParseError(error) {
-    fail BadFile { message: "Line {error.line} isn’t CSV: {error.kind.message()}." }
+  Body { lines, ignored } = read_body(text) catch csv.ParseError(error) {
+    fail not_csv(error.line, error.kind)
   }
 
   first = lines.first() else fail BadFile { message: "There are no deals in that file." }
-  name = if first.cell("league").is_empty() { "Our league" } else { first.cell("league") }
+  name = if first.cell(:league).is_empty() { "Our league" } else { first.cell(:league) }
   var league = League { name }, unanswered = List<Game>(), start = 0
   for end in 1..=lines.size {
-    if end < lines.size and lines[end].cell("deal") != "1" { continue }
+    if end < lines.size and lines[end].cell(:deal) != "1" { continue }
     game = read_game(lines[start..end], league.games)
     take_match_games(edit league, game.season, lines[start..end])
-    if contested_deal(game) is some(deal) and lines[start + deal].cell("pegged_first") == "" {
+    if contested_deal(game) is some(deal) and lines[start + deal].cell(:pegged_first) == "" {
       unanswered.push(game)
     }
 
@@ -96,10 +126,14 @@ pub fn read(text: Str) -> Contents {
   Contents { league, unanswered, ignored }
 }
 
+fn not_csv(line: Int, kind: csv.ErrorKind) -> BadFile {
+  BadFile { message: "Line {line} isn’t CSV: {kind.message()}." }
+}
+
 fn take_match_games(edit league: League, season: Str, lines: [Line]) {
   var known = league.games_in_a_match(season)
   for line in lines {
-    games = read_match_games(line.cell("match_games")) catch _ {
+    games = read_match_games(line.cell(:match_games)) catch _ {
       fail line.fault("“match_games” has to be a whole number from 1 to 15, or blank.")
     }
 
@@ -114,14 +148,14 @@ fn take_match_games(edit league: League, season: Str, lines: [Line]) {
 }
 
 // Two headings are one column if this is the same for both.
-fn column_named(heading: Str) -> Text { unicode.name_key(tidy(heading)).replace(" ", "_") }
+fn heading_key(heading: Str) -> Text { unicode.name_key(tidy(heading)).replace(" ", "_") }
 
-// `places` says where each column is in the file's rows.
+// `places` says where each heading is in the file's rows, by its key.
 data Layout { places: Map<Text, Size> = Map(), ignored: List<Text> = [] }
 
 spec fn Layout.reads_or_names(self, heading: Str, place: Size) -> Bool {
-  column = column_named(heading)
-  @places.get(column) == some(place) and (all_columns.has(column) or @ignored.has(heading))
+  key = heading_key(heading)
+  @places.get(key) == some(place) and (Column.from_name(key) is not none or @ignored.has(heading))
 }
 
 fn read_headings(headings: [Text]) -> Layout {
@@ -133,63 +167,65 @@ fn read_headings(headings: [Text]) -> Layout {
   var layout = Layout {}
   for place, heading in headings {
     if heading.is_blank() { continue }
-    column = column_named(heading)
-    if layout.places.get(column) is some(earlier) {
+    key = heading_key(heading)
+    if layout.places.get(key) is some(earlier) {
       fail BadFile {
         message: "That file has one column twice, as “{headings[earlier]}” and “{heading}”.",
       }
     }
 
-    layout.places[column] = place
-    if not all_columns.has(column) { layout.ignored.push(heading) }
+    layout.places[key] = place
+    if Column.from_name(key) is none { layout.ignored.push(heading) }
   }
 
-  if columns.first_where(column => not layout.places.has(column)) is some(missing) {
-    fail BadFile {
-      message: "That file has no “{missing}” column. Download a league to see the layout.",
+  for column in Column.all {
+    if column.role != :optional and not layout.places.has(column.name) {
+      fail BadFile {
+        message: "That file has no “{column.name}” column. Download a league to see the layout.",
+      }
     }
   }
 
   layout
 }
 
-// Also returns the headings that were ignored. A named reader wouldn't say which heading is there
-// twice, and would take two that are just a space for one.
-fn read_lines(text: Str) -> (List<Line>, List<Text>) {
+// The lines that have anything in them, and the headings whose cells were left out.
+data Body { lines: List<Line>, ignored: List<Text> }
+
+// A named reader wouldn't say which heading is there twice, and would take two that are just a
+// space for one. So this finds the columns and counts the cells itself.
+fn read_body(text: Str) -> Body {
   var reader = csv.reader(text, ','), lines = List<Line>()
   headings: List<Text> = if reader.next() { copy reader.row } else { [] }
   layout = read_headings(headings)
-  places = all_columns.map(column => layout.places.get(column))
+  places = Column.all.map(column => layout.places.get(column.name))
   while reader.next() {
-    if reader.row.size != headings.size {
-      fail csv.ParseError { line: reader.line, kind: :wrong_cell_count }
-    }
-
+    if reader.row.size != headings.size { fail not_csv(reader.line, :wrong_cell_count) }
     cells =
       places.map(place => place.map(it => csv.unescape_formula(reader.row[it].trim())) else "")
     if cells.any(cell => cell != "") { lines.push(Line { number: reader.line, cells }) }
   }
 
-  (lines, layout.ignored)
+  Body { lines, ignored: layout.ignored }
 }
 
 fn read_game(lines: [Line], earlier: [Game]) -> Game {
   top = lines[0]
   var sheet = Sheet {
-    season: top.cell("season"),
-    date: read_date(top.cell("date"))
+    season: top.cell(:season),
+    date: read_date(top.cell(:date))
       else fail top.fault("Write the date as 2026-11-03 or 03/11/2026."),
-    home: top.cell("home"),
-    away: top.cell("away"),
-    home_player: read_player(lines, "home_player"),
-    away_player: read_player(lines, "away_player"),
-    target: top.cell("target"),
-    first_dealer: Side.from_name(top.cell("first_dealer"))
+    home: top.cell(:home),
+    away: top.cell(:away),
+    home_player: read_player(lines, :home_player),
+    away_player: read_player(lines, :away_player),
+    target: top.cell(:target),
+    first_dealer: Side.from_name(top.cell(:first_dealer))
       else fail top.fault("The first dealer has to be “home” or “away”."),
   }
 
   for deal, line in lines {
-    if line.cell("deal") != "{deal + 1}" or line.details() != top.details() {
+    if line.cell(:deal) != "{deal + 1}" or not line.has_details_of(top) {
       fail line.fault(
         "A game’s rows have to go deal 1, 2, 3 and so on, with the same details in each."
       )
@@ -212,13 +248,13 @@ fn finish(sheet: Sheet, earlier: [Game]) -> Game {
 }
 
 // It's enough to name a player in one of a game's rows.
-fn read_player(lines: [Line], column: Str) -> Text {
+fn read_player(lines: [Line], column: Column) -> Text {
   first = lines.first_where(line => not line.cell(column).is_blank()) else return ""
   name = first.cell(column)
   for line in lines {
     other = line.cell(column)
     if other != name and not other.is_blank() and name_key(other) != name_key(name) {
-      fail line.fault("“{column}” is {other}, but an earlier row of this game has {name}.")
+      fail line.fault("“{column.name}” is {other}, but an earlier row of this game has {name}.")
     }
   }
 
@@ -226,13 +262,13 @@ fn read_player(lines: [Line], column: Str) -> Text {
 }
 
 fn read_row(line: Line) -> Row {
-  dealer_pegged_first = match line.cell("pegged_first") {
+  dealer_pegged_first = match line.cell(:pegged_first) {
     "dealer" => true
     "" | "non-dealer" => false
     else => fail line.fault("“pegged_first” has to be “dealer”, “non-dealer” or blank.")
   }
 
-  Row { cells: line.cells[deal_column + 1..columns.size - 1], dealer_pegged_first }
+  Row { cells: Part.all.map(part => "{line.cell(column_of(part))}"), dealer_pegged_first }
 }
 
 // A British spreadsheet rewrites dates with the day first.

@@ -3,6 +3,13 @@ import ./fixture { MatchGames }
 import ./game { Deal, Target }
 import ./sample { sample_league }
 
+const columns: List<Text> = [
+  "league", "season", "date", "home", "away", "target", "first_dealer", "deal",
+  "non_dealer_play", "dealer_play", "non_dealer_hand", "dealer_hand", "crib", "pegged_first",
+]
+
+const all_columns: List<Text> = columns + ["home_player", "away_player", "match_games"]
+
 fn file_with(rows: [Str]) -> Text { "{columns.join(",")}\n{rows.join("\n")}\n" }
 
 fn complaint(text: Str) -> Text {
@@ -10,11 +17,11 @@ fn complaint(text: Str) -> Text {
   ""
 }
 
-const heading = "L,Winter,2026-11-03,Fleece,Crown,31,home"
+const details = "L,Winter,2026-11-03,Fleece,Crown,31,home"
 
 test "a league is written with a row for each deal" {
   expect write(League { name: "L", games: [close_game()] }).lines()[1..]
-    == ["{heading},1,2,3,12,8,4,,,,", "{heading},2,4,5,16,24,20,,,,"]
+    == ["{details},1,2,3,12,8,4,,,,", "{details},2,4,5,16,24,20,,,,"]
 }
 
 test "what's written reads back" {
@@ -94,8 +101,8 @@ test "any league that can be typed in reads back from its file" (title: Name, ca
 test "the columns may be in any order, and names take the file's first spelling" {
   rows = [
     columns.join(","),
-    "{heading},1,2,3,12,8,4,non-dealer",
-    "{heading.lower_ascii()},1,5,6,,,,dealer",
+    "{details},1,2,3,12,8,4,non-dealer",
+    "{details.lower_ascii()},1,5,6,,,,dealer",
   ]
   reversed = rows.map(row => row.split(',').list().reversed().join(",")).join("\r\n")
   expect read(reversed).league.games == [
@@ -114,10 +121,10 @@ test "a bad score in any row refuses the whole file, and names that line" {
 }
 
 test "a game's rows have to agree in every detail" {
-  var details = heading.split(',').list().map(cell => "{cell}")
+  var changed = details.split(',').list().map(cell => "{cell}")
   column = each(0..7)
-  details[column] = ["M", "Cup", "2026-11-04", "Swan", "Swan", "61", "away"][column]
-  expect complaint(file_with(["{heading},1,2,3,12,8,4,", "{details.join(",")},2,2,3,2,8,4,"]))
+  changed[column] = ["M", "Cup", "2026-11-04", "Swan", "Swan", "61", "away"][column]
+  expect complaint(file_with(["{details},1,2,3,12,8,4,", "{changed.join(",")},2,2,3,2,8,4,"]))
     .starts_with("Line 3: A game’s rows")
 }
 
@@ -129,11 +136,11 @@ test "a file that a spreadsheet has saved is read" {
 }
 
 test "a bad file is refused, with its line" {
-  good = "{heading},1,2,3,12,8,4,"
-  expect complaint(file_with([good, "{heading},2,2,3,19,8,4,"]))
+  good = "{details},1,2,3,12,8,4,"
+  expect complaint(file_with([good, "{details},2,2,3,19,8,4,"]))
     .starts_with("Line 3: Deal 2, non-dealer’s hand")
-  expect complaint(file_with([good, "{heading},3,2,3,2,8,4,"])).starts_with("Line 3: A game’s rows")
-  expect complaint(file_with([good, "{heading.replace("Crown", "Swan")},2,2,3,2,8,4,"]))
+  expect complaint(file_with([good, "{details},3,2,3,2,8,4,"])).starts_with("Line 3: A game’s rows")
+  expect complaint(file_with([good, "{details.replace("Crown", "Swan")},2,2,3,2,8,4,"]))
     .starts_with("Line 3: A game’s rows")
   expect complaint(file_with([good.replace("11-03", "02-30")]))
     .starts_with("Line 2: Write the date")
@@ -152,7 +159,7 @@ test "no damage to a file makes the reader panic" (place: u16, junk: Text) {
 
 // Fleece are on 29 and Crown on 26 when Crown deal the second.
 fn close_finish(second_deal: Str) -> Text {
-  file_with(["{heading},1,2,3,24,20,6,", "{heading},2,{second_deal}"])
+  file_with(["{details},1,2,3,24,20,6,", "{details},2,{second_deal}"])
 }
 
 test "a download says who pegged out first, just where both could have" {
@@ -315,11 +322,11 @@ test "however a file's columns are headed, each is read or named, or else it's t
 }
 
 test "spaces round a heading don't count, and any number of headings may be just spaces" {
-  text = "{columns.join(", ")},\u{a0}match\u{a0}games , , \n{heading},1,2,3,,,,,5,a,b"
+  text = "{columns.join(", ")},\u{a0}match\u{a0}games , , \n{details},1,2,3,,,,,5,a,b"
   expect read(text).league.games_in_a_match("Winter") == 5 and read(text).ignored == []
 }
 
 test "a row with more cells than the headings, or fewer, refuses the file" {
-  expect complaint(file_with(["{heading},1,2,3,12,8,4,", "{heading},2,2,3,2,8,4{each("", ",,")}"]))
+  expect complaint(file_with(["{details},1,2,3,12,8,4,", "{details},2,2,3,2,8,4{each("", ",,")}"]))
     == "Line 3 isn’t CSV: {csv.ErrorKind.wrong_cell_count.message()}."
 }

@@ -117,6 +117,8 @@ pub fn Sheet.with_room(self) -> Sheet {
   if is_over or has_room { self } else { Sheet { ..self, rows: @rows + [Row {}] } }
 }
 
+pub fn Row.cell(self, part: Part) -> Str { @cells[Int(part)] }
+
 pub fn Row.is_blank(self) -> Bool { @cells.all(cell => cell.is_blank()) }
 
 // A play can bring up to 60, and five cards anything up to 24 but 19, or else 28 or 29.
