@@ -21,8 +21,14 @@ pub live league = @saved.value.league else sample_league
 live is_untouched = @saved.value.league is none
 pub live is_sample = @is_untouched or @saved.value.is_sample
 pub live is_unreadable = @saved.is_unreadable
-pub live has_failed = @saved.has_failed
-pub live is_at_risk = keeper.has_failed and not @has_failed and @saved.found is not none
+
+// The working copy couldn't be stored, so the latest changes are only on this page.
+pub live has_unsaved_changes = @saved.has_failed
+
+// The working copy has every change, but the file may not, so a crash could lose some.
+pub live is_at_risk_in_a_crash =
+  keeper.is_out_of_step and not @has_unsaved_changes and @saved.found is not none
+
 pub live can_undo = @history.can_undo()
 pub live can_redo = @history.can_redo()
 
@@ -32,7 +38,7 @@ pub live records = Records(@league.games)
 pub live stories = stories_of(@league, @records)
 
 task guard_unsaved_changes {
-  run while @has_failed
+  run while @has_unsaved_changes
 
   await router.ask_before_leaving("Leave, and lose the changes that couldn’t be saved?")
 }
@@ -42,7 +48,7 @@ task settle_on_opening { settle() }
 // Once a save has failed, the slot would take a write of the keeper's for another tab's, and never
 // save again.
 fn settle() {
-  if not @has_failed { keeper.settle() }
+  if not @has_unsaved_changes { keeper.settle() }
 }
 
 // A crash may have set the league back, and a tab that was asleep may have missed another's save.
@@ -55,7 +61,7 @@ pub fn catch_up() {
 
 // Waits to see whether the change that was just made would outlast a crash.
 pub fn is_safe() -> Bool {
-  not @has_failed and keeper.revision is not none and await keeper.is_settled()
+  not @has_unsaved_changes and keeper.revision is not none and await keeper.is_settled()
 }
 
 pub fn newest_league() -> League {
@@ -71,24 +77,27 @@ pub fn has_games_to_lose() -> Bool {
 // After another tab's change, an undo would erase its work.
 fn hear_outside_change() {
   @history.clear()
-  reading.start_over()
+  reading.return_to_league()
   settle()
 }
 
 // Returns whether the game took the place of `original`.
 pub fn put(game: Game, original: Entry?) -> Bool {
-  remember()
+  record_for_undo()
+  reading.return_to_league()
   save(it => it.put(game, original))
 }
 
 // Returns whether the game was still there.
 pub fn remove(entry: Entry) -> Bool {
-  remember()
+  record_for_undo()
+  reading.return_to_league()
   save(it => it.remove(entry))
 }
 
 pub fn rename(name: Str) {
-  remember()
+  record_for_undo()
+  reading.return_to_league()
   save(it => it.rename(name))
 }
 
@@ -99,12 +108,14 @@ pub fn set_games_in_a_match(season: Str, games: MatchGames?) {
 }
 
 pub fn replace_league(league: League) {
-  remember()
+  record_for_undo()
+  reading.return_to_league()
   overwrite(Saved { league })
 }
 
 pub fn use_sample() {
-  remember()
+  record_for_undo()
+  reading.return_to_league()
   overwrite(Saved {})
 }
 
@@ -119,26 +130,23 @@ fn save<R: Owned>(make_change: pure fn(edit Saved) -> R) -> R {
   answer
 }
 
-fn remember() {
-  record_for_undo()
-  reading.start_over()
-}
-
 fn record_for_undo() {
   @saved.read_again()
   @history.record(copy @saved.value)
 }
 
 pub fn undo_change() {
-  @saved.read_again()
-  var value = copy @saved.value
-  if @history.undo(edit value) { overwrite(value) }
-  reading.start_over()
+  step_through_history((steps, value) => steps.undo(edit value))
 }
 
 pub fn redo_change() {
+  step_through_history((steps, value) => steps.redo(edit value))
+}
+
+// `step` changes the value to an earlier or a later one, and returns whether there was one.
+fn step_through_history(step: fn(edit undo.History<Saved>, edit Saved) -> Bool) {
   @saved.read_again()
   var value = copy @saved.value
-  if @history.redo(edit value) { overwrite(value) }
-  reading.start_over()
+  if step(edit @history, edit value) { overwrite(value) }
+  reading.return_to_league()
 }

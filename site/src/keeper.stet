@@ -15,19 +15,19 @@ pub const key = "league"
 // The latest revision in either copy. It's none until they've been compared.
 pub var revision: Int? = none
 
-// Whether the latest try left the two copies different.
-pub var has_failed = false
+// Whether the latest try to bring the two copies level failed.
+pub var is_out_of_step = false
 
 pub action settle() {
   queue if running
 
-  @has_failed = not await bring_level()
+  @is_out_of_step = not await bring_level()
 }
 
 // Returns whether the file has the latest text.
 pub fn is_settled() -> Bool {
   await until not settle.running
-  not @has_failed
+  not @is_out_of_step
 }
 
 fn bring_level() -> Bool {

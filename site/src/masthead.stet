@@ -25,13 +25,13 @@ pub view Masthead() {
       </button>
     </div>
   </header>
-  if books.has_failed {
+  if books.has_unsaved_changes {
     <p class="alert warning">
       "Your latest changes will be lost when this page is closed. "
       "To keep them, download the league from “League file”."
     </p>
   }
-  if books.is_at_risk {
+  if books.is_at_risk_in_a_crash {
     <p class="alert warning" role="alert">
       "This league couldn’t be moved to safer storage. It’s still kept in this browser, but a "
       "crash could lose the latest changes. To be sure of them, download it from “League file”."

@@ -59,8 +59,9 @@ action glide(start: Frame) {
   @gliding_frame = none
 }
 
-// Positions mean nothing once the games on the trace have changed.
-pub fn start_over() {
+// Goes back to League and lets the cursors go, since positions mean nothing once the games on the
+// trace have changed.
+pub fn return_to_league() {
   glide.stop()
   @gliding_frame = none
   @chosen_sight = none
@@ -77,6 +78,6 @@ pub fn show(entry: Entry) {
 pub fn follow(name: Str) {
   bookmark = Bookmark(@sight, @trace)
   @followed_team = name
-  start_over()
+  return_to_league()
   @chosen_sight = bookmark.sight_in(@trace)
 }
