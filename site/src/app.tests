@@ -1,7 +1,7 @@
 import test_tabs { css, open_blank_tab, open_tab, wait }
 import ./examples { close_game, game_of, long_season }
 import ./league { League }
-import ./pages { caption, go, open_league, open_small_league, picture, shapes }
+import ./pages { caption, go, open_league, open_small_league, picture, players, shapes }
 
 with test_tabs
 
@@ -14,6 +14,38 @@ test "the page opens on the sample league" {
   expect tab.texts(css("text.season")) == ["2024–25", "2025–26", "2026–27"]
   go(tab, "Season")
   expect tab.has_text(css(".flag text"), " won the match from ")
+}
+
+test "the README's example gives the figures that it shows" {
+  tab = open_tab("/")
+  tab.click("Start your own league")
+  tab.type("League’s name", "Otley Crib")
+  tab.click("Start")
+  tab.click("Enter a game")
+  for (box, typed) in [
+    ("Home side", "Fleece"),
+    ("Away side", "Crown"),
+    ("Home player", "Ann"),
+    ("Away player", "Bob"),
+    ("Target", "31"),
+    ("Deal 1, non-dealer’s play", "2"),
+    ("Deal 1, dealer’s play", "3"),
+    ("Deal 1, non-dealer’s hand", "4"),
+    ("Deal 1, dealer’s hand", "20"),
+    ("Deal 1, crib", "8"),
+  ] {
+    tab.type(box, typed)
+  }
+
+  tab.click("Save game")
+  expect players(tab) == "Ann Fleece 31 100.0% Bob Crown 6 0.0%"
+  expect tab.texts(css(".report")) == [
+    "Ann was down to 52.3%, at 3–2 in deal 1. It turned on Ann’s hand of 20 in deal 1, a swing of "
+      + "34.9 to Ann. The loser’s costliest count was Bob’s hand of 4 in deal 1, which lost them 10.6.",
+  ]
+  expect tab.texts(css(".totals .bars b")) == ["−1.4", "+45.5", "+2.2"]
+  expect tab.texts(css(".net > *"))
+    == ["+46.3", "for Fleece, whose chance went from 53.7% to 100.0%"]
 }
 
 test "nothing is cut off on a phone" {
